@@ -1,0 +1,18 @@
+# Notes
+
+## Open questions about the spec
+1. **Where do sale proceeds come from?** The spec lists no sale prices among what the executor enters. Here she gives one for every item that isn't bequeathed: what it would bring in, after costs.
+2. **What are the others owed when a lot is reassigned or sold?** Knaster's method would go on paying the highest valuer their share of a valuation that nobody is paying. Then an heir with no cash could name a huge figure and take the estate. So a reassigned lot counts, for everyone, at no more than its recipient valued it, and a sold lot counts at its price. An heir can then get less than their share by their own valuations, and their account shows the shortfall.
+3. **Does a bequest count against a share?** Here it doesn't. It comes off the top, and the shares apply to the rest.
+4. **What if part of a set is bequeathed?** Bequests are honored first, so that item leaves the set, and the rest stay together. The executor's summary points it out.
+5. **Should a lot be sold when it would fetch more than any heir values it?** The spec sells only when someone can't pay, and a sale can't be undone. So it goes to its highest valuer, and the executor's summary points it out. The exception is a lot that everyone values at nothing, which is sold if it would fetch anything.
+
+## Rules that must always hold
+A *lot* is an item, or a set that must stay together.
+1. Every item goes to exactly one heir or is sold, and a set stays together.
+2. What was left to me in the will comes to me, and I pay nothing for it.
+3. What the heirs receive in cash, less what they pay, is the estate's cash plus the sale proceeds, to the cent.
+4. I'm never asked to pay more than my limit.
+5. If everyone can afford it, each lot goes to whoever values it most, and I get at least my share of the estate as I valued it.
+6. I never pay more than what I receive is worth to me, so if I receive nothing, I pay nothing.
+7. My statement shows nobody else's valuations or limit.
