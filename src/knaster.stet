@@ -1,0 +1,48 @@
+// Knaster's method for unequal shares, before anyone's cash limit is considered.
+import ./estate { Estate, Fate, Heir, Lot }
+
+// Returns the heir who values the lot most, among those who have a share. A tie goes to the larger
+// share, and then to the heir who is listed first.
+pub fn highest_valuer(heirs: [Heir], lot: Lot) -> Size {
+  require lot.valuations.size == heirs.size
+  claim result < heirs.size and heirs[result].parts > 0
+  claim every other, heir in heirs {
+    if heir.parts > 0 { lot.valuations[other] <= lot.valuations[result] }
+  }
+
+  var best = heirs.find_where(heir => heir.parts > 0) else panic("some heir has a share")
+  for index, heir in heirs {
+    bid = (lot.valuations[index], heir.parts)
+    if heir.parts > 0 and bid > (lot.valuations[best], heirs[best].parts) { best = index }
+  }
+
+  best
+}
+
+// A lot goes to its highest valuer, unless nobody wants it and it would fetch something.
+pub spec fn is_first_choice(heirs: [Heir], lot: Lot, fate: Fate) -> Bool {
+  match fate {
+    :to_heir(winner) => winner < heirs.size
+      and heirs[winner].parts > 0
+      and every other, heir in heirs {
+        if heir.parts > 0 { lot.valuations[other] <= lot.valuations[winner] }
+      }
+    :sold => lot.sale_price > 0
+      and every other, heir in heirs { heir.parts == 0 or lot.valuations[other] == 0 }
+  }
+}
+
+fn first_choice(heirs: [Heir], lot: Lot) -> Fate {
+  claim is_first_choice(heirs, lot, result)
+
+  winner = highest_valuer(heirs, lot)
+  if lot.valuations[winner] == 0 and lot.sale_price > 0 { :sold } else { :to_heir(winner) }
+}
+
+// Returns what would become of each lot if every heir had cash enough.
+pub fn first_choices(estate: Estate) -> List<Fate> {
+  claim result.size == estate.lots.size
+  claim every index, lot in estate.lots { is_first_choice(estate.heirs, lot, result[index]) }
+
+  estate.lots.map(lot => first_choice(estate.heirs, lot))
+}
