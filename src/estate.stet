@@ -38,3 +38,8 @@ pub type Fate = to_heir(Size) | sold
 pub fn Lot.highest_figure(self) -> Cents { max(@sale_price, @valuations.max() else 0) }
 
 pub fn Estate.total_parts(self) -> Parts { @heirs.sum(heir => heir.parts) }
+
+// Whether this is a fate for each lot, and names only the estate's heirs.
+pub fn Estate.is_plan(self, fates: [Fate]) -> Bool {
+  fates.size == @lots.size and fates.all(fate => fate is not :to_heir(heir) or heir < @heirs.size)
+}

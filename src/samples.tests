@@ -12,3 +12,27 @@ pub fn lot(valuations: [Cents], sale_price: Cents = 0) -> Lot {
 pub fn estate_of(heirs: [Heir], lots: [Lot], cash: Cents = 0) -> Estate {
   Estate { cash, heirs: copy heirs, lots: copy lots }
 }
+
+// Generated estates have few, small figures, so that ties and tight limits are common.
+pub type Figure = Int where 0 <= it <= 12
+pub type Weight = Int where 0 <= it <= 3
+pub type HeirCount = Int where 1 <= it <= 4
+pub data DrawnHeir { parts: Weight, cash_limit: Figure }
+pub data DrawnLot { sale_price: Figure, valuations: [Figure; 4] }
+
+pub data DrawnEstate {
+  cash: Figure,
+  heir_count: HeirCount,
+  heirs: [DrawnHeir; 4],
+  lots: List<DrawnLot>,
+}
+
+pub fn DrawnEstate.estate(self, max_lots: Size = 12) -> Estate {
+  var heirs = @heirs[..@heir_count].map(drawn => heir(drawn.parts, drawn.cash_limit * 25))
+  if heirs.all(heir => heir.parts == 0) { heirs[0].parts = 1 }
+  lots = @lots.first_items(max_lots).map(drawn => {
+    lot(drawn.valuations[..@heir_count].map(figure => Cents(figure * 101)), drawn.sale_price * 70)
+  })
+
+  estate_of(heirs, lots, @cash * 17)
+}

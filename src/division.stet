@@ -1,0 +1,57 @@
+// The library's way in: `divide` takes an estate, and says who gets what and who pays what.
+import ./estate { Estate, Fate, Heir, Lot }
+import ./forced_sales
+import ./knaster { is_first_choice }
+import ./settlement { sale_proceeds, settle, value_realized, value_received }
+
+pub type Division {
+  pub readonly estate: Estate,
+  pub readonly fates: List<Fate>,  // what becomes of each lot
+  pub readonly cash: List<Int>,    // the cents that each heir receives, or pays if it's negative
+}
+  // Every lot goes to one heir or is sold.
+  claim @estate.is_plan(@fates) and @cash.size == @estate.heirs.size
+
+  // No cent is made or lost.
+  claim @cash.sum() == @estate.cash + sale_proceeds(@estate.lots, @fates)
+
+  // Nobody pays more than their limit, or more than what they receive is worth to them.
+  claim every heir, cash in @cash { -cash <= @estate.heirs[heir].cash_limit }
+  claim every heir, cash in @cash { -cash <= value_received(@estate.lots, @fates, heir) }
+
+  // Everyone gets their share of what's realized, to within a cent.
+  claim every heir, cash in @cash {
+    (value_received(@estate.lots, @fates, heir) + cash + 1) * @estate.heirs.sum(each => each.parts)
+      > @estate.heirs[heir].parts * (@estate.cash + value_realized(@estate.lots, @fates, heir))
+  }
+
+fn is_affordable(heirs: [Heir], cash: [Int]) -> Bool {
+  every at, heir in heirs { cash[at] >= -heir.cash_limit }
+}
+
+pub fn divide(estate: Estate) -> Division {
+  claim result.estate == estate
+
+  // Lots go to their highest valuers, unless that would take someone over their limit.
+  claim if is_affordable(estate.heirs, settle(estate, knaster.first_choices(estate))) {
+    every at, lot in estate.lots { is_first_choice(estate.heirs, lot, result.fates[at]) }
+  }
+
+  var fates = knaster.first_choices(estate)
+  if not is_affordable(estate.heirs, settle(estate, fates)) {
+    fates = forced_sales.sell_until_affordable(estate, fates)
+  }
+
+  cash = settle(estate, fates)
+  if not is_affordable(estate.heirs, cash) { panic("the new plan is within everyone's limit") }
+  Division { estate, fates, cash }
+}
+
+// When every lot goes to its highest valuer, what's realized is all that an heir thought the lots
+// were worth. So a Division then gives them their full share by their own valuations.
+pub proof fn first_choices_realize_every_valuation(estate: Estate, fates: [Fate], heir: Size) {
+  require estate.is_plan(fates), heir < estate.heirs.size, estate.heirs[heir].parts > 0
+  require every at, lot in estate.lots { is_first_choice(estate.heirs, lot, fates[at]) }
+  claim value_realized(estate.lots, fates, heir)
+    >= range_list(0, estate.lots.size).sum(at => estate.lots[at].valuations[heir])
+}

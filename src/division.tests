@@ -1,0 +1,48 @@
+import ./samples { DrawnEstate, estate_of, heir, lot }
+
+test "an heir may pay exactly their limit, and not a cent more" {
+  lots = [lot([1000, 600], 500)]
+  kept = divide(estate_of([heir(1, 400), heir(1, 0)], lots))
+  expect kept.fates == [:to_heir(0)] and kept.cash == [-400, 400]
+
+  sold = divide(estate_of([heir(1, 399), heir(1, 0)], lots))
+  expect sold.fates == [:sold] and sold.cash == [250, 250]
+}
+
+test "an heir's part of the estate's cash helps them to pay" {
+  division = divide(estate_of([heir(1, 0), heir(1, 0)], [lot([1000, 600], 500)], cash: 800))
+  expect division.fates == [:to_heir(0)] and division.cash == [0, 800]
+}
+
+test "a lot isn't sold to raise cash for someone else" {
+  // Selling the second heir's lot would lose little, and would let the first heir keep theirs.
+  lots = [lot([9000, 1000], 2000), lot([0, 4000], 3990)]
+  division = divide(estate_of([heir(1, 600), heir(1, 5000)], lots))
+  expect division.fates == [:sold, :to_heir(1)]
+}
+
+test "one heir's sale can leave another short" {
+  lots = [lot([9000, 8000], 1000), lot([2000, 2400], 1000)]
+  division = divide(estate_of([heir(1, 0), heir(1, 0)], lots))
+  expect division.fates == [:sold, :sold] and division.cash == [1000, 1000]
+}
+
+test "a sole heir gets everything, and an empty estate gives nothing" {
+  alone = divide(estate_of([heir(1, 0)], [lot([700], 900)], cash: 5))
+  expect alone.fates == [:to_heir(0)] and alone.cash == [5]
+  expect divide(estate_of([heir(1, 0), heir(2, 0)], [])).cash == [0, 0]
+}
+
+test "every estate is divided, with the cash in balance and within the limits" (
+  drawn: DrawnEstate,
+) {
+  estate = drawn.estate()
+  division = divide(estate)
+  var available: Int = estate.cash
+  for at, each in estate.lots {
+    if division.fates[at] is :sold { available += each.sale_price }
+  }
+
+  expect division.cash.sum() == available
+  for at, each in estate.heirs { expect division.cash[at] >= -each.cash_limit }
+}

@@ -1,0 +1,169 @@
+// Works out the balancing payments, once it's known what becomes of each lot.
+//
+// Each heir is due their share of the estate as they valued it. What the estate really yields is
+// more than those dues add up to, since lots go to those who value them most, and that surplus is
+// split by shares too. An heir takes their due in lots, and the difference in cash.
+//
+// An *exact* amount is in cents times the square of the number of parts, so it's a whole number.
+import ./estate { Cents, Estate, Fate, Heir, Lot }
+
+// What a lot yields: its recipient's valuation, or its sale price.
+pub fn price(lot: Lot, fate: Fate) -> Cents {
+  match fate {
+    :to_heir(recipient) => lot.valuations[recipient]
+    :sold => lot.sale_price
+  }
+}
+
+// What a lot counts for in an heir's share. It's never more than the lot yields, or an heir could
+// be compensated for a valuation that they can't pay.
+fn counted_value(lot: Lot, fate: Fate, heir: Size) -> Cents {
+  if fate is :sold { lot.sale_price } else { min(lot.valuations[heir], price(lot, fate)) }
+}
+
+pub spec fn sale_proceeds(lots: [Lot], fates: [Fate]) -> Int {
+  range_list(0, lots.size).sum(at => if fates[at] is :sold { lots[at].sale_price } else { 0 })
+}
+
+// What the lots that an heir receives are worth to them.
+pub spec fn value_received(lots: [Lot], fates: [Fate], heir: Int) -> Int {
+  range_list(0, lots.size).sum(at => {
+    if fates[at] is :to_heir(recipient) and recipient == heir {
+      lots[at].valuations[heir]
+    } else {
+      0
+    }
+  })
+}
+
+// What the lots are worth to an heir, with each sold lot at its price and each other lot at no more
+// than its recipient's valuation.
+pub spec fn value_realized(lots: [Lot], fates: [Fate], heir: Int) -> Int {
+  range_list(0, lots.size).sum(at => match fates[at] {
+    :to_heir(recipient) => min(lots[at].valuations[heir], lots[at].valuations[recipient])
+    :sold => lots[at].sale_price
+  })
+}
+
+// Splits `total` exactly, among heirs who count it as worth `counted`.
+fn exact_dues(heirs: [Heir], total: Int, counted: [Int]) -> List<i128> {
+  proved require counted.size == heirs.size, every value in counted { value <= total }
+  spec whole = heirs.sum(heir => heir.parts)
+  claim result.size == heirs.size and result.sum() == total * whole * whole
+  claim every at, heir in heirs { result[at] >= heir.parts * counted[at] * whole }
+
+  var parts = i128(0), surplus = i128(0)
+  spec var weighted = 0
+  for at, heir in heirs {
+    invariant parts == heirs[..at].sum(each => each.parts)
+    invariant weighted == range_list(0, at).sum(done => heirs[done].parts * counted[done])
+    invariant surplus >= 0 and surplus == parts * total - weighted
+
+    spec weighted += heir.parts * counted[at]
+    parts += heir.parts
+    surplus += i128(heir.parts) * (total - counted[at])
+  }
+
+  var dues = List<i128>()
+  for at, heir in heirs {
+    invariant dues.size == at
+    invariant every done in 0..at { dues[done] >= heirs[done].parts * counted[done] * parts }
+    invariant dues.sum()
+      == parts * range_list(0, at).sum(done => heirs[done].parts * counted[done])
+        + surplus * heirs[..at].sum(each => each.parts)
+
+    dues.push(heir.parts * (parts * counted[at] + surplus))
+  }
+
+  dues
+}
+
+// Rounds each exact amount up or down to a cent. What one loses is carried to the next, so their
+// total stays the same.
+fn round_to_cents(amounts: [i128], cent: i128) -> List<Int> {
+  proved require cent > 0, every amount in amounts { amount >= 0 }
+  claim result.size == amounts.size
+  claim 0 <= amounts.sum() - result.sum() * cent < cent
+  claim every at, amount in amounts {
+    result[at] >= 0 and -cent < result[at] * cent - amount < cent
+  }
+
+  var rounded = List<Int>(), carry = i128(0)
+  for at, amount in amounts {
+    invariant 0 <= carry < cent and rounded.sum() * cent + carry == amounts[..at].sum()
+    invariant rounded.size == at and every done in 0..at {
+      rounded[done] >= 0 and -cent < rounded[done] * cent - amounts[done] < cent
+    }
+
+    rounded.push(Int((amount + carry) / cent))
+    carry = (amount + carry) % cent
+  }
+
+  rounded
+}
+
+// The totals that the payments are worked out from.
+data Totals {
+  yielded: Int,         // the cash, and the price of every lot
+  counted: List<Int>,   // what that counts for in each heir's share
+  received: List<Int>,  // the price of each heir's lots
+}
+
+fn add_up(estate: Estate, fates: [Fate]) -> Totals {
+  proved require estate.is_plan(fates)
+  claim result.counted.size == estate.heirs.size and result.received.size == estate.heirs.size
+  claim result.yielded == estate.cash + sale_proceeds(estate.lots, fates) + result.received.sum()
+  claim every heir in 0..estate.heirs.size {
+    0 <= result.counted[heir] <= result.yielded
+      and result.counted[heir] == estate.cash + value_realized(estate.lots, fates, heir)
+      and result.received[heir] == value_received(estate.lots, fates, heir)
+  }
+
+  heir_count = estate.heirs.size
+  var yielded: Int = estate.cash
+  var counted = List.filled(heir_count, yielded), received = List.filled(heir_count, 0)
+  for at, lot in estate.lots {
+    fate = fates[at]
+    yielded += price(lot, fate)
+    counted = List.filled_by(heir_count, heir => counted[heir] + counted_value(lot, fate, heir))
+    if fate is :to_heir(recipient) { received[recipient] += price(lot, fate) }
+  }
+
+  Totals { yielded, counted, received }
+}
+
+// Returns the cash that each heir receives, in cents. It's negative for an heir who pays.
+pub fn settle(estate: Estate, fates: [Fate]) -> List<Int> {
+  require estate.is_plan(fates)
+  claim result.size == estate.heirs.size
+  claim result.sum() == estate.cash + sale_proceeds(estate.lots, fates)
+
+  // Nobody pays more than what they receive is worth to them.
+  claim every heir, cash in result { -cash <= value_received(estate.lots, fates, heir) }
+
+  // Everyone gets their share of what's realized, to within a cent.
+  claim every heir, cash in result {
+    (value_received(estate.lots, fates, heir) + cash + 1) * estate.heirs.sum(each => each.parts)
+      > estate.heirs[heir].parts * (estate.cash + value_realized(estate.lots, fates, heir))
+  }
+
+  totals = add_up(estate, fates)
+  exact = exact_dues(estate.heirs, totals.yielded, totals.counted)
+  dues = round_to_cents(exact, exact_cent(estate))
+  List.filled_by(dues.size, heir => dues[heir] - totals.received[heir])
+}
+
+// One cent, as an exact amount.
+pub fn exact_cent(estate: Estate) -> i128 { i128(estate.total_parts()) * estate.total_parts() }
+
+// How much more each heir could pay, exactly. It's negative for an heir who is over their limit.
+pub fn exact_headroom(estate: Estate, fates: [Fate]) -> List<i128> {
+  require estate.is_plan(fates)
+
+  totals = add_up(estate, fates)
+  dues = exact_dues(estate.heirs, totals.yielded, totals.counted)
+  cent = exact_cent(estate)
+  List.filled_by(dues.size, heir => {
+    dues[heir] + (estate.heirs[heir].cash_limit - totals.received[heir]) * cent
+  })
+}
