@@ -1,13 +1,14 @@
 // The library's way in: `divide` takes an estate, and says who gets what and who pays what.
 import ./estate { Estate, Fate, Heir, Lot }
-import ./forced_sales
 import ./knaster { is_first_choice }
+import ./reassignment { Reassignment, reassign }
 import ./settlement { sale_proceeds, settle, value_realized, value_received }
 
 pub type Division {
   pub readonly estate: Estate,
   pub readonly fates: List<Fate>,  // what becomes of each lot
   pub readonly cash: List<Int>,    // the cents that each heir receives, or pays if it's negative
+  pub readonly is_best: Bool,      // false if a plan that gives up less value wasn't ruled out
 }
   // Every lot goes to one heir or is sold.
   claim @estate.is_plan(@fates) and @cash.size == @estate.heirs.size
@@ -37,14 +38,17 @@ pub fn divide(estate: Estate) -> Division {
     every at, lot in estate.lots { is_first_choice(estate.heirs, lot, result.fates[at]) }
   }
 
-  var fates = knaster.first_choices(estate)
-  if not is_affordable(estate.heirs, settle(estate, fates)) {
-    fates = forced_sales.sell_until_affordable(estate, fates)
+  first = knaster.first_choices(estate)
+  Reassignment { fates, is_best } = if is_affordable(estate.heirs, settle(estate, first)) {
+    Reassignment { fates: first, is_best: true }
+  } else {
+    reassign(estate, first)
   }
 
+  // The search only proposes a plan. The payments are worked out afresh, and checked.
   cash = settle(estate, fates)
   if not is_affordable(estate.heirs, cash) { panic("the new plan is within everyone's limit") }
-  Division { estate, fates, cash }
+  Division { estate, fates, cash, is_best }
 }
 
 // When every lot goes to its highest valuer, what's realized is all that an heir thought the lots

@@ -167,3 +167,12 @@ pub fn exact_headroom(estate: Estate, fates: [Fate]) -> List<i128> {
     dues[heir] + (estate.heirs[heir].cash_limit - totals.received[heir]) * cent
   })
 }
+
+// What one lot adds to each heir's cash, exactly. Before rounding, an heir's cash is the sum of
+// these and their share of the estate's cash.
+pub fn exact_cash_from(estate: Estate, lot: Lot, fate: Fate) -> List<i128> {
+  counted = List.filled_by(estate.heirs.size, heir => Int(counted_value(lot, fate, heir)))
+  var cash = exact_dues(estate.heirs, price(lot, fate), counted)
+  if fate is :to_heir(recipient) { cash[recipient] -= price(lot, fate) * exact_cent(estate) }
+  cash
+}

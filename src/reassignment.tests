@@ -1,0 +1,110 @@
+import ./estate { Lot }
+import ./knaster
+import ./samples { DrawnEstate, estate_of, heir, lot }
+
+fn fates_of(estate: Estate) -> List<Fate> { reassign(estate, knaster.first_choices(estate)).fates }
+
+test "a lot passes to the next valuer who can pay" {
+  lots = [lot([900, 800, 700], 500)]
+  expect fates_of(estate_of([heir(1, 0), heir(1), heir(1)], lots)) == [:to_heir(1)]
+  expect fates_of(estate_of([heir(1, 0), heir(1, 0), heir(1)], lots)) == [:to_heir(2)]
+  expect fates_of(estate_of([heir(1, 0), heir(1, 0), heir(1, 0)], lots)) == [:sold]
+}
+
+test "a lot is sold and not passed on for less than it would fetch" {
+  expect fates_of(estate_of([heir(1, 0), heir(1)], [lot([900, 499], 500)])) == [:sold]
+  expect fates_of(estate_of([heir(1, 0), heir(1)], [lot([900, 500], 500)])) == [:to_heir(1)]
+}
+
+test "an heir gives up a small thing to keep the cabin" {
+  lots = [lot([10_000, 6000], 5000), lot([600, 550], 100), lot([600, 100], 100)]
+  expect fates_of(estate_of([heir(1, 4200), heir(1, 0)], lots))
+    == [:to_heir(0), :to_heir(1), :to_heir(0)]
+}
+
+test "two heirs swap to keep the cabin in the family" {
+  lots = [lot([10_000, 9000], 2000), lot([900, 1000], 100)]
+  expect fates_of(estate_of([heir(1, 0), heir(1, 4100)], lots)) == [:to_heir(1), :to_heir(0)]
+}
+
+// The rest of this file is a slow model, which tries every plan.
+
+// Which heirs would be over their limit. Amounts are in cents times the square of all the parts.
+fn who_is_short(estate: Estate, fates: [Fate]) -> List<Bool> {
+  whole = estate.heirs.sum(each => each.parts)
+  var cash = estate.heirs.map(each => each.parts * whole * estate.cash)
+  for at, each in estate.lots {
+    :to_heir(recipient) = fates[at] else {
+      for index, one in estate.heirs { cash[index] += one.parts * whole * each.sale_price }
+      continue
+    }
+
+    paid = each.valuations[recipient]
+    cash[recipient] -= paid * whole * whole
+    var kitty = paid * whole
+    for index, one in estate.heirs {
+      cash[index] += one.parts * whole * min(each.valuations[index], paid)
+      kitty -= one.parts * min(each.valuations[index], paid)
+    }
+
+    for index, one in estate.heirs { cash[index] += one.parts * kitty }
+  }
+
+  List.filled_by(cash.size, at => cash[at] < -estate.heirs[at].cash_limit * whole * whole)
+}
+
+fn who_may_be_sold_up(estate: Estate, first: [Fate]) -> List<Bool> {
+  var stretched = estate.heirs.map(_ => false)
+  for _ in estate.heirs {
+    fates = first.map(fate => if fate is :to_heir(at) and stretched[at] { Fate.sold } else { fate })
+    for at, is_short in who_is_short(estate, fates) { stretched[at] = stretched[at] or is_short }
+  }
+
+  stretched
+}
+
+fn allowed_fates(estate: Estate, each: Lot, first: Fate, stretched: [Bool]) -> List<Fate> {
+  :to_heir(winner) = first else return [:sold]
+  var fates = List<Fate>()
+  if stretched[winner] { fates.push(:sold) }
+  for at, value in each.valuations {
+    is_enough = value >= each.sale_price or value == each.valuations[winner]
+    if estate.heirs[at].parts > 0 and is_enough { fates.push(:to_heir(at)) }
+  }
+
+  fates
+}
+
+fn every_allowed_plan(estate: Estate, first: [Fate]) -> List<List<Fate>> {
+  stretched = who_may_be_sold_up(estate, first)
+  var plans: List<List<Fate>> = [[]]
+  for at, each in estate.lots {
+    fates = allowed_fates(estate, each, first[at], stretched)
+    plans = plans.flat_map(plan => fates.map(fate => plan + [fate]))
+  }
+
+  plans.filter(plan => not who_is_short(estate, plan).has(true))
+}
+
+// The value given up, the number of sales, and the number of lots that were moved.
+fn harm(estate: Estate, first: [Fate], fates: [Fate]) -> (Int, Int, Int) {
+  var lost = 0, sales = 0, moves = 0
+  for at, each in estate.lots {
+    :to_heir(winner) = first[at] else continue
+    gets = if fates[at] is :to_heir(other) { each.valuations[other] } else { each.sale_price }
+    lost += max(each.valuations[winner] - gets, 0)
+    if fates[at] is :sold { sales += 1 }
+    if fates[at] != first[at] { moves += 1 }
+  }
+
+  (lost, sales, moves)
+}
+
+test "no allowed plan does less harm" (drawn: DrawnEstate) {
+  estate = drawn.estate(max_lots: 5)
+  first = knaster.first_choices(estate)
+  plans = every_allowed_plan(estate, first)
+  found = reassign(estate, first)
+  expect found.is_best and plans.has(found.fates)
+  expect harm(estate, first, found.fates) == plans.map(plan => harm(estate, first, plan)).min()
+}
