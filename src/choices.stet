@@ -74,3 +74,6 @@ pub fn Plan.pick(edit self, lots: [Choices], lot: Size, pick: Size) {
 }
 
 pub fn Plan.is_affordable(self) -> Bool { @headroom.all(room => room >= 0) }
+
+// How far the heirs are over their limits in all, exactly.
+pub fn Plan.shortfall(self) -> i128 { @headroom.sum(room => max(-room, 0)) }

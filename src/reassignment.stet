@@ -1,17 +1,54 @@
 // Finds the lots to reassign or sell so that everyone can pay. It looks for the plan that gives up
 // the least value, then for the fewest sales, and then for the fewest reassignments.
+import random
 import ./choices { Choices, Plan, choices_for }
 import ./estate { Estate, Fate }
 import ./exhaustive
 import ./forced_sales
+import ./greedy
 import ./settlement
 
-// Work is limited by steps and not by time, so that an estate is divided the same way every time.
-const full_search_steps = 20_000_000
+// Work is limited by a count and not by time, so that an estate is divided the same way every time.
+// A step of the search is one unit of work for each heir.
+const full_search_work = 50_000_000
+const group_search_work = 25_000
+const group_size = 14
+const group_rounds = 4000
+
+// The search recurses once for each lot that it moves, and wouldn't finish with more than this.
+const max_lots_to_search = 1000
 
 pub data Reassignment {
   fates: List<Fate>,
   is_best: Bool,  // false if the search stopped before it could rule out a better plan
+}
+
+// The better of two quick plans: moving lots until everyone can pay, which can get stuck, and
+// undoing what sales it can in `fallback`, which everyone can already afford.
+fn quick_plan(start: Plan, fallback: [Fate], lots: [Choices], movable: [Size]) -> Plan {
+  var sold_up = start
+  for lot, fate in fallback {
+    pick = lots[lot].find_where(choice => choice.fate == fate) else panic("it may be sold")
+    sold_up.pick(lots, lot, pick)
+  }
+
+  greedy.take_back(edit sold_up, lots, movable)
+
+  var relieved = start
+  greedy.relieve(edit relieved, lots, movable)
+  if not relieved.is_affordable() { return sold_up }
+  greedy.take_back(edit relieved, lots, movable)
+  if relieved.cost <= sold_up.cost { relieved } else { sold_up }
+}
+
+// Searches a few lots at a time, which finds most of what a full search would.
+fn improve_in_groups(edit best: Plan, lots: [Choices], movable: [Size]) {
+  var rng = random.new(1), positions = List.filled_by(movable.size, at => at)
+  for _ in 0..group_rounds {
+    rng.shuffle(edit positions)
+    group = positions.first_items(group_size).sorted().map(at => movable[at])
+    _ = exhaustive.improve(edit best, lots, group, group_search_work / best.headroom.size)
+  }
 }
 
 pub fn reassign(estate: Estate, first: [Fate]) -> Reassignment {
@@ -20,14 +57,16 @@ pub fn reassign(estate: Estate, first: [Fate]) -> Reassignment {
     choices_for(estate, estate.lots[at], first[at], may_sell: fallback[at] is :sold)
   })
 
-  var best = Plan(lots.size, settlement.exact_headroom(estate, first))
-  for lot, fate in fallback {
-    pick = lots[lot].find_where(choice => choice.fate == fate) else panic("it may be sold")
-    best.pick(lots, lot, pick)
-  }
-
+  // The largest lots come first, since deciding them rules out the most.
   var movable = List.filled_by(lots.size, lot => Size(lot)).filter(lot => lots[lot].size > 1)
   movable.sort_by(lot => -estate.lots[lot].highest_figure())
-  is_best = exhaustive.improve(edit best, lots, movable, full_search_steps)
+
+  start = Plan(lots.size, settlement.exact_headroom(estate, first))
+  var best = quick_plan(start, fallback, lots, movable)
+  if movable.size > group_size { improve_in_groups(edit best, lots, movable) }
+
+  is_best = movable.size <= max_lots_to_search
+    and exhaustive.improve(edit best, lots, movable, full_search_work / estate.heirs.size)
+  if not is_best { greedy.take_back(edit best, lots, movable) }
   Reassignment { fates: List.filled_by(lots.size, lot => lots[lot][best.picks[lot]].fate), is_best }
 }

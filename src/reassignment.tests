@@ -1,6 +1,6 @@
 import ./estate { Lot }
 import ./knaster
-import ./samples { DrawnEstate, estate_of, heir, lot }
+import ./samples { DrawnEstate, estate_of, family, heir, lot }
 
 fn fates_of(estate: Estate) -> List<Fate> { reassign(estate, knaster.first_choices(estate)).fates }
 
@@ -27,7 +27,7 @@ test "two heirs swap to keep the cabin in the family" {
   expect fates_of(estate_of([heir(1, 0), heir(1, 4100)], lots)) == [:to_heir(1), :to_heir(0)]
 }
 
-// The rest of this file is a slow model, which tries every plan.
+// What follows is a slow model, which tries every plan, and the tests that use it.
 
 // Which heirs would be over their limit. Amounts are in cents times the square of all the parts.
 fn who_is_short(estate: Estate, fates: [Fate]) -> List<Bool> {
@@ -107,4 +107,36 @@ test "no allowed plan does less harm" (drawn: DrawnEstate) {
   found = reassign(estate, first)
   expect found.is_best and plans.has(found.fates)
   expect harm(estate, first, found.fates) == plans.map(plan => harm(estate, first, plan)).min()
+}
+
+// Checks what should hold even where the search can't finish.
+fn expect_nothing_moved_needlessly(estate: Estate, fates: [Fate]) {
+  first = knaster.first_choices(estate)
+  stretched = who_may_be_sold_up(estate, first)
+  expect not who_is_short(estate, fates).has(true)
+  for at, fate in fates {
+    expect allowed_fates(estate, estate.lots[at], first[at], stretched).has(fate)
+    if fate == first[at] { continue }
+    var given_back = copy fates
+    given_back[at] = first[at]
+    expect who_is_short(estate, given_back).has(true)
+  }
+}
+
+test "the search finishes for a cabin, a piano and forty smaller things" {
+  set_time_limit(120s)
+  for seed in 0..12 {
+    estate = family(u64(seed), small_things: 40)
+    found = reassign(estate, knaster.first_choices(estate))
+    expect found.is_best
+    expect_nothing_moved_needlessly(estate, found.fates)
+  }
+}
+
+test "an estate that's too large to search is still divided with care" {
+  set_time_limit(120s)
+  estate = family(3, small_things: 1200)
+  found = reassign(estate, knaster.first_choices(estate))
+  expect not found.is_best
+  expect_nothing_moved_needlessly(estate, found.fates)
 }

@@ -1,4 +1,5 @@
 // Estates for the tests. All amounts are in cents.
+import random
 import ./estate { Cents, Estate, Heir, Lot, Parts, max_cents }
 
 pub fn heir(parts: Parts, cash_limit: Cents = max_cents) -> Heir {
@@ -35,4 +36,13 @@ pub fn DrawnEstate.estate(self, max_lots: Size = 12) -> Estate {
   })
 
   estate_of(heirs, lots, @cash * 17)
+}
+
+// A cabin, a piano and some smaller things, among siblings who have little cash.
+pub fn family(seed: u64, small_things: Size) -> Estate {
+  var rng = random.new(seed)
+  heirs = List.filled_by(2 + rng.below(5), _ => heir(1 + rng.below(3), rng.below(3_000_00)))
+  dollars = [60_000, 9000] + List.filled_by(small_things, _ => 20 + rng.below(1500))
+  lots = dollars.map(worth => lot(heirs.map(_ => Cents(worth * rng.below(160))), worth * 70))
+  estate_of(heirs, lots, cash: rng.below(5_000_00))
 }
