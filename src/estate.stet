@@ -1,4 +1,5 @@
 // What there is to divide, and among whom. Heirs are known by their position in `Estate.heirs`.
+import unicode
 
 // These two limits come from the arithmetic: an exact amount is a count of cents times the square
 // of the number of parts, and has to fit in an i128.
@@ -23,7 +24,11 @@ pub data Lot {
 }
 
 // An item that the will leaves to an heir, on top of their share.
-pub data Bequest { item: Text, heir: Size }
+pub data Bequest {
+  item: Text,
+  heir: Size,
+  taken_from: Text? = none,  // the set that it would otherwise have stayed with
+}
 
 pub data Estate { cash: Cents, heirs: List<Heir>, lots: List<Lot>, bequests: List<Bequest> = [] }
   where 1 <= heirs.sum(heir => heir.parts) <= max_parts,
@@ -42,4 +47,10 @@ pub fn Estate.total_parts(self) -> Parts { @heirs.sum(heir => heir.parts) }
 // Whether this is a fate for each lot, and names only the estate's heirs.
 pub fn Estate.is_plan(self, fates: [Fate]) -> Bool {
   fates.size == @lots.size and fates.all(fate => fate is not :to_heir(heir) or heir < @heirs.size)
+}
+
+// Names are the same if they differ only in case, or in the spaces around them.
+pub fn find_heir(heirs: [Heir], name: Str) -> Size? {
+  key = unicode.name_key(name)
+  heirs.find_where(heir => unicode.name_key(heir.name) == key)
 }

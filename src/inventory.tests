@@ -1,0 +1,144 @@
+const sample = """
+  \{"cash": 10.50,
+   "items": [
+     \{"name": "Table", "sale_price": 3, "set": "Dining set"},
+     \{"name": "Piano", "sale_price": 40},
+     \{"name": "Chairs", "sale_price": 2, "set": "dining set"},
+     \{"name": "Ring", "left_to": "cy"}],
+   "heirs": [
+     \{"name": "Ann", "share": "2/3", "cash_limit": 5,
+      "valuations": \{"Piano": 90, "Table": 7, "Chairs": 1, "Ring": 1000}},
+     \{"name": "Bob", "share": "1/3", "cash_limit": 0.01,
+      "valuations": \{"chairs": 4, "table": 0, "piano": 60}},
+     \{"name": "Cy", "share": "0", "cash_limit": 0}]}
+  """
+
+// The message for the sample with one mistake in it.
+fn refusal(right: Str, wrong: Str) -> Text {
+  _ = read_estate(sample.replace(right, wrong)) catch e { return "{e}" }
+  "accepted"
+}
+
+test "an inventory becomes bequests and lots" {
+  expect read_estate(sample) == Estate {
+    cash: 1050,
+    heirs: [
+      Heir { name: "Ann", parts: 2, cash_limit: 500 },
+      Heir { name: "Bob", parts: 1, cash_limit: 1 },
+      Heir { name: "Cy", parts: 0, cash_limit: 0 },
+    ],
+    lots: [
+      Lot {
+        name: "Dining set",
+        contents: ["Table", "Chairs"],
+        sale_price: 500,
+        valuations: [800, 400, 0],
+      },
+      Lot { name: "Piano", sale_price: 4000, valuations: [9000, 6000, 0] },
+    ],
+    bequests: [Bequest { item: "Ring", heir: 2 }],
+  }
+}
+
+test "a bequest comes out of its set, and the rest stay together" {
+  estate =
+    read_estate(sample.replace(`"Ring", "left_to"`, `"Ring", "set": "Dining set", "left_to"`))
+  expect estate.bequests == [Bequest { item: "Ring", heir: 2, taken_from: "Dining set" }]
+  expect estate.lots == read_estate(sample).lots
+}
+
+test "a set may have the name of an item that isn't in it" {
+  estate = read_estate(sample.replace("Dining set", "Piano").replace("dining set", "Piano"))
+  expect estate.lots.map(lot => lot.sale_price) == [500, 4000]
+}
+
+test "each mistake is explained" {
+  expect refusal(`"Bob"`, `" ANN"`) == `two heirs are named " ANN"`
+  expect refusal(`"name": "Piano"`, `"name": "ring"`) == `two items are named "Ring"`
+  expect refusal("2/3", "1/2") == "the shares add up to 5/6, and not to the whole"
+  expect refusal("2/3", "1/1000000000")
+    == "the shares have no common denominator up to 1,000,000,000"
+  expect refusal(`"cy"`, `"Di"`) == `"Ring" is left to "Di", who isn't among the heirs`
+  expect refusal("dining set", "dinning set")
+    == `only one item is in the set "Dining set"; check how the others spell it`
+  expect refusal(`, "sale_price": 40`, "")
+    == `"Piano" needs a sale_price, in case nobody can afford it`
+  expect refusal(`"table": 0, `, "") == `"Bob" hasn't valued "Table"; write 0 if they don't want it`
+  expect refusal(`"table": 0`, `"table": 0, "TABLE": 1`) == `"Bob" has valued "TABLE" twice`
+  expect refusal(`"table"`, `"stable"`) == `"Bob" has valued "stable", which isn't among the items`
+}
+
+test "an estate too large for the arithmetic is refused" {
+  too_large = "the estate could come to more than 1,000,000,000,000,000"
+  expect refusal("10.50", "999999999999902") == "accepted"
+  expect refusal("10.50", "999999999999902.01") == too_large
+  expect refusal(`"Table": 7`, `"Table": 1000000000000000`) == too_large
+}
+
+test "a malformed field is named" {
+  expect refusal("10.50", "-1") == `"cash": must be from 0 to 1,000,000,000,000,000`
+  expect refusal("10.50", "10.505") == `"cash": must have at most 2 digits after the point`
+  expect refusal("left_to", "left_too")
+    == `"items[3]": line 6: left_too isn't allowed here. Did you mean left_to?`
+  expect refusal("2/3", "most")
+    == `"heirs[0].share": must be a share of the whole, such as "1/3" or "12.5%"`
+  expect refusal(`"Bob"`, `" "`) == `"heirs[1].name": can't be blank`
+  expect refusal(`"table": 0`, `"table": 0, "table": 1`)
+    == `"heirs[1].valuations.*, line 11": appears twice`
+  expect refusal(`"cash_limit": 5,`, "") == `"heirs[0].cash_limit": is needed`
+}
+
+test "damaged input is refused or read, and never panics" (position: u16, new_byte: u8?) {
+  var input = copy sample.bytes
+  index = Int(position) % input.size
+  if new_byte is some(byte) { input[index] = byte } else { input.truncate(index) }
+  _ = read_estate(input) catch _ {}
+}
+
+// A generated item is in one of two sets or none, and is left to one of two heirs or nobody.
+type Figure = Int where 0 <= it <= 9
+data DrawnItem { set: Bool?, left_to: Bool?, figure: Figure }
+
+test "every item is in one bequest or one lot, with the rest of its set" (drawn: List<DrawnItem>) {
+  items = List.filled_by(drawn.size, at => Item {
+    name: "item {at}",
+    sale_price: Money(drawn[at].figure),
+    set: drawn[at].set.map(set => Name("set {set}")),
+    left_to: drawn[at].left_to.map(heir => Name("heir {heir}")),
+  })
+
+  half = Share.of(1, 2) else panic("that's a share")
+  valuations = Map.of(items, item => (Text(item.name), Amount((item.sale_price else 0) * 2)))
+  heirs = [false, true].map(heir => HeirEntry {
+    name: "heir {heir}",
+    share: half,
+    cash_limit: 0,
+    valuations,
+  })
+
+  inventory = Inventory { cash: 0, items, heirs }
+  if [false, true].any(set => drawn.count(item => item.set == set) == 1) {
+    expect inventory.to_estate() fails :set_of_one(_)
+    return
+  }
+
+  estate = inventory.to_estate()
+  listed =
+    estate.lots.flat_map(lot => if lot.contents.is_empty() { [lot.name] } else { lot.contents })
+  expect (listed + estate.bequests.map(bequest => bequest.item)).sorted()
+    == items.map(item => Text(item.name)).sorted()
+  for item in items {
+    if item.left_to is some(heir) {
+      expect estate.bequests.any(
+        gift => gift.item == item.name and estate.heirs[gift.heir].name == heir
+      )
+    } else if item.set is some(set) {
+      lot = estate.lots.first_where(lot => lot.name == set) else panic("the set is a lot")
+      expect lot.contents.has(item.name)
+    }
+  }
+
+  dollars = drawn.sum(item => if item.left_to is none { item.figure } else { 0 })
+  expect estate.lots.sum(lot => lot.sale_price) == dollars * 100
+  expect estate.lots.sum(lot => lot.valuations[1]) == dollars * 200
+}
