@@ -1,0 +1,127 @@
+// One heir's list and account, in their own valuations. Amounts are in cents.
+import ./division { Division }
+import ./estate { Cents, Fate, Lot, Parts }
+import ./settlement { value_received }
+
+// A lot, as one heir may see it.
+pub data Entry { name: Text, contents: List<Text>, valuation: Cents, sale_price: Cents, fate: Fate }
+
+pub data Statement {
+  heir: Size,
+  parts: Parts,
+  total_parts: Parts,
+  cash_limit: Cents,
+  bequests: List<Text>,
+  entries: List<Entry>,  // every lot, so that they can check the totals
+  account: Account,
+}
+
+pub data Account {
+  lots_value: Int,  // all the lots, whoever gets them
+  estate_cash: Cents,
+  fair_share: Int,      // their share of those two, rounded down
+  surplus: Int,         // what they get beyond that, which is negative for a shortfall
+  value_received: Int,  // the lots that they get
+  cash: Int,            // what they receive, or pay if it's negative
+}
+
+fn account_for(division: Division, heir: Size) -> Account {
+  proved require heir < division.estate.heirs.size
+  spec estate = division.estate
+  claim result.cash == division.cash[heir] and result.estate_cash == estate.cash
+  claim result.lots_value == estate.lots.sum(lot => lot.valuations[heir])
+  claim result.value_received == value_received(estate.lots, division.fates, heir)
+  claim result.fair_share
+    == (result.lots_value + estate.cash) * estate.heirs[heir].parts
+      / estate.heirs.sum(each => each.parts)
+  claim result.fair_share + result.surplus == result.value_received + result.cash
+
+  var lots_value = 0, received = 0
+  for at, lot in division.estate.lots {
+    lots_value += lot.valuations[heir]
+    if division.fates[at] == :to_heir(heir) { received += lot.valuations[heir] }
+  }
+
+  estate_cash = division.estate.cash
+  parts = division.estate.heirs[heir].parts
+  fair_share = Int(i128(lots_value + estate_cash) * parts / division.estate.total_parts())
+  cash = division.cash[heir]
+  surplus = received + cash - fair_share
+  Account { lots_value, estate_cash, fair_share, surplus, value_received: received, cash }
+}
+
+fn entry_for(lot: Lot, fate: Fate, heir: Size) -> Entry {
+  Entry {
+    name: lot.name,
+    contents: lot.contents,
+    valuation: lot.valuations[heir],
+    sale_price: lot.sale_price,
+    fate,
+  }
+}
+
+pub fn statement_for(division: Division, heir: Size) -> Statement {
+  require heir < division.estate.heirs.size
+
+  // It shows the division's own payment and fates, with this heir's valuations.
+  claim result.account.cash == division.cash[heir]
+  claim result.entries.size == division.estate.lots.size
+  claim every at, lot in division.estate.lots {
+    result.entries[at].name == lot.name
+      and result.entries[at].fate == division.fates[at]
+      and result.entries[at].valuation == lot.valuations[heir]
+  }
+
+  // It has everything that was left to them, and nothing that was left to another.
+  claim result.bequests
+    == division.estate.bequests.filter(bequest => bequest.heir == heir).map(bequest => bequest.item)
+
+  estate = division.estate
+  Statement {
+    heir,
+    parts: estate.heirs[heir].parts,
+    total_parts: estate.total_parts(),
+    cash_limit: estate.heirs[heir].cash_limit,
+    bequests: estate.bequests.filter(bequest => bequest.heir == heir).map(bequest => bequest.item),
+    entries: List.filled_by(
+      estate.lots.size,
+      at => entry_for(estate.lots[at], division.fates[at], heir),
+    ),
+    account: account_for(division, heir),
+  }
+}
+
+// Whether two divisions differ at most in the other heirs' valuations, limits and payments.
+pub spec fn look_alike(a: Division, b: Division, heir: Size) -> Bool {
+  heir < a.estate.heirs.size
+    and a.estate.heirs.map(each => each.parts) == b.estate.heirs.map(each => each.parts)
+    and a.estate.heirs[heir] == b.estate.heirs[heir]
+    and a.estate.cash == b.estate.cash
+    and a.estate.bequests == b.estate.bequests
+    and a.fates == b.fates
+    and a.cash[heir] == b.cash[heir]
+    and every at, lot in a.estate.lots {
+      lot.name == b.estate.lots[at].name
+        and lot.contents == b.estate.lots[at].contents
+        and lot.sale_price == b.estate.lots[at].sale_price
+        and lot.valuations[heir] == b.estate.lots[at].valuations[heir]
+    }
+}
+
+// A statement tells an heir nothing about the others' figures, beyond who gets each lot and what
+// this heir's own payment is.
+pub proof fn statement_is_private(a: Division, b: Division, heir: Size) {
+  require look_alike(a, b, heir)
+  claim statement_for(a, heir) == statement_for(b, heir)
+
+  prove a.estate.heirs.sum(each => each.parts) == a.estate.heirs.map(each => each.parts).sum()
+  prove b.estate.heirs.sum(each => each.parts) == b.estate.heirs.map(each => each.parts).sum()
+  prove a.estate.total_parts() == b.estate.total_parts()
+  prove a.estate.lots.map(lot => lot.valuations[heir])
+    == b.estate.lots.map(lot => lot.valuations[heir])
+  prove a.estate.lots.sum(lot => lot.valuations[heir])
+    == b.estate.lots.sum(lot => lot.valuations[heir])
+  prove value_received(a.estate.lots, a.fates, heir) == value_received(b.estate.lots, b.fates, heir)
+  prove statement_for(a, heir).account == statement_for(b, heir).account
+  prove statement_for(a, heir).entries == statement_for(b, heir).entries
+}
