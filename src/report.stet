@@ -1,0 +1,180 @@
+// The executor's summary and an heir's statement, as text. `format_table` and `line` replace any
+// control characters in a name, so that it can't forge a row.
+import decimal
+import printf
+import unicode
+import ./division { Division }
+import ./estate { Estate, Fate, Parts }
+import ./knaster
+import ./settlement
+import ./shares { Share }
+import ./statement { Account, Entry, statement_for }
+
+type Row = List<Text>
+
+fn money(cents: Int) -> Text { decimal.text(cents, 2).with_commas() }
+
+fn line(text: Str) -> Text { printf.replace_control_chars(text) + "\n" }
+
+fn share(parts: Parts, total_parts: Parts) -> Share {
+  Share.of(parts, total_parts) else panic("an heir's parts are among the total")
+}
+
+// The items of a set, to go below its own row.
+fn contents_rows(contents: [Text], indent: Str) -> List<Row> {
+  contents.map(item => ["{indent}- {item}"])
+}
+
+fn outcome(estate: Estate, fate: Fate, first_choice: Fate, sale_price: Int) -> Row {
+  match fate {
+    :to_heir(heir) => [
+      estate.heirs[heir].name,
+      if fate == first_choice { "" } else { "reassigned" },
+    ]
+    :sold => {
+      reason = if fate == first_choice { "nobody wanted it" } else { "to meet the cash limits" }
+      ["sold", "for {money(sale_price)}, {reason}"]
+    }
+  }
+}
+
+fn belongings_table(division: Division) -> Text {
+  estate = division.estate
+  var rows: List<Row> = [["Belongings", "Go to"]]
+  for bequest in estate.bequests {
+    rows.push(["  {bequest.item}", estate.heirs[bequest.heir].name, "bequest"])
+  }
+
+  first = knaster.first_choices(estate)
+  for at, lot in estate.lots {
+    name: Row = ["  {lot.name}"]
+    rows.push(name + outcome(estate, division.fates[at], first[at], lot.sale_price))
+    rows.append(contents_rows(lot.contents, "    "))
+  }
+
+  unicode.format_table(rows, [])
+}
+
+fn cash_table(division: Division) -> Text {
+  estate = division.estate
+  var rows: List<Row> = [["Cash", "Share", "Paid in", "Paid out"]]
+  for at, heir in estate.heirs {
+    cash = division.cash[at]
+    rows.push([
+      "  {heir.name}",
+      "{share(heir.parts, estate.total_parts())}",
+      if cash < 0 { money(-cash) } else { "" },
+      if cash < 0 { "" } else { money(cash) },
+    ])
+  }
+
+  var proceeds = 0
+  for at, lot in estate.lots {
+    if division.fates[at] is :sold { proceeds += lot.sale_price }
+  }
+
+  paid_in = estate.cash + proceeds + division.cash.sum(cash => max(-cash, 0))
+  rows.push(["  The estate's cash", "", money(estate.cash)])
+  rows.push(["  Sale proceeds", "", money(proceeds)])
+  rows.push(["  Total", "", money(paid_in), money(division.cash.sum(cash => max(cash, 0)))])
+  unicode.format_table(rows, [:left, :right, :right, :right])
+}
+
+// What the executor may want to look into before she acts.
+fn cautions(division: Division) -> List<Text> {
+  var notes = List<Text>()
+  for bequest in division.estate.bequests {
+    set = bequest.taken_from else continue
+    notes.push("\"{bequest.item}\" is bequeathed, so it was taken out of the set \"{set}\".")
+  }
+
+  for at, lot in division.estate.lots {
+    if settlement.price(lot, division.fates[at]) < lot.sale_price {
+      notes.push("\"{lot.name}\" would sell for more than any heir valued it.")
+    }
+  }
+
+  if not division.is_best {
+    notes.push("There were too many plans to try them all. Another might give up less value.")
+  }
+
+  notes
+}
+
+// Who gets what and who pays what. It has nobody's valuations or limit.
+pub fn summary(division: Division) -> Text {
+  var sections: List<Text> = [belongings_table(division), cash_table(division)]
+  notes = cautions(division)
+  if not notes.is_empty() {
+    sections.push("Notes\n" + notes.map(note => line("  {note}")).join(""))
+  }
+
+  sections.join("\n")
+}
+
+// A heading and its entries, or nothing if there are none.
+fn entry_rows(heading: Str, entries: [Entry], remark: fn(Entry) -> Text) -> List<Row> {
+  if entries.is_empty() { return [] }
+  var rows: List<Row> = [[], [heading, "Your valuation"]]
+  for entry in entries {
+    rows.push(["  {entry.name}", money(entry.valuation), remark(entry)])
+    rows.append(contents_rows(entry.contents, "    "))
+  }
+
+  rows
+}
+
+fn account_rows(account: Account, own_share: Share) -> List<Row> {
+  surplus = if account.surplus >= 0 {
+    "Plus your part of the surplus"
+  } else {
+    "Less the shortfall from lots reassigned or sold"
+  }
+
+  [
+    [],
+    ["Your account, in your own valuations"],
+    ["  All the belongings, apart from bequests", money(account.lots_value)],
+    ["  The estate's cash", money(account.estate_cash)],
+    ["  Your share of those ({own_share})", money(account.fair_share)],
+    ["  {surplus}", money(account.surplus.abs())],
+    ["  Due to you", money(account.fair_share + account.surplus)],
+    ["  Less the belongings that you receive", money(account.value_received)],
+    ["  Balance", money(account.cash)],
+  ]
+}
+
+// All that this shows comes from the heir's Statement, apart from the heirs' names.
+pub fn statement_text(division: Division, heir: Size) -> Text {
+  names = division.estate.heirs.map(each => each.name)
+  own = statement_for(division, heir)
+
+  var rows = List<Row>()
+  if not own.bequests.is_empty() {
+    rows = [[], ["Left to you in the will"]]
+    for item in own.bequests { rows.push(["  {item}"]) }
+  }
+
+  received = own.entries.filter(entry => entry.fate == :to_heir(heir))
+  rows.append(entry_rows("You receive", received, _ => ""))
+  for other, name in names {
+    if other == heir { continue }
+    theirs = own.entries.filter(entry => entry.fate == :to_heir(other))
+    rows.append(entry_rows("{name} receives", theirs, _ => ""))
+  }
+
+  sold = own.entries.filter(entry => entry.fate is :sold)
+  rows.append(entry_rows("Sold", sold, entry => "for {money(entry.sale_price)}"))
+  rows.append(account_rows(own.account, share(own.parts, own.total_parts)))
+
+  cash = own.account.cash
+  balance = if cash < 0 {
+    "You pay {money(-cash)}. Your limit is {money(own.cash_limit)}."
+  } else {
+    "You receive {money(cash)} in cash."
+  }
+
+  line("Statement for {names[heir]}")
+    + unicode.format_table(rows, [:left, :right])
+    + "\n{balance}\n"
+}

@@ -1,0 +1,98 @@
+import ./division { divide }
+import ./estate { Bequest }
+import ./inventory
+import ./samples { estate_of, heir, lot }
+
+const family: [u8] = embed "../examples/family.json"
+
+test "the executor's summary" {
+  expect summary(divide(inventory.read_estate(family))) == """
+    Belongings        Go to
+      Wedding ring    Cleo   bequest
+      Cabin           Ann
+      Piano           Ben    reassigned
+      Dining set      Cleo
+        - Table
+        - Six chairs
+      Sailboat        sold   for 9,000.00, to meet the cash limits
+      Quilt           Cleo
+
+    Cash                 Share    Paid in   Paid out
+      Ann                  1/2  23,675.00
+      Ben                  1/4             26,425.00
+      Cleo                 1/4             24,250.00
+      The estate's cash         18,000.00
+      Sale proceeds              9,000.00
+      Total                     50,675.00  50,675.00
+
+    """
+}
+
+test "an heir's statement" {
+  expect statement_text(divide(inventory.read_estate(family)), 2) == """
+    Statement for Cleo
+
+    Left to you in the will
+      Wedding ring
+
+    You receive                                Your valuation
+      Dining set                                     2,000.00
+        - Table
+        - Six chairs
+      Quilt                                            450.00
+
+    Ann receives                               Your valuation
+      Cabin                                         60,000.00
+
+    Ben receives                               Your valuation
+      Piano                                          3,000.00
+
+    Sold                                       Your valuation
+      Sailboat                                           0.00  for 9,000.00
+
+    Your account, in your own valuations
+      All the belongings, apart from bequests       65,450.00
+      The estate's cash                             18,000.00
+      Your share of those (1/4)                     20,862.50
+      Plus your part of the surplus                  5,837.50
+      Due to you                                    26,700.00
+      Less the belongings that you receive           2,450.00
+      Balance                                       24,250.00
+
+    You receive 24,250.00 in cash.
+
+    """
+}
+
+test "a statement says what to pay, and doesn't hide a shortfall" {
+  paying = statement_text(divide(inventory.read_estate(family)), 0)
+  expect paying.ends_with("-23,675.00\n\nYou pay 23,675.00. Your limit is 25,000.00.\n")
+
+  short = statement_text(divide(estate_of([heir(1, 0), heir(1, 0)], [lot([1000, 200], 600)])), 0)
+  expect short.contains("Less the shortfall from lots reassigned or sold            2.00\n")
+}
+
+test "the summary points out what the executor should look into" {
+  plain = estate_of([heir(1), heir(1)], [lot([100, 90], 101), lot([0, 0], 5), lot([7, 0], 7)])
+  bequests: List<Bequest> = [Bequest { item: "Stool", heir: 0, taken_from: "Piano set" }]
+  text = summary(divide(Estate { ..plain, bequests }))
+  expect text.contains("sold   for 0.05, nobody wanted it\n")
+  expect text.ends_with("""
+
+    Notes
+      "Stool" is bequeathed, so it was taken out of the set "Piano set".
+      "lot" would sell for more than any heir valued it.
+
+    """)
+}
+
+test "a name can't forge a line" {
+  forged = "x\nYou pay 0.00\u{1b}"
+  var estate = estate_of([heir(1), heir(1)], [lot([1, 2], 3)])
+  for edit each in estate.heirs { each.name = forged }
+  estate.lots[0].name = forged
+  estate.bequests.push(Bequest { item: forged, heir: 0, taken_from: forged })
+  division = divide(estate)
+  text = summary(division) + statement_text(division, 0)
+  expect not text.contains("\nYou pay 0.00") and not text.contains("\u{1b}")
+}
