@@ -1,0 +1,90 @@
+#!/usr/bin/env python3
+"""Divides large estates with the built program, and checks the rules against what it prints."""
+import json
+import os
+import random
+import re
+import subprocess
+import time
+
+
+def inventory(item_count, heir_count, dollars):
+    rng = random.Random(item_count)
+    names = [f"heir{at}" for at in range(heir_count)]
+    items = [{"name": f"item{at}", "sale_price": rng.randrange(dollars)} for at in range(item_count)]
+    for at in range(0, item_count - 3, 10):
+        items[at]["set"] = items[at + 2]["set"] = f"set{at}"
+        items[at + 3]["left_to"] = rng.choice(names)
+
+    parts = [rng.randint(1, 4) for _ in names]
+    heirs = [
+        {
+            "name": name,
+            "share": f"{part}/{sum(parts)}",
+            "cash_limit": rng.randrange(dollars // 10),
+            "valuations": {item["name"]: rng.randint(0, 2 * item["sale_price"]) for item in items},
+        }
+        for name, part in zip(names, parts)
+    ]
+    return {"cash": dollars // 10, "items": items, "heirs": heirs}
+
+
+def run(*arguments):
+    return subprocess.check_output([os.environ["PROGRAM"], *arguments], text=True)
+
+
+def cents(text):
+    return int(re.sub("[,.]", "", text))
+
+
+def printed_fates(summary):
+    """Returns each item with the heir who gets it, or with "sold"."""
+    fates = []
+    for line in summary.split("\n\n")[0].splitlines()[1:]:
+        first, second = line.split()[:2]
+        if first.startswith("set"):
+            set_fate = second
+        else:
+            fates.append((second, set_fate) if first == "-" else (first, second))
+    return fates
+
+
+def printed_cash(statement):
+    verb, amount = re.search(r"^You (pay|receive) ([\d,]+\.\d\d)", statement, re.M).groups()
+    return -cents(amount) if verb == "pay" else cents(amount)
+
+
+def check(item_count, heir_count, dollars, is_searched_in_full):
+    estate = inventory(item_count, heir_count, dollars)
+    with open("estate.json", "w") as file:
+        json.dump(estate, file)
+
+    start = time.monotonic()
+    summary = run("divide", "estate.json")
+    print(f"{item_count} items, {heir_count} heirs: {time.monotonic() - start:.1f} s")
+
+    assert ("too many plans" not in summary) == is_searched_in_full
+
+    listed = printed_fates(summary)
+    assert sorted(name for name, _ in listed) == sorted(item["name"] for item in estate["items"])
+    fates, set_fates, available = dict(listed), {}, estate["cash"]
+    for item in estate["items"]:
+        fate = fates[item["name"]]
+        if "left_to" in item:
+            assert fate == item["left_to"], item
+        if "set" in item:
+            assert fate == set_fates.setdefault(item["set"], fate), item
+        if fate == "sold":
+            available += item["sale_price"]
+
+    # Each statement comes from a separate run, so this also shows that the runs agree.
+    cash = [printed_cash(run("statement", "estate.json", heir["name"])) for heir in estate["heirs"]]
+    assert sum(cash) == available * 100
+    for heir, amount in zip(estate["heirs"], cash):
+        assert -amount <= heir["cash_limit"] * 100, heir["name"]
+
+
+if __name__ == "__main__":
+    check(item_count=42, heir_count=5, dollars=2000, is_searched_in_full=True)
+    check(item_count=42, heir_count=5, dollars=10**13, is_searched_in_full=True)
+    check(item_count=5000, heir_count=4, dollars=2000, is_searched_in_full=False)
