@@ -8,7 +8,7 @@ import ./estate { Estate, Fate, Parts }
 import ./knaster
 import ./settlement
 import ./shares { Share }
-import ./statement { Account, Entry, statement_for }
+import ./statement { Account, Entry, Statement, statement_for }
 
 type Row = List<Text>
 
@@ -144,6 +144,33 @@ fn account_rows(account: Account, own_share: Share) -> List<Row> {
   ]
 }
 
+// Every lot, under the heir who gets it, and then those that are sold.
+fn lot_rows(own: Statement, names: [Text]) -> List<Row> {
+  received = own.entries.filter(entry => entry.fate == :to_heir(own.heir))
+  var rows = entry_rows("You receive", received, _ => "")
+  for other, name in names {
+    if other == own.heir { continue }
+    theirs = own.entries.filter(entry => entry.fate == :to_heir(other))
+    rows.append(entry_rows("{name} receives", theirs, _ => ""))
+  }
+
+  sold = own.entries.filter(entry => entry.fate is :sold)
+  rows + entry_rows("Sold", sold, entry => "for {money(entry.sale_price)}")
+}
+
+fn closing_line(own: Statement) -> Text {
+  cash = own.account.cash
+  if cash < 0 {
+    return "You pay {money(-cash)}. Your limit is {money(own.cash_limit)}."
+  }
+
+  if own.parts == 0 {
+    return "You have no share in the rest of the estate, and nothing to pay."
+  }
+
+  "You receive {money(cash)} in cash."
+}
+
 // All that this shows comes from the heir's Statement, apart from the heirs' names.
 pub fn statement_text(division: Division, heir: Size) -> Text {
   names = division.estate.heirs.map(each => each.name)
@@ -155,26 +182,12 @@ pub fn statement_text(division: Division, heir: Size) -> Text {
     for item in own.bequests { rows.push(["  {item}"]) }
   }
 
-  received = own.entries.filter(entry => entry.fate == :to_heir(heir))
-  rows.append(entry_rows("You receive", received, _ => ""))
-  for other, name in names {
-    if other == heir { continue }
-    theirs = own.entries.filter(entry => entry.fate == :to_heir(other))
-    rows.append(entry_rows("{name} receives", theirs, _ => ""))
+  // Someone who only has a bequest valued nothing, and has no account.
+  if own.parts > 0 {
+    rows.append(lot_rows(own, names))
+    rows.append(account_rows(own.account, share(own.parts, own.total_parts)))
   }
 
-  sold = own.entries.filter(entry => entry.fate is :sold)
-  rows.append(entry_rows("Sold", sold, entry => "for {money(entry.sale_price)}"))
-  rows.append(account_rows(own.account, share(own.parts, own.total_parts)))
-
-  cash = own.account.cash
-  balance = if cash < 0 {
-    "You pay {money(-cash)}. Your limit is {money(own.cash_limit)}."
-  } else {
-    "You receive {money(cash)} in cash."
-  }
-
-  line("Statement for {names[heir]}")
-    + unicode.format_table(rows, [:left, :right])
-    + "\n{balance}\n"
+  table = unicode.format_table(rows, [:left, :right])
+  line("Statement for {names[heir]}") + table + "\n" + line(closing_line(own))
 }

@@ -96,3 +96,17 @@ test "a name can't forge a line" {
   text = summary(division) + statement_text(division, 0)
   expect not text.contains("\nYou pay 0.00") and not text.contains("\u{1b}")
 }
+
+test "someone with no share is told only of their bequests" {
+  plain = estate_of([heir(1), heir(0)], [lot([100, 0])], cash: 500)
+  division = divide(Estate { ..plain, bequests: [Bequest { item: "Clock", heir: 1 }] })
+  expect statement_text(division, 1) == """
+    Statement for heir
+
+    Left to you in the will
+      Clock
+
+    You have no share in the rest of the estate, and nothing to pay.
+
+    """
+}
