@@ -31,10 +31,11 @@ fn is_affordable(heirs: [Heir], cash: [Int]) -> Bool {
 }
 
 pub fn divide(estate: Estate) -> Division {
-  claim result.estate == estate
+  claim result.estate == estate and result.cash == settle(estate, result.fates)
 
   // Lots go to their highest valuers, unless that would take someone over their limit.
-  claim if is_affordable(estate.heirs, settle(estate, knaster.first_choices(estate))) {
+  spec first_cash = settle(estate, knaster.first_choices(estate))
+  claim if (every at, heir in estate.heirs { -first_cash[at] <= heir.cash_limit }) {
     every at, lot in estate.lots { is_first_choice(estate.heirs, lot, result.fates[at]) }
   }
 
