@@ -16,3 +16,16 @@ A *lot* is an item, or a set that must stay together.
 5. If everyone can afford it, each lot goes to whoever values it most, and I get at least my share of the estate as I valued it.
 6. I never pay more than what I receive is worth to me, so if I receive nothing, I pay nothing.
 7. My statement shows nobody else's valuations or limit.
+
+## Other rules
+- A tie for the highest valuation goes to the larger share, and then to the heir who is listed first.
+- Among plans that give up the same value, the one with fewer sales wins, and then the one with fewer reassignments. A sale above the highest valuation counts as no loss, and not as a gain.
+- A lot isn't reassigned to an heir who values it below its sale price, unless they tied with its winner.
+- A lot that an heir won may be sold only if that heir is short of cash: at first, or once all that the other short heirs won has been sold.
+- An heir who could pay for what they won may still have some of it reassigned, so that they can afford a lot that someone else gave up.
+- Payments are worked out exactly, and each is rounded up or down to a cent, with the odd cents falling to heirs listed later. Once lots have to be moved, a plan that's over a limit by a fraction of a cent counts as over it.
+- An heir whose share is 0 gets only their bequests. Any valuations of theirs are unused, and their statement has no account.
+- A valuation or a sale price for a bequeathed item is allowed, and unused.
+- Names are the same if they differ only in case or in the spaces around them. Two heirs, or two items, can't have the same name.
+- An inventory is refused if it has an unknown field, a negative amount, a fraction of a cent or a set of one item. So debts have to be paid before the cash is entered.
+- The arithmetic sets two limits. The cash and each lot's highest figure can add up to 1,000,000,000,000,000, and the shares' common denominator can be up to 1,000,000,000.
