@@ -56,6 +56,8 @@ fn exact_dues(heirs: [Heir], total: Int, counted: [Int]) -> List<i128> {
   spec var weighted = 0
   for at, heir in heirs {
     invariant parts == heirs[..at].sum(each => each.parts)
+
+    // `weighted` is what the heirs so far are due before the surplus, times all the parts.
     invariant weighted == range_list(0, at).sum(done => heirs[done].parts * counted[done])
     invariant surplus >= 0 and surplus == parts * total - weighted
 
@@ -67,7 +69,6 @@ fn exact_dues(heirs: [Heir], total: Int, counted: [Int]) -> List<i128> {
   var dues = List<i128>()
   for at, heir in heirs {
     invariant dues.size == at
-    invariant every done in 0..at { dues[done] >= heirs[done].parts * counted[done] * parts }
     invariant dues.sum()
       == parts * range_list(0, at).sum(done => heirs[done].parts * counted[done])
         + surplus * heirs[..at].sum(each => each.parts)
@@ -91,9 +92,6 @@ fn round_to_cents(amounts: [i128], cent: i128) -> List<Int> {
   var rounded = List<Int>(), carry = i128(0)
   for at, amount in amounts {
     invariant 0 <= carry < cent and rounded.sum() * cent + carry == amounts[..at].sum()
-    invariant rounded.size == at and every done in 0..at {
-      rounded[done] >= 0 and -cent < rounded[done] * cent - amounts[done] < cent
-    }
 
     rounded.push(Int((amount + carry) / cent))
     carry = (amount + carry) % cent

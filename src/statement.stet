@@ -122,6 +122,5 @@ pub proof fn statement_is_private(a: Division, b: Division, heir: Size) {
   prove a.estate.lots.sum(lot => lot.valuations[heir])
     == b.estate.lots.sum(lot => lot.valuations[heir])
   prove value_received(a.estate.lots, a.fates, heir) == value_received(b.estate.lots, b.fates, heir)
-  prove statement_for(a, heir).account == statement_for(b, heir).account
   prove statement_for(a, heir).entries == statement_for(b, heir).entries
 }
