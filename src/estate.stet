@@ -34,7 +34,9 @@ pub data Estate { cash: Cents, heirs: List<Heir>, lots: List<Lot>, bequests: Lis
   where 1 <= heirs.sum(heir => heir.parts) <= max_parts,
     every lot in lots { lot.valuations.size == heirs.size },
     every bequest in bequests { bequest.heir < heirs.size },
-    cash + lots.sum(lot => lot.highest_figure()) <= max_cents
+    cash + lots.sum(lot => lot.highest_figure()) <= max_cents,
+    first_repeat(heirs.map(heir => heir.name)) is none,
+    first_repeat(item_names(lots, bequests)) is none
 
 // What becomes of a lot.
 pub type Fate = to_heir(Size) | sold
@@ -53,4 +55,61 @@ pub fn Estate.is_plan(self, fates: [Fate]) -> Bool {
 pub fn find_heir(heirs: [Heir], name: Str) -> Size? {
   key = unicode.name_key(name)
   heirs.find_where(heir => unicode.name_key(heir.name) == key)
+}
+
+// Returns the position of the first name that's the same as an earlier one.
+pub fn first_repeat(names: [Text]) -> Size? {
+  claim if result is some(at) { at < names.size }
+  claim (result is none) == every at, name in names {
+    every earlier in 0..at { unicode.name_key(names[earlier]) != unicode.name_key(name) }
+  }
+
+  var keys = Set<Text>()
+  for at, name in names {
+    if not keys.add(unicode.name_key(name)) { return at }
+  }
+
+  none
+}
+
+// The names of the items in a lot.
+pub spec fn Lot.items(self) -> List<Text> {
+  if @contents.is_empty() { [@name] } else { @contents }
+}
+
+// The name of every item, whether it's in a lot or bequeathed.
+pub fn item_names(lots: [Lot], bequests: [Bequest]) -> List<Text> {
+  claim result == lots.flat_map(lot => lot.items()) + bequests.map(bequest => bequest.item)
+
+  lots.flat_map(lot => if lot.contents.is_empty() { [lot.name] } else { lot.contents })
+    + bequests.map(bequest => bequest.item)
+}
+
+// How many times an estate lists an item, in its lots and its bequests together.
+pub spec fn Estate.times_listed(self, item: Text) -> Int {
+  @lots.sum(lot => lot.items().count_of(item)) + @bequests.count(bequest => bequest.item == item)
+}
+
+// No item can be promised to two heirs, or be both given and sold.
+pub proof fn nothing_is_listed_twice(estate: Estate, item: Text) {
+  claim estate.times_listed(item) <= 1
+
+  names = item_names(estate.lots, estate.bequests)
+  prove first_repeat(names) is none
+  prove names.all_distinct(name => name)
+  distinct_names_count_once(names, item)
+  count_in_lots(estate.lots, item)
+  prove estate.bequests.map(bequest => bequest.item).count_of(item)
+    == estate.bequests.count(bequest => bequest.item == item)
+  prove names.count_of(item) == estate.times_listed(item)
+}
+
+proof fn distinct_names_count_once(names: [Text], item: Text) {
+  require names.all_distinct(name => name)
+  claim names.count_of(item) <= 1
+}
+
+proof fn count_in_lots(lots: [Lot], item: Text) {
+  claim lots.flat_map(lot => lot.items()).count_of(item)
+    == lots.sum(lot => lot.items().count_of(item))
 }

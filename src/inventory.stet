@@ -1,7 +1,7 @@
 // What the executor enters, and the checks that turn it into an Estate.
 import json { Json }
 import unicode
-import ./estate { Bequest, Cents, Estate, Heir, Lot, find_heir, max_cents, max_parts }
+import ./estate { Bequest, Cents, Estate, Heir, Lot, find_heir, first_repeat, max_cents, max_parts }
 import ./shares { Share }
 
 pub type Money = Decimal(2)
@@ -61,18 +61,9 @@ pub Problem is Shown {
   }
 }
 
-// Returns the names in the form that they are compared in, and fails if one is repeated.
-fn distinct_keys(names: [Text], repeated: fn(Str) -> Problem) -> Set<Text> {
-  var keys = Set<Text>()
-  for name in names {
-    if not keys.add(unicode.name_key(name)) { fail repeated(name) }
-  }
-
-  keys
-}
-
 fn read_heirs(entries: [HeirEntry]) -> List<Heir> {
-  _ = distinct_keys(entries.map(entry => Text(entry.name)), name => :repeated_heir(name))
+  names = entries.map(entry => Text(entry.name))
+  if first_repeat(names) is some(at) { fail Problem.repeated_heir(names[at]) }
   parts = shares.to_parts(entries.map(entry => entry.share)) catch e {
     match e {
       :not_whole(sum, out_of) => fail Problem.shares_not_whole(sum, out_of)
@@ -157,11 +148,13 @@ fn read_lots(items: [Item], valuations: [List<Cents>]) -> List<Lot> {
 // Takes out the bequests first, and makes lots of what's left. Fails with a Problem.
 pub fn Inventory.to_estate(self) -> Estate {
   heirs = read_heirs(@heirs)
-  item_keys = distinct_keys(@items.map(item => Text(item.name)), name => :repeated_item(name))
+  names = @items.map(item => Text(item.name))
+  if first_repeat(names) is some(at) { fail Problem.repeated_item(names[at]) }
   check_sets(@items)
 
   bequests = read_bequests(@items, heirs)
   divided = @items.filter(item => item.left_to is none)
+  item_keys = Set.of(names.map(name => unicode.name_key(name)))
   lots = read_lots(divided, @heirs.map(entry => read_valuations(entry, item_keys, divided)))
 
   cash: Cents = @cash.units

@@ -81,7 +81,7 @@ test "the summary points out what the executor should look into" {
 
     Notes
       "Stool" is bequeathed, so it was taken out of the set "Piano set".
-      "lot" would sell for more than any heir valued it.
+      "lot0" would sell for more than any heir valued it.
 
     """)
 }
@@ -89,9 +89,9 @@ test "the summary points out what the executor should look into" {
 test "a name can't forge a line" {
   forged = "x\nYou pay 0.00\u{1b}"
   var estate = estate_of([heir(1), heir(1)], [lot([1, 2], 3)])
-  for edit each in estate.heirs { each.name = forged }
+  for at in 0..2 { estate.heirs[at].name = "{forged}{at}" }
   estate.lots[0].name = forged
-  estate.bequests.push(Bequest { item: forged, heir: 0, taken_from: forged })
+  estate.bequests.push(Bequest { item: "{forged} too", heir: 0, taken_from: forged })
   division = divide(estate)
   text = summary(division) + statement_text(division, 0)
   expect not text.contains("\nYou pay 0.00") and not text.contains("\u{1b}")
@@ -101,7 +101,7 @@ test "someone with no share is told only of their bequests" {
   plain = estate_of([heir(1), heir(0)], [lot([100, 0])], cash: 500)
   division = divide(Estate { ..plain, bequests: [Bequest { item: "Clock", heir: 1 }] })
   expect statement_text(division, 1) == """
-    Statement for heir
+    Statement for heir1
 
     Left to you in the will
       Clock

@@ -10,8 +10,13 @@ pub fn lot(valuations: [Cents], sale_price: Cents = 0) -> Lot {
   Lot { name: "lot", sale_price, valuations: copy valuations }
 }
 
+// Numbers the heirs and the lots, since no two can have the same name.
 pub fn estate_of(heirs: [Heir], lots: [Lot], cash: Cents = 0) -> Estate {
-  Estate { cash, heirs: copy heirs, lots: copy lots }
+  Estate {
+    cash,
+    heirs: List.filled_by(heirs.size, at => Heir { ..heirs[at], name: "heir{at}" }),
+    lots: List.filled_by(lots.size, at => Lot { ..lots[at], name: "lot{at}" }),
+  }
 }
 
 // Generated estates have few, small figures, so that ties and tight limits are common.

@@ -1,0 +1,42 @@
+import sim
+import tasks
+
+fn heir_named(name: Str) -> Heir { Heir { name, parts: 1, cash_limit: 0 } }
+
+fn single(name: Str) -> Lot { Lot { name, sale_price: 0, valuations: [2, 1] } }
+
+fn set(name: Str, contents: [Text]) -> Lot { Lot { ..single(name), contents: copy contents } }
+
+fn estate_with(lots: [Lot], left_to_ben: [Text], first_heir: Str = "Ann") -> Estate {
+  Estate {
+    cash: 0,
+    heirs: [heir_named(first_heir), heir_named("Ben")],
+    lots: copy lots,
+    bequests: left_to_ben.map(item => Bequest { item, heir: 1 }),
+  }
+}
+
+fn is_refused(lots: [Lot], left_to_ben: [Text], first_heir: Str = "Ann") -> Bool {
+  sim.allow_panics(1)
+  _ = tasks.isolated(() => estate_with(lots, left_to_ben, first_heir)) catch _ { return true }
+  false
+}
+
+test "an item can't be both in a lot and bequeathed" {
+  expect is_refused([single("Piano")], [each("Piano", " piano")])
+  expect is_refused([set("Music room", ["Stool", "Piano"])], ["Piano"])
+}
+
+test "an item can't be in two lots, twice in one, or bequeathed twice" {
+  expect is_refused([single("Piano"), single("Clock"), single("PIANO")], [])
+  expect is_refused([single("Piano"), set("Music room", ["Stool", "Piano"])], [])
+  expect is_refused([set("Music room", ["Piano", "Piano"])], [])
+  expect is_refused([], ["Piano", "Piano"])
+}
+
+test "a set's own name isn't an item" {
+  estate = estate_with([set("Piano", ["Stool", "Metronome"]), single("Clock")], ["Piano"])
+  expect item_names(estate.lots, estate.bequests) == ["Stool", "Metronome", "Clock", "Piano"]
+}
+
+test "two heirs can't have the same name" { expect is_refused([], [], first_heir: "ben ") }
