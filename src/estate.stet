@@ -52,7 +52,14 @@ pub fn Estate.is_plan(self, fates: [Fate]) -> Bool {
 }
 
 // Names are the same if they differ only in case, or in the spaces around them.
+pub spec fn is_same_name(a: Str, b: Str) -> Bool { unicode.name_key(a) == unicode.name_key(b) }
+
 pub fn find_heir(heirs: [Heir], name: Str) -> Size? {
+  claim if result is some(at) { at < heirs.size and is_same_name(heirs[at].name, name) }
+  claim if result is none {
+    every heir in heirs { not is_same_name(heir.name, name) }
+  }
+
   key = unicode.name_key(name)
   heirs.find_where(heir => unicode.name_key(heir.name) == key)
 }

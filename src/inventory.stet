@@ -1,7 +1,11 @@
 // What the executor enters, and the checks that turn it into an Estate.
+part proofs/inventory
+
 import json { Json }
 import unicode
-import ./estate { Bequest, Cents, Estate, Heir, Lot, find_heir, first_repeat, max_cents, max_parts }
+import ./estate {
+  Bequest, Cents, Estate, Heir, Lot, find_heir, first_repeat, is_same_name, max_cents, max_parts,
+}
 import ./shares { Share }
 
 pub type Money = Decimal(2)
@@ -76,9 +80,8 @@ fn read_heirs(entries: [HeirEntry]) -> List<Heir> {
   })
 }
 
-// Returns the heir's valuation of each of the items that are to be divided. One that's missing
-// isn't taken as 0, since an heir who forgot the cabin would lose most of their share of it.
-fn read_valuations(entry: HeirEntry, item_keys: Set<Text>, divided: [Item]) -> List<Cents> {
+// Returns the heir's valuations, by the key of each item's name.
+fn read_valuations(entry: HeirEntry, item_keys: Set<Text>) -> Map<Text, Cents> {
   var by_key = Map<Text, Cents>()
   for item, amount in entry.valuations {
     key = unicode.name_key(item)
@@ -87,16 +90,47 @@ fn read_valuations(entry: HeirEntry, item_keys: Set<Text>, divided: [Item]) -> L
     by_key[key] = amount.units
   }
 
+  by_key
+}
+
+// A valuation that's missing isn't taken as 0, since an heir who forgot the cabin would lose most
+// of their share of it.
+fn valuation(entry: HeirEntry, by_key: Map<Text, Cents>, item: Item) -> Cents {
   // An heir with no share takes no part in the division.
-  if entry.share.numerator == 0 { return divided.map(_ => Cents(0)) }
-  divided.map(item => {
-    by_key.get(unicode.name_key(item.name)) else fail Problem.no_valuation(entry.name, item.name)
-  })
+  if entry.share.numerator == 0 { return 0 }
+  by_key.get(unicode.name_key(item.name)) else fail Problem.no_valuation(entry.name, item.name)
+}
+
+// Whether an item that the will leaves to someone is among these bequests, and goes to that heir.
+spec fn is_honored(item: Item, bequests: [Bequest], heirs: [Heir]) -> Bool {
+  legatee = item.left_to else return true
+  any bequest in bequests {
+    bequest.item == item.name
+      and bequest.heir < heirs.size
+      and is_same_name(heirs[bequest.heir].name, legatee)
+  }
 }
 
 fn read_bequests(items: [Item], heirs: [Heir]) -> List<Bequest> {
+  claim if succeeds {
+    every item in items { is_honored(item, result, heirs) }
+  }
+
+  claim if succeeds {
+    every name: Text {
+      result.count(bequest => bequest.item == name)
+        == items.count(item => item.left_to is not none and item.name == name)
+    }
+  }
+
   var bequests = List<Bequest>()
-  for item in items {
+  for at, item in items {
+    invariant every done in items[..at] { is_honored(done, bequests, heirs) }
+    invariant every name: Text {
+      bequests.count(bequest => bequest.item == name)
+        == items[..at].count(done => done.left_to is not none and done.name == name)
+    }
+
     legatee = item.left_to else continue
     heir = find_heir(heirs, legatee) else fail Problem.unknown_legatee(item.name, legatee)
     bequests.push(Bequest { item: item.name, heir, taken_from: item.set.map(set => Text(set)) })
@@ -125,21 +159,87 @@ fn total(amounts: [Cents]) -> Cents {
   sum
 }
 
-// `valuations` has a row for each heir, and a column for each of the items.
-fn read_lots(items: [Item], valuations: [List<Cents>]) -> List<Lot> {
-  prices = items.map(item => {
-    Cents((item.sale_price else fail Problem.no_sale_price(item.name)).units)
-  })
+fn sale_price(item: Item) -> Cents {
+  (item.sale_price else fail Problem.no_sale_price(item.name)).units
+}
 
-  var lots = List<Lot>()
-  for _, members in List.filled_by(items.size, at => at).group_by(at => lot_key(items[at])) {
-    first = items[members[0]]
-    lots.push(Lot {
-      name: first.set else first.name,
-      contents: if first.set is none { [] } else { members.map(at => Text(items[at].name)) },
-      sale_price: total(members.map(at => prices[at])),
-      valuations: valuations.map(row => total(members.map(at => row[at]))),
-    })
+// Whether two items are in the same set, or are one and the same.
+spec fn go_together(a: Item, b: Item) -> Bool {
+  if a.set is some(set) {
+    b.set is some(other) and is_same_name(set, other)
+  } else {
+    b.set is none and b.name == a.name
+  }
+}
+
+spec fn is_lot_of(lot: Lot, members: [Item]) -> Bool {
+  lot.items() == members.map(item => Text(item.name))
+}
+
+fn read_lot(members: [Item], entries: [HeirEntry], valuations: [Map<Text, Cents>]) -> Lot {
+  proved require members.size > 0, members[0].set is not none or members.size == 1
+  claim if succeeds { is_lot_of(result, members) }
+
+  first = members[0]
+  Lot {
+    name: first.set else first.name,
+    contents: if first.set is none { [] } else { members.map(item => Text(item.name)) },
+    sale_price: total(members.map(item => sale_price(item))),
+    valuations: List.filled_by(entries.size, heir => {
+      total(members.map(item => valuation(entries[heir], valuations[heir], item)))
+    }),
+  }
+}
+
+fn read_lots(items: [Item], entries: [HeirEntry], valuations: [Map<Text, Cents>]) -> List<Lot> {
+  proved require items.all_distinct(item => item.name)
+  claim if succeeds {
+    every item in items {
+      any lot in result {
+        is_lot_of(lot, items.filter(other => go_together(item, other)))
+      }
+    }
+  }
+
+  claim if succeeds {
+    every name: Text {
+      result.sum(lot => lot.items().count_of(name)) == items.count(item => item.name == name)
+    }
+  }
+
+  groups = items.group_by(item => lot_key(item))
+  prove every item in items { lot_key(item) returns _ }
+  prove every a in items {
+    every b in items { go_together(a, b) == (lot_key(a) == lot_key(b)) }
+  }
+
+  prove every key, members in groups { members == items.filter(item => lot_key(item) == key) }
+  prove every key, members in groups { members[0].set is not none or members.size == 1 } by {
+    single_is_alone(items, key)
+  }
+
+  member_lists = groups.values()
+  prove every members in member_lists {
+    members.size > 0 and (members[0].set is not none or members.size == 1)
+  }
+
+  lots = member_lists.map(members => read_lot(members, entries, valuations))
+  prove every at, members in member_lists { is_lot_of(lots[at], members) }
+  prove every item in items {
+    member_lists.has(items.filter(other => go_together(item, other)))
+  } by {
+    filter_same(items, other => go_together(item, other), other => lot_key(other) == lot_key(item))
+    prove groups.has(lot_key(item))
+    prove groups.get(lot_key(item)) == items.filter(other => go_together(item, other))
+  }
+
+  prove every name: Text {
+    lots.sum(lot => lot.items().count_of(name)) == items.count(item => item.name == name)
+  } by {
+    sum_by_groups(items, item => lot_key(item), groups, item => Int(item.name == name))
+    lots_list_their_members(lots, member_lists, name)
+    prove member_lists.sum(members => members.sum(item => Int(item.name == name)))
+      == items.sum(item => Int(item.name == name))
   }
 
   lots
@@ -147,15 +247,45 @@ fn read_lots(items: [Item], valuations: [List<Cents>]) -> List<Lot> {
 
 // Takes out the bequests first, and makes lots of what's left. Fails with a Problem.
 pub fn Inventory.to_estate(self) -> Estate {
+  // Every item is in exactly one bequest or one lot, and nothing else is.
+  claim if succeeds {
+    every name: Text {
+      result.times_listed(name) == Int(@items.any(item => item.name == name))
+    }
+  }
+
+  // A bequest goes to the heir that it names.
+  claim if succeeds {
+    every item in @items { is_honored(item, result.bequests, result.heirs) }
+  }
+
+  // Any other item makes one lot with the rest of its set, and with nothing else.
+  spec not_bequeathed = @items.filter(item => item.left_to is none)
+  claim if succeeds {
+    every item in not_bequeathed {
+      any lot in result.lots {
+        is_lot_of(lot, not_bequeathed.filter(other => go_together(item, other)))
+      }
+    }
+  }
+
   heirs = read_heirs(@heirs)
   names = @items.map(item => Text(item.name))
   if first_repeat(names) is some(at) { fail Problem.repeated_item(names[at]) }
   check_sets(@items)
 
   bequests = read_bequests(@items, heirs)
-  divided = @items.filter(item => item.left_to is none)
   item_keys = Set.of(names.map(name => unicode.name_key(name)))
-  lots = read_lots(divided, @heirs.map(entry => read_valuations(entry, item_keys, divided)))
+  valuations = @heirs.map(entry => read_valuations(entry, item_keys))
+  lots = read_lots(@items.filter(item => item.left_to is none), @heirs, valuations)
+
+  prove every name: Text {
+    @items.filter(item => item.left_to is none).count(item => item.name == name)
+        + @items.count(item => item.left_to is not none and item.name == name)
+      == Int(@items.any(item => item.name == name))
+  } by {
+    listed_once(@items, name)
+  }
 
   cash: Cents = @cash.units
   _ = total(lots.map(lot => lot.highest_figure()) + [cash])

@@ -1,0 +1,37 @@
+// Lemmas for the claims about reading an inventory.
+part of inventory
+
+proof fn listed_once(items: [Item], name: Text) {
+  require items.all_distinct(item => item.name)
+  claim items.filter(item => item.left_to is none).count(item => item.name == name)
+      + items.count(item => item.left_to is not none and item.name == name)
+    == Int(items.any(item => item.name == name))
+
+  if items.size > 0 { listed_once(items[..items.size - 1], name) }
+}
+
+proof fn single_is_alone(items: [Item], key: LotKey) {
+  require items.all_distinct(item => item.name), every item in items { lot_key(item) returns _ }
+
+  spec members = items.filter(item => lot_key(item) == key)
+  claim members.size <= 1 or members[0].set is not none
+
+  if key is :single(name) {
+    prove items.count(item => item.name == name) <= 1
+    prove items.count(item => lot_key(item) == key) <= items.count(item => item.name == name)
+  }
+}
+
+proof fn lots_list_their_members(lots: [Lot], member_lists: [List<Item>], name: Text) {
+  require lots.size == member_lists.size,
+    every at, members in member_lists { is_lot_of(lots[at], members) }
+  claim lots.sum(lot => lot.items().count_of(name))
+    == member_lists.sum(members => members.sum(item => Int(item.name == name)))
+
+  if lots.size > 0 {
+    last = lots.size - 1
+    lots_list_their_members(lots[..last], member_lists[..last], name)
+    prove member_lists[last].map(item => Text(item.name)).count_of(name)
+      == member_lists[last].sum(item => Int(item.name == name))
+  }
+}
