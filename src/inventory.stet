@@ -65,7 +65,19 @@ pub Problem is Shown {
   }
 }
 
+// Whether these are the heirs that were entered, each with their own limit and their exact share.
+spec fn are_heirs_of(heirs: [Heir], entries: [HeirEntry]) -> Bool {
+  heirs.size == entries.size and every at, entry in entries {
+    heirs[at].name == entry.name
+      and heirs[at].cash_limit == entry.cash_limit.units
+      and heirs[at].parts * entry.share.denominator
+        == entry.share.numerator * heirs.sum(heir => heir.parts)
+  }
+}
+
 fn read_heirs(entries: [HeirEntry]) -> List<Heir> {
+  claim if succeeds { are_heirs_of(result, entries) }
+
   names = entries.map(entry => Text(entry.name))
   if first_repeat(names) is some(at) { fail Problem.repeated_heir(names[at]) }
   parts = shares.to_parts(entries.map(entry => entry.share)) catch e {
@@ -75,13 +87,37 @@ fn read_heirs(entries: [HeirEntry]) -> List<Heir> {
     }
   }
 
-  List.filled_by(entries.size, at => {
+  heirs = List.filled_by(entries.size, at => {
     Heir { name: entries[at].name, parts: parts[at], cash_limit: entries[at].cash_limit.units }
   })
+
+  prove heirs.map(heir => heir.parts) == parts
+  prove heirs.sum(heir => heir.parts) == parts.sum()
+  heirs
+}
+
+// What an heir wrote for an item. An heir with no share takes no part in the division.
+spec fn HeirEntry.valuation_of(self, item: Item) -> Int {
+  if @share.numerator == 0 { return 0 }
+  written = @valuations.entry_list()
+  at = written.find_where(each => is_same_name(each.key, item.name)) else return 0
+  written[at].value.units
+}
+
+// Whether these are just the figures that the heir gave, by the key of each item's name.
+spec fn HeirEntry.gave(self, by_key: Map<Text, Cents>) -> Bool {
+  (every item, amount in @valuations {
+    by_key.get(unicode.name_key(item)) is some(cents) and cents == amount.units
+  })
+    and every key, _ in by_key {
+      any item, _ in @valuations { unicode.name_key(item) == key }
+    }
 }
 
 // Returns the heir's valuations, by the key of each item's name.
 fn read_valuations(entry: HeirEntry, item_keys: Set<Text>) -> Map<Text, Cents> {
+  claim if succeeds { entry.gave(result) }
+
   var by_key = Map<Text, Cents>()
   for item, amount in entry.valuations {
     key = unicode.name_key(item)
@@ -96,7 +132,9 @@ fn read_valuations(entry: HeirEntry, item_keys: Set<Text>) -> Map<Text, Cents> {
 // A valuation that's missing isn't taken as 0, since an heir who forgot the cabin would lose most
 // of their share of it.
 fn valuation(entry: HeirEntry, by_key: Map<Text, Cents>, item: Item) -> Cents {
-  // An heir with no share takes no part in the division.
+  proved require entry.gave(by_key)
+  claim if succeeds { result == entry.valuation_of(item) }
+
   if entry.share.numerator == 0 { return 0 }
   by_key.get(unicode.name_key(item.name)) else fail Problem.no_valuation(entry.name, item.name)
 }
@@ -154,6 +192,8 @@ fn check_sets(items: [Item]) {
 }
 
 fn total(amounts: [Cents]) -> Cents {
+  claim if succeeds { result == amounts.sum() }
+
   var sum: Cents = 0
   for amount in amounts { sum = Cents.of(sum + amount) else fail Problem.too_valuable }
   sum
@@ -172,13 +212,29 @@ spec fn go_together(a: Item, b: Item) -> Bool {
   }
 }
 
-spec fn is_lot_of(lot: Lot, members: [Item]) -> Bool {
+// Whether a lot has just these items, and their sale prices and each heir's valuations added up.
+spec fn is_lot_of(lot: Lot, members: [Item], entries: [HeirEntry]) -> Bool {
   lot.items() == members.map(item => Text(item.name))
+    and lot.sale_price
+      == members.sum(item => if item.sale_price is some(price) { price.units } else { 0 })
+    and lot.valuations.size == entries.size
+    and every heir, entry in entries {
+      lot.valuations[heir] == members.sum(item => entry.valuation_of(item))
+    }
+}
+
+fn lot_valuation(entry: HeirEntry, by_key: Map<Text, Cents>, members: [Item]) -> Cents {
+  proved require entry.gave(by_key)
+  claim if succeeds { result == members.sum(item => entry.valuation_of(item)) }
+
+  total(members.map(item => valuation(entry, by_key, item)))
 }
 
 fn read_lot(members: [Item], entries: [HeirEntry], valuations: [Map<Text, Cents>]) -> Lot {
   proved require members.size > 0, members[0].set is not none or members.size == 1
-  claim if succeeds { is_lot_of(result, members) }
+  proved require valuations.size == entries.size,
+    every heir, entry in entries { entry.gave(valuations[heir]) }
+  claim if succeeds { is_lot_of(result, members, entries) }
 
   first = members[0]
   Lot {
@@ -186,17 +242,19 @@ fn read_lot(members: [Item], entries: [HeirEntry], valuations: [Map<Text, Cents>
     contents: if first.set is none { [] } else { members.map(item => Text(item.name)) },
     sale_price: total(members.map(item => sale_price(item))),
     valuations: List.filled_by(entries.size, heir => {
-      total(members.map(item => valuation(entries[heir], valuations[heir], item)))
+      lot_valuation(entries[heir], valuations[heir], members)
     }),
   }
 }
 
 fn read_lots(items: [Item], entries: [HeirEntry], valuations: [Map<Text, Cents>]) -> List<Lot> {
   proved require items.all_distinct(item => item.name)
+  proved require valuations.size == entries.size,
+    every heir, entry in entries { entry.gave(valuations[heir]) }
   claim if succeeds {
     every item in items {
       any lot in result {
-        is_lot_of(lot, items.filter(other => go_together(item, other)))
+        is_lot_of(lot, items.filter(other => go_together(item, other)), entries)
       }
     }
   }
@@ -224,7 +282,7 @@ fn read_lots(items: [Item], entries: [HeirEntry], valuations: [Map<Text, Cents>]
   }
 
   lots = member_lists.map(members => read_lot(members, entries, valuations))
-  prove every at, members in member_lists { is_lot_of(lots[at], members) }
+  prove every at, members in member_lists { is_lot_of(lots[at], members, entries) }
   prove every item in items {
     member_lists.has(items.filter(other => go_together(item, other)))
   } by {
@@ -247,6 +305,11 @@ fn read_lots(items: [Item], entries: [HeirEntry], valuations: [Map<Text, Cents>]
 
 // Takes out the bequests first, and makes lots of what's left. Fails with a Problem.
 pub fn Inventory.to_estate(self) -> Estate {
+  // The cash, the shares and the limits are those that were entered.
+  claim if succeeds {
+    result.cash == @cash.units and are_heirs_of(result.heirs, @heirs)
+  }
+
   // Every item is in exactly one bequest or one lot, and nothing else is.
   claim if succeeds {
     every name: Text {
@@ -264,7 +327,7 @@ pub fn Inventory.to_estate(self) -> Estate {
   claim if succeeds {
     every item in not_bequeathed {
       any lot in result.lots {
-        is_lot_of(lot, not_bequeathed.filter(other => go_together(item, other)))
+        is_lot_of(lot, not_bequeathed.filter(other => go_together(item, other)), @heirs)
       }
     }
   }

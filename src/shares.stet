@@ -47,14 +47,48 @@ pub fn to_parts(shares: [Share]) -> List<Parts> {
     result.size == shares.size and 1 <= result.sum() <= max_parts
   }
 
+  // No share is rounded.
+  claim if succeeds {
+    every at, share in shares {
+      result[at] * share.denominator == share.numerator * result.sum()
+    }
+  }
+
   var whole: Parts = 1
-  for share in shares {
+  for at, share in shares {
+    invariant whole >= 1 and every done in shares[..at] { whole % done.denominator == 0 }
+
     multiple = whole.checked_mul(share.denominator / whole.gcd(share.denominator))
       else fail ShareError.too_fine
+    prove multiple % share.denominator == 0 by { least_multiple(whole, share.denominator) }
+    prove every done in shares[..at] { multiple % done.denominator == 0 } by {
+      multiple_of_multiple(
+        whole,
+        share.denominator / whole.gcd(share.denominator),
+        done.denominator,
+      )
+    }
+
     whole = Parts.of(multiple) else fail ShareError.too_fine
   }
 
   parts = shares.map(share => Parts(share.numerator * (whole / share.denominator)))
   if parts.sum() != whole { fail ShareError.not_whole(parts.sum(), whole) }
   parts
+}
+
+proof fn least_multiple(a: Int, b: Int) {
+  require a >= 1, b >= 1
+  claim a * (b / a.gcd(b)) % b == 0
+
+  common = a.gcd(b)
+  prove a == a / common * common and b == b / common * common
+  prove a * (b / common) == a / common * b
+}
+
+proof fn multiple_of_multiple(a: Int, factor: Int, divisor: Int) {
+  require a >= 0, factor >= 0, divisor >= 1, a % divisor == 0
+  claim a * factor % divisor == 0
+
+  prove a * factor == a / divisor * factor * divisor
 }

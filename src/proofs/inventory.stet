@@ -24,7 +24,7 @@ proof fn single_is_alone(items: [Item], key: LotKey) {
 
 proof fn lots_list_their_members(lots: [Lot], member_lists: [List<Item>], name: Text) {
   require lots.size == member_lists.size,
-    every at, members in member_lists { is_lot_of(lots[at], members) }
+    every at, members in member_lists { lots[at].items() == members.map(item => Text(item.name)) }
   claim lots.sum(lot => lot.items().count_of(name))
     == member_lists.sum(members => members.sum(item => Int(item.name == name)))
 
