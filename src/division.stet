@@ -26,6 +26,9 @@ pub type Division {
       > @estate.heirs[heir].parts * (@estate.cash + value_realized(@estate.lots, @fates, heir))
   }
 
+  // Each payment is within a cent of what Knaster's rule gives, which splits the surplus by shares.
+  claim settlement.follows_the_rule(@estate, @fates, @cash)
+
 fn is_affordable(heirs: [Heir], cash: [Int]) -> Bool {
   every at, heir in heirs { cash[at] >= -heir.cash_limit }
 }
@@ -59,4 +62,29 @@ pub proof fn first_choices_realize_every_valuation(estate: Estate, fates: [Fate]
   require every at, lot in estate.lots { is_first_choice(estate.heirs, lot, fates[at]) }
   claim value_realized(estate.lots, fates, heir)
     >= range_list(0, estate.lots.size).sum(at => estate.lots[at].valuations[heir])
+}
+
+// What an heir gets beyond their share of what's realized, in cents times all the parts.
+pub spec fn Division.gain(self, heir: Size) -> Int {
+  @estate.whole() * (value_received(@estate.lots, @fates, heir) + @cash[heir])
+    - @estate.heirs[heir].parts * (@estate.cash + value_realized(@estate.lots, @fates, heir))
+}
+
+// Nobody gains at another's expense. Apart from a cent of rounding each, any two heirs' gains are
+// in the same ratio as their shares.
+pub proof fn gains_are_in_proportion(division: Division, a: Size, b: Size) {
+  spec heirs = division.estate.heirs
+
+  require a < heirs.size, b < heirs.size
+
+  spec cent = division.estate.whole()
+  claim (division.gain(a) - cent) * heirs[b].parts <= (division.gain(b) + cent) * heirs[a].parts
+
+  surplus = settlement.total_surplus(division.estate, division.fates)
+  prove (division.gain(a) - cent) * cent < heirs[a].parts * surplus
+  prove (division.gain(b) + cent) * cent > heirs[b].parts * surplus
+  prove (division.gain(a) - cent) * cent * heirs[b].parts
+    <= heirs[a].parts * surplus * heirs[b].parts
+  prove (division.gain(b) + cent) * cent * heirs[a].parts
+    >= heirs[a].parts * surplus * heirs[b].parts
 }

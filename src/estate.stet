@@ -44,6 +44,8 @@ pub type Fate = to_heir(Size) | sold
 // The most that this lot can count for, whatever becomes of it.
 pub fn Lot.highest_figure(self) -> Cents { max(@sale_price, @valuations.max() else 0) }
 
+pub spec fn Estate.whole(self) -> Int { @heirs.sum(heir => heir.parts) }
+
 pub fn Estate.total_parts(self) -> Parts { @heirs.sum(heir => heir.parts) }
 
 // Whether this is a fate for each lot, and names only the estate's heirs.

@@ -45,12 +45,56 @@ pub spec fn value_realized(lots: [Lot], fates: [Fate], heir: Int) -> Int {
   })
 }
 
+// What the lots yield, with each at its recipient's valuation or its sale price.
+pub spec fn value_yielded(lots: [Lot], fates: [Fate]) -> Int {
+  range_list(0, lots.size).sum(at => match fates[at] {
+    :to_heir(recipient) => lots[at].valuations[recipient]
+    :sold => lots[at].sale_price
+  })
+}
+
+// An heir's share of what's realized, before any surplus. It's in cents times all the parts.
+pub spec fn own_share(estate: Estate, fates: [Fate], heir: Int) -> Int {
+  require estate.is_plan(fates), 0 <= heir < estate.heirs.size
+
+  estate.heirs[heir].parts * (estate.cash + value_realized(estate.lots, fates, heir))
+}
+
+// What's left once every heir has their own share, in the same units.
+pub spec fn total_surplus(estate: Estate, fates: [Fate]) -> Int {
+  require estate.is_plan(fates)
+
+  estate.whole() * (estate.cash + value_yielded(estate.lots, fates))
+    - range_list(0, estate.heirs.size).sum(heir => own_share(estate, fates, heir))
+}
+
+// Knaster's rule for an heir's cash, as an exact amount: their own share, plus their share of the
+// surplus, less the lots that they receive.
+pub spec fn exact_cash(estate: Estate, fates: [Fate], heir: Int) -> Int {
+  require estate.is_plan(fates), 0 <= heir < estate.heirs.size
+
+  estate.whole() * own_share(estate, fates, heir)
+    + estate.heirs[heir].parts * total_surplus(estate, fates)
+    - estate.whole() * estate.whole() * value_received(estate.lots, fates, heir)
+}
+
+// Whether these are the payments of Knaster's rule, each rounded up or down to a cent.
+pub spec fn follows_the_rule(estate: Estate, fates: [Fate], payments: [Int]) -> Bool {
+  require estate.is_plan(fates), payments.size == estate.heirs.size
+
+  cent = estate.whole() * estate.whole()
+  every heir, cash in payments { -cent < cash * cent - exact_cash(estate, fates, heir) < cent }
+}
+
 // Splits `total` exactly, among heirs who count it as worth `counted`.
 fn exact_dues(heirs: [Heir], total: Int, counted: [Int]) -> List<i128> {
   proved require counted.size == heirs.size, every value in counted { value <= total }
   spec whole = heirs.sum(heir => heir.parts)
   claim result.size == heirs.size and result.sum() == total * whole * whole
   claim every at, heir in heirs { result[at] >= heir.parts * counted[at] * whole }
+  spec left_over =
+    whole * total - range_list(0, heirs.size).sum(at => heirs[at].parts * counted[at])
+  claim every at, heir in heirs { result[at] == heir.parts * (whole * counted[at] + left_over) }
 
   var parts = i128(0), surplus = i128(0)
   spec var weighted = 0
@@ -111,6 +155,7 @@ fn add_up(estate: Estate, fates: [Fate]) -> Totals {
   proved require estate.is_plan(fates)
   claim result.counted.size == estate.heirs.size and result.received.size == estate.heirs.size
   claim result.yielded == estate.cash + sale_proceeds(estate.lots, fates) + result.received.sum()
+  claim result.yielded == estate.cash + value_yielded(estate.lots, fates)
   claim every heir in 0..estate.heirs.size {
     0 <= result.counted[heir] <= result.yielded
       and result.counted[heir] == estate.cash + value_realized(estate.lots, fates, heir)
@@ -121,6 +166,20 @@ fn add_up(estate: Estate, fates: [Fate]) -> Totals {
   var yielded: Int = estate.cash
   var counted = List.filled(heir_count, yielded), received = List.filled(heir_count, 0)
   for at, lot in estate.lots {
+    invariant counted.size == heir_count and received.size == heir_count
+    invariant yielded == estate.cash + value_yielded(estate.lots[..at], fates)
+    invariant yielded == estate.cash + sale_proceeds(estate.lots[..at], fates) + received.sum()
+    invariant every heir in 0..heir_count { 0 <= counted[heir] <= yielded }
+    invariant every heir in 0..heir_count {
+      counted[heir]
+        == estate.cash
+          + range_list(0, at).sum(done => counted_value(estate.lots[done], fates[done], heir))
+    }
+
+    invariant every heir in 0..heir_count {
+      received[heir] == value_received(estate.lots[..at], fates, heir)
+    }
+
     fate = fates[at]
     yielded += price(lot, fate)
     counted = List.filled_by(heir_count, heir => counted[heir] + counted_value(lot, fate, heir))
@@ -145,8 +204,18 @@ pub fn settle(estate: Estate, fates: [Fate]) -> List<Int> {
       > estate.heirs[heir].parts * (estate.cash + value_realized(estate.lots, fates, heir))
   }
 
+  // The surplus is split by shares too.
+  claim follows_the_rule(estate, fates, result)
+
   totals = add_up(estate, fates)
   exact = exact_dues(estate.heirs, totals.yielded, totals.counted)
+  spec cent = estate.whole() * estate.whole()
+  prove range_list(0, estate.heirs.size).sum(at => estate.heirs[at].parts * totals.counted[at])
+    == range_list(0, estate.heirs.size).sum(heir => own_share(estate, fates, heir))
+  prove every heir, due in exact {
+    due == exact_cash(estate, fates, heir) + cent * totals.received[heir]
+  }
+
   dues = round_to_cents(exact, exact_cent(estate))
   List.filled_by(dues.size, heir => dues[heir] - totals.received[heir])
 }
