@@ -1,19 +1,99 @@
 // Decides whose lots may be sold. An heir who can pay doesn't lose a lot to a stranger just to
 // raise cash for someone else.
 import ./estate { Estate, Fate }
-import ./settlement
+import ./settlement { is_short, nobody_is_short, value_received }
+
+// What's left of a plan after some rounds, each of which sells all that the short heirs won.
+pub spec fn after_sales(estate: Estate, first: [Fate], rounds: Int) -> List<Fate> {
+  require estate.is_plan(first)
+  claim result.size == first.size
+    and every at, fate in result { fate is :sold or fate == first[at] }
+
+  if rounds <= 0 { return first }
+  before = after_sales(estate, first, rounds - 1)
+  before.map(fate => if fate is :to_heir(winner) and is_short(estate, before, winner) {
+    Fate.sold
+  } else {
+    fate
+  })
+}
+
+// Whether an heir is short of cash at first, or once what other short heirs won has been sold.
+pub spec fn runs_short(estate: Estate, first: [Fate], heir: Size) -> Bool {
+  require estate.is_plan(first), heir < estate.heirs.size
+
+  any rounds in 0..first.size { is_short(estate, after_sales(estate, first, rounds), heir) }
+}
 
 // Returns a plan that everyone can afford, by selling all that was won by each heir who is short of
 // cash. That takes compensation away from the others, who may then be short in their turn. It ends
 // because an heir who receives nothing pays nothing.
-pub fn sell_until_affordable(estate: Estate, first_choices: [Fate]) -> List<Fate> {
-  var fates = copy first_choices
+pub fn sell_until_affordable(estate: Estate, first: [Fate]) -> List<Fate> {
+  require estate.is_plan(first)
+  claim terminates
+  claim nobody_is_short(estate, result)
+  claim every at, fate in result {
+    fate == first[at]
+      or (fate is :sold and first[at] is :to_heir(winner) and runs_short(estate, first, winner))
+  }
+
+  var fates = copy first
+  spec var rounds = 0
   loop {
+    decreases fates.count(fate => fate is not :sold)
+    invariant rounds >= 0 and fates == after_sales(estate, first, rounds)
+    invariant rounds + fates.count(fate => fate is not :sold) <= first.size
+    invariant every at, fate in fates {
+      fate == first[at] or (first[at] is :to_heir(winner) and runs_short(estate, first, winner))
+    }
+
     headroom = settlement.exact_headroom(estate, fates)
     if headroom.all(room => room >= 0) { return fates }
 
-    for edit fate in fates {
-      if fate is :to_heir(winner) and headroom[winner] < 0 { fate = :sold }
+    spec before = fates
+    spec short = headroom.find_where(room => room < 0) else 0
+    fates = fates.map(fate => if fate is :to_heir(winner) and headroom[winner] < 0 {
+      Fate.sold
+    } else {
+      fate
+    })
+
+    proof a_lot_is_sold(estate, before, fates, short)
+    prove fates == after_sales(estate, first, rounds + 1) by {
+      unfold after_sales(estate, first, rounds + 1)
     }
+
+    spec rounds += 1
+  }
+}
+
+proof fn a_lot_is_sold(estate: Estate, before: [Fate], after: [Fate], short: Size) {
+  require estate.is_plan(before), short < estate.heirs.size, is_short(estate, before, short)
+  require after.size == before.size
+  require every at, fate in after {
+    fate is :sold or (fate == before[at] and fate != :to_heir(short))
+  }
+
+  claim after.count(fate => fate is not :sold) < before.count(fate => fate is not :sold)
+
+  settlement.headroom_is_at_least(estate, before, short)
+  prove value_received(estate.lots, before, short) > 0
+  prove before.has(:to_heir(short))
+  prove after.count(fate => fate is not :sold) + before.count(fate => fate == :to_heir(short))
+    <= before.count(fate => fate is not :sold)
+}
+
+// An heir who could pay the full price of all that they won never has any of it sold.
+pub proof fn enough_cash_is_never_short(estate: Estate, first: [Fate], heir: Size) {
+  require estate.is_plan(first), heir < estate.heirs.size
+  require value_received(estate.lots, first, heir) <= estate.heirs[heir].cash_limit
+  claim not runs_short(estate, first, heir)
+
+  prove every rounds in 0..first.size {
+    not is_short(estate, after_sales(estate, first, rounds), heir)
+  } by {
+    fates = after_sales(estate, first, rounds)
+    settlement.headroom_is_at_least(estate, fates, heir)
+    prove value_received(estate.lots, fates, heir) <= value_received(estate.lots, first, heir)
   }
 }

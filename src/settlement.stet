@@ -5,6 +5,8 @@
 // split by shares too. An heir takes their due in lots, and the difference in cash.
 //
 // An *exact* amount is in cents times the square of the number of parts, so it's a whole number.
+part proofs/settlement
+
 import ./estate { Cents, Estate, Fate, Heir, Lot }
 
 // What a lot yields: its recipient's valuation, or its sale price.
@@ -84,6 +86,26 @@ pub spec fn follows_the_rule(estate: Estate, fates: [Fate], payments: [Int]) -> 
 
   cent = estate.whole() * estate.whole()
   every heir, cash in payments { -cent < cash * cent - exact_cash(estate, fates, heir) < cent }
+}
+
+// How much more an heir could pay, exactly.
+pub spec fn headroom(estate: Estate, fates: [Fate], heir: Int) -> Int {
+  opaque
+
+  require estate.is_plan(fates), 0 <= heir < estate.heirs.size
+
+  exact_cash(estate, fates, heir) + estate.whole() * estate.whole() * estate.heirs[heir].cash_limit
+}
+
+// Whether an heir would be over their limit, even by a fraction of a cent.
+pub spec fn is_short(estate: Estate, fates: [Fate], heir: Int) -> Bool {
+  require estate.is_plan(fates), 0 <= heir < estate.heirs.size
+
+  headroom(estate, fates, heir) < 0
+}
+
+pub spec fn nobody_is_short(estate: Estate, fates: [Fate]) -> Bool {
+  estate.is_plan(fates) and every heir in 0..estate.heirs.size { not is_short(estate, fates, heir) }
 }
 
 // Splits `total` exactly, among heirs who count it as worth `counted`.
@@ -207,6 +229,11 @@ pub fn settle(estate: Estate, fates: [Fate]) -> List<Int> {
   // The surplus is split by shares too.
   claim follows_the_rule(estate, fates, result)
 
+  // Rounding takes nobody over their limit.
+  claim every heir, cash in result {
+    is_short(estate, fates, heir) or -cash <= estate.heirs[heir].cash_limit
+  }
+
   totals = add_up(estate, fates)
   exact = exact_dues(estate.heirs, totals.yielded, totals.counted)
   spec cent = estate.whole() * estate.whole()
@@ -226,9 +253,17 @@ pub fn exact_cent(estate: Estate) -> i128 { i128(estate.total_parts()) * estate.
 // How much more each heir could pay, exactly. It's negative for an heir who is over their limit.
 pub fn exact_headroom(estate: Estate, fates: [Fate]) -> List<i128> {
   require estate.is_plan(fates)
+  claim result.size == estate.heirs.size
+  claim every heir, room in result { room == headroom(estate, fates, heir) }
 
   totals = add_up(estate, fates)
   dues = exact_dues(estate.heirs, totals.yielded, totals.counted)
+  prove range_list(0, estate.heirs.size).sum(at => estate.heirs[at].parts * totals.counted[at])
+    == range_list(0, estate.heirs.size).sum(heir => own_share(estate, fates, heir))
+  prove every heir, due in dues {
+    due == exact_cash(estate, fates, heir) + estate.whole() * estate.whole() * totals.received[heir]
+  }
+
   cent = exact_cent(estate)
   List.filled_by(dues.size, heir => {
     dues[heir] + (estate.heirs[heir].cash_limit - totals.received[heir]) * cent
