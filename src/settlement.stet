@@ -270,11 +270,46 @@ pub fn exact_headroom(estate: Estate, fates: [Fate]) -> List<i128> {
   })
 }
 
-// What one lot adds to each heir's cash, exactly. Before rounding, an heir's cash is the sum of
-// these and their share of the estate's cash.
+// Whether this lot and fate name only the estate's heirs.
+pub fn can_befall(estate: Estate, lot: Lot, fate: Fate) -> Bool {
+  lot.valuations.size == estate.heirs.size
+    and (fate is not :to_heir(heir) or heir < estate.heirs.size)
+}
+
+// What one lot adds to an heir's cash, exactly. Before rounding, an heir's cash is the sum of these
+// and their share of the estate's cash.
+pub spec fn cash_from(estate: Estate, lot: Lot, fate: Fate, heir: Int) -> Int {
+  opaque
+
+  require can_befall(estate, lot, fate), 0 <= heir < estate.heirs.size
+
+  whole = estate.whole()
+  estate.heirs[heir].parts * (
+    whole * counted_value(lot, fate, heir) + surplus_from(estate, lot, fate)
+  ) - whole * whole * paid_by(lot, fate, heir)
+}
+
+spec fn surplus_from(estate: Estate, lot: Lot, fate: Fate) -> Int {
+  require can_befall(estate, lot, fate)
+
+  estate.whole() * price(lot, fate) - range_list(0, estate.heirs.size)
+    .sum(each => estate.heirs[each].parts * counted_value(lot, fate, each))
+}
+
+spec fn paid_by(lot: Lot, fate: Fate, heir: Int) -> Int {
+  if fate is :to_heir(recipient) and recipient == heir { lot.valuations[heir] } else { 0 }
+}
+
 pub fn exact_cash_from(estate: Estate, lot: Lot, fate: Fate) -> List<i128> {
+  require can_befall(estate, lot, fate)
+  claim result.size == estate.heirs.size
+  claim every heir, cash in result { cash == cash_from(estate, lot, fate, heir) }
+
   counted = List.filled_by(estate.heirs.size, heir => Int(counted_value(lot, fate, heir)))
   var cash = exact_dues(estate.heirs, price(lot, fate), counted)
+  prove range_list(0, estate.heirs.size).sum(at => estate.heirs[at].parts * counted[at])
+    == range_list(0, estate.heirs.size)
+      .sum(each => estate.heirs[each].parts * counted_value(lot, fate, each))
   if fate is :to_heir(recipient) { cash[recipient] -= price(lot, fate) * exact_cent(estate) }
   cash
 }
