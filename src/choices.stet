@@ -1,6 +1,6 @@
 // What may be done with each lot when someone is short of cash, and what each choice costs.
 import ./estate { Estate, Fate, Lot }
-import ./settlement { exact_cash_from, price }
+import ./settlement { can_befall, cash_from, exact_cash_from, nobody_is_short, price }
 
 // One possible fate of a lot, compared with its first choice.
 pub data Choice {
@@ -29,7 +29,26 @@ fn may_pass_to(estate: Estate, lot: Lot, winner: Size, heir: Size) -> Bool {
     and lot.valuations[heir] >= min(lot.sale_price, lot.valuations[winner])
 }
 
-pub fn choices_for(estate: Estate, lot: Lot, first: Fate, may_sell: Bool) -> Choices {
+// Whether each choice has the change in cash that it would really make.
+spec fn are_true_to(choices: Choices, estate: Estate, lot: Lot) -> Bool {
+  choices.size > 0 and can_befall(estate, lot, choices[0].fate) and every choice in choices {
+    can_befall(estate, lot, choice.fate)
+      and choice.cash.size == estate.heirs.size
+      and every heir, change in choice.cash {
+        change
+          == cash_from(estate, lot, choice.fate, heir)
+            - cash_from(estate, lot, choices[0].fate, heir)
+      }
+  }
+}
+
+fn choices_for(estate: Estate, lot: Lot, first: Fate, may_sell: Bool) -> Choices {
+  proved require can_befall(estate, lot, first)
+  claim are_true_to(result, estate, lot) and result[0].fate == first
+  claim if may_sell {
+    any choice in result { choice.fate is :sold }
+  }
+
   var fates: List<Fate> = [first]
   if first is :to_heir(winner) {
     for heir in 0..estate.heirs.size {
@@ -49,8 +68,60 @@ pub fn choices_for(estate: Estate, lot: Lot, first: Fate, may_sell: Bool) -> Cho
     }
   })
 
+  prove choices[0].cost == 0
+  prove every choice in choices {
+    choice.cost >= 0 and (choice.cost == 0) == (choice.fate == first)
+  }
+
   choices.sort_by(choice => choice.cost)
+  prove choices[0].fate == first
   choices
+}
+
+// The choices for each of an estate's lots.
+pub type Menu { pub readonly lots: List<Choices>, pub readonly estate: ProofOnly<Estate> }
+  claim @lots.size == @estate.lots.size
+  claim every at, choices in @lots { are_true_to(choices, @estate, @estate.lots[at]) }
+
+// A lot may be sold if it's sold in `fallback`.
+pub fn Menu.new(estate: Estate, first: [Fate], fallback: [Fate]) -> Menu {
+  proved require estate.is_plan(first), fallback.size == first.size
+  claim result.estate == estate
+  claim every at, choices in result.lots { choices[0].fate == first[at] }
+  claim every at, choices in result.lots {
+    if fallback[at] is :sold {
+      any choice in choices { choice.fate is :sold }
+    }
+  }
+
+  lots = List.filled_by(estate.lots.size, at => {
+    choices_for(estate, estate.lots[at], first[at], may_sell: fallback[at] is :sold)
+  })
+
+  Menu { lots, estate: proof_only(estate) }
+}
+
+pub spec fn Menu.offers(self, lot: Int, pick: Int) -> Bool {
+  0 <= lot < @lots.size and 0 <= pick < @lots[lot].size
+}
+
+pub spec fn Menu.offers_all(self, picks: [Size]) -> Bool {
+  picks.size == @lots.size and every lot, pick in picks { pick < @lots[lot].size }
+}
+
+pub spec fn Menu.has_lots(self, open: [Size]) -> Bool {
+  every lot in open { lot < @lots.size }
+}
+
+// The fates that these picks stand for.
+pub spec fn Menu.fates(self, picks: [Size]) -> List<Fate> {
+  opaque
+
+  require @offers_all(picks)
+  claim @estate.is_plan(result)
+    and every lot, pick in picks { result[lot] == @lots[lot][pick].fate }
+
+  range_list(0, picks.size).map(lot => @lots[lot][picks[lot]].fate)
 }
 
 // A choice for each lot, with running totals.
@@ -60,17 +131,88 @@ pub type Plan {
   pub readonly headroom: List<i128>,  // how much more each heir could pay, exactly
 }
 
-// The plan of first choices, which leaves the heirs this headroom.
-pub fn Plan.new(lot_count: Size, take headroom: List<i128>) -> Plan {
-  Plan { picks: List.filled(lot_count, Size(0)), cost: 0, headroom }
+// Whether a plan's running totals are what settling it afresh would give.
+pub spec fn Plan.fits(self, menu: Menu) -> Bool {
+  menu.offers_all(@picks) and @headroom.size == menu.estate.heirs.size and @has_true_totals(menu)
 }
 
-pub fn Plan.pick(edit self, lots: [Choices], lot: Size, pick: Size) {
-  before = lots[lot][@picks[lot]]
-  after = lots[lot][pick]
+spec fn Plan.has_true_totals(self, menu: Menu) -> Bool {
+  opaque
+
+  require menu.offers_all(@picks), @headroom.size == menu.estate.heirs.size
+
+  every heir, room in @headroom {
+    room == settlement.headroom(menu.estate, menu.fates(@picks), heir)
+  }
+}
+
+// The plan of first choices.
+pub fn Plan.new(estate: Estate, menu: Menu) -> Plan {
+  proved require menu.estate == estate
+  claim result.fits(menu) and every pick in result.picks { pick == 0 }
+
+  first = menu.lots.map(choices => choices[0].fate)
+  picks = List.filled(menu.lots.size, Size(0))
+  prove first == menu.fates(picks)
+  Plan { picks, cost: 0, headroom: settlement.exact_headroom(estate, first) }
+}
+
+// An heir's headroom if one lot were given another choice.
+pub spec fn Plan.room_with(self, menu: Menu, lot: Size, pick: Size, heir: Int) -> Int {
+  require @fits(menu), menu.offers(lot, pick), 0 <= heir < @headroom.size
+
+  @headroom[heir] + menu.lots[lot][pick].cash[heir] - menu.lots[lot][@picks[lot]].cash[heir]
+}
+
+pub proof fn room_with_is_true(plan: Plan, menu: Menu, lot: Size, pick: Size, heir: Int) {
+  require plan.fits(menu), menu.offers(lot, pick), 0 <= heir < plan.headroom.size
+
+  spec moved = menu.fates(plan.picks).with_item_at(lot, menu.lots[lot][pick].fate)
+  claim menu.estate.is_plan(moved)
+  claim plan.room_with(menu, lot, pick, heir) == settlement.headroom(menu.estate, moved, heir)
+
+  prove are_true_to(menu.lots[lot], menu.estate, menu.estate.lots[lot])
+  settlement.moving_a_lot(menu.estate, menu.fates(plan.picks), lot, menu.lots[lot][pick].fate, heir)
+  unfold plan.has_true_totals(menu)
+}
+
+pub fn Plan.pick(edit self, menu: Menu, lot: Size, pick: Size) {
+  proved require @fits(menu), menu.offers(lot, pick)
+  claim @fits(menu) and @picks == (old @picks).with_item_at(lot, pick)
+  claim every heir, room in @headroom { room == (old self).room_with(menu, lot, pick, heir) }
+
+  spec was = self
+  before = menu.lots[lot][@picks[lot]]
+  after = menu.lots[lot][pick]
   @picks[lot] = pick
   @cost += after.cost - before.cost
   for heir, edit room in @headroom { room += after.cash[heir] - before.cash[heir] }
+
+  prove every heir, room in @headroom { room == was.room_with(menu, lot, pick, heir) }
+  prove menu.fates(@picks) == menu.fates(was.picks).with_item_at(lot, after.fate)
+  prove every heir, room in @headroom {
+    room == settlement.headroom(menu.estate, menu.fates(@picks), heir)
+  } by {
+    room_with_is_true(was, menu, lot, pick, heir)
+  }
+}
+
+pub fn Plan.fates(self, menu: Menu) -> List<Fate> {
+  proved require @fits(menu)
+  claim result == menu.fates(@picks)
+  claim nobody_is_short(menu.estate, result) == @is_affordable()
+
+  fates = List.filled_by(@picks.size, lot => menu.lots[lot][@picks[lot]].fate)
+  prove fates == menu.fates(@picks)
+  proof affordable_is_true(self, menu)
+  fates
+}
+
+pub proof fn affordable_is_true(plan: Plan, menu: Menu) {
+  require plan.fits(menu)
+  claim plan.is_affordable() == nobody_is_short(menu.estate, menu.fates(plan.picks))
+
+  unfold plan.has_true_totals(menu)
 }
 
 pub fn Plan.is_affordable(self) -> Bool { @headroom.all(room => room >= 0) }

@@ -49,10 +49,7 @@ pub fn divide(estate: Estate) -> Division {
     reassign(estate, first)
   }
 
-  // The search only proposes a plan. The payments are worked out afresh, and checked.
-  cash = settle(estate, fates)
-  if not is_affordable(estate.heirs, cash) { panic("the new plan is within everyone's limit") }
-  Division { estate, fates, cash, is_best }
+  Division { estate, fates, cash: settle(estate, fates), is_best }
 }
 
 // When every lot goes to its highest valuer, what's realized is all that an heir thought the lots

@@ -1,12 +1,12 @@
 // Finds the lots to reassign or sell so that everyone can pay. It looks for the plan that gives up
 // the least value, then for the fewest sales, and then for the fewest reassignments.
 import random
-import ./choices { Choices, Plan, choices_for }
+import ./choices { Menu, Plan }
 import ./estate { Estate, Fate }
 import ./exhaustive
 import ./forced_sales
 import ./greedy
-import ./settlement
+import ./settlement { nobody_is_short }
 
 // Work is limited by a count and not by time, so that an estate is divided the same way every time.
 // A step of the search is one unit of work for each heir.
@@ -25,48 +25,63 @@ pub data Reassignment {
 
 // The better of two quick plans: moving lots until everyone can pay, which can get stuck, and
 // undoing what sales it can in `fallback`, which everyone can already afford.
-fn quick_plan(start: Plan, fallback: [Fate], lots: [Choices], movable: [Size]) -> Plan {
-  var sold_up = start
-  for lot, fate in fallback {
-    pick = lots[lot].find_where(choice => choice.fate == fate) else panic("it may be sold")
-    sold_up.pick(lots, lot, pick)
+fn quick_plan(start: Plan, fallback: [Fate], menu: Menu, movable: [Size]) -> Plan {
+  proved require start.fits(menu), menu.has_lots(movable), nobody_is_short(menu.estate, fallback)
+  proved require every lot, fate in fallback {
+    any choice in menu.lots[lot] { choice.fate == fate }
   }
 
-  greedy.take_back(edit sold_up, lots, movable)
+  claim result.fits(menu) and result.is_affordable()
+
+  var sold_up = start
+  for lot, fate in fallback {
+    invariant sold_up.fits(menu)
+    invariant every done in 0..lot { menu.lots[done][sold_up.picks[done]].fate == fallback[done] }
+
+    pick = menu.lots[lot].find_where(choice => choice.fate == fate) else panic("it may be sold")
+    sold_up.pick(menu, lot, pick)
+  }
+
+  prove menu.fates(sold_up.picks) == fallback
+  proof choices.affordable_is_true(sold_up, menu)
+  greedy.take_back(edit sold_up, menu, movable)
 
   var relieved = start
-  greedy.relieve(edit relieved, lots, movable)
+  greedy.relieve(edit relieved, menu, movable)
   if not relieved.is_affordable() { return sold_up }
-  greedy.take_back(edit relieved, lots, movable)
+  greedy.take_back(edit relieved, menu, movable)
   if relieved.cost <= sold_up.cost { relieved } else { sold_up }
 }
 
 // Searches a few lots at a time, which finds most of what a full search would.
-fn improve_in_groups(edit best: Plan, lots: [Choices], movable: [Size]) {
+fn improve_in_groups(edit best: Plan, menu: Menu, movable: [Size]) {
+  proved require best.fits(menu), best.is_affordable(), menu.has_lots(movable)
+  claim best.fits(menu) and best.is_affordable()
+
   var rng = random.new(1), positions = List.filled_by(movable.size, at => at)
   for _ in 0..group_rounds {
     rng.shuffle(edit positions)
     group = positions.first_items(group_size).sorted().map(at => movable[at])
-    _ = exhaustive.improve(edit best, lots, group, group_search_work / best.headroom.size)
+    _ = exhaustive.improve(edit best, menu, group, group_search_work / best.headroom.size)
   }
 }
 
 pub fn reassign(estate: Estate, first: [Fate]) -> Reassignment {
+  require estate.is_plan(first)
+  claim nobody_is_short(estate, result.fates)
+
   fallback = forced_sales.sell_until_affordable(estate, first)
-  lots = List.filled_by(estate.lots.size, at => {
-    choices_for(estate, estate.lots[at], first[at], may_sell: fallback[at] is :sold)
-  })
+  menu = Menu(estate, first, fallback)
 
   // The largest lots come first, since deciding them rules out the most.
-  var movable = List.filled_by(lots.size, lot => Size(lot)).filter(lot => lots[lot].size > 1)
+  var movable = List.filled_by(first.size, lot => Size(lot)).filter(lot => menu.lots[lot].size > 1)
   movable.sort_by(lot => -estate.lots[lot].highest_figure())
 
-  start = Plan(lots.size, settlement.exact_headroom(estate, first))
-  var best = quick_plan(start, fallback, lots, movable)
-  if movable.size > group_size { improve_in_groups(edit best, lots, movable) }
+  var best = quick_plan(Plan(estate, menu), fallback, menu, movable)
+  if movable.size > group_size { improve_in_groups(edit best, menu, movable) }
 
   is_best = movable.size <= max_lots_to_search
-    and exhaustive.improve(edit best, lots, movable, full_search_work / estate.heirs.size)
-  if not is_best { greedy.take_back(edit best, lots, movable) }
-  Reassignment { fates: List.filled_by(lots.size, lot => lots[lot][best.picks[lot]].fate), is_best }
+    and exhaustive.improve(edit best, menu, movable, full_search_work / estate.heirs.size)
+  if not is_best { greedy.take_back(edit best, menu, movable) }
+  Reassignment { fates: best.fates(menu), is_best }
 }
