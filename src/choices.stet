@@ -164,6 +164,12 @@ pub spec fn Plan.room_with(self, menu: Menu, lot: Size, pick: Size, heir: Int) -
   @headroom[heir] + menu.lots[lot][pick].cash[heir] - menu.lots[lot][@picks[lot]].cash[heir]
 }
 
+pub spec fn Plan.can_afford(self, menu: Menu, lot: Size, pick: Size) -> Bool {
+  require @fits(menu), menu.offers(lot, pick)
+
+  every heir in 0..@headroom.size { @room_with(menu, lot, pick, heir) >= 0 }
+}
+
 pub proof fn room_with_is_true(plan: Plan, menu: Menu, lot: Size, pick: Size, heir: Int) {
   require plan.fits(menu), menu.offers(lot, pick), 0 <= heir < plan.headroom.size
 

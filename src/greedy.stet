@@ -4,8 +4,7 @@ import ./choices { Menu, Plan }
 // How far the heirs would be over their limits in all, with this choice for one lot.
 fn shortfall_with(plan: Plan, menu: Menu, lot: Size, pick: Size) -> i128 {
   proved require plan.fits(menu), menu.offers(lot, pick)
-  claim (result == 0)
-    == every heir in 0..plan.headroom.size { plan.room_with(menu, lot, pick, heir) >= 0 }
+  claim (result == 0) == plan.can_afford(menu, lot, pick)
 
   before = menu.lots[lot][plan.picks[lot]].cash
   after = menu.lots[lot][pick].cash
@@ -47,22 +46,59 @@ pub fn relieve(edit plan: Plan, menu: Menu, open: [Size]) {
   }
 }
 
-// Moves lots back to cheaper choices for as long as everyone can still pay.
+// Whether no one of the open lots could have a cheaper choice, with everyone still able to pay.
+pub spec fn has_nothing_to_take_back(plan: Plan, menu: Menu, open: [Size]) -> Bool {
+  require plan.fits(menu), menu.has_lots(open)
+
+  every lot in open {
+    every pick in 0..plan.picks[lot] { not plan.can_afford(menu, lot, pick) }
+  }
+}
+
+// Moves a lot to the cheapest choice that everyone can pay for, and says whether it moved.
+fn take_back_one(edit plan: Plan, menu: Menu, lot: Size) -> Bool {
+  proved require plan.fits(menu), plan.is_affordable(), lot < menu.lots.size
+  claim plan.fits(menu) and plan.is_affordable()
+  claim if result {
+    plan.picks.sum() < (old plan.picks).sum()
+  } else {
+    plan == old plan and every pick in 0..plan.picks[lot] { not plan.can_afford(menu, lot, pick) }
+  }
+
+  for pick in 0..plan.picks[lot] {
+    if shortfall_with(plan, menu, lot, pick) == 0 {
+      plan.pick(menu, lot, pick)
+      return true
+    }
+  }
+
+  false
+}
+
+// Moves lots back to cheaper choices for as long as everyone can still pay. Even a move between two
+// choices of the same cost calls for another pass, since it frees someone's cash.
 pub fn take_back(edit plan: Plan, menu: Menu, open: [Size]) {
   proved require plan.fits(menu), plan.is_affordable(), menu.has_lots(open)
   claim plan.fits(menu) and plan.is_affordable()
+  claim has_nothing_to_take_back(plan, menu, open)
 
   loop {
-    cost_before = plan.cost
-    for lot in open {
-      for pick in 0..plan.picks[lot] {
-        if shortfall_with(plan, menu, lot, pick) == 0 {
-          plan.pick(menu, lot, pick)
-          break
-        }
+    decreases plan.picks.sum()
+    invariant plan.fits(menu) and plan.is_affordable()
+
+    spec before = plan
+    var has_moved = false
+    for at, lot in open {
+      invariant plan.fits(menu) and plan.is_affordable()
+      invariant if has_moved {
+        plan.picks.sum() < before.picks.sum()
+      } else {
+        plan == before and has_nothing_to_take_back(plan, menu, open[..at])
       }
+
+      if take_back_one(edit plan, menu, lot) { has_moved = true }
     }
 
-    if plan.cost == cost_before { return }
+    if not has_moved { return }
   }
 }

@@ -1,0 +1,15 @@
+import ./samples { estate_of, heir, lot }
+
+test "a move that saves nothing can still make room to give a lot back" {
+  // The last heir can afford one lot. They hold the second, which the middle heir values as much.
+  lots = [lot([0, 290, 300]), lot([400, 300, 300])]
+  estate = estate_of([heir(1, 0), heir(1), heir(1, 100)], lots)
+  menu = Menu(estate, [:to_heir(2), :to_heir(0)], fallback: [:to_heir(2), :sold])
+  var plan = Plan(estate, menu)
+  plan.pick(menu, 0, 1)
+  plan.pick(menu, 1, 2)
+  expect plan.is_affordable() and plan.fates(menu) == [:to_heir(1), :to_heir(2)]
+
+  take_back(edit plan, menu, [0, 1])
+  expect plan.fates(menu) == [:to_heir(2), :to_heir(1)]
+}
