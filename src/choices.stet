@@ -1,5 +1,7 @@
 // What may be done with each lot when someone is short of cash, and what each choice costs.
 import ./estate { Estate, Fate, Lot }
+import ./knaster { are_first_choices, is_first_choice }
+import ./move_rules { may_receive }
 import ./settlement { can_befall, cash_from, exact_cash_from, nobody_is_short, price }
 
 // One possible fate of a lot, compared with its first choice.
@@ -42,12 +44,12 @@ spec fn are_true_to(choices: Choices, estate: Estate, lot: Lot) -> Bool {
   }
 }
 
-fn choices_for(estate: Estate, lot: Lot, first: Fate, may_sell: Bool) -> Choices {
-  proved require can_befall(estate, lot, first)
-  claim are_true_to(result, estate, lot) and result[0].fate == first
-  claim if may_sell {
-    any choice in result { choice.fate is :sold }
-  }
+// The fates that a lot may have, starting with its first choice.
+fn possible_fates(estate: Estate, lot: Lot, first: Fate, may_sell: Bool) -> List<Fate> {
+  proved require can_befall(estate, lot, first), is_first_choice(estate.heirs, lot, first)
+  claim result.size > 0 and result[0] == first
+  claim every fate in result { is_possible(estate, lot, first, may_sell, fate) }
+  claim if may_sell { result.has(:sold) }
 
   var fates: List<Fate> = [first]
   if first is :to_heir(winner) {
@@ -58,6 +60,27 @@ fn choices_for(estate: Estate, lot: Lot, first: Fate, may_sell: Bool) -> Choices
     if may_sell { fates.push(:sold) }
   }
 
+  fates
+}
+
+pub spec fn is_possible(estate: Estate, lot: Lot, first: Fate, may_sell: Bool, fate: Fate) -> Bool {
+  require can_befall(estate, lot, first)
+
+  match fate {
+    :to_heir(heir) => may_receive(estate, lot, first, heir)
+    :sold => may_sell or first is :sold
+  }
+}
+
+fn choices_for(estate: Estate, lot: Lot, first: Fate, may_sell: Bool) -> Choices {
+  proved require can_befall(estate, lot, first), is_first_choice(estate.heirs, lot, first)
+  claim every choice in result { is_possible(estate, lot, first, may_sell, choice.fate) }
+  claim are_true_to(result, estate, lot) and result[0].fate == first
+  claim if may_sell {
+    any choice in result { choice.fate is :sold }
+  }
+
+  fates = possible_fates(estate, lot, first, may_sell)
   before = exact_cash_from(estate, lot, first)
   var choices = fates.map(fate => {
     after = exact_cash_from(estate, lot, fate)
@@ -85,8 +108,16 @@ pub type Menu { pub readonly lots: List<Choices>, pub readonly estate: ProofOnly
 
 // A lot may be sold if it's sold in `fallback`.
 pub fn Menu.new(estate: Estate, first: [Fate], fallback: [Fate]) -> Menu {
-  proved require estate.is_plan(first), fallback.size == first.size
+  proved require estate.is_plan(first),
+    are_first_choices(estate, first),
+    fallback.size == first.size
   claim result.estate == estate
+  claim every at, choices in result.lots {
+    every choice in choices {
+      is_possible(estate, estate.lots[at], first[at], fallback[at] is :sold, choice.fate)
+    }
+  }
+
   claim every at, choices in result.lots { choices[0].fate == first[at] }
   claim every at, choices in result.lots {
     if fallback[at] is :sold {

@@ -1,6 +1,7 @@
 // The library's way in: `divide` takes an estate, and says who gets what and who pays what.
 import ./estate { Estate, Fate, Heir, Lot }
 import ./knaster { is_first_choice }
+import ./move_rules
 import ./reassignment { Reassignment, reassign }
 import ./settlement { sale_proceeds, settle, value_realized, value_received }
 
@@ -12,6 +13,11 @@ pub type Division {
 }
   // Every lot goes to one heir or is sold.
   claim @estate.is_plan(@fates) and @cash.size == @estate.heirs.size
+
+  // An heir with no share gets no lot and no cash, and pays nothing.
+  claim every heir, each in @estate.heirs {
+    if each.parts == 0 { not @fates.has(:to_heir(heir)) and @cash[heir] == 0 }
+  }
 
   // No cent is made or lost.
   claim @cash.sum() == @estate.cash + sale_proceeds(@estate.lots, @fates)
@@ -33,6 +39,22 @@ fn is_affordable(heirs: [Heir], cash: [Int]) -> Bool {
   every at, heir in heirs { cash[at] >= -heir.cash_limit }
 }
 
+fn choose_fates(estate: Estate, first: [Fate]) -> Reassignment {
+  proved require estate.is_plan(first), knaster.are_first_choices(estate, first)
+  claim estate.is_plan(result.fates) and move_rules.are_allowed(estate, first, result.fates)
+  claim if is_affordable(estate.heirs, settle(estate, first)) {
+    result.fates == first
+  } else {
+    settlement.nobody_is_short(estate, result.fates)
+  }
+
+  if is_affordable(estate.heirs, settle(estate, first)) {
+    return Reassignment { fates: copy first, is_best: true }
+  }
+
+  reassign(estate, first)
+}
+
 pub fn divide(estate: Estate) -> Division {
   claim result.estate == estate and result.cash == settle(estate, result.fates)
 
@@ -42,13 +64,12 @@ pub fn divide(estate: Estate) -> Division {
     every at, lot in estate.lots { is_first_choice(estate.heirs, lot, result.fates[at]) }
   }
 
-  first = knaster.first_choices(estate)
-  Reassignment { fates, is_best } = if is_affordable(estate.heirs, settle(estate, first)) {
-    Reassignment { fates: first, is_best: true }
-  } else {
-    reassign(estate, first)
-  }
+  // Otherwise a lot may pass to another heir who values it enough, or be sold if its winner is
+  // short.
+  claim move_rules.are_allowed(estate, knaster.first_choices(estate), result.fates)
 
+  Reassignment { fates, is_best } = choose_fates(estate, knaster.first_choices(estate))
+  prove every heir, each in estate.heirs { each.parts > 0 or not fates.has(:to_heir(heir)) }
   Division { estate, fates, cash: settle(estate, fates), is_best }
 }
 

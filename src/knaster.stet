@@ -40,6 +40,11 @@ pub spec fn is_first_choice(heirs: [Heir], lot: Lot, fate: Fate) -> Bool {
   }
 }
 
+pub spec fn are_first_choices(estate: Estate, fates: [Fate]) -> Bool {
+  fates.size == estate.lots.size
+    and every at, lot in estate.lots { is_first_choice(estate.heirs, lot, fates[at]) }
+}
+
 fn first_choice(heirs: [Heir], lot: Lot) -> Fate {
   claim is_first_choice(heirs, lot, result)
 
@@ -49,8 +54,7 @@ fn first_choice(heirs: [Heir], lot: Lot) -> Fate {
 
 // Returns what would become of each lot if every heir had cash enough.
 pub fn first_choices(estate: Estate) -> List<Fate> {
-  claim result.size == estate.lots.size
-  claim every index, lot in estate.lots { is_first_choice(estate.heirs, lot, result[index]) }
+  claim are_first_choices(estate, result)
 
   estate.lots.map(lot => first_choice(estate.heirs, lot))
 }

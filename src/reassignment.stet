@@ -6,6 +6,8 @@ import ./estate { Estate, Fate }
 import ./exhaustive
 import ./forced_sales
 import ./greedy
+import ./knaster
+import ./move_rules
 import ./settlement { nobody_is_short }
 
 // Work is limited by a count and not by time, so that an estate is divided the same way every time.
@@ -67,8 +69,9 @@ fn improve_in_groups(edit best: Plan, menu: Menu, movable: [Size]) {
 }
 
 pub fn reassign(estate: Estate, first: [Fate]) -> Reassignment {
-  require estate.is_plan(first)
+  proved require estate.is_plan(first), knaster.are_first_choices(estate, first)
   claim nobody_is_short(estate, result.fates)
+  claim move_rules.are_allowed(estate, first, result.fates)
 
   fallback = forced_sales.sell_until_affordable(estate, first)
   menu = Menu(estate, first, fallback)

@@ -1,5 +1,4 @@
 import ./estate { Lot }
-import ./knaster
 import ./samples { DrawnEstate, estate_of, family, heir, lot }
 
 fn fates_of(estate: Estate) -> List<Fate> { reassign(estate, knaster.first_choices(estate)).fates }

@@ -229,6 +229,11 @@ pub fn settle(estate: Estate, fates: [Fate]) -> List<Int> {
   // The surplus is split by shares too.
   claim follows_the_rule(estate, fates, result)
 
+  // An heir with no share is due nothing.
+  claim every heir, cash in result {
+    if estate.heirs[heir].parts == 0 and not fates.has(:to_heir(heir)) { cash == 0 }
+  }
+
   // Rounding takes nobody over their limit.
   claim every heir, cash in result {
     is_short(estate, fates, heir) or -cash <= estate.heirs[heir].cash_limit
@@ -243,7 +248,19 @@ pub fn settle(estate: Estate, fates: [Fate]) -> List<Int> {
     due == exact_cash(estate, fates, heir) + cent * totals.received[heir]
   }
 
+  prove every heir, due in exact {
+    if estate.heirs[heir].parts == 0 { due == 0 }
+  }
+
+  prove every heir in 0..exact.size {
+    fates.has(:to_heir(heir)) or value_received(estate.lots, fates, heir) == 0
+  }
+
   dues = round_to_cents(exact, exact_cent(estate))
+  prove every heir, due in dues {
+    if estate.heirs[heir].parts == 0 { due == 0 }
+  }
+
   List.filled_by(dues.size, heir => dues[heir] - totals.received[heir])
 }
 

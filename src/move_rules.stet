@@ -1,0 +1,29 @@
+// The rules for reassigning and selling, in the words that `divide`'s claims use. They're written
+// apart from the search and call none of it. `first` is each lot's first choice.
+import ./estate { Estate, Fate, Lot }
+import ./forced_sales { runs_short }
+import ./settlement
+
+// A lot only goes to an heir who has a share. They have to value it at no less than a sale would
+// bring, unless they tied with its winner.
+pub spec fn may_receive(estate: Estate, lot: Lot, first: Fate, heir: Size) -> Bool {
+  require settlement.can_befall(estate, lot, first)
+
+  :to_heir(winner) = first else return false
+  heir < estate.heirs.size
+    and estate.heirs[heir].parts > 0
+    and (lot.valuations[heir] >= lot.sale_price or lot.valuations[heir] == lot.valuations[winner])
+}
+
+// Whether each lot goes to someone who may receive it, or is sold because nobody wants it or its
+// winner runs short of cash.
+pub spec fn are_allowed(estate: Estate, first: [Fate], fates: [Fate]) -> Bool {
+  require estate.is_plan(first), estate.is_plan(fates)
+
+  every at, lot in estate.lots {
+    match fates[at] {
+      :to_heir(heir) => may_receive(estate, lot, first[at], heir)
+      :sold => first[at] is not :to_heir(winner) or runs_short(estate, first, winner)
+    }
+  }
+}
