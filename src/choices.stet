@@ -1,13 +1,15 @@
 // What may be done with each lot when someone is short of cash, and what each choice costs.
+part proofs/choices
+
 import ./estate { Estate, Fate, Lot }
 import ./knaster { are_first_choices, is_first_choice }
-import ./move_rules { may_receive }
+import ./move_rules { is_better_with, may_receive }
 import ./settlement { can_befall, cash_from, exact_cash_from, nobody_is_short, price }
 
 // One possible fate of a lot, compared with its first choice.
 pub data Choice {
   fate: Fate,
-  cost: i128,        // See `cost_of_moving`. It's 0 only for the first choice.
+  cost: i128,        // See `cost_of`. It's 0 only for the first choice.
   cash: List<i128>,  // the exact change in each heir's cash
 }
 
@@ -17,11 +19,21 @@ pub type Choices = List<Choice>
 // Costs add up so that a cent of value outweighs any number of sales, and a sale outweighs any
 // number of reassignments. A sale above the highest valuation is no gain, or it would be made when
 // nobody needed it.
-fn cost_of_moving(lot: Lot, first: Fate, fate: Fate, lot_count: Size) -> i128 {
+fn cost_of(lot: Lot, first: Fate, fate: Fate, lot_count: Size) -> i128 {
+  claim result == exact_cost(lot, first, fate, lot_count)
+
+  if fate == first { return 0 }
   value_lost = max(price(lot, first) - price(lot, fate), 0)
   sales = if fate is :sold { 1 } else { 0 }
   base = i128(lot_count) + 1
   (value_lost * base + sales) * base + 1
+}
+
+spec fn exact_cost(lot: Lot, first: Fate, fate: Fate, lot_count: Int) -> Int {
+  if fate == first { return 0 }
+  (max(price(lot, first) - price(lot, fate), 0) * (lot_count + 1) + Int(fate is :sold))
+      * (lot_count + 1)
+    + 1
 }
 
 // Nobody gets a lot for less than a sale would bring, unless its winner would have too.
@@ -50,6 +62,9 @@ fn possible_fates(estate: Estate, lot: Lot, first: Fate, may_sell: Bool) -> List
   claim result.size > 0 and result[0] == first
   claim every fate in result { is_possible(estate, lot, first, may_sell, fate) }
   claim if may_sell { result.has(:sold) }
+  claim every heir in 0..estate.heirs.size {
+    if may_receive(estate, lot, first, heir) { result.has(:to_heir(heir)) }
+  }
 
   var fates: List<Fate> = [first]
   if first is :to_heir(winner) {
@@ -72,10 +87,26 @@ pub spec fn is_possible(estate: Estate, lot: Lot, first: Fate, may_sell: Bool, f
   }
 }
 
+// Whether each choice comes after one for every heir that the lot would be better with.
+pub spec fn are_ranked(choices: Choices, estate: Estate, lot: Lot, first: Fate) -> Bool {
+  opaque
+
+  require can_befall(estate, lot, first), are_true_to(choices, estate, lot)
+
+  every pick, choice in choices {
+    every heir in 0..estate.heirs.size {
+      if is_better_with(estate, lot, first, choice.fate, heir) {
+        any earlier in 0..pick { choices[earlier].fate == :to_heir(heir) }
+      }
+    }
+  }
+}
+
 fn choices_for(estate: Estate, lot: Lot, first: Fate, may_sell: Bool) -> Choices {
   proved require can_befall(estate, lot, first), is_first_choice(estate.heirs, lot, first)
   claim every choice in result { is_possible(estate, lot, first, may_sell, choice.fate) }
   claim are_true_to(result, estate, lot) and result[0].fate == first
+  claim are_ranked(result, estate, lot, first)
   claim if may_sell {
     any choice in result { choice.fate is :sold }
   }
@@ -86,7 +117,7 @@ fn choices_for(estate: Estate, lot: Lot, first: Fate, may_sell: Bool) -> Choices
     after = exact_cash_from(estate, lot, fate)
     Choice {
       fate,
-      cost: if fate == first { 0 } else { cost_of_moving(lot, first, fate, estate.lots.size) },
+      cost: cost_of(lot, first, fate, estate.lots.size),
       cash: List.filled_by(after.size, heir => after[heir] - before[heir]),
     }
   })
@@ -98,6 +129,8 @@ fn choices_for(estate: Estate, lot: Lot, first: Fate, may_sell: Bool) -> Choices
 
   choices.sort_by(choice => choice.cost)
   prove choices[0].fate == first
+  prove are_true_to(choices, estate, lot)
+  proof sorting_ranks_choices(choices, estate, lot, first)
   choices
 }
 
@@ -112,6 +145,7 @@ pub fn Menu.new(estate: Estate, first: [Fate], fallback: [Fate]) -> Menu {
     are_first_choices(estate, first),
     fallback.size == first.size
   claim result.estate == estate
+  claim every at, choices in result.lots { are_ranked(choices, estate, estate.lots[at], first[at]) }
   claim every at, choices in result.lots {
     every choice in choices {
       is_possible(estate, estate.lots[at], first[at], fallback[at] is :sold, choice.fate)
@@ -201,18 +235,6 @@ pub spec fn Plan.can_afford(self, menu: Menu, lot: Size, pick: Size) -> Bool {
   every heir in 0..@headroom.size { @room_with(menu, lot, pick, heir) >= 0 }
 }
 
-pub proof fn room_with_is_true(plan: Plan, menu: Menu, lot: Size, pick: Size, heir: Int) {
-  require plan.fits(menu), menu.offers(lot, pick), 0 <= heir < plan.headroom.size
-
-  spec moved = menu.fates(plan.picks).with_item_at(lot, menu.lots[lot][pick].fate)
-  claim menu.estate.is_plan(moved)
-  claim plan.room_with(menu, lot, pick, heir) == settlement.headroom(menu.estate, moved, heir)
-
-  prove are_true_to(menu.lots[lot], menu.estate, menu.estate.lots[lot])
-  settlement.moving_a_lot(menu.estate, menu.fates(plan.picks), lot, menu.lots[lot][pick].fate, heir)
-  unfold plan.has_true_totals(menu)
-}
-
 pub fn Plan.pick(edit self, menu: Menu, lot: Size, pick: Size) {
   proved require @fits(menu), menu.offers(lot, pick)
   claim @fits(menu) and @picks == (old @picks).with_item_at(lot, pick)
@@ -243,13 +265,6 @@ pub fn Plan.fates(self, menu: Menu) -> List<Fate> {
   prove fates == menu.fates(@picks)
   proof affordable_is_true(self, menu)
   fates
-}
-
-pub proof fn affordable_is_true(plan: Plan, menu: Menu) {
-  require plan.fits(menu)
-  claim plan.is_affordable() == nobody_is_short(menu.estate, menu.fates(plan.picks))
-
-  unfold plan.has_true_totals(menu)
 }
 
 pub fn Plan.is_affordable(self) -> Bool { @headroom.all(room => room >= 0) }

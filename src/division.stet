@@ -42,6 +42,7 @@ fn is_affordable(heirs: [Heir], cash: [Int]) -> Bool {
 fn choose_fates(estate: Estate, first: [Fate]) -> Reassignment {
   proved require estate.is_plan(first), knaster.are_first_choices(estate, first)
   claim estate.is_plan(result.fates) and move_rules.are_allowed(estate, first, result.fates)
+  claim move_rules.are_needed(estate, first, result.fates)
   claim if is_affordable(estate.heirs, settle(estate, first)) {
     result.fates == first
   } else {
@@ -67,6 +68,10 @@ pub fn divide(estate: Estate) -> Division {
   // Otherwise a lot may pass to another heir who values it enough, or be sold if its winner is
   // short.
   claim move_rules.are_allowed(estate, knaster.first_choices(estate), result.fates)
+
+  // No lot is reassigned or sold that could have stayed with a better heir, the rest being as they
+  // are.
+  claim move_rules.are_needed(estate, knaster.first_choices(estate), result.fates)
 
   Reassignment { fates, is_best } = choose_fates(estate, knaster.first_choices(estate))
   prove every heir, each in estate.heirs { each.parts > 0 or not fates.has(:to_heir(heir)) }

@@ -2,12 +2,12 @@
 // apart from the search and call none of it. `first` is each lot's first choice.
 import ./estate { Estate, Fate, Lot }
 import ./forced_sales { runs_short }
-import ./settlement
+import ./settlement { can_befall, nobody_is_short }
 
 // A lot only goes to an heir who has a share. They have to value it at no less than a sale would
 // bring, unless they tied with its winner.
 pub spec fn may_receive(estate: Estate, lot: Lot, first: Fate, heir: Size) -> Bool {
-  require settlement.can_befall(estate, lot, first)
+  require can_befall(estate, lot, first)
 
   :to_heir(winner) = first else return false
   heir < estate.heirs.size
@@ -24,6 +24,30 @@ pub spec fn are_allowed(estate: Estate, first: [Fate], fates: [Fate]) -> Bool {
     match fates[at] {
       :to_heir(heir) => may_receive(estate, lot, first[at], heir)
       :sold => first[at] is not :to_heir(winner) or runs_short(estate, first, winner)
+    }
+  }
+}
+
+// Whether a lot would be better with this heir: it's to be sold, or they won it, or they value it
+// more than its recipient does.
+pub spec fn is_better_with(estate: Estate, lot: Lot, first: Fate, fate: Fate, heir: Size) -> Bool {
+  require can_befall(estate, lot, first), can_befall(estate, lot, fate)
+
+  if not may_receive(estate, lot, first, heir) { return false }
+  :to_heir(recipient) = fate else return true
+  recipient != heir
+    and (first == :to_heir(heir) or lot.valuations[heir] > lot.valuations[recipient])
+}
+
+// Whether every move is needed: giving any one lot to a better heir would leave someone short.
+pub spec fn are_needed(estate: Estate, first: [Fate], fates: [Fate]) -> Bool {
+  require estate.is_plan(first), estate.is_plan(fates)
+
+  every at, lot in estate.lots {
+    every heir in 0..estate.heirs.size {
+      if is_better_with(estate, lot, first[at], fates[at], heir) {
+        not nobody_is_short(estate, fates.with_item_at(at, :to_heir(heir)))
+      }
     }
   }
 }

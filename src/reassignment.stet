@@ -68,23 +68,63 @@ fn improve_in_groups(edit best: Plan, menu: Menu, movable: [Size]) {
   }
 }
 
+// The lots that have more than one choice. The largest come first, since deciding them rules out
+// the most.
+fn movable_lots(estate: Estate, menu: Menu) -> List<Size> {
+  proved require menu.estate == estate
+  claim menu.has_lots(result)
+    and every lot, choices in menu.lots { choices.size == 1 or result.has(lot) }
+
+  all = List.filled_by(menu.lots.size, lot => Size(lot))
+  prove every lot in 0..all.size { all[lot] == lot and all.has(lot) }
+  var movable = all.filter(lot => menu.lots[lot].size > 1)
+  movable.sort_by(lot => -estate.lots[lot].highest_figure())
+  movable
+}
+
 pub fn reassign(estate: Estate, first: [Fate]) -> Reassignment {
   proved require estate.is_plan(first), knaster.are_first_choices(estate, first)
   claim nobody_is_short(estate, result.fates)
   claim move_rules.are_allowed(estate, first, result.fates)
+  claim move_rules.are_needed(estate, first, result.fates)
 
   fallback = forced_sales.sell_until_affordable(estate, first)
   menu = Menu(estate, first, fallback)
 
-  // The largest lots come first, since deciding them rules out the most.
-  var movable = List.filled_by(first.size, lot => Size(lot)).filter(lot => menu.lots[lot].size > 1)
-  movable.sort_by(lot => -estate.lots[lot].highest_figure())
-
+  movable = movable_lots(estate, menu)
   var best = quick_plan(Plan(estate, menu), fallback, menu, movable)
   if movable.size > group_size { improve_in_groups(edit best, menu, movable) }
 
   is_best = movable.size <= max_lots_to_search
     and exhaustive.improve(edit best, menu, movable, full_search_work / estate.heirs.size)
-  if not is_best { greedy.take_back(edit best, menu, movable) }
+
+  // However far the search got, this leaves no lot moved without need.
+  greedy.take_back(edit best, menu, movable)
+  proof every_move_is_needed(best, menu, first, movable)
   Reassignment { fates: best.fates(menu), is_best }
+}
+
+proof fn every_move_is_needed(plan: Plan, menu: Menu, first: [Fate], movable: [Size]) {
+  spec estate = menu.estate
+
+  require plan.fits(menu), menu.has_lots(movable), estate.is_plan(first)
+  require every lot, options in menu.lots { options.size == 1 or movable.has(lot) }
+  require every at, options in menu.lots {
+    choices.are_ranked(options, estate, estate.lots[at], first[at])
+  }
+
+  require greedy.has_nothing_to_take_back(plan, menu, movable)
+
+  spec fates = menu.fates(plan.picks)
+  claim move_rules.are_needed(estate, first, fates)
+
+  prove every at, lot in estate.lots {
+    every heir in 0..estate.heirs.size {
+      if move_rules.is_better_with(estate, lot, first[at], fates[at], heir) {
+        not nobody_is_short(estate, fates.with_item_at(at, :to_heir(heir)))
+      }
+    }
+  } by {
+    choices.no_earlier_choice_is_affordable(plan, menu, first[at], at, heir)
+  }
 }

@@ -1,0 +1,103 @@
+// Lemmas about a lot's choices, and about plans that are made of them.
+part of choices
+
+proof fn sorting_ranks_choices(choices: Choices, estate: Estate, lot: Lot, first: Fate) {
+  require can_befall(estate, lot, first),
+    is_first_choice(estate.heirs, lot, first),
+    are_true_to(choices, estate, lot)
+  require every choice in choices {
+    is_possible(estate, lot, first, true, choice.fate)
+      and choice.cost == exact_cost(lot, first, choice.fate, estate.lots.size)
+  }
+
+  require every later in 0..choices.size {
+    every earlier in 0..later { choices[earlier].cost <= choices[later].cost }
+  }
+
+  require every heir in 0..estate.heirs.size {
+    if may_receive(estate, lot, first, heir) {
+      any choice in choices { choice.fate == :to_heir(heir) }
+    }
+  }
+
+  claim are_ranked(choices, estate, lot, first)
+
+  prove every choice in choices {
+    every heir in 0..estate.heirs.size {
+      if is_better_with(estate, lot, first, choice.fate, heir) {
+        exact_cost(lot, first, :to_heir(heir), estate.lots.size) < choice.cost
+      }
+    }
+  } by {
+    better_costs_less(estate, lot, first, choice.fate, heir)
+  }
+
+  unfold are_ranked(choices, estate, lot, first)
+}
+
+proof fn better_costs_less(estate: Estate, lot: Lot, first: Fate, fate: Fate, heir: Size) {
+  require can_befall(estate, lot, first),
+    can_befall(estate, lot, fate),
+    is_first_choice(estate.heirs, lot, first)
+  require is_better_with(estate, lot, first, fate, heir)
+  claim exact_cost(lot, first, :to_heir(heir), estate.lots.size)
+    < exact_cost(lot, first, fate, estate.lots.size)
+
+  base = estate.lots.size + 1
+  less = max(price(lot, first) - lot.valuations[heir], 0)
+  more = max(price(lot, first) - price(lot, fate), 0)
+  prove less <= more
+  scaling_keeps_order(less, more, base)
+  scaling_keeps_order(less * base, more * base + Int(fate is :sold), base)
+}
+
+// A better heir for a lot is an earlier choice, so it's enough to have tried those.
+pub proof fn no_earlier_choice_is_affordable(
+  plan: Plan,
+  menu: Menu,
+  first: Fate,
+  at: Size,
+  heir: Size,
+) {
+  require plan.fits(menu), at < menu.lots.size
+
+  spec estate = menu.estate
+  spec fates = menu.fates(plan.picks)
+
+  require can_befall(estate, estate.lots[at], first),
+    are_ranked(menu.lots[at], estate, estate.lots[at], first)
+  require every pick in 0..plan.picks[at] { not plan.can_afford(menu, at, pick) }
+  require is_better_with(estate, estate.lots[at], first, fates[at], heir)
+
+  claim not nobody_is_short(estate, fates.with_item_at(at, :to_heir(heir)))
+
+  unfold are_ranked(menu.lots[at], estate, estate.lots[at], first)
+  pick = menu.lots[at].find_where(choice => choice.fate == :to_heir(heir)) else 0
+  prove pick < plan.picks[at] and menu.lots[at][pick].fate == :to_heir(heir)
+  prove not plan.can_afford(menu, at, pick)
+  prove every other in 0..estate.heirs.size {
+    plan.room_with(menu, at, pick, other)
+      == settlement.headroom(estate, fates.with_item_at(at, :to_heir(heir)), other)
+  } by {
+    room_with_is_true(plan, menu, at, pick, other)
+  }
+}
+
+pub proof fn room_with_is_true(plan: Plan, menu: Menu, lot: Size, pick: Size, heir: Int) {
+  require plan.fits(menu), menu.offers(lot, pick), 0 <= heir < plan.headroom.size
+
+  spec moved = menu.fates(plan.picks).with_item_at(lot, menu.lots[lot][pick].fate)
+  claim menu.estate.is_plan(moved)
+  claim plan.room_with(menu, lot, pick, heir) == settlement.headroom(menu.estate, moved, heir)
+
+  prove are_true_to(menu.lots[lot], menu.estate, menu.estate.lots[lot])
+  settlement.moving_a_lot(menu.estate, menu.fates(plan.picks), lot, menu.lots[lot][pick].fate, heir)
+  unfold plan.has_true_totals(menu)
+}
+
+pub proof fn affordable_is_true(plan: Plan, menu: Menu) {
+  require plan.fits(menu)
+  claim plan.is_affordable() == nobody_is_short(menu.estate, menu.fates(plan.picks))
+
+  unfold plan.has_true_totals(menu)
+}
