@@ -30,6 +30,7 @@ pub spec fn runs_short(estate: Estate, first: [Fate], heir: Size) -> Bool {
 // because an heir who receives nothing pays nothing.
 pub fn sell_until_affordable(estate: Estate, first: [Fate]) -> List<Fate> {
   require estate.is_plan(first)
+  claim never panics
   claim terminates
   claim nobody_is_short(estate, result)
   claim every at, fate in result {

@@ -54,6 +54,7 @@ fn first_choice(heirs: [Heir], lot: Lot) -> Fate {
 
 // Returns what would become of each lot if every heir had cash enough.
 pub fn first_choices(estate: Estate) -> List<Fate> {
+  claim never panics
   claim are_first_choices(estate, result)
 
   estate.lots.map(lot => first_choice(estate.heirs, lot))

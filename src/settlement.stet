@@ -7,7 +7,11 @@
 // An *exact* amount is in cents times the square of the number of parts, so it's a whole number.
 part proofs/settlement
 
-import ./estate { Cents, Estate, Fate, Heir, Lot }
+import ./estate { Cents, Estate, Fate, Heir, Lot, max_cents, max_parts }
+
+// One cent as an exact amount, with the finest shares.
+pub const max_exact_cent: i128 = i128(max_parts) * max_parts
+pub const max_exact: i128 = max_exact_cent * max_cents
 
 // What a lot yields: its recipient's valuation, or its sale price.
 pub fn price(lot: Lot, fate: Fate) -> Cents {
@@ -110,8 +114,11 @@ pub spec fn nobody_is_short(estate: Estate, fates: [Fate]) -> Bool {
 
 // Splits `total` exactly, among heirs who count it as worth `counted`.
 fn exact_dues(heirs: [Heir], total: Int, counted: [Int]) -> List<i128> {
-  proved require counted.size == heirs.size, every value in counted { value <= total }
   spec whole = heirs.sum(heir => heir.parts)
+  proved require counted.size == heirs.size, every value in counted { 0 <= value <= total }
+  proved require 0 <= total <= max_cents, whole <= max_parts
+  claim never panics
+  claim every due in result { 0 <= due <= total * whole * whole }
   claim result.size == heirs.size and result.sum() == total * whole * whole
   claim every at, heir in heirs { result[at] >= heir.parts * counted[at] * whole }
   spec left_over =
@@ -125,20 +132,30 @@ fn exact_dues(heirs: [Heir], total: Int, counted: [Int]) -> List<i128> {
 
     // `weighted` is what the heirs so far are due before the surplus, times all the parts.
     invariant weighted == range_list(0, at).sum(done => heirs[done].parts * counted[done])
-    invariant surplus >= 0 and surplus == parts * total - weighted
+    invariant 0 <= surplus <= parts * total and surplus == parts * total - weighted
 
+    prove parts + heir.parts <= whole
+    prove 0 <= heir.parts * (total - counted[at]) <= heir.parts * total
+    prove (parts + heir.parts) * total <= max_parts * max_cents
     spec weighted += heir.parts * counted[at]
     parts += heir.parts
     surplus += i128(heir.parts) * (total - counted[at])
   }
 
+  prove parts == whole and surplus == left_over and surplus <= max_parts * max_cents
   var dues = List<i128>()
   for at, heir in heirs {
     invariant dues.size == at
+    invariant every done, due in dues {
+      due == heirs[done].parts * (whole * counted[done] + left_over)
+    }
+
     invariant dues.sum()
       == parts * range_list(0, at).sum(done => heirs[done].parts * counted[done])
         + surplus * heirs[..at].sum(each => each.parts)
 
+    prove 0 <= parts * counted[at] <= max_parts * max_cents
+    prove heir.parts * (parts * counted[at] + surplus) <= max_parts * (2 * max_parts * max_cents)
     dues.push(heir.parts * (parts * counted[at] + surplus))
   }
 
@@ -148,7 +165,10 @@ fn exact_dues(heirs: [Heir], total: Int, counted: [Int]) -> List<i128> {
 // Rounds each exact amount up or down to a cent. What one loses is carried to the next, so their
 // total stays the same.
 fn round_to_cents(amounts: [i128], cent: i128) -> List<Int> {
-  proved require cent > 0, every amount in amounts { amount >= 0 }
+  proved require 0 < cent <= max_exact_cent,
+    every amount in amounts { 0 <= amount <= max_cents * cent }
+  claim never panics
+  claim every cents in result { cents <= max_cents }
   claim result.size == amounts.size
   claim 0 <= amounts.sum() - result.sum() * cent < cent
   claim every at, amount in amounts {
@@ -175,6 +195,9 @@ data Totals {
 
 fn add_up(estate: Estate, fates: [Fate]) -> Totals {
   proved require estate.is_plan(fates)
+  claim never panics
+  claim result.yielded <= max_cents
+    and every value in result.received { 0 <= value <= result.yielded }
   claim result.counted.size == estate.heirs.size and result.received.size == estate.heirs.size
   claim result.yielded == estate.cash + sale_proceeds(estate.lots, fates) + result.received.sum()
   claim result.yielded == estate.cash + value_yielded(estate.lots, fates)
@@ -188,6 +211,8 @@ fn add_up(estate: Estate, fates: [Fate]) -> Totals {
   var yielded: Int = estate.cash
   var counted = List.filled(heir_count, yielded), received = List.filled(heir_count, 0)
   for at, lot in estate.lots {
+    invariant yielded <= estate.cash + estate.lots[..at].sum(done => done.highest_figure())
+    invariant every value in received { 0 <= value <= yielded }
     invariant counted.size == heir_count and received.size == heir_count
     invariant yielded == estate.cash + value_yielded(estate.lots[..at], fates)
     invariant yielded == estate.cash + sale_proceeds(estate.lots[..at], fates) + received.sum()
@@ -203,6 +228,9 @@ fn add_up(estate: Estate, fates: [Fate]) -> Totals {
     }
 
     fate = fates[at]
+    prove price(lot, fate) <= lot.highest_figure()
+    prove estate.lots[..at + 1].sum(done => done.highest_figure())
+      <= estate.lots.sum(each => each.highest_figure())
     yielded += price(lot, fate)
     counted = List.filled_by(heir_count, heir => counted[heir] + counted_value(lot, fate, heir))
     if fate is :to_heir(recipient) { received[recipient] += price(lot, fate) }
@@ -216,6 +244,7 @@ pub fn settle(estate: Estate, fates: [Fate]) -> List<Int> {
   require estate.is_plan(fates)
   claim result.size == estate.heirs.size
   claim result.sum() == estate.cash + sale_proceeds(estate.lots, fates)
+  claim never panics
 
   // Nobody pays more than what they receive is worth to them.
   claim every heir, cash in result { -cash <= value_received(estate.lots, fates, heir) }
@@ -265,13 +294,19 @@ pub fn settle(estate: Estate, fates: [Fate]) -> List<Int> {
 }
 
 // One cent, as an exact amount.
-pub fn exact_cent(estate: Estate) -> i128 { i128(estate.total_parts()) * estate.total_parts() }
+pub fn exact_cent(estate: Estate) -> i128 {
+  claim result == estate.whole() * estate.whole() and 1 <= result <= max_exact_cent
+  claim never panics
+
+  i128(estate.total_parts()) * estate.total_parts()
+}
 
 // How much more each heir could pay, exactly. It's negative for an heir who is over their limit.
 pub fn exact_headroom(estate: Estate, fates: [Fate]) -> List<i128> {
   require estate.is_plan(fates)
   claim result.size == estate.heirs.size
   claim every heir, room in result { room == headroom(estate, fates, heir) }
+  claim never panics
 
   totals = add_up(estate, fates)
   dues = exact_dues(estate.heirs, totals.yielded, totals.counted)
@@ -321,6 +356,11 @@ pub fn exact_cash_from(estate: Estate, lot: Lot, fate: Fate) -> List<i128> {
   require can_befall(estate, lot, fate)
   claim result.size == estate.heirs.size
   claim every heir, cash in result { cash == cash_from(estate, lot, fate, heir) }
+  claim every cash in result {
+    -price(lot, fate) * max_exact_cent <= cash <= price(lot, fate) * max_exact_cent
+  }
+
+  claim never panics
 
   counted = List.filled_by(estate.heirs.size, heir => Int(counted_value(lot, fate, heir)))
   var cash = exact_dues(estate.heirs, price(lot, fate), counted)
