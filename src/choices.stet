@@ -1,10 +1,16 @@
 // What may be done with each lot when someone is short of cash, and what each choice costs.
 part proofs/choices
 
-import ./estate { Estate, Fate, Lot }
+import ./estate { Estate, Fate, Lot, max_cents, max_lots }
 import ./knaster { are_first_choices, is_first_choice }
 import ./move_rules { is_better_with, may_receive }
-import ./settlement { can_befall, cash_from, exact_cash_from, nobody_is_short, price }
+import ./settlement {
+  can_befall, cash_from, exact_cash_from, max_exact, max_exact_cent, nobody_is_short, price,
+}
+
+// The most that a cent of a lot's value, or a move that loses none, can add to a plan's cost.
+const max_cost_per_cent: i128 = (i128(max_lots) + 2) * (max_lots + 2)
+const max_cost: i128 = max_cost_per_cent * (max_cents + max_lots)
 
 // One possible fate of a lot, compared with its first choice.
 pub data Choice {
@@ -20,12 +26,21 @@ pub type Choices = List<Choice>
 // number of reassignments. A sale above the highest valuation is no gain, or it would be made when
 // nobody needed it.
 fn cost_of(lot: Lot, first: Fate, fate: Fate, lot_count: Size) -> i128 {
+  proved require first is not :to_heir(winner) or winner < lot.valuations.size
+  proved require fate is not :to_heir(heir) or heir < lot.valuations.size
+  proved require lot_count <= max_lots
   claim result == exact_cost(lot, first, fate, lot_count)
+  claim 0 <= result <= max_cost_per_cent * (lot.highest_figure() + 1)
+  claim never panics
 
   if fate == first { return 0 }
   value_lost = max(price(lot, first) - price(lot, fate), 0)
   sales = if fate is :sold { 1 } else { 0 }
   base = i128(lot_count) + 1
+  prove value_lost <= lot.highest_figure()
+  prove 0 <= value_lost * base <= lot.highest_figure() * (max_lots + 1)
+  prove (value_lost * base + sales) * base
+    <= (lot.highest_figure() * (max_lots + 1) + 1) * (max_lots + 1)
   (value_lost * base + sales) * base + 1
 }
 
@@ -53,6 +68,15 @@ spec fn are_true_to(choices: Choices, estate: Estate, lot: Lot) -> Bool {
           == cash_from(estate, lot, choice.fate, heir)
             - cash_from(estate, lot, choices[0].fate, heir)
       }
+  }
+}
+
+// Whether the choices' figures are small enough for those of all the lots to be added up.
+spec fn are_bounded(choices: Choices, lot: Lot) -> Bool {
+  most = 2 * max_exact_cent * lot.highest_figure()
+  every choice in choices {
+    0 <= choice.cost <= max_cost_per_cent * (lot.highest_figure() + 1)
+      and every change in choice.cash { -most <= change <= most }
   }
 }
 
@@ -107,6 +131,8 @@ fn choices_for(estate: Estate, lot: Lot, first: Fate, may_sell: Bool) -> Choices
   claim every choice in result { is_possible(estate, lot, first, may_sell, choice.fate) }
   claim are_true_to(result, estate, lot) and result[0].fate == first
   claim are_ranked(result, estate, lot, first)
+  claim are_bounded(result, lot) and result[0].cost == 0
+  claim never panics
   claim if may_sell {
     any choice in result { choice.fate is :sold }
   }
@@ -123,6 +149,11 @@ fn choices_for(estate: Estate, lot: Lot, first: Fate, may_sell: Bool) -> Choices
   })
 
   prove choices[0].cost == 0
+  prove every fate in fates {
+    can_befall(estate, lot, fate) and price(lot, fate) <= lot.highest_figure()
+  }
+
+  prove are_bounded(choices, lot)
   prove every choice in choices {
     choice.cost >= 0 and (choice.cost == 0) == (choice.fate == first)
   }
@@ -138,6 +169,9 @@ fn choices_for(estate: Estate, lot: Lot, first: Fate, may_sell: Bool) -> Choices
 pub type Menu { pub readonly lots: List<Choices>, pub readonly estate: ProofOnly<Estate> }
   claim @lots.size == @estate.lots.size
   claim every at, choices in @lots { are_true_to(choices, @estate, @estate.lots[at]) }
+  claim every at, choices in @lots {
+    are_bounded(choices, @estate.lots[at]) and choices[0].cost == 0
+  }
 
 // A lot may be sold if it's sold in `fallback`.
 pub fn Menu.new(estate: Estate, first: [Fate], fallback: [Fate]) -> Menu {
@@ -145,6 +179,7 @@ pub fn Menu.new(estate: Estate, first: [Fate], fallback: [Fate]) -> Menu {
     are_first_choices(estate, first),
     fallback.size == first.size
   claim result.estate == estate
+  claim never panics
   claim every at, choices in result.lots { are_ranked(choices, estate, estate.lots[at], first[at]) }
   claim every at, choices in result.lots {
     every choice in choices {
@@ -189,6 +224,12 @@ pub spec fn Menu.fates(self, picks: [Size]) -> List<Fate> {
   range_list(0, picks.size).map(lot => @lots[lot][picks[lot]].fate)
 }
 
+spec fn Menu.cost(self, picks: [Size]) -> Int {
+  require @offers_all(picks)
+
+  range_list(0, picks.size).sum(lot => @lots[lot][picks[lot]].cost)
+}
+
 // A choice for each lot, with running totals.
 pub type Plan {
   pub readonly picks: List<Size>,  // a position in each lot's choices
@@ -198,7 +239,11 @@ pub type Plan {
 
 // Whether a plan's running totals are what settling it afresh would give.
 pub spec fn Plan.fits(self, menu: Menu) -> Bool {
-  menu.offers_all(@picks) and @headroom.size == menu.estate.heirs.size and @has_true_totals(menu)
+  menu.offers_all(@picks)
+    and @headroom.size == menu.estate.heirs.size
+    and @has_true_totals(menu)
+    and 0 <= @cost <= max_cost
+    and every room in @headroom { -max_exact <= room <= 3 * max_exact }
 }
 
 spec fn Plan.has_true_totals(self, menu: Menu) -> Bool {
@@ -206,7 +251,7 @@ spec fn Plan.has_true_totals(self, menu: Menu) -> Bool {
 
   require menu.offers_all(@picks), @headroom.size == menu.estate.heirs.size
 
-  every heir, room in @headroom {
+  @cost == menu.cost(@picks) and every heir, room in @headroom {
     room == settlement.headroom(menu.estate, menu.fates(@picks), heir)
   }
 }
@@ -215,10 +260,13 @@ spec fn Plan.has_true_totals(self, menu: Menu) -> Bool {
 pub fn Plan.new(estate: Estate, menu: Menu) -> Plan {
   proved require menu.estate == estate
   claim result.fits(menu) and every pick in result.picks { pick == 0 }
+  claim never panics
 
   first = menu.lots.map(choices => choices[0].fate)
   picks = List.filled(menu.lots.size, Size(0))
   prove first == menu.fates(picks)
+  prove menu.cost(picks) == 0
+  proof totals_are_bounded(menu, picks)
   Plan { picks, cost: 0, headroom: settlement.exact_headroom(estate, first) }
 }
 
@@ -239,6 +287,7 @@ pub fn Plan.pick(edit self, menu: Menu, lot: Size, pick: Size) {
   proved require @fits(menu), menu.offers(lot, pick)
   claim @fits(menu) and @picks == (old @picks).with_item_at(lot, pick)
   claim every heir, room in @headroom { room == (old self).room_with(menu, lot, pick, heir) }
+  claim never panics
 
   spec was = self
   before = menu.lots[lot][@picks[lot]]
@@ -248,6 +297,8 @@ pub fn Plan.pick(edit self, menu: Menu, lot: Size, pick: Size) {
   for heir, edit room in @headroom { room += after.cash[heir] - before.cash[heir] }
 
   prove every heir, room in @headroom { room == was.room_with(menu, lot, pick, heir) }
+  proof picking_changes_cost(was, menu, lot, pick)
+  proof totals_are_bounded(menu, @picks)
   prove menu.fates(@picks) == menu.fates(was.picks).with_item_at(lot, after.fate)
   prove every heir, room in @headroom {
     room == settlement.headroom(menu.estate, menu.fates(@picks), heir)
@@ -259,6 +310,7 @@ pub fn Plan.pick(edit self, menu: Menu, lot: Size, pick: Size) {
 pub fn Plan.fates(self, menu: Menu) -> List<Fate> {
   proved require @fits(menu)
   claim result == menu.fates(@picks)
+  claim never panics
   claim nobody_is_short(menu.estate, result) == @is_affordable()
 
   fates = List.filled_by(@picks.size, lot => menu.lots[lot][@picks[lot]].fate)
@@ -270,4 +322,21 @@ pub fn Plan.fates(self, menu: Menu) -> List<Fate> {
 pub fn Plan.is_affordable(self) -> Bool { @headroom.all(room => room >= 0) }
 
 // How far the heirs are over their limits in all, exactly.
-pub fn Plan.shortfall(self) -> i128 { @headroom.sum(room => max(-room, 0)) }
+pub fn Plan.shortfall(self, menu: Menu) -> i128 {
+  proved require @fits(menu)
+  claim 0 <= result <= max_exact
+  claim never panics
+
+  spec fates = menu.fates(@picks)
+  var shortfall = i128(0)
+  for heir, room in @headroom {
+    invariant 0 <= shortfall <= max_exact
+      and shortfall == settlement.total_shortfall(menu.estate, fates, heir)
+
+    proof settlement.shortfall_is_bounded(menu.estate, fates, heir + 1)
+    prove room == settlement.headroom(menu.estate, fates, heir)
+    shortfall += max(-room, 0)
+  }
+
+  shortfall
+}

@@ -1,10 +1,12 @@
 // What there is to divide, and among whom. Heirs are known by their position in `Estate.heirs`.
 import unicode
 
-// These two limits come from the arithmetic: an exact amount is a count of cents times the square
-// of the number of parts, and has to fit in an i128.
+// These limits come from the arithmetic. An exact amount is a count of cents times the square of
+// the number of parts, a plan's cost is one times the square of the number of lots, and each has to
+// fit in an i128.
 pub const max_cents = 100_000_000_000_000_000
 pub const max_parts = 1_000_000_000
+pub const max_lots = 10_000_000_000
 
 pub type Cents = Int where 0 <= it <= max_cents
 pub type Parts = Int where 0 <= it <= max_parts
@@ -32,6 +34,7 @@ pub data Bequest {
 
 pub data Estate { cash: Cents, heirs: List<Heir>, lots: List<Lot>, bequests: List<Bequest> = [] }
   where 1 <= heirs.sum(heir => heir.parts) <= max_parts,
+    lots.size <= max_lots,
     every lot in lots { lot.valuations.size == heirs.size },
     every bequest in bequests { bequest.heir < heirs.size },
     cash + lots.sum(lot => lot.highest_figure()) <= max_cents,

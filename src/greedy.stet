@@ -1,15 +1,29 @@
 // Quick ways to reach a good plan, one lot at a time.
 import ./choices { Menu, Plan }
+import ./settlement { max_exact, total_shortfall }
 
 // How far the heirs would be over their limits in all, with this choice for one lot.
 fn shortfall_with(plan: Plan, menu: Menu, lot: Size, pick: Size) -> i128 {
   proved require plan.fits(menu), menu.offers(lot, pick)
   claim (result == 0) == plan.can_afford(menu, lot, pick)
+  claim 0 <= result <= max_exact
+  claim never panics
 
   before = menu.lots[lot][plan.picks[lot]].cash
   after = menu.lots[lot][pick].cash
   var shortfall = i128(0)
-  for heir, room in plan.headroom { shortfall += max(before[heir] - after[heir] - room, 0) }
+  spec moved = menu.fates(plan.picks).with_item_at(lot, menu.lots[lot][pick].fate)
+  proof choices.room_with_is_true(plan, menu, lot, pick, 0)
+  for heir, room in plan.headroom {
+    invariant 0 <= shortfall <= max_exact and shortfall == total_shortfall(menu.estate, moved, heir)
+    invariant (shortfall == 0)
+      == every done in 0..heir { plan.room_with(menu, lot, pick, done) >= 0 }
+
+    proof choices.room_with_is_true(plan, menu, lot, pick, heir)
+    proof settlement.shortfall_is_bounded(menu.estate, moved, heir + 1)
+    shortfall += max(before[heir] - after[heir] - room, 0)
+  }
+
   shortfall
 }
 
@@ -17,9 +31,10 @@ fn shortfall_with(plan: Plan, menu: Menu, lot: Size, pick: Size) -> i128 {
 fn cheapest_relief(plan: Plan, menu: Menu, open: [Size]) -> (Size, Size)? {
   proved require plan.fits(menu), menu.has_lots(open)
   claim if result is some((lot, pick)) { menu.offers(lot, pick) and pick > plan.picks[lot] }
+  claim never panics
 
   var best: (Size, Size)? = none, best_rate = F64.infinity()
-  shortfall = plan.shortfall()
+  shortfall = plan.shortfall(menu)
   for lot in open {
     current = menu.lots[lot][plan.picks[lot]]
     for pick in plan.picks[lot] + 1..menu.lots[lot].size {
@@ -40,8 +55,13 @@ fn cheapest_relief(plan: Plan, menu: Menu, open: [Size]) -> (Size, Size)? {
 pub fn relieve(edit plan: Plan, menu: Menu, open: [Size]) {
   proved require plan.fits(menu), menu.has_lots(open)
   claim plan.fits(menu)
+  claim never panics
+  claim terminates
 
   while not plan.is_affordable() and cheapest_relief(plan, menu, open) is some((lot, pick)) {
+    decreases menu.lots.sum(options => options.size) - plan.picks.sum()
+    invariant plan.fits(menu) and plan.picks.sum() <= menu.lots.sum(options => options.size)
+
     plan.pick(menu, lot, pick)
   }
 }
@@ -81,6 +101,8 @@ pub fn take_back(edit plan: Plan, menu: Menu, open: [Size]) {
   proved require plan.fits(menu), plan.is_affordable(), menu.has_lots(open)
   claim plan.fits(menu) and plan.is_affordable()
   claim has_nothing_to_take_back(plan, menu, open)
+  claim never panics
+  claim terminates
 
   loop {
     decreases plan.picks.sum()

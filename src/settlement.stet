@@ -33,6 +33,8 @@ pub spec fn sale_proceeds(lots: [Lot], fates: [Fate]) -> Int {
 
 // What the lots that an heir receives are worth to them.
 pub spec fn value_received(lots: [Lot], fates: [Fate], heir: Int) -> Int {
+  require lots.size <= fates.size, every lot in lots { 0 <= heir < lot.valuations.size }
+
   range_list(0, lots.size).sum(at => {
     if fates[at] is :to_heir(recipient) and recipient == heir {
       lots[at].valuations[heir]

@@ -101,3 +101,33 @@ pub proof fn affordable_is_true(plan: Plan, menu: Menu) {
 
   unfold plan.has_true_totals(menu)
 }
+
+proof fn picking_changes_cost(plan: Plan, menu: Menu, lot: Size, pick: Size) {
+  require plan.fits(menu), menu.offers(lot, pick)
+  claim menu.cost(plan.picks.with_item_at(lot, pick))
+    == plan.cost + menu.lots[lot][pick].cost - menu.lots[lot][plan.picks[lot]].cost
+
+  unfold plan.has_true_totals(menu)
+}
+
+proof fn totals_are_bounded(menu: Menu, picks: [Size]) {
+  require menu.offers_all(picks)
+  claim 0 <= menu.cost(picks) <= max_cost
+  claim every heir in 0..menu.estate.heirs.size {
+    -max_exact <= settlement.headroom(menu.estate, menu.fates(picks), heir) <= 3 * max_exact
+  } by {
+    settlement.headroom_is_bounded(menu.estate, menu.fates(picks), heir)
+  }
+
+  cost_is_bounded(menu, picks, picks.size)
+  prove menu.estate.lots[..picks.size] == menu.estate.lots
+}
+
+proof fn cost_is_bounded(menu: Menu, picks: [Size], count: Int) {
+  require menu.offers_all(picks), 0 <= count <= picks.size
+  claim 0
+    <= range_list(0, count).sum(lot => menu.lots[lot][picks[lot]].cost)
+    <= max_cost_per_cent * (menu.estate.lots[..count].sum(lot => lot.highest_figure()) + count)
+
+  if count > 0 { cost_is_bounded(menu, picks, count - 1) }
+}

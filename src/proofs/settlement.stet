@@ -119,3 +119,102 @@ proof fn moving_changes_shares(estate: Estate, fates: [Fate], at: Size, fate: Fa
         - estate.heirs[last].parts * counted_value(lot, fates[at], last)
   }
 }
+
+// How far the first `count` heirs are over their limits in all, exactly.
+pub spec fn total_shortfall(estate: Estate, fates: [Fate], count: Int) -> Int {
+  require estate.is_plan(fates), 0 <= count <= estate.heirs.size
+
+  range_list(0, count).sum(heir => max(-headroom(estate, fates, heir), 0))
+}
+
+pub proof fn shortfall_is_bounded(estate: Estate, fates: [Fate], count: Int) {
+  require estate.is_plan(fates), 0 <= count <= estate.heirs.size
+  claim 0 <= total_shortfall(estate, fates, count) <= max_exact
+
+  shortfall_is_below_lots(estate, fates, count)
+  received_is_below_yield(estate, fates, count, fates.size)
+  prove estate.lots[..fates.size] == estate.lots
+  yield_is_bounded(estate, fates)
+}
+
+proof fn shortfall_is_below_lots(estate: Estate, fates: [Fate], count: Int) {
+  require estate.is_plan(fates), 0 <= count <= estate.heirs.size
+  claim total_shortfall(estate, fates, count)
+    <= max_exact_cent * range_list(0, count).sum(heir => value_received(estate.lots, fates, heir))
+
+  if count > 0 {
+    shortfall_is_below_lots(estate, fates, count - 1)
+    headroom_is_bounded(estate, fates, count - 1)
+  }
+}
+
+proof fn received_is_below_yield(estate: Estate, fates: [Fate], count: Int, lot_count: Int) {
+  require estate.is_plan(fates), 0 <= count <= estate.heirs.size, 0 <= lot_count <= fates.size
+
+  spec lots = estate.lots[..lot_count]
+  claim range_list(0, count).sum(heir => value_received(lots, fates, heir))
+    <= value_yielded(lots, fates)
+
+  if lot_count > 0 {
+    received_is_below_yield(estate, fates, count, lot_count - 1)
+    one_heir_receives(estate, fates, count, lot_count - 1)
+    prove value_yielded(lots, fates)
+      == value_yielded(estate.lots[..lot_count - 1], fates)
+        + price(estate.lots[lot_count - 1], fates[lot_count - 1])
+  }
+}
+
+proof fn one_heir_receives(estate: Estate, fates: [Fate], count: Int, at: Int) {
+  require estate.is_plan(fates), 0 <= count <= estate.heirs.size, 0 <= at < fates.size
+  claim range_list(0, count).sum(heir => value_received(estate.lots[..at + 1], fates, heir))
+    == range_list(0, count).sum(heir => value_received(estate.lots[..at], fates, heir))
+      + if fates[at] is :to_heir(recipient) and recipient < count {
+        estate.lots[at].valuations[recipient]
+      } else {
+        0
+      }
+
+  if count > 0 {
+    one_heir_receives(estate, fates, count - 1, at)
+    prove value_received(estate.lots[..at + 1], fates, count - 1)
+      == value_received(estate.lots[..at], fates, count - 1)
+        + paid_by(estate.lots[at], fates[at], count - 1)
+  }
+}
+
+proof fn yield_is_bounded(estate: Estate, fates: [Fate]) {
+  require estate.is_plan(fates)
+  claim estate.cash + value_yielded(estate.lots, fates) <= max_cents
+
+  prove every at, lot in estate.lots { price(lot, fates[at]) <= lot.highest_figure() }
+  prove value_yielded(estate.lots, fates)
+    <= range_list(0, fates.size).sum(at => estate.lots[at].highest_figure())
+}
+
+pub proof fn headroom_is_bounded(estate: Estate, fates: [Fate], heir: Int) {
+  require estate.is_plan(fates), 0 <= heir < estate.heirs.size
+
+  spec received = value_received(estate.lots, fates, heir)
+  claim 0 <= received <= max_cents
+  claim -max_exact_cent * received <= headroom(estate, fates, heir) <= 3 * max_exact
+
+  whole = estate.whole()
+  headroom_is_at_least(estate, fates, heir)
+  yield_is_bounded(estate, fates)
+  surplus_is_not_negative(estate, fates)
+  prove 0 <= received <= value_yielded(estate.lots, fates)
+  prove 0 <= whole * whole <= max_exact_cent
+  prove 0 <= whole * whole * received <= max_exact_cent * received
+  prove 0 <= whole * whole * estate.heirs[heir].cash_limit <= max_exact
+  prove 0 <= value_realized(estate.lots, fates, heir) <= value_yielded(estate.lots, fates)
+  prove 0 <= own_share(estate, fates, heir) <= max_parts * max_cents
+  prove whole * own_share(estate, fates, heir) <= max_exact
+  prove every each in 0..estate.heirs.size {
+    value_realized(estate.lots, fates, each) >= 0 and own_share(estate, fates, each) >= 0
+  }
+
+  prove total_surplus(estate, fates) <= whole * (estate.cash + value_yielded(estate.lots, fates))
+  prove total_surplus(estate, fates) <= max_parts * max_cents
+  prove estate.heirs[heir].parts * total_surplus(estate, fates) <= max_exact
+  unfold headroom(estate, fates, heir)
+}
