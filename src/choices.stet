@@ -213,6 +213,13 @@ pub spec fn Menu.has_lots(self, open: [Size]) -> Bool {
   every lot in open { lot < @lots.size }
 }
 
+// The most that these lots can count for.
+pub spec fn Menu.worth(self, open: [Size]) -> Int {
+  require @has_lots(open)
+
+  open.sum(lot => @estate.lots[lot].highest_figure())
+}
+
 // The fates that these picks stand for.
 pub spec fn Menu.fates(self, picks: [Size]) -> List<Fate> {
   opaque

@@ -73,6 +73,11 @@ pub fn divide(estate: Estate) -> Division {
   // are.
   claim move_rules.are_needed(estate, knaster.first_choices(estate), result.fates)
 
+  // The executor always gets an answer. Only the stack is left out, and the search goes at most
+  // 1,000 calls deep.
+  claim never panics except ["deep recursion"]
+  claim terminates
+
   Reassignment { fates, is_best } = choose_fates(estate, knaster.first_choices(estate))
   prove every heir, each in estate.heirs { each.parts > 0 or not fates.has(:to_heir(heir)) }
   Division { estate, fates, cash: settle(estate, fates), is_best }

@@ -1,11 +1,16 @@
 // A branch-and-bound search through every way of dealing with some of the lots.
 import ./choices { Menu, Plan }
+import ./estate { max_cents }
+import ./settlement { max_exact_cent }
 
 // What some lots could do for one heir, at best.
 data Relief {
   cash: i128 = 0,                       // the most that moving them all could raise
   cost_per_cash: F64 = F64.infinity(),  // the lowest rate at which any of them raises it
 }
+
+// The lots to search can be worth this much in all, before their relief might overflow.
+pub const max_worth = 20 * max_cents
 
 // Keeps rounding from lifting a lower bound above the true cost.
 const bound_margin = 0.999999
@@ -16,15 +21,37 @@ type Search {
   relief: List<List<Relief>>,  // by a position in `open`, for the lots from there on, and by heir
   plan: Plan,                  // Lots that are still undecided have their first choice.
   best: Plan,
-  steps_left: Int,
+  steps_left: Size,
 }
 
 fn relief_table(menu: Menu, open: [Size], heir_count: Size) -> List<List<Relief>> {
+  proved require menu.has_lots(open),
+    menu.worth(open) <= max_worth,
+    heir_count == menu.estate.heirs.size
+  claim result.size == open.size + 1 and every row in result { row.size == heir_count }
+  claim never panics
+
   var table = List.filled(open.size + 1, List.filled(heir_count, Relief {}))
   for at, lot in reverse open {
+    invariant table.size == open.size + 1 and every row in table { row.size == heir_count }
+    invariant every relief in table[at] {
+      0 <= relief.cash <= 2 * max_exact_cent * menu.worth(open[at..])
+    }
+
+    spec limit = 2 * max_exact_cent * menu.estate.lots[lot].highest_figure()
+    spec later = table[at + 1]
+    prove menu.worth(open[at..])
+      == menu.estate.lots[lot].highest_figure() + menu.worth(open[at + 1..])
+    prove menu.worth(open[at..]) <= menu.worth(open)
     for heir in 0..heir_count {
+      invariant table.size == open.size + 1 and every row in table { row.size == heir_count }
+      invariant identical(table[at + 1], later)
+      invariant every done in 0..heir { 0 <= table[at][done].cash <= later[done].cash + limit }
+
       var most = i128(0), cost_per_cash = table[at + 1][heir].cost_per_cash
       for choice in menu.lots[lot] {
+        invariant 0 <= most <= limit
+
         raised = choice.cash[heir]
         if raised <= 0 { continue }
         most = max(most, raised)
@@ -41,6 +68,9 @@ fn relief_table(menu: Menu, open: [Size], heir_count: Size) -> List<List<Relief>
 // Whether moving lots from this position on might still give an affordable plan that beats the
 // best.
 fn Search.is_promising(self, from: Size) -> Bool {
+  proved require @is_sound(), from <= @open.size
+  claim never panics
+
   budget = F64(@best.cost - @plan.cost)
   for heir, room in @plan.headroom {
     if room >= 0 { continue }
@@ -54,13 +84,21 @@ fn Search.is_promising(self, from: Size) -> Bool {
 
 // The search may go through any plan, but only keeps one that everyone can afford.
 spec fn Search.is_sound(self) -> Bool {
-  @menu.has_lots(@open) and @plan.fits(@menu) and @best.fits(@menu) and @best.is_affordable()
+  @menu.has_lots(@open)
+    and @plan.fits(@menu)
+    and @best.fits(@menu)
+    and @best.is_affordable()
+    and @relief.size == @open.size + 1
+    and every row in @relief { row.size == @plan.headroom.size }
 }
 
 // Tries each lot from this position on as the next one to leave its first choice.
 fn Search.explore(edit self, from: Size) {
-  proved require @is_sound()
+  proved require @is_sound(), from <= @open.size
   claim @is_sound() and @menu == old @menu and @open == old @open
+  claim never panics except ["deep recursion"]
+  claim terminates
+  decreases @open.size - from
 
   if @plan.is_affordable() {
     if @plan.cost < @best.cost { @best = @plan }
@@ -68,12 +106,12 @@ fn Search.explore(edit self, from: Size) {
   }
 
   for at in from..@open.size {
-    if @steps_left <= 0 or not @is_promising(at) { return }
+    if @steps_left == 0 or not @is_promising(at) { return }
     lot = @open[at]
     cost_so_far = @plan.cost
     for pick in 1..@menu.lots[lot].size {
       if cost_so_far + @menu.lots[lot][pick].cost >= @best.cost { break }
-      @steps_left -= 1
+      if @steps_left > 0 { @steps_left -= 1 }
       @plan.pick(@menu, lot, pick)
       @explore(at + 1)
     }
@@ -84,9 +122,14 @@ fn Search.explore(edit self, from: Size) {
 
 // Replaces `best` with the cheapest affordable plan that differs from it only in the `open` lots.
 // Returns false if it ran out of steps, in which case there may be a cheaper one.
-pub fn improve(edit best: Plan, menu: Menu, open: [Size], max_steps: Int) -> Bool {
-  proved require best.fits(menu), best.is_affordable(), menu.has_lots(open)
+pub fn improve(edit best: Plan, menu: Menu, open: [Size], max_steps: Size) -> Bool {
+  proved require best.fits(menu),
+    best.is_affordable(),
+    menu.has_lots(open),
+    menu.worth(open) <= max_worth
   claim best.fits(menu) and best.is_affordable()
+  claim never panics except ["deep recursion"]
+  claim terminates
 
   var plan = best
   for lot in open { plan.pick(menu, lot, 0) }

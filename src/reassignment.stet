@@ -2,7 +2,7 @@
 // the least value, then for the fewest sales, and then for the fewest reassignments.
 import random
 import ./choices { Menu, Plan }
-import ./estate { Estate, Fate }
+import ./estate { Estate, Fate, max_cents }
 import ./exhaustive
 import ./forced_sales
 import ./greedy
@@ -34,6 +34,8 @@ fn quick_plan(start: Plan, fallback: [Fate], menu: Menu, movable: [Size]) -> Pla
   }
 
   claim result.fits(menu) and result.is_affordable()
+  claim never panics
+  claim terminates
 
   var sold_up = start
   for lot, fate in fallback {
@@ -59,11 +61,21 @@ fn quick_plan(start: Plan, fallback: [Fate], menu: Menu, movable: [Size]) -> Pla
 fn improve_in_groups(edit best: Plan, menu: Menu, movable: [Size]) {
   proved require best.fits(menu), best.is_affordable(), menu.has_lots(movable)
   claim best.fits(menu) and best.is_affordable()
+  claim never panics except ["deep recursion"]
+  claim terminates
 
   var rng = random.new(1), positions = List.filled_by(movable.size, at => at)
   for _ in 0..group_rounds {
+    invariant best.fits(menu) and best.is_affordable()
+    invariant every at in positions { 0 <= at < movable.size }
+
     rng.shuffle(edit positions)
-    group = positions.first_items(group_size).sorted().map(at => movable[at])
+    prove every at in positions { 0 <= at < movable.size }
+    chosen = positions.first_items(group_size).sorted()
+    prove every at in chosen { 0 <= at < movable.size }
+    group = chosen.map(at => movable[at])
+    prove menu.has_lots(group) and group.size <= group_size
+    prove menu.worth(group) <= group.size * max_cents
     _ = exhaustive.improve(edit best, menu, group, group_search_work / best.headroom.size)
   }
 }
@@ -75,9 +87,15 @@ fn movable_lots(estate: Estate, menu: Menu) -> List<Size> {
   claim menu.has_lots(result)
     and every lot, choices in menu.lots { choices.size == 1 or result.has(lot) }
 
+  claim menu.worth(result) <= max_cents
+  claim never panics
+
   all = List.filled_by(menu.lots.size, lot => Size(lot))
   prove every lot in 0..all.size { all[lot] == lot and all.has(lot) }
   var movable = all.filter(lot => menu.lots[lot].size > 1)
+  prove all.map(lot => estate.lots[lot]) == estate.lots
+  prove menu.worth(all) == estate.lots.sum(lot => lot.highest_figure())
+  prove menu.worth(movable) <= menu.worth(all)
   movable.sort_by(lot => -estate.lots[lot].highest_figure())
   movable
 }
@@ -87,6 +105,8 @@ pub fn reassign(estate: Estate, first: [Fate]) -> Reassignment {
   claim nobody_is_short(estate, result.fates)
   claim move_rules.are_allowed(estate, first, result.fates)
   claim move_rules.are_needed(estate, first, result.fates)
+  claim never panics except ["deep recursion"]
+  claim terminates
 
   fallback = forced_sales.sell_until_affordable(estate, first)
   menu = Menu(estate, first, fallback)
