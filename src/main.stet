@@ -9,6 +9,7 @@ import ./division { divide }
 import ./estate { find_heir }
 import ./inventory
 import ./report
+import ./statement { statement_for }
 
 // Divides an estate among its heirs, by their sealed valuations.
 data Options { command: Command }
@@ -28,12 +29,21 @@ fn read_estate(file: cli.File) -> estate.Estate {
 }
 
 fn run(command: Command) {
+  // `statement` prints the named heir's own statement, and nothing else.
+  claim if succeeds and command is :statement(file, name) {
+    any read_estate(source) returned entered {
+      source == file
+        and find_heir(entered.heirs, name) is some(heir)
+        and io.printed() == report.statement_text(statement_for(divide(entered), heir))
+    }
+  }
+
   output = match command {
     :divide(file) => report.summary(divide(read_estate(file)))
     :statement(file, name) => {
       entered = read_estate(file)
       heir = find_heir(entered.heirs, name) else fail Failure.refused("no heir is named \"{name}\"")
-      report.statement_text(divide(entered), heir)
+      report.statement_text(statement_for(divide(entered), heir))
     }
   }
 

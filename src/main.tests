@@ -15,7 +15,7 @@ test "each command prints its report" with scenarios {
   with_tool(() => {
     expect run_command("divide family.json") == CommandResult { stdout: report.summary(divided) }
     expect run_command("statement family.json ben")
-      == CommandResult { stdout: report.statement_text(divided, 1) }
+      == CommandResult { stdout: report.statement_text(statement_for(divided, 1)) }
     expect run_command("--help").stdout.contains("statement")
   })
 }

@@ -8,7 +8,7 @@ import ./estate { Estate, Fate, Parts }
 import ./knaster
 import ./settlement
 import ./shares { Share }
-import ./statement { Account, Entry, Statement, statement_for }
+import ./statement { Account, Entry, Statement, look_alike, statement_for }
 
 type Row = List<Text>
 
@@ -145,10 +145,10 @@ fn account_rows(account: Account, own_share: Share) -> List<Row> {
 }
 
 // Every lot, under the heir who gets it, and then those that are sold.
-fn lot_rows(own: Statement, names: [Text]) -> List<Row> {
+fn lot_rows(own: Statement) -> List<Row> {
   received = own.entries.filter(entry => entry.fate == :to_heir(own.heir))
   var rows = entry_rows("You receive", received, _ => "")
-  for other, name in names {
+  for other, name in own.names {
     if other == own.heir { continue }
     theirs = own.entries.filter(entry => entry.fate == :to_heir(other))
     rows.append(entry_rows("{name} receives", theirs, _ => ""))
@@ -171,11 +171,8 @@ fn closing_line(own: Statement) -> Text {
   "You receive {money(cash)} in cash."
 }
 
-// All that this shows comes from the heir's Statement, apart from the heirs' names.
-pub fn statement_text(division: Division, heir: Size) -> Text {
-  names = division.estate.heirs.map(each => each.name)
-  own = statement_for(division, heir)
-
+// This is given the Statement and not the Division, so it can't show anyone else's figures.
+pub fn statement_text(own: Statement) -> Text {
   var rows = List<Row>()
   if not own.bequests.is_empty() {
     rows = [[], ["Left to you in the will"]]
@@ -184,10 +181,19 @@ pub fn statement_text(division: Division, heir: Size) -> Text {
 
   // Someone who only has a bequest valued nothing, and has no account.
   if own.parts > 0 {
-    rows.append(lot_rows(own, names))
+    rows.append(lot_rows(own))
     rows.append(account_rows(own.account, share(own.parts, own.total_parts)))
   }
 
   table = unicode.format_table(rows, [:left, :right])
-  line("Statement for {names[heir]}") + table + "\n" + line(closing_line(own))
+  line("Statement for {own.names[own.heir]}") + table + "\n" + line(closing_line(own))
+}
+
+// An heir reads the same words whatever the others' valuations and limits were, as long as each lot
+// has the same fate and this heir has the same payment.
+pub proof fn statement_text_is_private(a: Division, b: Division, heir: Size) {
+  require look_alike(a, b, heir)
+  claim statement_text(statement_for(a, heir)) == statement_text(statement_for(b, heir))
+
+  statement.statement_is_private(a, b, heir)
 }

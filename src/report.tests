@@ -29,7 +29,7 @@ test "the executor's summary" {
 }
 
 test "an heir's statement" {
-  expect statement_text(divide(inventory.read_estate(family)), 2) == """
+  expect statement_text(statement_for(divide(inventory.read_estate(family)), 2)) == """
     Statement for Cleo
 
     Left to you in the will
@@ -65,10 +65,12 @@ test "an heir's statement" {
 }
 
 test "a statement says what to pay, and doesn't hide a shortfall" {
-  paying = statement_text(divide(inventory.read_estate(family)), 0)
+  paying = statement_text(statement_for(divide(inventory.read_estate(family)), 0))
   expect paying.ends_with("-23,675.00\n\nYou pay 23,675.00. Your limit is 25,000.00.\n")
 
-  short = statement_text(divide(estate_of([heir(1, 0), heir(1, 0)], [lot([1000, 200], 600)])), 0)
+  short = statement_text(
+    statement_for(divide(estate_of([heir(1, 0), heir(1, 0)], [lot([1000, 200], 600)])), 0)
+  )
   expect short.contains("Less the shortfall from lots reassigned or sold            2.00\n")
 }
 
@@ -93,14 +95,14 @@ test "a name can't forge a line" {
   estate.lots[0].name = forged
   estate.bequests.push(Bequest { item: "{forged} too", heir: 0, taken_from: forged })
   division = divide(estate)
-  text = summary(division) + statement_text(division, 0)
+  text = summary(division) + statement_text(statement_for(division, 0))
   expect not text.contains("\nYou pay 0.00") and not text.contains("\u{1b}")
 }
 
 test "someone with no share is told only of their bequests" {
   plain = estate_of([heir(1), heir(0)], [lot([100, 0])], cash: 500)
   division = divide(Estate { ..plain, bequests: [Bequest { item: "Clock", heir: 1 }] })
-  expect statement_text(division, 1) == """
+  expect statement_text(statement_for(division, 1)) == """
     Statement for heir1
 
     Left to you in the will

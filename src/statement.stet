@@ -8,6 +8,7 @@ pub data Entry { name: Text, contents: List<Text>, valuation: Cents, sale_price:
 
 pub data Statement {
   heir: Size,
+  names: List<Text>,  // every heir's, to say who gets each lot
   parts: Parts,
   total_parts: Parts,
   cash_limit: Cents,
@@ -64,10 +65,16 @@ pub fn statement_for(division: Division, heir: Size) -> Statement {
   require heir < division.estate.heirs.size
 
   // It shows the division's own payment and fates, with this heir's valuations.
-  claim result.account.cash == division.cash[heir]
+  claim result.heir == heir and result.names == division.estate.heirs.map(each => each.name)
+  claim result.parts == division.estate.heirs[heir].parts
+    and result.total_parts == division.estate.whole()
+  claim result.cash_limit == division.estate.heirs[heir].cash_limit
+  claim result.account == account_for(division, heir) and result.account.cash == division.cash[heir]
   claim result.entries.size == division.estate.lots.size
   claim every at, lot in division.estate.lots {
     result.entries[at].name == lot.name
+      and result.entries[at].contents == lot.contents
+      and result.entries[at].sale_price == lot.sale_price
       and result.entries[at].fate == division.fates[at]
       and result.entries[at].valuation == lot.valuations[heir]
   }
@@ -79,6 +86,7 @@ pub fn statement_for(division: Division, heir: Size) -> Statement {
   estate = division.estate
   Statement {
     heir,
+    names: estate.heirs.map(each => each.name),
     parts: estate.heirs[heir].parts,
     total_parts: estate.total_parts(),
     cash_limit: estate.heirs[heir].cash_limit,
@@ -95,6 +103,7 @@ pub fn statement_for(division: Division, heir: Size) -> Statement {
 pub spec fn look_alike(a: Division, b: Division, heir: Size) -> Bool {
   heir < a.estate.heirs.size
     and a.estate.heirs.map(each => each.parts) == b.estate.heirs.map(each => each.parts)
+    and a.estate.heirs.map(each => each.name) == b.estate.heirs.map(each => each.name)
     and a.estate.heirs[heir] == b.estate.heirs[heir]
     and a.estate.cash == b.estate.cash
     and a.estate.bequests == b.estate.bequests
