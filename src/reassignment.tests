@@ -1,4 +1,4 @@
-import ./estate { Lot }
+import ./estate { Cents, Heir, Lot }
 import ./samples { DrawnEstate, estate_of, family, heir, lot }
 
 fn fates_of(estate: Estate) -> List<Fate> { reassign(estate, knaster.first_choices(estate)).fates }
@@ -106,6 +106,29 @@ test "no allowed plan does less harm" (drawn: DrawnEstate) {
   found = reassign(estate, first)
   expect found.is_best and plans.has(found.fates)
   expect harm(estate, first, found.fates) == plans.map(plan => harm(estate, first, plan)).min()
+}
+
+// The search rules plans out by a bound in floats, which the model's small figures never strain.
+test "the largest figures give the same harm, in proportion" (drawn: DrawnEstate) {
+  scale = 5_000_000_000_000
+  small = drawn.estate()
+  large = Estate {
+    cash: small.cash * scale,
+    heirs: small.heirs.map(each => Heir {
+      ..each,
+      parts: each.parts * 80_000_000,
+      cash_limit: each.cash_limit * scale,
+    }),
+    lots: small.lots.map(each => Lot {
+      ..each,
+      sale_price: each.sale_price * scale,
+      valuations: each.valuations.map(cents => Cents(cents * scale)),
+    }),
+  }
+
+  first = knaster.first_choices(small)
+  (lost, sales, moves) = harm(small, first, fates_of(small))
+  expect harm(large, first, fates_of(large)) == (lost * scale, sales, moves)
 }
 
 // Checks what should hold even where the search can't finish.

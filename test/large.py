@@ -54,6 +54,24 @@ def printed_cash(statement):
     return -cents(amount) if verb == "pay" else cents(amount)
 
 
+def summary_cash(summary):
+    """Returns what each heir receives, by the column of the cash table that has their figure."""
+    heading, *rows = summary.split("\n\n")[1].splitlines()
+    paid_in_end = heading.index("Paid in") + len("Paid in")
+    return [
+        cents(row.split()[-1]) * (-1 if len(row) == paid_in_end else 1)
+        for row in rows
+        if row.startswith("  heir")
+    ]
+
+
+def statement_items(statement):
+    """Returns the items that a statement gives to its own heir, including the members of sets."""
+    sections = statement.split("\n\n")
+    own = [text for text in sections if text.startswith(("Left to you", "You receive  "))]
+    return sorted(re.findall(r"item\d+", "\n".join(own)))
+
+
 def check(item_count, heir_count, dollars, is_searched_in_full):
     estate = inventory(item_count, heir_count, dollars)
     with open("estate.json", "w") as file:
@@ -78,10 +96,14 @@ def check(item_count, heir_count, dollars, is_searched_in_full):
             available += item["sale_price"]
 
     # Each statement comes from a separate run, so this also shows that the runs agree.
-    cash = [printed_cash(run("statement", "estate.json", heir["name"])) for heir in estate["heirs"]]
+    statements = [run("statement", "estate.json", heir["name"]) for heir in estate["heirs"]]
+    cash = [printed_cash(statement) for statement in statements]
     assert sum(cash) == available * 100
-    for heir, amount in zip(estate["heirs"], cash):
+    assert cash == summary_cash(summary)
+    for heir, amount, statement in zip(estate["heirs"], cash, statements):
         assert -amount <= heir["cash_limit"] * 100, heir["name"]
+        theirs = sorted(name for name, fate in listed if fate == heir["name"])
+        assert statement_items(statement) == theirs, heir["name"]
 
 
 if __name__ == "__main__":
