@@ -37,10 +37,6 @@ fn cost_of(lot: Lot, first: Fate, fate: Fate, lot_count: Size) -> i128 {
   value_lost = max(price(lot, first) - price(lot, fate), 0)
   sales = if fate is :sold { 1 } else { 0 }
   base = i128(lot_count) + 1
-  prove value_lost <= lot.highest_figure()
-  prove 0 <= value_lost * base <= lot.highest_figure() * (max_lots + 1)
-  prove (value_lost * base + sales) * base
-    <= (lot.highest_figure() * (max_lots + 1) + 1) * (max_lots + 1)
   (value_lost * base + sales) * base + 1
 }
 
@@ -149,17 +145,12 @@ fn choices_for(estate: Estate, lot: Lot, first: Fate, may_sell: Bool) -> Choices
   })
 
   prove choices[0].cost == 0
-  prove every fate in fates {
-    can_befall(estate, lot, fate) and price(lot, fate) <= lot.highest_figure()
-  }
 
-  prove are_bounded(choices, lot)
   prove every choice in choices {
     choice.cost >= 0 and (choice.cost == 0) == (choice.fate == first)
   }
 
   choices.sort_by(choice => choice.cost)
-  prove choices[0].fate == first
   prove are_true_to(choices, estate, lot)
   proof sorting_ranks_choices(choices, estate, lot, first)
   choices
@@ -272,7 +263,6 @@ pub fn Plan.new(estate: Estate, menu: Menu) -> Plan {
   first = menu.lots.map(choices => choices[0].fate)
   picks = List.filled(menu.lots.size, Size(0))
   prove first == menu.fates(picks)
-  prove menu.cost(picks) == 0
   proof totals_are_bounded(menu, picks)
   Plan { picks, cost: 0, headroom: settlement.exact_headroom(estate, first) }
 }
@@ -303,7 +293,6 @@ pub fn Plan.pick(edit self, menu: Menu, lot: Size, pick: Size) {
   @cost += after.cost - before.cost
   for heir, edit room in @headroom { room += after.cash[heir] - before.cash[heir] }
 
-  prove every heir, room in @headroom { room == was.room_with(menu, lot, pick, heir) }
   proof picking_changes_cost(was, menu, lot, pick)
   proof totals_are_bounded(menu, @picks)
   prove menu.fates(@picks) == menu.fates(was.picks).with_item_at(lot, after.fate)
@@ -320,10 +309,7 @@ pub fn Plan.fates(self, menu: Menu) -> List<Fate> {
   claim never panics
   claim nobody_is_short(menu.estate, result) == @is_affordable()
 
-  fates = List.filled_by(@picks.size, lot => menu.lots[lot][@picks[lot]].fate)
-  prove fates == menu.fates(@picks)
-  proof affordable_is_true(self, menu)
-  fates
+  List.filled_by(@picks.size, lot => menu.lots[lot][@picks[lot]].fate)
 }
 
 pub fn Plan.is_affordable(self) -> Bool { @headroom.all(room => room >= 0) }
@@ -341,7 +327,6 @@ pub fn Plan.shortfall(self, menu: Menu) -> i128 {
       and shortfall == settlement.total_shortfall(menu.estate, fates, heir)
 
     proof settlement.shortfall_is_bounded(menu.estate, fates, heir + 1)
-    prove room == settlement.headroom(menu.estate, fates, heir)
     shortfall += max(-room, 0)
   }
 

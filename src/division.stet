@@ -111,8 +111,4 @@ pub proof fn gains_are_in_proportion(division: Division, a: Size, b: Size) {
   surplus = settlement.total_surplus(division.estate, division.fates)
   prove (division.gain(a) - cent) * cent < heirs[a].parts * surplus
   prove (division.gain(b) + cent) * cent > heirs[b].parts * surplus
-  prove (division.gain(a) - cent) * cent * heirs[b].parts
-    <= heirs[a].parts * surplus * heirs[b].parts
-  prove (division.gain(b) + cent) * cent * heirs[a].parts
-    >= heirs[a].parts * surplus * heirs[b].parts
 }

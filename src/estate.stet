@@ -107,13 +107,8 @@ pub proof fn nothing_is_listed_twice(estate: Estate, item: Text) {
   claim estate.times_listed(item) <= 1
 
   names = item_names(estate.lots, estate.bequests)
-  prove first_repeat(names) is none
-  prove names.all_distinct(name => name)
   distinct_names_count_once(names, item)
   count_in_lots(estate.lots, item)
-  prove estate.bequests.map(bequest => bequest.item).count_of(item)
-    == estate.bequests.count(bequest => bequest.item == item)
-  prove names.count_of(item) == estate.times_listed(item)
 }
 
 proof fn distinct_names_count_once(names: [Text], item: Text) {

@@ -44,9 +44,6 @@ pub fn sell_until_affordable(estate: Estate, first: [Fate]) -> List<Fate> {
     decreases fates.count(fate => fate is not :sold)
     invariant rounds >= 0 and fates == after_sales(estate, first, rounds)
     invariant rounds + fates.count(fate => fate is not :sold) <= first.size
-    invariant every at, fate in fates {
-      fate == first[at] or (first[at] is :to_heir(winner) and runs_short(estate, first, winner))
-    }
 
     headroom = settlement.exact_headroom(estate, fates)
     if headroom.all(room => room >= 0) { return fates }
@@ -59,11 +56,8 @@ pub fn sell_until_affordable(estate: Estate, first: [Fate]) -> List<Fate> {
       fate
     })
 
+    // An heir who is short holds a lot, so each round sells at least one.
     proof a_lot_is_sold(estate, before, fates, short)
-    prove fates == after_sales(estate, first, rounds + 1) by {
-      unfold after_sales(estate, first, rounds + 1)
-    }
-
     spec rounds += 1
   }
 }
@@ -78,10 +72,7 @@ proof fn a_lot_is_sold(estate: Estate, before: [Fate], after: [Fate], short: Siz
   claim after.count(fate => fate is not :sold) < before.count(fate => fate is not :sold)
 
   settlement.headroom_is_at_least(estate, before, short)
-  prove value_received(estate.lots, before, short) > 0
   prove before.has(:to_heir(short))
-  prove after.count(fate => fate is not :sold) + before.count(fate => fate == :to_heir(short))
-    <= before.count(fate => fate is not :sold)
 }
 
 // An heir who could pay the full price of all that they won never has any of it sold.

@@ -13,11 +13,8 @@ fn shortfall_with(plan: Plan, menu: Menu, lot: Size, pick: Size) -> i128 {
   after = menu.lots[lot][pick].cash
   var shortfall = i128(0)
   spec moved = menu.fates(plan.picks).with_item_at(lot, menu.lots[lot][pick].fate)
-  proof choices.room_with_is_true(plan, menu, lot, pick, 0)
   for heir, room in plan.headroom {
     invariant 0 <= shortfall <= max_exact and shortfall == total_shortfall(menu.estate, moved, heir)
-    invariant (shortfall == 0)
-      == every done in 0..heir { plan.room_with(menu, lot, pick, done) >= 0 }
 
     proof choices.room_with_is_true(plan, menu, lot, pick, heir)
     proof settlement.shortfall_is_bounded(menu.estate, moved, heir + 1)
@@ -60,7 +57,6 @@ pub fn relieve(edit plan: Plan, menu: Menu, open: [Size]) {
 
   while not plan.is_affordable() and cheapest_relief(plan, menu, open) is some((lot, pick)) {
     decreases menu.lots.sum(options => options.size) - plan.picks.sum()
-    invariant plan.fits(menu) and plan.picks.sum() <= menu.lots.sum(options => options.size)
 
     plan.pick(menu, lot, pick)
   }

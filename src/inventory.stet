@@ -91,8 +91,6 @@ fn read_heirs(entries: [HeirEntry]) -> List<Heir> {
     Heir { name: entries[at].name, parts: parts[at], cash_limit: entries[at].cash_limit.units }
   })
 
-  prove heirs.map(heir => heir.parts) == parts
-  prove heirs.sum(heir => heir.parts) == parts.sum()
   heirs
 }
 
@@ -162,13 +160,7 @@ fn read_bequests(items: [Item], heirs: [Heir]) -> List<Bequest> {
   }
 
   var bequests = List<Bequest>()
-  for at, item in items {
-    invariant every done in items[..at] { is_honored(done, bequests, heirs) }
-    invariant every name: Text {
-      bequests.count(bequest => bequest.item == name)
-        == items[..at].count(done => done.left_to is not none and done.name == name)
-    }
-
+  for item in items {
     legatee = item.left_to else continue
     heir = find_heir(heirs, legatee) else fail Problem.unknown_legatee(item.name, legatee)
     bequests.push(Bequest { item: item.name, heir, taken_from: item.set.map(set => Text(set)) })
@@ -266,29 +258,18 @@ fn read_lots(items: [Item], entries: [HeirEntry], valuations: [Map<Text, Cents>]
   }
 
   groups = items.group_by(item => lot_key(item))
-  prove every item in items { lot_key(item) returns _ }
-  prove every a in items {
-    every b in items { go_together(a, b) == (lot_key(a) == lot_key(b)) }
-  }
 
-  prove every key, members in groups { members == items.filter(item => lot_key(item) == key) }
   prove every key, members in groups { members[0].set is not none or members.size == 1 } by {
     single_is_alone(items, key)
   }
 
   member_lists = groups.values()
-  prove every members in member_lists {
-    members.size > 0 and (members[0].set is not none or members.size == 1)
-  }
 
   lots = member_lists.map(members => read_lot(members, entries, valuations))
-  prove every at, members in member_lists { is_lot_of(lots[at], members, entries) }
   prove every item in items {
     member_lists.has(items.filter(other => go_together(item, other)))
   } by {
     filter_same(items, other => go_together(item, other), other => lot_key(other) == lot_key(item))
-    prove groups.has(lot_key(item))
-    prove groups.get(lot_key(item)) == items.filter(other => go_together(item, other))
   }
 
   prove every name: Text {

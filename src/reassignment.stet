@@ -39,7 +39,6 @@ fn quick_plan(start: Plan, fallback: [Fate], menu: Menu, movable: [Size]) -> Pla
 
   var sold_up = start
   for lot, fate in fallback {
-    invariant sold_up.fits(menu)
     invariant every done in 0..lot { menu.lots[done][sold_up.picks[done]].fate == fallback[done] }
 
     pick = menu.lots[lot].find_where(choice => choice.fate == fate) else panic("it may be sold")
@@ -47,7 +46,6 @@ fn quick_plan(start: Plan, fallback: [Fate], menu: Menu, movable: [Size]) -> Pla
   }
 
   prove menu.fates(sold_up.picks) == fallback
-  proof choices.affordable_is_true(sold_up, menu)
   greedy.take_back(edit sold_up, menu, movable)
 
   var relieved = start
@@ -93,9 +91,7 @@ fn movable_lots(estate: Estate, menu: Menu) -> List<Size> {
   all = List.filled_by(menu.lots.size, lot => Size(lot))
   prove every lot in 0..all.size { all[lot] == lot and all.has(lot) }
   var movable = all.filter(lot => menu.lots[lot].size > 1)
-  prove all.map(lot => estate.lots[lot]) == estate.lots
   prove menu.worth(all) == estate.lots.sum(lot => lot.highest_figure())
-  prove menu.worth(movable) <= menu.worth(all)
   movable.sort_by(lot => -estate.lots[lot].highest_figure())
   movable
 }

@@ -283,10 +283,6 @@ pub fn settle(estate: Estate, fates: [Fate]) -> List<Int> {
     if estate.heirs[heir].parts == 0 { due == 0 }
   }
 
-  prove every heir in 0..exact.size {
-    fates.has(:to_heir(heir)) or value_received(estate.lots, fates, heir) == 0
-  }
-
   dues = round_to_cents(exact, exact_cent(estate))
   prove every heir, due in dues {
     if estate.heirs[heir].parts == 0 { due == 0 }

@@ -60,14 +60,6 @@ pub fn to_parts(shares: [Share]) -> List<Parts> {
 
     multiple = whole.checked_mul(share.denominator / whole.gcd(share.denominator))
       else fail ShareError.too_fine
-    prove multiple % share.denominator == 0 by { least_multiple(whole, share.denominator) }
-    prove every done in shares[..at] { multiple % done.denominator == 0 } by {
-      multiple_of_multiple(
-        whole,
-        share.denominator / whole.gcd(share.denominator),
-        done.denominator,
-      )
-    }
 
     whole = Parts.of(multiple) else fail ShareError.too_fine
   }
@@ -75,20 +67,4 @@ pub fn to_parts(shares: [Share]) -> List<Parts> {
   parts = shares.map(share => Parts(share.numerator * (whole / share.denominator)))
   if parts.sum() != whole { fail ShareError.not_whole(parts.sum(), whole) }
   parts
-}
-
-proof fn least_multiple(a: Int, b: Int) {
-  require a >= 1, b >= 1
-  claim a * (b / a.gcd(b)) % b == 0
-
-  common = a.gcd(b)
-  prove a == a / common * common and b == b / common * common
-  prove a * (b / common) == a / common * b
-}
-
-proof fn multiple_of_multiple(a: Int, factor: Int, divisor: Int) {
-  require a >= 0, factor >= 0, divisor >= 1, a % divisor == 0
-  claim a * factor % divisor == 0
-
-  prove a * factor == a / divisor * factor * divisor
 }

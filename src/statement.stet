@@ -123,13 +123,7 @@ pub proof fn statement_is_private(a: Division, b: Division, heir: Size) {
   require look_alike(a, b, heir)
   claim statement_for(a, heir) == statement_for(b, heir)
 
-  prove a.estate.heirs.sum(each => each.parts) == a.estate.heirs.map(each => each.parts).sum()
-  prove b.estate.heirs.sum(each => each.parts) == b.estate.heirs.map(each => each.parts).sum()
-  prove a.estate.total_parts() == b.estate.total_parts()
   prove a.estate.lots.map(lot => lot.valuations[heir])
     == b.estate.lots.map(lot => lot.valuations[heir])
-  prove a.estate.lots.sum(lot => lot.valuations[heir])
-    == b.estate.lots.sum(lot => lot.valuations[heir])
   prove value_received(a.estate.lots, a.fates, heir) == value_received(b.estate.lots, b.fates, heir)
-  prove statement_for(a, heir).entries == statement_for(b, heir).entries
 }

@@ -1,6 +1,8 @@
 // Lemmas about a lot's choices, and about plans that are made of them.
 part of choices
 
+// A better heir loses less value, or avoids a sale or a move. So that choice costs less, and sorts
+// earlier.
 proof fn sorting_ranks_choices(choices: Choices, estate: Estate, lot: Lot, first: Fate) {
   require can_befall(estate, lot, first),
     is_first_choice(estate.heirs, lot, first),
@@ -21,34 +23,6 @@ proof fn sorting_ranks_choices(choices: Choices, estate: Estate, lot: Lot, first
   }
 
   claim are_ranked(choices, estate, lot, first)
-
-  prove every choice in choices {
-    every heir in 0..estate.heirs.size {
-      if is_better_with(estate, lot, first, choice.fate, heir) {
-        exact_cost(lot, first, :to_heir(heir), estate.lots.size) < choice.cost
-      }
-    }
-  } by {
-    better_costs_less(estate, lot, first, choice.fate, heir)
-  }
-
-  unfold are_ranked(choices, estate, lot, first)
-}
-
-proof fn better_costs_less(estate: Estate, lot: Lot, first: Fate, fate: Fate, heir: Size) {
-  require can_befall(estate, lot, first),
-    can_befall(estate, lot, fate),
-    is_first_choice(estate.heirs, lot, first)
-  require is_better_with(estate, lot, first, fate, heir)
-  claim exact_cost(lot, first, :to_heir(heir), estate.lots.size)
-    < exact_cost(lot, first, fate, estate.lots.size)
-
-  base = estate.lots.size + 1
-  less = max(price(lot, first) - lot.valuations[heir], 0)
-  more = max(price(lot, first) - price(lot, fate), 0)
-  prove less <= more
-  scaling_keeps_order(less, more, base)
-  scaling_keeps_order(less * base, more * base + Int(fate is :sold), base)
 }
 
 // A better heir for a lot is an earlier choice, so it's enough to have tried those.
@@ -71,10 +45,8 @@ pub proof fn no_earlier_choice_is_affordable(
 
   claim not nobody_is_short(estate, fates.with_item_at(at, :to_heir(heir)))
 
-  unfold are_ranked(menu.lots[at], estate, estate.lots[at], first)
   pick = menu.lots[at].find_where(choice => choice.fate == :to_heir(heir)) else 0
   prove pick < plan.picks[at] and menu.lots[at][pick].fate == :to_heir(heir)
-  prove not plan.can_afford(menu, at, pick)
   prove every other in 0..estate.heirs.size {
     plan.room_with(menu, at, pick, other)
       == settlement.headroom(estate, fates.with_item_at(at, :to_heir(heir)), other)
@@ -98,8 +70,6 @@ pub proof fn room_with_is_true(plan: Plan, menu: Menu, lot: Size, pick: Size, he
 pub proof fn affordable_is_true(plan: Plan, menu: Menu) {
   require plan.fits(menu)
   claim plan.is_affordable() == nobody_is_short(menu.estate, menu.fates(plan.picks))
-
-  unfold plan.has_true_totals(menu)
 }
 
 proof fn picking_changes_cost(plan: Plan, menu: Menu, lot: Size, pick: Size) {
@@ -120,7 +90,6 @@ proof fn totals_are_bounded(menu: Menu, picks: [Size]) {
   }
 
   cost_is_bounded(menu, picks, picks.size)
-  prove menu.estate.lots[..picks.size] == menu.estate.lots
 }
 
 proof fn cost_is_bounded(menu: Menu, picks: [Size], count: Int) {

@@ -15,11 +15,6 @@ proof fn single_is_alone(items: [Item], key: LotKey) {
 
   spec members = items.filter(item => lot_key(item) == key)
   claim members.size <= 1 or members[0].set is not none
-
-  if key is :single(name) {
-    prove items.count(item => item.name == name) <= 1
-    prove items.count(item => lot_key(item) == key) <= items.count(item => item.name == name)
-  }
 }
 
 proof fn lots_list_their_members(lots: [Lot], member_lists: [List<Item>], name: Text) {

@@ -9,9 +9,6 @@ pub proof fn headroom_is_at_least(estate: Estate, fates: [Fate], heir: Int) {
       * (estate.heirs[heir].cash_limit - value_received(estate.lots, fates, heir))
 
   surplus_is_not_negative(estate, fates)
-  prove value_realized(estate.lots, fates, heir) >= 0
-  prove own_share(estate, fates, heir) >= 0
-  unfold headroom(estate, fates, heir)
 }
 
 proof fn surplus_is_not_negative(estate: Estate, fates: [Fate]) {
@@ -20,22 +17,8 @@ proof fn surplus_is_not_negative(estate: Estate, fates: [Fate]) {
 
   total = estate.cash + value_yielded(estate.lots, fates)
   heirs = range_list(0, estate.heirs.size)
-  prove every heir in heirs {
-    value_realized(estate.lots, fates, heir) <= value_yielded(estate.lots, fates)
-  }
-
-  prove every heir in heirs {
-    own_share(estate, fates, heir) <= total * estate.heirs[heir].parts
-  }
 
   sum_le(heirs, heir => own_share(estate, fates, heir), heir => total * estate.heirs[heir].parts)
-  sum_scaled(
-    heirs,
-    total,
-    heir => estate.heirs[heir].parts,
-    heir => total * estate.heirs[heir].parts,
-  )
-  prove heirs.sum(heir => estate.heirs[heir].parts) == estate.whole()
 }
 
 // Moving one lot changes an heir's headroom by just the change in that lot's cash. The search
@@ -52,11 +35,8 @@ pub proof fn moving_a_lot(estate: Estate, fates: [Fate], at: Size, fate: Fate, h
   claim headroom(estate, moved, heir) - headroom(estate, fates, heir)
     == cash_from(estate, lot, fate, heir) - cash_from(estate, lot, fates[at], heir)
 
-  prove estate.is_plan(moved)
   moving_changes_surplus(estate, fates, at, fate)
   moving_changes_values(estate, fates, at, fate, heir)
-  unfold headroom(estate, moved, heir)
-  unfold headroom(estate, fates, heir)
   unfold cash_from(estate, lot, fate, heir)
   unfold cash_from(estate, lot, fates[at], heir)
 }
@@ -158,9 +138,6 @@ proof fn received_is_below_yield(estate: Estate, fates: [Fate], count: Int, lot_
   if lot_count > 0 {
     received_is_below_yield(estate, fates, count, lot_count - 1)
     one_heir_receives(estate, fates, count, lot_count - 1)
-    prove value_yielded(lots, fates)
-      == value_yielded(estate.lots[..lot_count - 1], fates)
-        + price(estate.lots[lot_count - 1], fates[lot_count - 1])
   }
 }
 
@@ -185,10 +162,6 @@ proof fn one_heir_receives(estate: Estate, fates: [Fate], count: Int, at: Int) {
 proof fn yield_is_bounded(estate: Estate, fates: [Fate]) {
   require estate.is_plan(fates)
   claim estate.cash + value_yielded(estate.lots, fates) <= max_cents
-
-  prove every at, lot in estate.lots { price(lot, fates[at]) <= lot.highest_figure() }
-  prove value_yielded(estate.lots, fates)
-    <= range_list(0, fates.size).sum(at => estate.lots[at].highest_figure())
 }
 
 pub proof fn headroom_is_bounded(estate: Estate, fates: [Fate], heir: Int) {
@@ -199,22 +172,17 @@ pub proof fn headroom_is_bounded(estate: Estate, fates: [Fate], heir: Int) {
   claim -max_exact_cent * received <= headroom(estate, fates, heir) <= 3 * max_exact
 
   whole = estate.whole()
-  headroom_is_at_least(estate, fates, heir)
   yield_is_bounded(estate, fates)
   surplus_is_not_negative(estate, fates)
   prove 0 <= received <= value_yielded(estate.lots, fates)
   prove 0 <= whole * whole <= max_exact_cent
   prove 0 <= whole * whole * received <= max_exact_cent * received
-  prove 0 <= whole * whole * estate.heirs[heir].cash_limit <= max_exact
   prove 0 <= value_realized(estate.lots, fates, heir) <= value_yielded(estate.lots, fates)
   prove 0 <= own_share(estate, fates, heir) <= max_parts * max_cents
-  prove whole * own_share(estate, fates, heir) <= max_exact
   prove every each in 0..estate.heirs.size {
     value_realized(estate.lots, fates, each) >= 0 and own_share(estate, fates, each) >= 0
   }
 
   prove total_surplus(estate, fates) <= whole * (estate.cash + value_yielded(estate.lots, fates))
   prove total_surplus(estate, fates) <= max_parts * max_cents
-  prove estate.heirs[heir].parts * total_surplus(estate, fates) <= max_exact
-  unfold headroom(estate, fates, heir)
 }
