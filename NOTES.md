@@ -16,6 +16,9 @@ A *lot* is an item, or a set that must stay together.
 5. If everyone can afford it, each lot goes to whoever values it most, and I get at least my share of the estate as I valued it.
 6. I never pay more than what I receive is worth to me, so if I receive nothing, I pay nothing.
 7. My statement shows nobody else's valuations or limit.
+8. Whatever is left after everyone's share is split by shares too.
+9. A lot that I won is only sold if I'm short of cash, and only passes to an heir who has a share. No lot is moved if it could be given back with everyone still able to pay.
+10. The executor gets an answer for every inventory that's accepted.
 
 ## Other rules
 - A tie for the highest valuation goes to the larger share, and then to the heir who is listed first.
@@ -26,6 +29,6 @@ A *lot* is an item, or a set that must stay together.
 - Payments are worked out exactly, and each is rounded up or down to a cent, with the odd cents falling to heirs listed later. Once lots have to be moved, a plan that's over a limit by a fraction of a cent counts as over it.
 - An heir whose share is 0 gets only their bequests. Any valuations of theirs are unused, and their statement has no account.
 - A valuation or a sale price for a bequeathed item is allowed, and unused.
-- Names are the same if they differ only in case or in the spaces around them. Two heirs, or two items, can't have the same name.
+- Names are the same if they differ only in case or in the spaces around them. Two heirs, or two items, can't have the same name, whether in an inventory or in an Estate. A set's own name isn't an item.
 - An inventory is refused if it has an unknown field, a negative amount, a fraction of a cent or a set of one item. So debts have to be paid before the cash is entered.
-- The arithmetic sets two limits. The cash and each lot's highest figure can add up to 1,000,000,000,000,000, and the shares' common denominator can be up to 1,000,000,000.
+- The arithmetic sets three limits. The cash and each lot's highest figure can add up to 1,000,000,000,000,000, the shares' common denominator can be up to 1,000,000,000, and there can be 10,000,000,000 lots.

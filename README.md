@@ -70,24 +70,43 @@ fn main() {
 }
 ```
 
-Building an Estate that breaks its type's conditions panics. For figures that people enter, use `inventory.read_estate` or `Inventory.to_estate`, which say what's wrong. `report` turns a Division into the command's text.
+Building an Estate that breaks its type's conditions panics, as when an item or an heir is listed twice. For figures that people enter, use `inventory.read_estate` or `Inventory.to_estate`, which say what's wrong. `report.summary` turns a Division into the executor's text, and `report.statement_text` turns a Statement into an heir's.
 
 ## How sure it is
-**Proved,** of every Division and Statement that the library returns:
-- Each lot goes to one heir or is sold.
+### Proved
+**Of every Inventory that's accepted** (src/inventory.stet):
+- Each item is in exactly one bequest or one lot, and nothing else is.
+- A bequest goes to the heir that it names.
+- Any other item makes one lot with the rest of its set that isn't bequeathed, and with nothing else.
+- The cash, the limits and the shares are exactly those entered. So are each lot's sale price and valuations, added up over its items. The valuations of an heir with no share count as 0.
+
+**Of every Estate** (src/division.stet and src/move_rules.stet):
+- `divide` returns an answer. It always ends, and never overflows or panics, unless memory or the stack runs out.
+- Each lot goes to one heir or is sold, and the bequests are left as they were.
 - What the heirs receive in cash, less what they pay, is the estate's cash plus the sale proceeds, to the cent.
-- Nobody pays more than what they receive is worth to them.
-- Each heir gets at least their share, to within a cent, counting a sold lot at its price and any other at their own valuation or its recipient's, whichever is lower.
-- If everyone can afford it, each lot goes to its highest valuer, or is sold because nobody wants it. Each heir then gets their full share by their own valuations, to within a cent.
-- A Statement has the division's payment and fates, and all of that heir's bequests and no others.
-- A Statement depends on the other heirs' valuations and limits only through who gets each lot and that heir's own payment. Those can still give something away: with two heirs, each can work out a total of the other's valuations.
+- Nobody pays more than their limit, or more than what they receive is worth to them.
+- Each heir gets their share, counting a sold lot at its price and any other at their own valuation or its recipient's, whichever is lower. The surplus is split by shares too. Both are to within a cent.
+- An heir with no share gets no lot and no cash, and pays nothing.
+- If everyone can afford it, each lot goes to its highest valuer, or is sold because nobody wants it. Each heir then gets their full share by their own valuations, to within a cent. Ties are broken as NOTES.md says.
+- A lot only passes to another heir if they value it at no less than its sale price, or tied with its winner.
+- A lot that someone won is only sold if they're short of cash, at first or once other short heirs' lots are sold. That never happens to an heir whose limit covers the full value of what they won.
+- No one lot is moved without need. With the other lots left as they are, someone would be short if it went back to its winner or to an heir who values it more, or if a sold lot went to any heir who may have it. Here a fraction of a cent counts as short.
 
-**Checked on every call:** nobody is asked to pay more than their limit. It's proved that no Division is returned without passing that check.
+**Of each heir's statement** (src/statement.stet, src/report.stet and src/main.stet):
+- A Statement has the division's payment and fates, that heir's own valuations, share and limit, and all of their bequests and no others.
+- Its text depends on the other heirs' valuations and limits only through who gets each lot and that heir's own payment. Those can still give something away: with two heirs, each can work out a total of the other's valuations.
+- When the `statement` command succeeds, its standard output is just that text, for the heir who was named.
 
-**Only tested:**
-- That a plan is always found, and that it gives up the least value. Small estates are compared with a model that tries every plan.
-- That the surplus is split by shares, as in the textbook method, and how ties are broken.
-- Reading the inventory, which includes putting each item in exactly one bequest or lot, and keeping sets together.
-- The printed text.
+The proofs take Stet's own libraries on trust, including its sorting, and `unicode.name_key`, which says when two names are the same.
 
-The search does a fixed amount of work, so an estate is always divided the same way. For a cabin, a piano and forty smaller things it usually finishes, in well under a second. If it can't rule out a better plan, the summary says so, and what's proved or checked above still holds. 10,000 items among ten heirs take about ten seconds.
+### Checked when an Estate is built
+No item is listed twice, across its lots and bequests, no two heirs have the same name, and the figures are within the arithmetic's limits.
+
+### Only tested
+- That the plan gives up the least value, and then has the fewest sales and reassignments. The proof above is about one lot at a time, so it wouldn't notice a better plan that moves two. Small estates are compared with a model that tries every plan, and with themselves at the largest figures.
+- Which heirs get the odd cents.
+- Reading the JSON and the text of a share, that a valid inventory is accepted, and the messages for one that isn't.
+- That the printed text is right: the summary, and the words and figures in a statement.
+- The command's exit codes.
+
+The search does a fixed amount of work, so an estate is always divided the same way. For a cabin, a piano and forty smaller things it usually finishes, in well under a second. If it can't rule out a better plan, the summary says so, and what's proved above still holds. 10,000 items among ten heirs take about ten seconds.
