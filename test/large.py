@@ -29,8 +29,27 @@ def inventory(item_count, heir_count, dollars):
     return {"cash": dollars // 10, "items": items, "heirs": heirs}
 
 
+def many_things_wanted_by_one():
+    """Forty things could pass to the second heir in countless ways, and 900 are too dear to."""
+    rng = random.Random(1)
+    wanted_by_both = [(10 * tens, 9 * tens) for tens in rng.sample(range(1000, 2000), 40)]
+    figures = wanted_by_both + [(9000, 0)] * 900 + [(1, 1)]
+    items = [{"name": f"item{at}", "sale_price": 0} for at in range(len(figures))]
+    heirs = [
+        {
+            "name": f"heir{at}",
+            "share": "1/2",
+            "cash_limit": limit,
+            "valuations": {item["name"]: pair[at] for item, pair in zip(items, figures)},
+        }
+        for at, limit in enumerate([100_000 + 900 * 2250, 10**9])
+    ]
+    return {"cash": 0, "items": items, "heirs": heirs}
+
+
 def run(*arguments):
-    return subprocess.check_output([os.environ["PROGRAM"], *arguments], text=True)
+    # No run should take more than a few seconds.
+    return subprocess.check_output([os.environ["PROGRAM"], *arguments], text=True, timeout=60)
 
 
 def cents(text):
@@ -72,14 +91,14 @@ def statement_items(statement):
     return sorted(re.findall(r"item\d+", "\n".join(own)))
 
 
-def check(item_count, heir_count, dollars, is_searched_in_full):
-    estate = inventory(item_count, heir_count, dollars)
+def check(estate, is_searched_in_full):
     with open("estate.json", "w") as file:
         json.dump(estate, file)
 
     start = time.monotonic()
     summary = run("divide", "estate.json")
-    print(f"{item_count} items, {heir_count} heirs: {time.monotonic() - start:.1f} s")
+    seconds = time.monotonic() - start
+    print(f"{len(estate['items'])} items, {len(estate['heirs'])} heirs: {seconds:.1f} s")
 
     assert ("too many plans" not in summary) == is_searched_in_full
 
@@ -107,6 +126,7 @@ def check(item_count, heir_count, dollars, is_searched_in_full):
 
 
 if __name__ == "__main__":
-    check(item_count=42, heir_count=5, dollars=2000, is_searched_in_full=True)
-    check(item_count=42, heir_count=5, dollars=10**13, is_searched_in_full=True)
-    check(item_count=5000, heir_count=4, dollars=2000, is_searched_in_full=False)
+    check(inventory(item_count=42, heir_count=5, dollars=2000), is_searched_in_full=True)
+    check(inventory(item_count=42, heir_count=5, dollars=10**13), is_searched_in_full=True)
+    check(inventory(item_count=5000, heir_count=4, dollars=2000), is_searched_in_full=False)
+    check(many_things_wanted_by_one(), is_searched_in_full=False)
