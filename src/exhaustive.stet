@@ -96,6 +96,7 @@ spec fn Search.is_sound(self) -> Bool {
 fn Search.explore(edit self, from: Size) {
   proved require @is_sound(), from <= @open.size
   claim @is_sound() and @menu == old @menu and @open == old @open
+  claim Plan.pick.calls.size <= old @steps_left - @steps_left
   claim never panics except ["deep recursion"]
   claim terminates
   decreases @open.size - from
@@ -130,6 +131,9 @@ pub fn improve(edit best: Plan, menu: Menu, open: [Size], max_steps: Size) -> Bo
   claim best.fits(menu) and best.is_affordable()
   claim never panics except ["deep recursion"]
   claim terminates
+
+  // Every iteration of the search's loops makes a pick, so this limits its work.
+  claim if succeeds { Plan.pick.calls.size <= open.size + max_steps }
 
   var plan = best
   for lot in open { plan.pick(menu, lot, 0) }
