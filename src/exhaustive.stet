@@ -108,11 +108,14 @@ fn Search.explore(edit self, from: Size) {
 
   for at in from..@open.size {
     if @steps_left == 0 or not @is_promising(at) { return }
+
+    // Looking at a lot takes a step, even if all its choices are too dear to try.
+    @steps_left -= 1
     lot = @open[at]
     cost_so_far = @plan.cost
     for pick in 1..@menu.lots[lot].size {
-      if cost_so_far + @menu.lots[lot][pick].cost >= @best.cost { break }
-      if @steps_left > 0 { @steps_left -= 1 }
+      if @steps_left == 0 or cost_so_far + @menu.lots[lot][pick].cost >= @best.cost { break }
+      @steps_left -= 1
       @plan.pick(@menu, lot, pick)
       @explore(at + 1)
     }

@@ -12,8 +12,8 @@ import ./settlement { nobody_is_short }
 
 // Work is limited by a count and not by time, so that an estate is divided the same way every time.
 // A step of the search is one unit of work for each heir.
-const full_search_work = 50_000_000
-const group_search_work = 25_000
+const full_search_work = 150_000_000
+const group_search_work = 75_000
 const group_size = 14
 const group_rounds = 4000
 
