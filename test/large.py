@@ -8,7 +8,16 @@ import subprocess
 import time
 
 
-def inventory(item_count, heir_count, dollars):
+# Ways that heirs value things, given the sale price and the heir's position.
+def by_taste(rng, price, heir):
+    return rng.randint(0, 2 * price)
+
+
+def each_on_their_own_scale(rng, price, heir):
+    return price * (20 - heir) // 10
+
+
+def inventory(item_count, heir_count, dollars, value=by_taste):
     rng = random.Random(item_count)
     names = [f"heir{at}" for at in range(heir_count)]
     items = [{"name": f"item{at}", "sale_price": rng.randrange(dollars)} for at in range(item_count)]
@@ -22,9 +31,9 @@ def inventory(item_count, heir_count, dollars):
             "name": name,
             "share": f"{part}/{sum(parts)}",
             "cash_limit": rng.randrange(dollars // 10),
-            "valuations": {item["name"]: rng.randint(0, 2 * item["sale_price"]) for item in items},
+            "valuations": {item["name"]: value(rng, item["sale_price"], at) for item in items},
         }
-        for name, part in zip(names, parts)
+        for at, (name, part) in enumerate(zip(names, parts))
     ]
     return {"cash": dollars // 10, "items": items, "heirs": heirs}
 
@@ -91,7 +100,7 @@ def statement_items(statement):
     return sorted(re.findall(r"item\d+", "\n".join(own)))
 
 
-def check(estate, is_searched_in_full):
+def divide(estate):
     with open("estate.json", "w") as file:
         json.dump(estate, file)
 
@@ -99,7 +108,11 @@ def check(estate, is_searched_in_full):
     summary = run("divide", "estate.json")
     seconds = time.monotonic() - start
     print(f"{len(estate['items'])} items, {len(estate['heirs'])} heirs: {seconds:.1f} s")
+    return summary
 
+
+def check(estate, is_searched_in_full):
+    summary = divide(estate)
     assert ("too many plans" not in summary) == is_searched_in_full
 
     listed = printed_fates(summary)
@@ -130,3 +143,4 @@ if __name__ == "__main__":
     check(inventory(item_count=42, heir_count=5, dollars=10**13), is_searched_in_full=True)
     check(inventory(item_count=5000, heir_count=4, dollars=2000), is_searched_in_full=False)
     check(many_things_wanted_by_one(), is_searched_in_full=False)
+    divide(inventory(10_000, 10, 2000, each_on_their_own_scale))
