@@ -17,6 +17,10 @@ def each_on_their_own_scale(rng, price, heir):
     return price * (20 - heir) // 10
 
 
+def by_the_same_appraisal(rng, price, heir):
+    return price * 3 // 2
+
+
 def inventory(item_count, heir_count, dollars, value=by_taste):
     rng = random.Random(item_count)
     names = [f"heir{at}" for at in range(heir_count)]
@@ -143,4 +147,9 @@ if __name__ == "__main__":
     check(inventory(item_count=42, heir_count=5, dollars=10**13), is_searched_in_full=True)
     check(inventory(item_count=5000, heir_count=4, dollars=2000), is_searched_in_full=False)
     check(many_things_wanted_by_one(), is_searched_in_full=False)
-    divide(inventory(10_000, 10, 2000, each_on_their_own_scale))
+
+    # However the heirs value things, the answer comes in time: at the most lots that get a full
+    # search, and far beyond that.
+    for value in by_taste, each_on_their_own_scale, by_the_same_appraisal:
+        for item_count in 1200, 10_000:
+            divide(inventory(item_count, 10, 2000, value))
