@@ -2,6 +2,9 @@
 import ./choices { Menu, Plan }
 import ./settlement { max_exact, total_shortfall }
 
+// Choosing each move from all the lots would take time in the square of their number.
+const batch_size = 200
+
 // How far the heirs would be over their limits in all, with this choice for one lot.
 fn shortfall_with(plan: Plan, menu: Menu, lot: Size, pick: Size) -> i128 {
   proved require plan.fits(menu), menu.offers(lot, pick)
@@ -48,17 +51,41 @@ fn cheapest_relief(plan: Plan, menu: Menu, open: [Size]) -> (Size, Size)? {
   best
 }
 
-// Moves open lots to costlier choices until everyone can pay, or until no one move helps.
+// Deals the lots out like cards, so that each batch has large ones and small ones.
+fn deal_into_batches(menu: Menu, open: [Size]) -> List<List<Size>> {
+  proved require menu.has_lots(open)
+  claim every batch in result { menu.has_lots(batch) }
+  claim never panics
+
+  var batches = List.filled(open.size.ceil_div(batch_size), List<Size>())
+  for at, lot in open { batches[at % batches.size].push(lot) }
+  batches
+}
+
+// Moves open lots to costlier choices until everyone can pay, or until no one move helps. The
+// batches take turns to make their cheapest move.
 pub fn relieve(edit plan: Plan, menu: Menu, open: [Size]) {
   proved require plan.fits(menu), menu.has_lots(open)
   claim plan.fits(menu)
   claim never panics
   claim terminates
 
-  while not plan.is_affordable() and cheapest_relief(plan, menu, open) is some((lot, pick)) {
+  batches = deal_into_batches(menu, open)
+  loop {
     decreases menu.lots.sum(options => options.size) - plan.picks.sum()
 
-    plan.pick(menu, lot, pick)
+    spec before = plan.picks.sum()
+    var has_moved = false
+    for batch in batches {
+      invariant plan.picks.sum() >= before + Int(has_moved)
+
+      if plan.is_affordable() { return }
+      (lot, pick) = cheapest_relief(plan, menu, batch) else continue
+      plan.pick(menu, lot, pick)
+      has_moved = true
+    }
+
+    if not has_moved { return }
   }
 }
 
