@@ -1,3 +1,4 @@
+import ./estate { Cents }
 import ./samples { DrawnEstate, estate_of, heir, lot }
 
 test "an heir may pay exactly their limit, and not a cent more" {
@@ -45,4 +46,17 @@ test "every estate is divided, with the cash in balance and within the limits" (
 
   expect division.cash.sum() == available
   for at, each in estate.heirs { expect division.cash[at] >= -each.cash_limit }
+}
+
+test "the cabin isn't sold if an heir can keep it by giving up everything else" {
+  set_time_limit(120s)
+  heirs = [heir(2, 3663_00), heir(1, 1417_00), heir(2, 500_00), heir(3, 2643_00), heir(2, 500_00)]
+  appraisals = [
+    20_000, 9000, 849, 641, 996, 753, 1214, 467, 1053, 305, 597, 306, 214, 1286, 533, 1110, 1464,
+    1252, 320, 655, 222, 171, 1420, 696, 986, 1166, 226, 744, 909, 667, 1271, 1331, 438, 1151, 996,
+    926, 1087, 553, 147, 1143, 48, 211,
+  ]
+
+  lots = appraisals.map(dollars => lot(heirs.map(_ => Cents(dollars * 100)), dollars * 70))
+  expect not divide(estate_of(heirs, lots)).fates.has(:sold)
 }
