@@ -20,6 +20,11 @@ const group_rounds = 4000
 // The search recurses once for each lot that it moves, and wouldn't finish with more than this.
 const max_lots_to_search = 1000
 
+// If the search gives up, this many of the largest lots get a second chance not to be sold, each
+// with this many of the heirs who value it most.
+const second_chance_lots = 3
+const second_chance_heirs = 10
+
 pub data Reassignment {
   fates: List<Fate>,
   is_best: Bool,  // false if the search stopped before it could rule out a better plan
@@ -78,6 +83,44 @@ fn improve_in_groups(edit best: Plan, menu: Menu, movable: [Size]) {
   }
 }
 
+// Keeping a large lot from a sale can take more moves at once than a group has. So this starts
+// afresh with the lot held by each heir in turn, and fits the other lots around it.
+fn try_to_keep(edit best: Plan, start: Plan, menu: Menu, movable: [Size], lot: Size) {
+  proved require best.fits(menu), best.is_affordable(), start.fits(menu)
+  proved require menu.has_lots(movable), lot < menu.lots.size
+  claim best.fits(menu) and best.is_affordable()
+  claim never panics
+  claim terminates
+
+  others = movable.filter(other => other != lot)
+  for pick, choice in menu.lots[lot].first_items(second_chance_heirs) {
+    if choice.fate is :sold { continue }
+    var trial = start
+    trial.pick(menu, lot, pick)
+    greedy.relieve(edit trial, menu, others)
+    if not trial.is_affordable() { continue }
+    greedy.take_back(edit trial, menu, movable)
+    if trial.cost < best.cost { best = trial }
+  }
+}
+
+// Tries again to keep the largest lots that are sold, and then to improve on any new plan.
+fn reconsider_sales(edit best: Plan, start: Plan, menu: Menu, movable: [Size]) {
+  proved require best.fits(menu), best.is_affordable(), start.fits(menu), menu.has_lots(movable)
+  claim best.fits(menu) and best.is_affordable()
+  claim never panics except ["deep recursion"]
+  claim terminates
+
+  cost_before = best.cost
+  for lot in movable.first_items(second_chance_lots) {
+    if menu.lots[lot][best.picks[lot]].fate is :sold {
+      try_to_keep(edit best, start, menu, movable, lot)
+    }
+  }
+
+  if best.cost < cost_before { improve_in_groups(edit best, menu, movable) }
+}
+
 // The lots that have more than one choice. The largest come first, since deciding them rules out
 // the most.
 fn movable_lots(estate: Estate, menu: Menu) -> List<Size> {
@@ -108,11 +151,16 @@ pub fn reassign(estate: Estate, first: [Fate]) -> Reassignment {
   menu = Menu(estate, first, fallback)
 
   movable = movable_lots(estate, menu)
-  var best = quick_plan(Plan(estate, menu), fallback, menu, movable)
+  start = Plan(estate, menu)
+  var best = quick_plan(start, fallback, menu, movable)
   if movable.size > group_size { improve_in_groups(edit best, menu, movable) }
 
   is_best = movable.size <= max_lots_to_search
     and exhaustive.improve(edit best, menu, movable, full_search_work / estate.heirs.size)
+
+  if not is_best and movable.size <= max_lots_to_search {
+    reconsider_sales(edit best, start, menu, movable)
+  }
 
   // However far the search got, this leaves no lot moved without need.
   greedy.take_back(edit best, menu, movable)
