@@ -8,6 +8,11 @@ test "fractions and percentages are read exactly" {
   expect parse("0") == Share.of(0, 7) and parse("1") == Share.of(7, 7)
 }
 
+test "spaces around a share don't matter" {
+  share = each("1/2", "1 / 2", "50%", "50 %")
+  expect parse(each("", " ") + share + each("", " ")) == Share.of(1, 2)
+}
+
 test "anything else is refused" {
   expect parse(each("", "%", "1/", "1/0", "0/0", "-1/2", "-1/-2", "3/2", "2", "101%", "half"))
     is none
