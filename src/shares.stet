@@ -15,7 +15,7 @@ pub fn Share.of(numerator: Int, denominator: Int) -> Share? {
 }
 
 fn parse(text: Str) -> Share? {
-  if text.strip_suffix("%") is some(percent) {
+  if text.trim().strip_suffix("%") is some(percent) {
     return Share.of(
       try decimal.read(percent.trim(), percent_places),
       100 * Int(10).pow(percent_places),
