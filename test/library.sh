@@ -1,0 +1,41 @@
+#!/bin/sh
+# Adds the library to a new project, as a user would, and calls it. It runs in an empty folder.
+set -eu
+project=$(cd "$(dirname "$0")/.." && pwd)
+
+stet new user tool empty
+cd user
+stet add "$project" family/heirlooms
+cp "$project/examples/family.json" src/
+cat > src/main.stet <<'STET'
+import family/heirlooms { Estate, Heir, Lot, divide, statement_for }
+
+const entered: [u8] = embed "family.json"
+
+fn main() {
+  division = divide(Estate {
+    cash: 0,
+    heirs: [
+      Heir { name: "Ann", parts: 2, cash_limit: 5_000_00 },
+      Heir { name: "Ben", parts: 1, cash_limit: 0 },
+    ],
+    lots: [Lot { name: "Piano", sale_price: 4_000_00, valuations: [9_000_00, 6_300_00] }],
+  })
+
+  Console.print("{division.fates} {division.cash}")
+  Console.print("{statement_for(division, 1).account.fair_share}")
+
+  Console.print("{divide(heirlooms.read_estate(entered)).cash}")
+  _ = heirlooms.read_estate(`{"cash": 0, "items": [], "heirs": []}`) catch heirlooms.Problem(e) {
+    Console.print("{e}")
+  }
+}
+STET
+
+stet run src/main.stet > printed
+diff - printed <<'TEXT'
+[to_heir(0)] [-240000, 240000]
+210000
+[-2367500, 2642500, 2425000]
+the shares add up to 0/1, and not to the whole
+TEXT
