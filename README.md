@@ -48,12 +48,10 @@ Start from [examples/family.json](examples/family.json). The file holds everyone
 If a sale brings in a different amount, take that item out, add what it fetched to `cash`, and divide again before anything else changes hands.
 
 ## The library
-The modules in src/, apart from main.stet, read and print nothing. Amounts are in cents.
+Add it to your project with `stet add DIR family/heirlooms`. [heirlooms.stet](heirlooms.stet) lists what you can call. It reads and prints nothing, and amounts are in cents.
 
 ```stet
-import ./src/division { divide }
-import ./src/estate { Estate, Heir, Lot }
-import ./src/statement { statement_for }
+import family/heirlooms { Estate, Heir, Lot, divide, statement_for }
 
 fn main() {
   division = divide(Estate {
@@ -70,7 +68,7 @@ fn main() {
 }
 ```
 
-Building an Estate that breaks its type's conditions panics, as when an item or an heir is listed twice. For figures that people enter, use `inventory.read_estate` or `Inventory.to_estate`, which say what's wrong. `report.summary` turns a Division into the executor's text, and `report.statement_text` turns a Statement into an heir's.
+Building an Estate that breaks its type's conditions panics, as when an item or an heir is listed twice. For figures that people enter, use `read_estate` or `Inventory.to_estate`, which say what's wrong. `summary` turns a Division into the executor's text, and `statement_text` turns a Statement into an heir's.
 
 ## How sure it is
 ### Proved

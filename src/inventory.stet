@@ -284,8 +284,8 @@ fn read_lots(items: [Item], entries: [HeirEntry], valuations: [Map<Text, Cents>]
   lots
 }
 
-// Takes out the bequests first, and makes lots of what's left. Fails with a Problem.
-pub fn Inventory.to_estate(self) -> Estate {
+// Takes out the bequests first, and makes lots of what's left.
+pub fn Inventory.to_estate(self) -> Estate fails Problem {
   // The cash, the shares and the limits are those that were entered.
   claim if succeeds {
     result.cash == @cash.units and are_heirs_of(result.heirs, @heirs)

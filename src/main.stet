@@ -5,11 +5,7 @@
 import cli
 import io
 import system
-import ./division { divide }
-import ./estate { find_heir }
-import ./inventory
-import ./report
-import ./statement { statement_for }
+import /heirlooms { Estate, divide, find_heir, statement_for, statement_text, summary }
 
 // Divides an estate among its heirs, by their sealed valuations.
 data Options { command: Command }
@@ -23,9 +19,9 @@ Options is cli.Cli { command as "COMMAND" }
 // The ways that a run can fail. Each one holds the message for the user.
 type Failure = refused(Text) | read_failed(Text) | write_failed(Text)
 
-fn read_estate(file: cli.File) -> estate.Estate {
+fn read_estate(file: cli.File) -> Estate {
   source = io.read(file.path()) catch e { fail Failure.read_failed("{e}") }
-  inventory.read_estate(source) catch e { fail Failure.refused("{e}") }
+  heirlooms.read_estate(source) catch e { fail Failure.refused("{e}") }
 }
 
 fn run(command: Command) {
@@ -34,16 +30,16 @@ fn run(command: Command) {
     any read_estate(source) returned entered {
       source == file
         and find_heir(entered.heirs, name) is some(heir)
-        and io.printed() == report.statement_text(statement_for(divide(entered), heir))
+        and io.printed() == statement_text(statement_for(divide(entered), heir))
     }
   }
 
   output = match command {
-    :divide(file) => report.summary(divide(read_estate(file)))
+    :divide(file) => summary(divide(read_estate(file)))
     :statement(file, name) => {
       entered = read_estate(file)
       heir = find_heir(entered.heirs, name) else fail Failure.refused("no heir is named \"{name}\"")
-      report.statement_text(statement_for(divide(entered), heir))
+      statement_text(statement_for(divide(entered), heir))
     }
   }
 

@@ -11,11 +11,11 @@ fn with_tool(scene: fn()) {
 }
 
 test "each command prints its report" with scenarios {
-  divided = divide(inventory.read_estate(family))
+  divided = divide(heirlooms.read_estate(family))
   with_tool(() => {
-    expect run_command("divide family.json") == CommandResult { stdout: report.summary(divided) }
+    expect run_command("divide family.json") == CommandResult { stdout: summary(divided) }
     expect run_command("statement family.json ben")
-      == CommandResult { stdout: report.statement_text(statement_for(divided, 1)) }
+      == CommandResult { stdout: statement_text(statement_for(divided, 1)) }
     expect run_command("--help").stdout.contains("statement")
   })
 }

@@ -1,0 +1,62 @@
+// Divides an estate's belongings among heirs with unequal shares, by their sealed valuations.
+//
+// This is all that other projects can import. The code and its claims are in src/. Nothing here
+// reads or prints, and an Estate's amounts are in cents.
+pub module
+
+import json
+import ./src/division
+import ./src/estate
+import ./src/inventory
+import ./src/report
+import ./src/shares
+import ./src/statement
+
+// What the executor enters. `Inventory.to_estate` checks it.
+pub type Inventory = inventory.Inventory
+pub type Item = inventory.Item
+pub type HeirEntry = inventory.HeirEntry
+pub type Name = inventory.Name
+pub type Money = inventory.Money
+pub type Amount = inventory.Amount
+pub type Share = shares.Share
+pub type Problem = inventory.Problem
+
+// What there is to divide. Building an Estate that breaks its conditions panics.
+pub type Estate = estate.Estate
+pub type Heir = estate.Heir
+pub type Lot = estate.Lot
+pub type Bequest = estate.Bequest
+pub type Cents = estate.Cents
+pub type Parts = estate.Parts
+
+// Who gets what and who pays what, and one heir's view of that.
+pub type Division = division.Division
+pub type Fate = estate.Fate
+pub type Statement = statement.Statement
+pub type Entry = statement.Entry
+pub type Account = statement.Account
+
+// Reads an Inventory from JSON, and checks it.
+pub fn read_estate(source: [u8]) -> Estate fails Problem | json.Error {
+  inventory.read_estate(source)
+}
+
+// Returns the position of the heir with this name, ignoring case and the spaces around it.
+pub fn find_heir(heirs: [Heir], name: Str) -> Size? { estate.find_heir(heirs, name) }
+
+// Gives each lot to an heir or sells it, and works out payments that are within everyone's limit.
+pub fn divide(entered: Estate) -> Division { division.divide(entered) }
+
+// One heir's list and account, in their own valuations.
+pub fn statement_for(divided: Division, heir: Size) -> Statement {
+  require heir < divided.estate.heirs.size
+
+  statement.statement_for(divided, heir)
+}
+
+// The text for the executor.
+pub fn summary(divided: Division) -> Text { report.summary(divided) }
+
+// The text for one heir.
+pub fn statement_text(own: Statement) -> Text { report.statement_text(own) }
