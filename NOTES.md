@@ -26,7 +26,7 @@ A *lot* is an item, or a set that must stay together.
 - A lot isn't reassigned to an heir who values it below its sale price, unless they tied with its winner.
 - A lot that an heir won may be sold only if that heir is short of cash: at first, or once all that the other short heirs won has been sold.
 - An heir who could pay for what they won may still have some of it reassigned, so that they can afford a lot that someone else gave up.
-- Payments are worked out exactly, and each is rounded up or down to a cent, with the odd cents falling to heirs listed later. Once lots have to be moved, a plan that's over a limit by a fraction of a cent counts as over it.
+- Payments are worked out exactly, and each is rounded up or down to a cent: going down the list of heirs, what each is due is rounded down, and the fraction is carried to the next. Once lots have to be moved, a plan that's over a limit by a fraction of a cent counts as over it.
 - An heir whose share is 0 gets only their bequests. Any valuations of theirs are unused, and their statement has no account.
 - A valuation or a sale price for a bequeathed item is allowed, and unused.
 - Names are the same if they differ only in case or in the spaces around them. Two heirs, or two items, can't have the same name, whether in an inventory or in an Estate. A set's own name isn't an item.

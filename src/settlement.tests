@@ -39,6 +39,11 @@ test "no cent is lost in rounding" {
     == [33, 33, 34, 0]
 }
 
+test "a fraction of a cent is carried to the next heir" {
+  expect settle(estate_of([heir(1), heir(1), heir(1), heir(1)], [], cash: 2), []) == [0, 1, 0, 1]
+  expect settle(estate_of([heir(9), heir(2), heir(9)], [], cash: 2), []) == [0, 1, 1]
+}
+
 test "the largest estate and the finest shares" {
   estate = estate_of([heir(max_parts - 1), heir(1)], [lot([0, max_cents])])
   due = max_cents - 2 * 100_000_000

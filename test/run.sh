@@ -33,5 +33,8 @@ expect_text err 'no heir is named "Dan"'
 expect_exit 2 "$PROGRAM" divide missing
 expect_text err 'no such file or folder'
 
+expect_exit 3 sh -c '"$PROGRAM" divide family.json > /dev/full'
+expect_text err 'the output is incomplete'
+
 expect_exit 0 "$PROGRAM" --help
 expect_text out usage
