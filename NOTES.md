@@ -6,6 +6,9 @@
 3. **Does a bequest count against a share?** Here it doesn't. It comes off the top, and the shares apply to the rest.
 4. **What if part of a set is bequeathed?** Bequests are honored first, so that item leaves the set, and the rest stay together. The executor's summary points it out.
 5. **Should a lot be sold when it would fetch more than any heir values it?** The spec sells only when someone can't pay, and a sale can't be undone. So it goes to its highest valuer, and the executor's summary points it out. The exception is a lot that everyone values at nothing, which is sold if it would fetch anything.
+6. **May one heir's lot be sold so that another can pay?** Here it may, if its winner would be short once all that the short heirs won was sold, even if those sales never happen. Say Ann and Ben have equal shares, and limits of 1,700 and 0. She values a cabin at 8,000 and a boat at 1,000, and he values the cabin at 4,000 and a quilt at 4,000. They'd sell for 1,000, 800 and 3,900. Only Ann is short, and selling her boat would be enough, but Ben's quilt is sold since that loses less. The alternative is to sell the short heirs' own lots first, which gives up more value.
+7. **What becomes of a keepsake that would fetch nothing, if its winner can't pay for it?** Here it's treated like any other lot. So family letters can pass to an heir who valued them at 0, or be "sold for 0.00" if everyone wants them and nobody can pay. The alternative is to leave them with their winner, and let the others go without that compensation.
+8. **Does an item belong to a set that has its name?** Here it doesn't, unless it names the set too. If a stool and a metronome are in the set "Piano", the item "Piano" is a separate lot and may go to another heir, with no warning. The alternative is to refuse such an inventory.
 
 ## Rules that must always hold
 A *lot* is an item, or a set that must stay together.
@@ -17,7 +20,7 @@ A *lot* is an item, or a set that must stay together.
 6. I never pay more than what I receive is worth to me, so if I receive nothing, I pay nothing.
 7. My statement shows nobody else's valuations or limit.
 8. Whatever is left after everyone's share is split by shares too.
-9. A lot that I won is only sold if I'm short of cash, and only passes to an heir who has a share. No lot is moved if it could be given back with everyone still able to pay.
+9. A lot that I won is only sold if I'm short of cash, or would be with the other short heirs' lots sold (question 6). It only passes to an heir who has a share. No lot is moved if it could be given back with everyone still able to pay.
 10. The executor gets an answer for every inventory that's accepted.
 
 ## Other rules

@@ -87,7 +87,7 @@ Building an Estate that breaks its type's conditions panics, as when an item or 
 - An heir with no share gets no lot and no cash, and pays nothing.
 - If everyone can afford it, each lot goes to its highest valuer, or is sold because nobody wants it. Each heir then gets their full share by their own valuations, to within a cent. Ties are broken as NOTES.md says.
 - A lot only passes to another heir if they value it at no less than its sale price, or tied with its winner.
-- A lot that someone won is only sold if they're short of cash, at first or once other short heirs' lots are sold. That never happens to an heir whose limit covers the full value of what they won.
+- A lot that someone won is only sold if they're short of cash at first, or would be if all that the other short heirs won were sold. Those other sales needn't happen, so it can be sold for another heir's sake. That never happens to an heir whose limit covers the full value of what they won.
 - No one lot is moved without need. With the other lots left as they are, someone would be short if it went back to its winner or to an heir who values it more, or if a sold lot went to any heir who may have it. Here a fraction of a cent counts as short.
 
 **Of each heir's statement** (src/statement.stet, src/report.stet and src/main.stet):

@@ -15,11 +15,28 @@ test "an heir's part of the estate's cash helps them to pay" {
   expect division.fates == [:to_heir(0)] and division.cash == [0, 800]
 }
 
-test "a lot isn't sold to raise cash for someone else" {
+test "a lot isn't sold if its winner could pay even with the short heirs' lots sold" {
   // Selling the second heir's lot would lose little, and would let the first heir keep theirs.
   lots = [lot([9000, 1000], 2000), lot([0, 4000], 3990)]
   division = divide(estate_of([heir(1, 600), heir(1, 5000)], lots))
   expect division.fates == [:sold, :to_heir(1)]
+}
+
+// Open question 6 in NOTES.md.
+test "a lot may be sold for another's sake if its winner would be short with theirs all sold" {
+  // Selling the first heir's own boat would be enough too, but would lose 200 and not 100.
+  cabin = lot([8000, 4000], 1000)
+  boat = lot([1000, 0], 800)
+  quilt = lot([0, 4000], 3900)
+  division = divide(estate_of([heir(1, 1700), heir(1, 0)], [cabin, boat, quilt]))
+  expect division.fates == [:to_heir(0), :to_heir(0), :sold] and division.cash == [-1300, 5200]
+}
+
+// Open question 7 in NOTES.md.
+test "a keepsake that would fetch nothing is still given up if its winner can't pay" {
+  heirs = [heir(1, 0), heir(1, 0)]
+  expect divide(estate_of(heirs, [lot([500, 0])])).fates == [:to_heir(1)]
+  expect divide(estate_of(heirs, [lot([500, 400])])).fates == [:sold]
 }
 
 test "one heir's sale can leave another short" {

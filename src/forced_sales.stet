@@ -1,5 +1,5 @@
-// Decides whose lots may be sold. An heir who can pay doesn't lose a lot to a stranger just to
-// raise cash for someone else.
+// Decides whose lots may be sold. An heir's are safe if they could pay even with all that the short
+// heirs won sold. The search may sell any other lot, even to raise cash for someone else.
 import ./estate { Estate, Fate }
 import ./settlement { is_short, nobody_is_short, value_received }
 
