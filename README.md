@@ -102,9 +102,11 @@ No item is listed twice, across its lots and bequests, no two heirs have the sam
 
 ### Only tested
 - That the plan gives up the least value, and then has the fewest sales and reassignments. The proof above is about one lot at a time, so it wouldn't notice a better plan that moves two. Small estates are compared with a model that tries every plan, and with themselves at the largest figures.
+- That a cabin which the family could keep isn't sold when the search gives up. That's tried on families that are built around a plan with no sales, and isn't guaranteed.
+- How long it takes. Each branch-and-bound search is proved to keep to its number of steps, but the quick passes before and after it are only timed.
 - Which heirs get the odd cents.
-- Reading the JSON and the text of a share, that a valid inventory is accepted, and the messages for one that isn't.
+- Reading the JSON and the text of a share, that a valid inventory is accepted, that a missing valuation or sale price is refused and not taken as 0, and the messages for a refusal.
 - That the printed text is right: the summary, and the words and figures in a statement.
-- The command's exit codes.
+- The command's exit codes, and that another project can import the library.
 
-The search does a fixed amount of work, so an estate is always divided the same way. For a cabin, a piano and forty smaller things it usually finishes, in well under a second. If it can't rule out a better plan, the summary says so, and what's proved above still holds. 10,000 items among ten heirs take about ten seconds.
+The search stops after a fixed number of steps, so an estate is always divided the same way. A cabin, a piano and forty smaller things take at most a few seconds. The search usually finishes if the heirs' tastes differ, but often not if they go by one appraisal, or if one heir puts higher figures on everything. The summary then says that a better plan may exist, and what's proved above still holds. 10,000 items among ten heirs take up to about ten seconds. The time and memory grow with at least the square of the number of heirs.
