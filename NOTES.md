@@ -1,11 +1,6 @@
 # Notes
 
 ## Open questions about the spec
-1. **Where do sale proceeds come from?** The spec lists no sale prices among what the executor enters. Here she gives one for every item that isn't bequeathed: what it would bring in, after costs.
-2. **What are the others owed when a lot is reassigned or sold?** Knaster's method would go on paying the highest valuer their share of a valuation that nobody is paying. Then an heir with no cash could name a huge figure and take the estate. So a reassigned lot counts, for everyone, at no more than its recipient valued it, and a sold lot counts at its price. An heir can then get less than their share by their own valuations, and their account shows the shortfall.
-3. **Does a bequest count against a share?** Here it doesn't. It comes off the top, and the shares apply to the rest.
-4. **What if part of a set is bequeathed?** Bequests are honored first, so that item leaves the set, and the rest stay together. The executor's summary points it out.
-5. **Should a lot be sold when it would fetch more than any heir values it?** The spec sells only when someone can't pay, and a sale can't be undone. So it goes to its highest valuer, and the executor's summary points it out. The exception is a lot that everyone values at nothing, which is sold if it would fetch anything.
 6. **May one heir's lot be sold so that another can pay?** Here it may, if its winner would be short once all that the short heirs won was sold, even if those sales never happen. Say Ann and Ben have equal shares, and limits of 1,700 and 0. She values a cabin at 8,000 and a boat at 1,000, and he values the cabin at 4,000 and a quilt at 4,000. They'd sell for 1,000, 800 and 3,900. Only Ann is short, and selling her boat would be enough, but Ben's quilt is sold since that loses less. The alternative is to sell the short heirs' own lots first, which gives up more value.
 7. **What becomes of a keepsake that would fetch nothing, if its winner can't pay for it?** Here it's treated like any other lot. So family letters can pass to an heir who valued them at 0, or be "sold for 0.00" if everyone wants them and nobody can pay. The alternative is to leave them with their winner, and let the others go without that compensation.
 8. **Does an item belong to a set that has its name?** Here it doesn't, unless it names the set too. If a stool and a metronome are in the set "Piano", the item "Piano" is a separate lot and may go to another heir, with no warning. The alternative is to refuse such an inventory.
@@ -24,6 +19,11 @@ A *lot* is an item, or a set that must stay together.
 10. The executor gets an answer for every inventory that's accepted.
 
 ## Other rules
+- The executor gives a sale price for every item that isn't bequeathed: what it would bring in, after costs.
+- A reassigned lot counts, for everyone, at no more than its recipient valued it, and a sold lot counts at its price. Otherwise an heir with no cash could name a huge figure and take the estate. An heir can then get less than their share by their own valuations, and their account shows the shortfall.
+- A bequest doesn't count against a share. It comes off the top, and the shares apply to the rest.
+- If part of a set is bequeathed, that item leaves the set, and the rest stay together. The executor's summary points it out.
+- A lot that would fetch more than any heir values it still goes to its highest valuer, and the executor's summary points it out. The exception is a lot that everyone values at nothing, which is sold if it would fetch anything.
 - A tie for the highest valuation goes to the larger share, and then to the heir who is listed first.
 - Among plans that give up the same value, the one with fewer sales wins, and then the one with fewer reassignments. A sale above the highest valuation counts as no loss, and not as a gain.
 - A lot isn't reassigned to an heir who values it below its sale price, unless they tied with its winner.
