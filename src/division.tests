@@ -32,13 +32,6 @@ test "a lot may be sold for another's sake if its winner would be short with the
   expect division.fates == [:to_heir(0), :to_heir(0), :sold] and division.cash == [-1300, 5200]
 }
 
-// Open question 7 in NOTES.md.
-test "a keepsake that would fetch nothing is still given up if its winner can't pay" {
-  heirs = [heir(1, 0), heir(1, 0)]
-  expect divide(estate_of(heirs, [lot([500, 0])])).fates == [:to_heir(1)]
-  expect divide(estate_of(heirs, [lot([500, 400])])).fates == [:sold]
-}
-
 test "one heir's sale can leave another short" {
   lots = [lot([9000, 8000], 1000), lot([2000, 2400], 1000)]
   division = divide(estate_of([heir(1, 0), heir(1, 0)], lots))

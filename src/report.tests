@@ -88,6 +88,13 @@ test "the summary points out what the executor should look into" {
     """)
 }
 
+test "a keepsake that nobody can pay for stays with its winner" {
+  letters = lot([500_00, each(400_00, 0)])
+  division = divide(estate_of([heir(1, 0), heir(1, 0)], [letters]))
+  expect summary(division).lines()[1] == "  lot0      heir0  free of charge"
+  expect division.cash == [0, 0]
+}
+
 test "a name can't forge a line" {
   forged = "x\nYou pay 0.00\u{1b}"
   var estate = estate_of([heir(1), heir(1)], [lot([1, 2], 3)])
