@@ -19,6 +19,10 @@ pub type Division {
     if each.parts == 0 { not @fates.has(:to_heir(heir)) and @cash[heir] == 0 }
   }
 
+  // Nothing is thrown away: sold for nothing, or kept from an heir who wanted it and given to one
+  // who didn't.
+  claim every at, lot in @estate.lots { not move_rules.is_thrown_away(@estate, lot, @fates[at]) }
+
   // No cent is made or lost.
   claim @cash.sum() == @estate.cash + sale_proceeds(@estate.lots, @fates)
 

@@ -51,3 +51,13 @@ pub spec fn are_needed(estate: Estate, first: [Fate], fates: [Fate]) -> Bool {
     }
   }
 }
+
+// Whether a lot is sold for nothing, or goes to someone who valued it at nothing though an heir
+// with a share wanted it.
+pub spec fn is_thrown_away(estate: Estate, lot: Lot, fate: Fate) -> Bool {
+  require can_befall(estate, lot, fate)
+
+  :to_heir(recipient) = fate else return lot.sale_price == 0
+  lot.valuations[recipient] == 0
+    and any other, heir in estate.heirs { heir.parts > 0 and lot.valuations[other] > 0 }
+}
