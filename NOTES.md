@@ -2,7 +2,6 @@
 
 ## Open questions about the spec
 6. **May one heir's lot be sold so that another can pay?** Here it may, if its winner would be short once all that the short heirs won was sold, even if those sales never happen. Say Ann and Ben have equal shares, and limits of 1,700 and 0. She values a cabin at 8,000 and a boat at 1,000, and he values the cabin at 4,000 and a quilt at 4,000. They'd sell for 1,000, 800 and 3,900. Only Ann is short, and selling her boat would be enough, but Ben's quilt is sold since that loses less. The alternative is to sell the short heirs' own lots first, which gives up more value.
-7. **What becomes of a keepsake that would fetch nothing, if its winner can't pay for it?** Here it's treated like any other lot. So family letters can pass to an heir who valued them at 0, or be "sold for 0.00" if everyone wants them and nobody can pay. The alternative is to leave them with their winner, and let the others go without that compensation.
 8. **Does an item belong to a set that has its name?** Here it doesn't, unless it names the set too. If a stool and a metronome are in the set "Piano", the item "Piano" is a separate lot and may go to another heir, with no warning. The alternative is to refuse such an inventory.
 
 ## Rules that must always hold
@@ -17,6 +16,7 @@ A *lot* is an item, or a set that must stay together.
 8. Whatever is left after everyone's share is split by shares too.
 9. A lot that I won is only sold if I'm short of cash, or would be with the other short heirs' lots sold (question 6). It only passes to an heir who has a share. No lot is moved if it could be given back with everyone still able to pay.
 10. The executor gets an answer for every inventory that's accepted.
+11. No lot that an heir wanted is sold for nothing, or given to someone who valued it at nothing.
 
 ## Other rules
 - The executor gives a sale price for every item that isn't bequeathed: what it would bring in, after costs.
@@ -29,6 +29,8 @@ A *lot* is an item, or a set that must stay together.
 - A lot isn't reassigned to an heir who values it below its sale price, unless they tied with its winner.
 - A lot that an heir won may be sold only if that heir is short of cash: at first, or once all that the other short heirs won has been sold.
 - An heir who could pay for what they won may still have some of it reassigned, so that they can afford a lot that someone else gave up.
+- If the chosen plan would sell a lot for 0.00, or pass it from its winner to an heir who valued it at 0, its winner keeps it free of charge. It counts as worth nothing to anyone, and while the plan is being chosen it counts as the sale or reassignment that it replaces. So it changes no payment, and no other lot's fate.
+- The summary and each statement list such a lot under its winner, as `free of charge`. Their account has it among their belongings, at their valuation. The account of anyone who valued it shows a net gain or a shortfall, "counting lots kept free".
 - Payments are worked out exactly, and each is rounded up or down to a cent: going down the list of heirs, what each is due is rounded down, and the fraction is carried to the next. Once lots have to be moved, a plan that's over a limit by a fraction of a cent counts as over it.
 - An heir whose share is 0 gets only their bequests. Any valuations of theirs are unused, and their statement has no account.
 - A valuation or a sale price for a bequeathed item is allowed, and unused.

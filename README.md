@@ -2,7 +2,7 @@
 
 A library, with a small command, that divides an estate's belongings among heirs with unequal shares, by their sealed valuations.
 
-Specific bequests come out first. Each remaining *lot* (an item, or a set that must stay together) goes to the heir who values it most, and cash payments balance the shares, by Knaster's method. If someone can't afford their payment, lots are reassigned or sold, giving up as little value as it can. Each heir gets a list and an account in their own valuations. [NOTES.md](NOTES.md) has the open questions and the finer rules.
+Specific bequests come out first. Each remaining *lot* (an item, or a set that must stay together) goes to the heir who values it most, and cash payments balance the shares, by Knaster's method. If someone can't afford their payment, lots are reassigned or sold, giving up as little value as it can. A keepsake that would be given up for nothing stays with its winner, free of charge. Each heir gets a list and an account in their own valuations. [NOTES.md](NOTES.md) has the open questions and the finer rules.
 
 ## Running it
 
@@ -68,6 +68,8 @@ fn main() {
 }
 ```
 
+A lot's Fate is `to_heir(heir)`, `kept_free(heir)` or `sold`, and `fate.recipient()` is the heir who gets it, if any.
+
 Building an Estate that breaks its type's conditions panics, as when an item or an heir is listed twice. For figures that people enter, use `read_estate` or `Inventory.to_estate`, which say what's wrong. `summary` turns a Division into the executor's text, and `statement_text` turns a Statement into an heir's.
 
 ## How sure it is
@@ -78,21 +80,23 @@ Building an Estate that breaks its type's conditions panics, as when an item or 
 - Any other item makes one lot with the rest of its set that isn't bequeathed, and with nothing else.
 - The cash, the limits and the shares are exactly those entered. So are each lot's sale price and valuations, added up over its items. The valuations of an heir with no share count as 0.
 
-**Of every Estate** (src/division.stet and src/move_rules.stet):
+**Of every Estate** (src/division.stet, src/move_rules.stet and src/keepsakes.stet):
 - `divide` returns an answer. It always ends, and never overflows or panics, unless memory or the stack runs out.
 - Each lot goes to one heir or is sold, and the bequests are left as they were.
 - What the heirs receive in cash, less what they pay, is the estate's cash plus the sale proceeds, to the cent.
 - Nobody pays more than their limit, or more than what they receive is worth to them.
-- Each heir gets their share, counting a sold lot at its price and any other at their own valuation or its recipient's, whichever is lower. The surplus is split by shares too. Both are to within a cent.
+- Each heir gets their share, counting a sold lot at its price, a free one at nothing and any other at their own valuation or its recipient's, whichever is lower. The surplus is split by shares too. Both are to within a cent.
 - An heir with no share gets no lot and no cash, and pays nothing.
 - If everyone can afford it, each lot goes to its highest valuer, or is sold because nobody wants it. Each heir then gets their full share by their own valuations, to within a cent. Ties are broken as NOTES.md says.
 - A lot only passes to another heir if they value it at no less than its sale price, or tied with its winner.
 - A lot that someone won is only sold if they're short of cash at first, or would be if all that the other short heirs won were sold. Those other sales needn't happen, so it can be sold for another heir's sake. That never happens to an heir whose limit covers the full value of what they won.
-- No one lot is moved without need. With the other lots left as they are, someone would be short if it went back to its winner or to an heir who values it more, or if a sold lot went to any heir who may have it. Here a fraction of a cent counts as short.
+- No lot is sold for nothing, and none that an heir with a share wanted goes to someone who valued it at nothing.
+- A lot is only kept free by its winner, and only if they want it and it would fetch nothing. That changes no payment and no other lot's fate in the plan that was chosen.
+- No one lot is moved or kept free without need. With the other lots left as they are, someone would be short if it went back to its winner or to an heir who values it more, if a sold lot went to any heir who may have it, or if a free lot were paid for by any heir who wants it. Here a fraction of a cent counts as short.
 
 **Of each heir's statement** (src/statement.stet, src/report.stet and src/main.stet):
 - A Statement has the division's payment and fates, that heir's own valuations, share and limit, and all of their bequests and no others.
-- Its text depends on the other heirs' valuations and limits only through who gets each lot and that heir's own payment. Those can still give something away: with two heirs, each can work out a total of the other's valuations.
+- Its text depends on the other heirs' valuations and limits only through who gets each lot, which lots are free, and that heir's own payment. Those can still give something away: with two heirs, each can work out a total of the other's valuations.
 - When the `statement` command succeeds, its standard output is just that text, for the heir who was named.
 
 The proofs take Stet's own libraries on trust, including its sorting, and `unicode.name_key`, which says when two names are the same.

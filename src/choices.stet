@@ -103,6 +103,7 @@ pub spec fn is_possible(estate: Estate, lot: Lot, first: Fate, may_sell: Bool, f
 
   match fate {
     :to_heir(heir) => may_receive(estate, lot, first, heir)
+    :kept_free(_) => false
     :sold => may_sell or first is :sold
   }
 }

@@ -1,5 +1,6 @@
 // The library's way in: `divide` takes an estate, and says who gets what and who pays what.
 import ./estate { Estate, Fate, Heir, Lot }
+import ./keepsakes { keep_free }
 import ./knaster { is_first_choice }
 import ./move_rules
 import ./reassignment { Reassignment, reassign }
@@ -16,7 +17,9 @@ pub type Division {
 
   // An heir with no share gets no lot and no cash, and pays nothing.
   claim every heir, each in @estate.heirs {
-    if each.parts == 0 { not @fates.has(:to_heir(heir)) and @cash[heir] == 0 }
+    if each.parts == 0 {
+      @fates.all(fate => fate.recipient() != heir) and @cash[heir] == 0
+    }
   }
 
   // Nothing is thrown away: sold for nothing, or kept from an heir who wanted it and given to one
@@ -47,6 +50,10 @@ fn choose_fates(estate: Estate, first: [Fate]) -> Reassignment {
   proved require estate.is_plan(first), knaster.are_first_choices(estate, first)
   claim estate.is_plan(result.fates) and move_rules.are_allowed(estate, first, result.fates)
   claim move_rules.are_needed(estate, first, result.fates)
+  claim every at, lot in estate.lots {
+    not move_rules.is_thrown_away(estate, lot, result.fates[at])
+  }
+
   claim if is_affordable(estate.heirs, settle(estate, first)) {
     result.fates == first
   } else {
@@ -57,7 +64,8 @@ fn choose_fates(estate: Estate, first: [Fate]) -> Reassignment {
     return Reassignment { fates: copy first, is_best: true }
   }
 
-  reassign(estate, first)
+  chosen = reassign(estate, first)
+  Reassignment { ..chosen, fates: keep_free(estate, first, chosen.fates) }
 }
 
 pub fn divide(estate: Estate) -> Division {
@@ -69,8 +77,8 @@ pub fn divide(estate: Estate) -> Division {
     every at, lot in estate.lots { is_first_choice(estate.heirs, lot, result.fates[at]) }
   }
 
-  // Otherwise a lot may pass to another heir who values it enough, or be sold if its winner is
-  // short.
+  // Otherwise a lot may pass to another heir who values it enough, be sold if its winner is
+  // short, or stay with them free of charge if it would fetch nothing.
   claim move_rules.are_allowed(estate, knaster.first_choices(estate), result.fates)
 
   // No lot is reassigned or sold that could have stayed with a better heir, the rest being as they

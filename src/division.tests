@@ -32,6 +32,23 @@ test "a lot may be sold for another's sake if its winner would be short with the
   expect division.fates == [:to_heir(0), :to_heir(0), :sold] and division.cash == [-1300, 5200]
 }
 
+test "a keepsake is only free if nobody who wants it can pay" {
+  letters = lot([500_00, 400_00])
+  free = divide(estate_of([heir(1, 224_99), heir(1, 199_99)], [letters]))
+  expect free.fates == [:kept_free(0)] and free.cash == [0, 0]
+
+  reassigned = divide(estate_of([heir(1, 0), heir(1, 200_00)], [letters]))
+  expect reassigned.fates == [:to_heir(1)] and reassigned.cash == [200_00, -200_00]
+
+  paid_for = divide(estate_of([heir(1, 225_00), heir(1, 0)], [letters]))
+  expect paid_for.fates == [:to_heir(0)] and paid_for.cash == [-225_00, 225_00]
+}
+
+test "a lot that's worth nothing to anyone isn't called free" {
+  division = divide(estate_of([heir(1, 0), heir(1, 0)], [lot([0, 0]), lot([0, 500])]))
+  expect division.fates == [:to_heir(0), :kept_free(1)]
+}
+
 test "one heir's sale can leave another short" {
   lots = [lot([9000, 8000], 1000), lot([2000, 2400], 1000)]
   division = divide(estate_of([heir(1, 0), heir(1, 0)], lots))

@@ -42,7 +42,18 @@ pub data Estate { cash: Cents, heirs: List<Heir>, lots: List<Lot>, bequests: Lis
     first_repeat(item_names(lots, bequests)) is none
 
 // What becomes of a lot.
-pub type Fate = to_heir(Size) | sold
+pub type Fate =
+  | to_heir(Size)    // This heir gets it, at their valuation.
+  | kept_free(Size)  // This heir won it, and keeps it free of charge. It counts as worth nothing.
+  | sold
+
+// The heir who gets the lot, whether or not they pay for it.
+pub fn Fate.recipient(self) -> Size? {
+  match self {
+    :to_heir(heir) | :kept_free(heir) => heir
+    :sold => none
+  }
+}
 
 // The most that this lot can count for, whatever becomes of it.
 pub fn Lot.highest_figure(self) -> Cents { max(@sale_price, @valuations.max() else 0) }
@@ -53,7 +64,8 @@ pub fn Estate.total_parts(self) -> Parts { @heirs.sum(heir => heir.parts) }
 
 // Whether this is a fate for each lot, and names only the estate's heirs.
 pub fn Estate.is_plan(self, fates: [Fate]) -> Bool {
-  fates.size == @lots.size and fates.all(fate => fate is not :to_heir(heir) or heir < @heirs.size)
+  fates.size == @lots.size
+    and fates.all(fate => fate.recipient() is not some(heir) or heir < @heirs.size)
 }
 
 // Names are the same if they differ only in case, or in the spaces around them.

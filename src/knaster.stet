@@ -35,6 +35,7 @@ pub spec fn is_first_choice(heirs: [Heir], lot: Lot, fate: Fate) -> Bool {
   match fate {
     :to_heir(winner) =>
       is_winner(heirs, lot, winner) and (lot.valuations[winner] > 0 or lot.sale_price == 0)
+    :kept_free(_) => false
     :sold => lot.sale_price > 0
       and every other, heir in heirs { heir.parts == 0 or lot.valuations[other] == 0 }
   }

@@ -16,24 +16,27 @@ pub spec fn may_receive(estate: Estate, lot: Lot, first: Fate, heir: Size) -> Bo
 }
 
 // Whether each lot goes to someone who may receive it, or is sold because nobody wants it or its
-// winner runs short of cash.
+// winner runs short of cash. Only its winner keeps it free, and only if it would fetch nothing.
 pub spec fn are_allowed(estate: Estate, first: [Fate], fates: [Fate]) -> Bool {
   require estate.is_plan(first), estate.is_plan(fates)
 
   every at, lot in estate.lots {
     match fates[at] {
       :to_heir(heir) => may_receive(estate, lot, first[at], heir)
+      :kept_free(heir) =>
+        first[at] == :to_heir(heir) and lot.valuations[heir] > 0 and lot.sale_price == 0
       :sold => first[at] is not :to_heir(winner) or runs_short(estate, first, winner)
     }
   }
 }
 
 // Whether a lot would be better with this heir: it's to be sold, or they won it, or they value it
-// more than its recipient does.
+// more than its recipient does. One that's kept free is better with anyone who wants it and pays.
 pub spec fn is_better_with(estate: Estate, lot: Lot, first: Fate, fate: Fate, heir: Size) -> Bool {
   require can_befall(estate, lot, first), can_befall(estate, lot, fate)
 
   if not may_receive(estate, lot, first, heir) { return false }
+  if fate is :kept_free(_) { return lot.valuations[heir] > 0 }
   :to_heir(recipient) = fate else return true
   recipient != heir
     and (first == :to_heir(heir) or lot.valuations[heir] > lot.valuations[recipient])
@@ -57,7 +60,7 @@ pub spec fn are_needed(estate: Estate, first: [Fate], fates: [Fate]) -> Bool {
 pub spec fn is_thrown_away(estate: Estate, lot: Lot, fate: Fate) -> Bool {
   require can_befall(estate, lot, fate)
 
-  :to_heir(recipient) = fate else return lot.sale_price == 0
+  recipient = fate.recipient() else return lot.sale_price == 0
   lot.valuations[recipient] == 0
     and any other, heir in estate.heirs { heir.parts > 0 and lot.valuations[other] > 0 }
 }

@@ -12,6 +12,8 @@ import ./statement { Account, Entry, Statement, look_alike, statement_for }
 
 type Row = List<Text>
 
+const free_remark = "free of charge"
+
 fn money(cents: Int) -> Text { decimal.text(cents, 2).with_commas() }
 
 fn line(text: Str) -> Text { printf.replace_control_chars(text) + "\n" }
@@ -31,6 +33,7 @@ fn outcome(estate: Estate, fate: Fate, first_choice: Fate, sale_price: Int) -> R
       estate.heirs[heir].name,
       if fate == first_choice { "" } else { "reassigned" },
     ]
+    :kept_free(heir) => [estate.heirs[heir].name, free_remark]
     :sold => {
       reason = if fate == first_choice { "nobody wanted it" } else { "to meet the cash limits" }
       ["sold", "for {money(sale_price)}, {reason}"]
@@ -112,8 +115,16 @@ pub fn summary(division: Division) -> Text {
   sections.join("\n")
 }
 
+fn remark(entry: Entry) -> Text {
+  match entry.fate {
+    :to_heir(_) => ""
+    :kept_free(_) => free_remark
+    :sold => "for {money(entry.sale_price)}"
+  }
+}
+
 // A heading and its entries, or nothing if there are none.
-fn entry_rows(heading: Str, entries: [Entry], remark: fn(Entry) -> Text) -> List<Row> {
+fn entry_rows(heading: Str, entries: [Entry]) -> List<Row> {
   if entries.is_empty() { return [] }
   var rows: List<Row> = [[], [heading, "Your valuation"]]
   for entry in entries {
@@ -124,20 +135,27 @@ fn entry_rows(heading: Str, entries: [Entry], remark: fn(Entry) -> Text) -> List
   rows
 }
 
-fn account_rows(account: Account, own_share: Share) -> List<Row> {
-  surplus = if account.surplus >= 0 {
-    "Plus your part of the surplus"
-  } else {
-    "Less the shortfall from lots reassigned or sold"
-  }
+// Names the difference between an heir's share and what's due to them. A lot that they valued and
+// that's kept free is part of it, though it yields no surplus and wasn't reassigned or sold.
+table difference_label(is_gain: Bool, valued_a_free_lot: Bool) -> Str {
+  true  | false => "Plus your part of the surplus"
+  false | false => "Less the shortfall from lots reassigned or sold"
+  true  | true  => "Plus your net gain, counting lots kept free"
+  false | true  => "Less the shortfall, counting lots kept free"
+}
 
+fn account_rows(own: Statement) -> List<Row> {
+  account = own.account
+  own_share = share(own.parts, own.total_parts)
+  valued_a_free_lot = own.entries.any(entry => entry.fate is :kept_free(_) and entry.valuation > 0)
+  difference = difference_label(account.surplus >= 0, valued_a_free_lot)
   [
     [],
     ["Your account, in your own valuations"],
     ["  All the belongings, apart from bequests", money(account.lots_value)],
     ["  The estate's cash", money(account.estate_cash)],
     ["  Your share of those ({own_share})", money(account.fair_share)],
-    ["  {surplus}", money(account.surplus.abs())],
+    ["  {difference}", money(account.surplus.abs())],
     ["  Due to you", money(account.fair_share + account.surplus)],
     ["  Less the belongings that you receive", money(account.value_received)],
     ["  Balance", money(account.cash)],
@@ -146,16 +164,16 @@ fn account_rows(account: Account, own_share: Share) -> List<Row> {
 
 // Every lot, under the heir who gets it, and then those that are sold.
 fn lot_rows(own: Statement) -> List<Row> {
-  received = own.entries.filter(entry => entry.fate == :to_heir(own.heir))
-  var rows = entry_rows("You receive", received, _ => "")
+  received = own.entries.filter(entry => entry.fate.recipient() == own.heir)
+  var rows = entry_rows("You receive", received)
   for other, name in own.names {
     if other == own.heir { continue }
-    theirs = own.entries.filter(entry => entry.fate == :to_heir(other))
-    rows.append(entry_rows("{name} receives", theirs, _ => ""))
+    theirs = own.entries.filter(entry => entry.fate.recipient() == other)
+    rows.append(entry_rows("{name} receives", theirs))
   }
 
   sold = own.entries.filter(entry => entry.fate is :sold)
-  rows + entry_rows("Sold", sold, entry => "for {money(entry.sale_price)}")
+  rows + entry_rows("Sold", sold)
 }
 
 fn closing_line(own: Statement) -> Text {
@@ -182,7 +200,7 @@ pub fn statement_text(own: Statement) -> Text {
   // Someone who only has a bequest valued nothing, and has no account.
   if own.parts > 0 {
     rows.append(lot_rows(own))
-    rows.append(account_rows(own.account, share(own.parts, own.total_parts)))
+    rows.append(account_rows(own))
   }
 
   table = unicode.format_table(rows, [:left, :right])

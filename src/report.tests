@@ -95,6 +95,53 @@ test "a keepsake that nobody can pay for stays with its winner" {
   expect division.cash == [0, 0]
 }
 
+test "each statement lists a free lot under its winner, and its account adds up" {
+  division = divide(estate_of([heir(1, 0), heir(1, 0)], [lot([500_00, 400_00])]))
+  expect statement_text(statement_for(division, 0)) == """
+    Statement for heir0
+
+    You receive                                    Your valuation
+      lot0                                                 500.00  free of charge
+
+    Your account, in your own valuations
+      All the belongings, apart from bequests              500.00
+      The estate's cash                                      0.00
+      Your share of those (1/2)                            250.00
+      Plus your net gain, counting lots kept free          250.00
+      Due to you                                           500.00
+      Less the belongings that you receive                 500.00
+      Balance                                                0.00
+
+    You receive 0.00 in cash.
+
+    """
+
+  expect statement_text(statement_for(division, 1)) == """
+    Statement for heir1
+
+    heir0 receives                                 Your valuation
+      lot0                                                 400.00  free of charge
+
+    Your account, in your own valuations
+      All the belongings, apart from bequests              400.00
+      The estate's cash                                      0.00
+      Your share of those (1/2)                            200.00
+      Less the shortfall, counting lots kept free          200.00
+      Due to you                                             0.00
+      Less the belongings that you receive                   0.00
+      Balance                                                0.00
+
+    You receive 0.00 in cash.
+
+    """
+}
+
+test "a free lot plays no part in the account of an heir who valued it at nothing" {
+  division = divide(estate_of([heir(1, 0), heir(1, 0)], [lot([500_00, 0])]))
+  text = statement_text(statement_for(division, 1))
+  expect text.contains("0.00  free of charge\n") and text.contains("Plus your part of the surplus")
+}
+
 test "a name can't forge a line" {
   forged = "x\nYou pay 0.00\u{1b}"
   var estate = estate_of([heir(1), heir(1)], [lot([1, 2], 3)])

@@ -13,10 +13,11 @@ import ./estate { Cents, Estate, Fate, Heir, Lot, max_cents, max_parts }
 pub const max_exact_cent: i128 = i128(max_parts) * max_parts
 pub const max_exact: i128 = max_exact_cent * max_cents
 
-// What a lot yields: its recipient's valuation, or its sale price.
+// What a lot yields: its recipient's valuation, its sale price, or nothing if it's kept free.
 pub fn price(lot: Lot, fate: Fate) -> Cents {
   match fate {
     :to_heir(recipient) => lot.valuations[recipient]
+    :kept_free(_) => 0
     :sold => lot.sale_price
   }
 }
@@ -31,7 +32,7 @@ pub spec fn sale_proceeds(lots: [Lot], fates: [Fate]) -> Int {
   range_list(0, lots.size).sum(at => if fates[at] is :sold { lots[at].sale_price } else { 0 })
 }
 
-// What the lots that an heir receives are worth to them.
+// What the lots that an heir receives are worth to them, apart from any that they keep free.
 pub spec fn value_received(lots: [Lot], fates: [Fate], heir: Int) -> Int {
   require lots.size <= fates.size, every lot in lots { 0 <= heir < lot.valuations.size }
 
@@ -49,6 +50,7 @@ pub spec fn value_received(lots: [Lot], fates: [Fate], heir: Int) -> Int {
 pub spec fn value_realized(lots: [Lot], fates: [Fate], heir: Int) -> Int {
   range_list(0, lots.size).sum(at => match fates[at] {
     :to_heir(recipient) => min(lots[at].valuations[heir], lots[at].valuations[recipient])
+    :kept_free(_) => 0
     :sold => lots[at].sale_price
   })
 }
@@ -57,6 +59,7 @@ pub spec fn value_realized(lots: [Lot], fates: [Fate], heir: Int) -> Int {
 pub spec fn value_yielded(lots: [Lot], fates: [Fate]) -> Int {
   range_list(0, lots.size).sum(at => match fates[at] {
     :to_heir(recipient) => lots[at].valuations[recipient]
+    :kept_free(_) => 0
     :sold => lots[at].sale_price
   })
 }
@@ -323,7 +326,7 @@ pub fn exact_headroom(estate: Estate, fates: [Fate]) -> List<i128> {
 // Whether this lot and fate name only the estate's heirs.
 pub fn can_befall(estate: Estate, lot: Lot, fate: Fate) -> Bool {
   lot.valuations.size == estate.heirs.size
-    and (fate is not :to_heir(heir) or heir < estate.heirs.size)
+    and (fate.recipient() is not some(heir) or heir < estate.heirs.size)
 }
 
 // What one lot adds to an heir's cash, exactly. Before rounding, an heir's cash is the sum of these

@@ -22,8 +22,17 @@ pub data Account {
   estate_cash: Cents,
   fair_share: Int,      // their share of those two, rounded down
   surplus: Int,         // what they get beyond that, which is negative for a shortfall
-  value_received: Int,  // the lots that they get
+  value_received: Int,  // the lots that they get, including any that they keep free
   cash: Int,            // what they receive, or pay if it's negative
+}
+
+// What the lots that an heir keeps free of charge are worth to them.
+spec fn value_kept_free(lots: [Lot], fates: [Fate], heir: Size) -> Int {
+  require lots.size <= fates.size, every lot in lots { heir < lot.valuations.size }
+
+  range_list(0, lots.size).sum(at => {
+    if fates[at] == :kept_free(heir) { lots[at].valuations[heir] } else { 0 }
+  })
 }
 
 fn account_for(division: Division, heir: Size) -> Account {
@@ -31,7 +40,9 @@ fn account_for(division: Division, heir: Size) -> Account {
   spec estate = division.estate
   claim result.cash == division.cash[heir] and result.estate_cash == estate.cash
   claim result.lots_value == estate.lots.sum(lot => lot.valuations[heir])
-  claim result.value_received == value_received(estate.lots, division.fates, heir)
+  claim result.value_received
+    == value_received(estate.lots, division.fates, heir)
+      + value_kept_free(estate.lots, division.fates, heir)
   claim result.fair_share
     == (result.lots_value + estate.cash) * estate.heirs[heir].parts
       / estate.heirs.sum(each => each.parts)
@@ -39,8 +50,12 @@ fn account_for(division: Division, heir: Size) -> Account {
 
   var lots_value = 0, received = 0
   for at, lot in division.estate.lots {
+    invariant received
+      == value_received(estate.lots[..at], division.fates, heir)
+        + value_kept_free(estate.lots[..at], division.fates, heir)
+
     lots_value += lot.valuations[heir]
-    if division.fates[at] == :to_heir(heir) { received += lot.valuations[heir] }
+    if division.fates[at].recipient() == heir { received += lot.valuations[heir] }
   }
 
   estate_cash = division.estate.cash
@@ -117,7 +132,7 @@ pub spec fn look_alike(a: Division, b: Division, heir: Size) -> Bool {
     }
 }
 
-// A statement tells an heir nothing about the others' figures, beyond who gets each lot and what
+// A statement tells an heir nothing about the others' figures, beyond each lot's fate and what
 // this heir's own payment is.
 pub proof fn statement_is_private(a: Division, b: Division, heir: Size) {
   require look_alike(a, b, heir)
@@ -126,4 +141,6 @@ pub proof fn statement_is_private(a: Division, b: Division, heir: Size) {
   prove a.estate.lots.map(lot => lot.valuations[heir])
     == b.estate.lots.map(lot => lot.valuations[heir])
   prove value_received(a.estate.lots, a.fates, heir) == value_received(b.estate.lots, b.fates, heir)
+  prove value_kept_free(a.estate.lots, a.fates, heir)
+    == value_kept_free(b.estate.lots, b.fates, heir)
 }

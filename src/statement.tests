@@ -21,6 +21,18 @@ test "a sale below an heir's valuation shows as a shortfall" {
   expect statement_for(division, 1).account.surplus == 200
 }
 
+test "a free lot changes no payment, and is among its winner's belongings" {
+  letters = lot([2000_00, 0, 1000_00])
+  clock = lot([200_00, 400_00, 300_00], 200_00)
+  heirs = [heir(2, 0), heir(1, 500_00), heir(1, 0)]
+  division = divide(estate_of(heirs, [letters, clock], cash: 100_00))
+  expect division.fates == [:kept_free(0), :to_heir(1)]
+  expect division.cash == [212_50, -243_75, 131_25]
+
+  account = statement_for(division, 0).account
+  expect account.fair_share + account.surplus == 2212_50 and account.value_received == 2000_00
+}
+
 test "a bequest is listed for its heir, and changes no payment" {
   plain = estate_of([heir(1), heir(1)], [lot([800, 1200])])
   division = divide(Estate { ..plain, bequests: [Bequest { item: "Ring", heir: 1 }] })
@@ -35,7 +47,7 @@ test "other heirs' figures don't show when the outcome is the same" {
   expect statement_for(one, 0) == statement_for(other, 0)
 }
 
-test "nobody has a shortfall unless a lot was reassigned or sold" (drawn: DrawnEstate) {
+test "nobody has a shortfall unless a lot was reassigned, sold or kept free" (drawn: DrawnEstate) {
   estate = drawn.estate()
   division = divide(estate)
   is_unchanged = division.fates == knaster.first_choices(estate)

@@ -25,6 +25,11 @@ fn main() {
   Console.print("{division.fates} {division.cash}")
   Console.print("{statement_for(division, 1).account.fair_share}")
 
+  letters = Lot { name: "Letters", sale_price: 0, valuations: [0, 500_00] }
+  [fate] = divide(Estate { ..division.estate, lots: [letters] }).fates else panic("one lot")
+  if fate is :kept_free(winner) { Console.print("kept free by {winner}") }
+  if fate.recipient() is some(heir) { Console.print("goes to {heir}") }
+
   Console.print("{divide(heirlooms.read_estate(entered)).cash}")
   _ = heirlooms.read_estate(`{"cash": 0, "items": [], "heirs": []}`) catch heirlooms.Problem(e) {
     Console.print("{e}")
@@ -36,6 +41,8 @@ stet run src/main.stet > printed
 diff - printed <<'TEXT'
 [to_heir(0)] [-240000, 240000]
 210000
+kept free by 1
+goes to 1
 [-2367500, 2642500, 2425000]
 the shares add up to 0/1, and not to the whole
 TEXT

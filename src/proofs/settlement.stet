@@ -100,6 +100,55 @@ proof fn moving_changes_shares(estate: Estate, fates: [Fate], at: Size, fate: Fa
   }
 }
 
+// Whether two plans differ only in lots that yield nothing in either.
+pub spec fn yield_alike(estate: Estate, a: [Fate], b: [Fate]) -> Bool {
+  estate.is_plan(a) and estate.is_plan(b) and every at, lot in estate.lots {
+    a[at] == b[at] or (price(lot, a[at]) == 0 and price(lot, b[at]) == 0)
+  }
+}
+
+proof fn alike_plans_count_alike(estate: Estate, a: [Fate], b: [Fate], heir: Int) {
+  require yield_alike(estate, a, b), 0 <= heir < estate.heirs.size
+  claim value_yielded(estate.lots, a) == value_yielded(estate.lots, b)
+  claim value_realized(estate.lots, a, heir) == value_realized(estate.lots, b, heir)
+  claim value_received(estate.lots, a, heir) == value_received(estate.lots, b, heir)
+}
+
+pub proof fn alike_plans_afford_alike(estate: Estate, a: [Fate], b: [Fate]) {
+  require yield_alike(estate, a, b)
+  claim nobody_is_short(estate, a) == nobody_is_short(estate, b)
+
+  prove every heir in 0..estate.heirs.size {
+    own_share(estate, a, heir) == own_share(estate, b, heir)
+  } by {
+    alike_plans_count_alike(estate, a, b, heir)
+  }
+
+  alike_plans_count_alike(estate, a, b, 0)
+  prove total_surplus(estate, a) == total_surplus(estate, b)
+  prove every heir in 0..estate.heirs.size {
+    headroom(estate, a, heir) == headroom(estate, b, heir)
+  } by {
+    alike_plans_count_alike(estate, a, b, heir)
+  }
+}
+
+pub proof fn alike_plans_settle_alike(estate: Estate, a: [Fate], b: [Fate]) {
+  require yield_alike(estate, a, b)
+  claim settle(estate, a) == settle(estate, b)
+
+  one = add_up(estate, a)
+  other = add_up(estate, b)
+  prove every heir in 0..estate.heirs.size {
+    one.counted[heir] == other.counted[heir] and one.received[heir] == other.received[heir]
+  } by {
+    alike_plans_count_alike(estate, a, b, heir)
+  }
+
+  alike_plans_count_alike(estate, a, b, 0)
+  prove one == other
+}
+
 // How far the first `count` heirs are over their limits in all, exactly.
 pub spec fn total_shortfall(estate: Estate, fates: [Fate], count: Int) -> Int {
   require estate.is_plan(fates), 0 <= count <= estate.heirs.size
