@@ -22,14 +22,14 @@ test "a lot isn't sold if its winner could pay even with the short heirs' lots s
   expect division.fates == [:sold, :to_heir(1)]
 }
 
-// Open question 6 in NOTES.md.
-test "a lot may be sold for another's sake if its winner would be short with theirs all sold" {
-  // Selling the first heir's own boat would be enough too, but would lose 200 and not 100.
-  cabin = lot([8000, 4000], 1000)
-  boat = lot([1000, 0], 800)
-  quilt = lot([0, 4000], 3900)
-  division = divide(estate_of([heir(1, 1700), heir(1, 0)], [cabin, boat, quilt]))
-  expect division.fates == [:to_heir(0), :to_heir(0), :sold] and division.cash == [-1300, 5200]
+test "a lot isn't sold for another's sake if selling the short heir's own is enough" {
+  // Selling the quilt would lose only 100, where the boat loses 200.
+  cabin = lot([8000_00, 4000_00], 1000_00)
+  boat = lot([1000_00, 0], 800_00)
+  quilt = lot([0, 4000_00], 3900_00)
+  division = divide(estate_of([heir(1, 1700_00), heir(1, 0)], [cabin, boat, quilt]))
+  expect division.fates == [:to_heir(0), :sold, :to_heir(1)]
+  expect division.cash == [-1600_00, 2400_00] and division.is_best
 }
 
 test "a keepsake is only free if nobody who wants it can pay" {
@@ -52,7 +52,7 @@ test "a lot that's worth nothing to anyone isn't called free" {
 test "one heir's sale can leave another short" {
   lots = [lot([9000, 8000], 1000), lot([2000, 2400], 1000)]
   division = divide(estate_of([heir(1, 0), heir(1, 0)], lots))
-  expect division.fates == [:sold, :sold] and division.cash == [1000, 1000]
+  expect division.fates == [:sold, :sold] and division.cash == [1000, 1000] and division.is_best
 }
 
 test "a sole heir gets everything, and an empty estate gives nothing" {
