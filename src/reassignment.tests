@@ -1,3 +1,4 @@
+import random
 import ./estate { Cents, Heir, Lot }
 import ./samples { DrawnEstate, estate_of, family, heir, lot }
 
@@ -74,6 +75,13 @@ fn allowed_fates(estate: Estate, each: Lot, first: Fate, stretched: [Bool]) -> L
   fates
 }
 
+fn sells_only_for_the_short(estate: Estate, first: [Fate], fates: [Fate]) -> Bool {
+  short = who_is_short(estate, first)
+  every at, fate in fates {
+    fate is not :sold or first[at] is not :to_heir(winner) or short[winner]
+  }
+}
+
 fn every_allowed_plan(estate: Estate, first: [Fate]) -> List<List<Fate>> {
   stretched = who_may_be_sold_up(estate, first)
   var plans: List<List<Fate>> = [[]]
@@ -82,7 +90,9 @@ fn every_allowed_plan(estate: Estate, first: [Fate]) -> List<List<Fate>> {
     plans = plans.flat_map(plan => fates.map(fate => plan + [fate]))
   }
 
-  plans.filter(plan => not who_is_short(estate, plan).has(true))
+  affordable = plans.filter(plan => not who_is_short(estate, plan).has(true))
+  sparing = affordable.filter(plan => sells_only_for_the_short(estate, first, plan))
+  if sparing.is_empty() { affordable } else { sparing }
 }
 
 // The value given up, the number of sales, and the number of lots that were moved.
@@ -99,13 +109,29 @@ fn harm(estate: Estate, first: [Fate], fates: [Fate]) -> (Int, Int, Int) {
   (lost, sales, moves)
 }
 
-test "no allowed plan does less harm" (drawn: DrawnEstate) {
-  estate = drawn.estate(max_lots: 5)
+fn expect_least_harm(estate: Estate) {
   first = knaster.first_choices(estate)
   plans = every_allowed_plan(estate, first)
   found = reassign(estate, first)
   expect found.is_best and plans.has(found.fates)
   expect harm(estate, first, found.fates) == plans.map(plan => harm(estate, first, plan)).min()
+}
+
+test "no allowed plan does less harm" (drawn: DrawnEstate) {
+  expect_least_harm(drawn.estate(max_lots: 5))
+}
+
+// With so little cash, one heir's sale often leaves another short.
+test "the lots of heirs who aren't short are spared whenever any plan spares them" {
+  var rng = random.new(1)
+  for _ in 0..3000 {
+    heirs = List.filled_by(2 + rng.below(2), _ => heir(1 + rng.below(2), 50 * rng.below(2)))
+    lots = List.filled_by(2 + rng.below(3), _ => {
+      lot(heirs.map(_ => Cents(100 * rng.below(13))), 100 * rng.below(10))
+    })
+
+    expect_least_harm(estate_of(heirs, lots))
+  }
 }
 
 // The search rules plans out by a bound in floats, which the model's small figures never strain.
