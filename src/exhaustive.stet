@@ -21,6 +21,7 @@ type Search {
   relief: List<List<Relief>>,  // by a position in `open`, for the lots from there on, and by heir
   plan: Plan,                  // Lots that are still undecided have their first choice.
   best: Plan,
+  cost_to_beat: i128,
   steps_left: Size,
 }
 
@@ -71,7 +72,7 @@ fn Search.is_promising(self, from: Size) -> Bool {
   proved require @is_sound(), from <= @open.size
   claim never panics
 
-  budget = F64(@best.cost - @plan.cost)
+  budget = F64(@cost_to_beat - @plan.cost)
   for heir, room in @plan.headroom {
     if room >= 0 { continue }
     relief = @relief[from][heir]
@@ -82,12 +83,11 @@ fn Search.is_promising(self, from: Size) -> Bool {
   true
 }
 
-// The search may go through any plan, but only keeps one that everyone can afford.
 spec fn Search.is_sound(self) -> Bool {
   @menu.has_lots(@open)
     and @plan.fits(@menu)
     and @best.fits(@menu)
-    and @best.is_affordable()
+    and @cost_to_beat == @best.cost_to_beat()
     and @relief.size == @open.size + 1
     and every row in @relief { row.size == @plan.headroom.size }
 }
@@ -96,13 +96,18 @@ spec fn Search.is_sound(self) -> Bool {
 fn Search.explore(edit self, from: Size) {
   proved require @is_sound(), from <= @open.size
   claim @is_sound() and @menu == old @menu and @open == old @open
+  claim @best.is_affordable() or @best == old @best
   claim Plan.pick.calls.size <= old @steps_left - @steps_left
   claim never panics except ["deep recursion"]
   claim terminates
   decreases @open.size - from
 
   if @plan.is_affordable() {
-    if @plan.cost < @best.cost { @best = @plan }
+    if @plan.cost < @cost_to_beat {
+      @best = @plan
+      @cost_to_beat = @plan.cost
+    }
+
     return
   }
 
@@ -114,7 +119,7 @@ fn Search.explore(edit self, from: Size) {
     lot = @open[at]
     cost_so_far = @plan.cost
     for pick in 1..@menu.lots[lot].size {
-      if @steps_left == 0 or cost_so_far + @menu.lots[lot][pick].cost >= @best.cost { break }
+      if @steps_left == 0 or cost_so_far + @menu.lots[lot][pick].cost >= @cost_to_beat { break }
       @steps_left -= 1
       @plan.pick(@menu, lot, pick)
       @explore(at + 1)
@@ -124,14 +129,12 @@ fn Search.explore(edit self, from: Size) {
   }
 }
 
-// Replaces `best` with the cheapest affordable plan that differs from it only in the `open` lots.
-// Returns false if it ran out of steps, in which case there may be a cheaper one.
+// Replaces `best` with the cheapest affordable plan that differs from it only in the `open` lots,
+// if there is one. Returns false if it ran out of steps, in which case it may have missed that
+// plan.
 pub fn improve(edit best: Plan, menu: Menu, open: [Size], max_steps: Size) -> Bool {
-  proved require best.fits(menu),
-    best.is_affordable(),
-    menu.has_lots(open),
-    menu.worth(open) <= max_worth
-  claim best.fits(menu) and best.is_affordable()
+  proved require best.fits(menu), menu.has_lots(open), menu.worth(open) <= max_worth
+  claim best.fits(menu) and (best.is_affordable() or best == old best)
   claim never panics except ["deep recursion"]
   claim terminates
 
@@ -142,7 +145,8 @@ pub fn improve(edit best: Plan, menu: Menu, open: [Size], max_steps: Size) -> Bo
   for lot in open { plan.pick(menu, lot, 0) }
 
   relief = relief_table(menu, open, best.headroom.size)
-  var search = Search { menu, open, relief, plan, best, steps_left: max_steps }
+  cost_to_beat = best.cost_to_beat()
+  var search = Search { menu, open, relief, plan, best, cost_to_beat, steps_left: max_steps }
   search.explore(0)
   best = search.best
   search.steps_left > 0

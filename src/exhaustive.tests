@@ -9,3 +9,13 @@ test "a search that runs out of steps says so, and keeps an affordable plan" {
   expect not improve(edit plan, menu, [0, 1, 2], max_steps: 1) and plan.is_affordable()
   expect improve(edit plan, menu, [0, 1, 2], max_steps: 100) and plan.picks == [0, 0, 1]
 }
+
+test "a search that has no affordable plan finds one, or shows that there's none" {
+  limit = each(425, 424)
+  estate = estate_of([heir(1, 0), heir(1, limit)], [lot([900, 850])])
+  menu = Menu(estate, [:to_heir(0)], fallback: [:to_heir(0)])
+  var plan = Plan(estate, menu)
+  expect improve(edit plan, menu, [0], max_steps: 100)
+  expect plan.is_affordable() == (limit == 425)
+  expect plan.fates(menu) == [:to_heir(if limit == 425 { 1 } else { 0 })]
+}
