@@ -1,11 +1,10 @@
 # Notes
 
 ## Open questions about the spec
-6. **May one heir's lot be sold so that another can pay?** Here it may, if its winner would be short once all that the short heirs won was sold, even if those sales never happen. Say Ann and Ben have equal shares, and limits of 1,700 and 0. She values a cabin at 8,000 and a boat at 1,000, and he values the cabin at 4,000 and a quilt at 4,000. They'd sell for 1,000, 800 and 3,900. Only Ann is short, and selling her boat would be enough, but Ben's quilt is sold since that loses less. The alternative is to sell the short heirs' own lots first, which gives up more value.
 8. **Does an item belong to a set that has its name?** Here it doesn't, unless it names the set too. If a stool and a metronome are in the set "Piano", the item "Piano" is a separate lot and may go to another heir, with no warning. The alternative is to refuse such an inventory.
 
 ## Rules that must always hold
-A *lot* is an item, or a set that must stay together.
+A *lot* is an item, or a set that must stay together. An heir is *short* if they can't pay with every lot at its first choice.
 1. Every item goes to exactly one heir or is sold, and a set stays together.
 2. What was left to me in the will comes to me, and I pay nothing for it.
 3. What the heirs receive in cash, less what they pay, is the estate's cash plus the sale proceeds, to the cent.
@@ -14,7 +13,7 @@ A *lot* is an item, or a set that must stay together.
 6. I never pay more than what I receive is worth to me, so if I receive nothing, I pay nothing.
 7. My statement shows nobody else's valuations or limit.
 8. Whatever is left after everyone's share is split by shares too.
-9. A lot that I won is only sold if I'm short of cash, or would be with the other short heirs' lots sold (question 6). It only passes to an heir who has a share. No lot is moved if it could be given back with everyone still able to pay.
+9. A lot that I won is only sold if I'm short, or if no plan was found that avoids selling the lots of heirs who aren't. It only passes to an heir who has a share. No lot is moved if it could be given back with everyone still able to pay.
 10. The executor gets an answer for every inventory that's accepted.
 11. No lot that an heir wanted is sold for nothing, or given to someone who valued it at nothing.
 
@@ -27,11 +26,12 @@ A *lot* is an item, or a set that must stay together.
 - A tie for the highest valuation goes to the larger share, and then to the heir who is listed first.
 - Among plans that give up the same value, the one with fewer sales wins, and then the one with fewer reassignments. A sale above the highest valuation counts as no loss, and not as a gain.
 - A lot isn't reassigned to an heir who values it below its sale price, unless they tied with its winner.
-- A lot that an heir won may be sold only if that heir is short of cash: at first, or once all that the other short heirs won has been sold.
+- If any affordable plan sells no lot that was won by an heir who isn't short, the best such plan is used, even if it gives up more value. Otherwise an heir's lots may also be sold if selling all that was won by those who can't pay, round after round, would leave them unable to pay.
+- If the search gives up, it's enough that it looked for such a plan. The summary says that it gave up, and also if it found none.
 - An heir who could pay for what they won may still have some of it reassigned, so that they can afford a lot that someone else gave up.
 - If the chosen plan would sell a lot for 0.00, or pass it from its winner to an heir who valued it at 0, its winner keeps it free of charge. It counts as worth nothing to anyone, and while the plan is being chosen it counts as the sale or reassignment that it replaces. So it changes no payment, and no other lot's fate.
 - The summary and each statement list such a lot under its winner, as `free of charge`. Their account has it among their belongings, at their valuation. The account of anyone who valued it shows a net gain or a shortfall, "counting lots kept free".
-- Payments are worked out exactly, and each is rounded up or down to a cent: going down the list of heirs, what each is due is rounded down, and the fraction is carried to the next. Once lots have to be moved, a plan that's over a limit by a fraction of a cent counts as over it.
+- Payments are worked out exactly, and each is rounded up or down to a cent: going down the list of heirs, what each is due is rounded down, and the fraction is carried to the next. Once lots have to be moved, a plan that's over a limit by a fraction of a cent counts as over it, and that goes for who is short too.
 - An heir whose share is 0 gets only their bequests. Any valuations of theirs are unused, and their statement has no account.
 - A valuation or a sale price for a bequeathed item is allowed, and unused.
 - Names are the same if they differ only in case or in the spaces around them. Two heirs, or two items, can't have the same name, whether in an inventory or in an Estate. A set's own name isn't an item.

@@ -2,7 +2,7 @@
 
 A library, with a small command, that divides an estate's belongings among heirs with unequal shares, by their sealed valuations.
 
-Specific bequests come out first. Each remaining *lot* (an item, or a set that must stay together) goes to the heir who values it most, and cash payments balance the shares, by Knaster's method. If someone can't afford their payment, lots are reassigned or sold, giving up as little value as it can. A keepsake that would be given up for nothing stays with its winner, free of charge. Each heir gets a list and an account in their own valuations. [NOTES.md](NOTES.md) has the open questions and the finer rules.
+Specific bequests come out first. Each remaining *lot* (an item, or a set that must stay together) goes to the heir who values it most, and cash payments balance the shares, by Knaster's method. If someone can't afford their payment, lots are reassigned or sold, giving up as little value as it can. An heir is *short* if they can't pay with every lot at its first choice, and the other heirs' lots are only sold if no plan is found that avoids it. A keepsake that would be given up for nothing stays with its winner, free of charge. Each heir gets a list and an account in their own valuations. [NOTES.md](NOTES.md) has the open questions and the finer rules.
 
 ## Running it
 
@@ -89,10 +89,10 @@ Building an Estate that breaks its type's conditions panics, as when an item or 
 - An heir with no share gets no lot and no cash, and pays nothing.
 - If everyone can afford it, each lot goes to its highest valuer, or is sold because nobody wants it. Each heir then gets their full share by their own valuations, to within a cent. Ties are broken as NOTES.md says.
 - A lot only passes to another heir if they value it at no less than its sale price, or tied with its winner.
-- A lot that someone won is only sold if they're short of cash at first, or would be if all that the other short heirs won were sold. Those other sales needn't happen, so it can be sold for another heir's sake. That never happens to an heir whose limit covers the full value of what they won.
+- If selling all that the short heirs won would let everyone pay, nothing that another heir won is sold. Otherwise it's only sold if its winner couldn't pay after those sales, or the further ones that they'd force. That never happens to an heir whose limit covers the full value of what they won.
 - No lot is sold for nothing, and none that an heir with a share wanted goes to someone who valued it at nothing.
 - A lot is only kept free by its winner, and only if they want it and it would fetch nothing. That changes no payment and no other lot's fate in the plan that was chosen.
-- No one lot is moved or kept free without need. With the other lots left as they are, someone would be short if it went back to its winner or to an heir who values it more, if a sold lot went to any heir who may have it, or if a free lot were paid for by any heir who wants it. Here a fraction of a cent counts as short.
+- No one lot is moved or kept free without need. With the other lots left as they are, someone couldn't pay if it went back to its winner or to an heir who values it more, if a sold lot went to any heir who may have it, or if a free lot were paid for by any heir who wants it. Here a fraction of a cent counts as over the limit.
 
 **Of each heir's statement** (src/statement.stet, src/report.stet and src/main.stet):
 - A Statement has the division's payment and fates, that heir's own valuations, share and limit, and all of their bequests and no others.
@@ -105,7 +105,8 @@ The proofs take Stet's own libraries on trust, including its sorting, and `unico
 No item is listed twice, across its lots and bequests, no two heirs have the same name, and the figures are within the arithmetic's limits.
 
 ### Only tested
-- That the plan gives up the least value, and then has the fewest sales and reassignments. The proof above is about one lot at a time, so it wouldn't notice a better plan that moves two. Small estates are compared with a model that tries every plan, and with themselves at the largest figures.
+- That the lots of heirs who aren't short are spared from sale whenever some plan spares them, if that plan has to reassign lots or keep some of the short heirs'. Small estates are compared with a model that tries every plan.
+- That the plan otherwise gives up the least value, and then has the fewest sales and reassignments. The proof above is about one lot at a time, so it wouldn't notice a better plan that moves two. Small estates are compared with the same model, and with themselves at the largest figures.
 - That a cabin which the family could keep isn't sold when the search gives up. That's tried on families that are built around a plan with no sales, and isn't guaranteed.
 - How long it takes. Each branch-and-bound search is proved to keep to its number of steps, but the quick passes before and after it are only timed.
 - Which heirs get the odd cents.
@@ -113,4 +114,6 @@ No item is listed twice, across its lots and bequests, no two heirs have the sam
 - That the printed text is right: the summary, and the words and figures in a statement.
 - The command's exit codes, and that another project can import the library.
 
-The search stops after a fixed number of steps, so an estate is always divided the same way. A cabin, a piano and forty smaller things take at most a few seconds. The search usually finishes if the heirs' tastes differ, but often not if they go by one appraisal, or if one heir puts higher figures on everything. The summary then says that a better plan may exist, and what's proved above still holds. 10,000 items among ten heirs take up to about ten seconds. The time and memory grow with at least the square of the number of heirs.
+The search stops after a fixed number of steps, so an estate is always divided the same way. A cabin, a piano and forty smaller things take at most a few seconds. The search usually finishes if the heirs' tastes differ, but often not if they go by one appraisal, or if one heir puts higher figures on everything. The summary then says that a better plan may exist, and what's proved above still holds. **A search that gives up can miss a plan that spares the lots of heirs who aren't short.** It has looked for one, and the summary says if it found none.
+
+10,000 items among ten heirs take up to about ten seconds, or twice that if it takes a second search to look for such a plan. The time and memory grow with at least the square of the number of heirs.

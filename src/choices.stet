@@ -316,7 +316,9 @@ pub fn Plan.fates(self, menu: Menu) -> List<Fate> {
 pub fn Plan.is_affordable(self) -> Bool { @headroom.all(room => room >= 0) }
 
 // An affordable plan is better than this one if it costs less than this.
-pub fn Plan.cost_to_beat(self) -> i128 { if @is_affordable() { @cost } else { max_cost + 1 } }
+pub fn Plan.cost_to_beat(self) -> i128 {
+  if @is_affordable() { @cost } else { max_cost + 1 }
+}
 
 // How far the heirs are over their limits in all, exactly.
 pub fn Plan.shortfall(self, menu: Menu) -> i128 {

@@ -10,7 +10,7 @@ pub type Division {
   pub readonly estate: Estate,
   pub readonly fates: List<Fate>,  // what becomes of each lot
   pub readonly cash: List<Int>,    // the cents that each heir receives, or pays if it's negative
-  pub readonly is_best: Bool,      // false if a plan that gives up less value wasn't ruled out
+  pub readonly is_best: Bool,      // false if a better plan wasn't ruled out
 }
   // Every lot goes to one heir or is sold.
   claim @estate.is_plan(@fates) and @cash.size == @estate.heirs.size
@@ -50,10 +50,12 @@ fn choose_fates(estate: Estate, first: [Fate]) -> Reassignment {
   proved require estate.is_plan(first), knaster.are_first_choices(estate, first)
   claim estate.is_plan(result.fates) and move_rules.are_allowed(estate, first, result.fates)
   claim move_rules.are_needed(estate, first, result.fates)
+  claim move_rules.own_sales_come_first(estate, first, result.fates)
   claim every at, lot in estate.lots {
     not move_rules.is_thrown_away(estate, lot, result.fates[at])
   }
 
+  claim never panics except ["deep recursion"]
   claim if is_affordable(estate.heirs, settle(estate, first)) {
     result.fates == first
   } else {
@@ -80,6 +82,9 @@ pub fn divide(estate: Estate) -> Division {
   // Otherwise a lot may pass to another heir who values it enough, be sold if its winner is
   // short, or stay with them free of charge if it would fetch nothing.
   claim move_rules.are_allowed(estate, knaster.first_choices(estate), result.fates)
+
+  // If selling the short heirs' own lots is enough, nobody else's is sold.
+  claim move_rules.own_sales_come_first(estate, knaster.first_choices(estate), result.fates)
 
   // No lot is reassigned or sold that could have stayed with a better heir, the rest being as they
   // are.

@@ -32,6 +32,21 @@ test "a lot isn't sold for another's sake if selling the short heir's own is eno
   expect division.cash == [-1600_00, 2400_00] and division.is_best
 }
 
+test "a short heir keeps a keepsake free before another's lot is sold" {
+  letters = lot([1000_00, 0])
+  lots = [lot([8000_00, 4000_00], 1000_00), letters, lot([0, 4000_00], 3900_00)]
+  division = divide(estate_of([heir(1, 2000_00), heir(1, 0)], lots))
+  expect division.fates == [:to_heir(0), :kept_free(0), :to_heir(1)]
+}
+
+test "a sale for nothing still counts as a sale while the plan is chosen" {
+  // The second heir isn't short at first. Keeping their letters free would save their piano, but
+  // would change another lot's fate.
+  letters = lot([2100, 2200])
+  lots = [lot([9000, 8000], 1000), letters, lot([0, 2000], 1900)]
+  expect divide(estate_of([heir(1, 0), heir(1, 0)], lots)).fates == [:sold, :to_heir(1), :sold]
+}
+
 test "a keepsake is only free if nobody who wants it can pay" {
   letters = lot([500_00, 400_00])
   free = divide(estate_of([heir(1, 224_99), heir(1, 199_99)], [letters]))

@@ -1,5 +1,5 @@
-// Decides whose lots may be sold. An heir's are safe if they could pay even with all that the short
-// heirs won sold. The search may sell any other lot, even to raise cash for someone else.
+// Decides whose lots may be sold: the short heirs' if that's enough, and otherwise also those of
+// the heirs whom such sales could leave short.
 import ./estate { Estate, Fate }
 import ./settlement { is_short, nobody_is_short, value_received }
 
@@ -23,6 +23,27 @@ pub spec fn runs_short(estate: Estate, first: [Fate], heir: Size) -> Bool {
   require estate.is_plan(first), heir < estate.heirs.size
 
   any rounds in 0..first.size { is_short(estate, after_sales(estate, first, rounds), heir) }
+}
+
+// Sells all that each short heir holds.
+pub fn sell_short_heirs_lots(estate: Estate, fates: [Fate]) -> List<Fate> {
+  require estate.is_plan(fates)
+  claim never panics
+  claim result.size == fates.size and every at, fate in fates {
+    result[at]
+      == if fate is :to_heir(heir) and is_short(estate, fates, heir) { :sold } else { fate }
+  }
+
+  headroom = settlement.exact_headroom(estate, fates)
+  fates.map(fate => if fate is :to_heir(heir) and headroom[heir] < 0 { Fate.sold } else { fate })
+}
+
+// Whether a plan sells nothing that was won by an heir who isn't short at first.
+pub fn spares_the_others(estate: Estate, first: [Fate], fates: [Fate]) -> Bool {
+  require estate.is_plan(first), fates.size == first.size
+
+  own_sales = sell_short_heirs_lots(estate, first)
+  every at, fate in fates { fate is not :sold or own_sales[at] is :sold }
 }
 
 // Returns a plan that everyone can afford, by selling all that was won by each heir who is short of
@@ -50,11 +71,7 @@ pub fn sell_until_affordable(estate: Estate, first: [Fate]) -> List<Fate> {
 
     spec before = fates
     spec short = headroom.find_where(room => room < 0) else 0
-    fates = fates.map(fate => if fate is :to_heir(winner) and headroom[winner] < 0 {
-      Fate.sold
-    } else {
-      fate
-    })
+    fates = sell_short_heirs_lots(estate, fates)
 
     // An heir who is short holds a lot, so each round sells at least one.
     proof a_lot_is_sold(estate, before, fates, short)
@@ -73,6 +90,17 @@ proof fn a_lot_is_sold(estate: Estate, before: [Fate], after: [Fate], short: Siz
 
   settlement.headroom_is_at_least(estate, before, short)
   prove before.has(:to_heir(short))
+}
+
+pub proof fn short_winners_run_short(estate: Estate, first: [Fate]) {
+  require estate.is_plan(first)
+  claim every fate in first {
+    if fate is :to_heir(winner) and is_short(estate, first, winner) {
+      runs_short(estate, first, winner)
+    }
+  }
+
+  prove after_sales(estate, first, 0) == first
 }
 
 // An heir who could pay the full price of all that they won never has any of it sold.

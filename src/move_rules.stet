@@ -1,8 +1,8 @@
 // The rules for reassigning and selling, in the words that `divide`'s claims use. They're written
 // apart from the search and call none of it. `first` is each lot's first choice.
 import ./estate { Estate, Fate, Lot }
-import ./forced_sales { runs_short }
-import ./settlement { can_befall, nobody_is_short }
+import ./forced_sales { after_sales, runs_short }
+import ./settlement { can_befall, is_short, nobody_is_short }
 
 // A lot only goes to an heir who has a share. They have to value it at no less than a sale would
 // bring, unless they tied with its winner.
@@ -27,6 +27,15 @@ pub spec fn are_allowed(estate: Estate, first: [Fate], fates: [Fate]) -> Bool {
         first[at] == :to_heir(heir) and lot.valuations[heir] > 0 and lot.sale_price == 0
       :sold => first[at] is not :to_heir(winner) or runs_short(estate, first, winner)
     }
+  }
+}
+
+// Whether only the short heirs' lots are sold, in an estate where selling all of those is enough.
+pub spec fn own_sales_come_first(estate: Estate, first: [Fate], fates: [Fate]) -> Bool {
+  require estate.is_plan(first), estate.is_plan(fates)
+
+  not nobody_is_short(estate, after_sales(estate, first, 1)) or every at, fate in fates {
+    fate is not :sold or first[at] is not :to_heir(winner) or is_short(estate, first, winner)
   }
 }
 

@@ -1,5 +1,6 @@
 // Finds the lots to reassign or sell so that everyone can pay. It looks for the plan that gives up
-// the least value, then for the fewest sales, and then for the fewest reassignments.
+// the least value, then for the fewest sales, and then for the fewest reassignments. But any plan
+// that spares the lots of the heirs who aren't short from sale comes before any that doesn't.
 import random
 import ./choices { Menu, Plan }
 import ./estate { Estate, Fate, max_cents }
@@ -30,15 +31,29 @@ pub data Reassignment {
   is_best: Bool,  // false if the search stopped before it could rule out a better plan
 }
 
-// The better of two quick plans: moving lots until everyone can pay, which can get stuck, and
-// undoing what sales it can in `fallback`, which everyone can already afford.
+// What one search came to. It's complete if it left no plan untried that could be better.
+data Finding { fates: List<Fate>?, is_complete: Bool }
+
+// Moves lots until everyone can pay, which can get stuck, and then undoes what moves it can.
+fn make_affordable(edit plan: Plan, menu: Menu, movable: [Size]) {
+  proved require plan.fits(menu), menu.has_lots(movable)
+  claim plan.fits(menu) and (plan.is_affordable() or not (old plan).is_affordable())
+  claim never panics
+  claim terminates
+
+  if not plan.is_affordable() { greedy.relieve(edit plan, menu, movable) }
+  if plan.is_affordable() { greedy.take_back(edit plan, menu, movable) }
+}
+
+// The better of two quick plans, which start from the first choices and from `fallback`.
 fn quick_plan(start: Plan, fallback: [Fate], menu: Menu, movable: [Size]) -> Plan {
-  proved require start.fits(menu), menu.has_lots(movable), nobody_is_short(menu.estate, fallback)
+  proved require start.fits(menu), menu.has_lots(movable), menu.estate.is_plan(fallback)
   proved require every lot, fate in fallback {
     any choice in menu.lots[lot] { choice.fate == fate }
   }
 
-  claim result.fits(menu) and result.is_affordable()
+  claim result.fits(menu)
+  claim if nobody_is_short(menu.estate, fallback) { result.is_affordable() }
   claim never panics
   claim terminates
 
@@ -51,25 +66,36 @@ fn quick_plan(start: Plan, fallback: [Fate], menu: Menu, movable: [Size]) -> Pla
   }
 
   prove menu.fates(sold_up.picks) == fallback
-  greedy.take_back(edit sold_up, menu, movable)
+  proof choices.affordable_is_true(sold_up, menu)
+  make_affordable(edit sold_up, menu, movable)
 
   var relieved = start
-  greedy.relieve(edit relieved, menu, movable)
-  if not relieved.is_affordable() { return sold_up }
-  greedy.take_back(edit relieved, menu, movable)
-  if relieved.cost <= sold_up.cost { relieved } else { sold_up }
+  make_affordable(edit relieved, menu, movable)
+  if relieved.cost_to_beat() <= sold_up.cost_to_beat() { relieved } else { sold_up }
+}
+
+// When the quick plans get stuck, it often takes an exchange of large lots for everyone to pay.
+fn exchange_largest_lots(edit plan: Plan, menu: Menu, movable: [Size]) {
+  proved require plan.fits(menu), menu.has_lots(movable), menu.worth(movable) <= max_cents
+  claim plan.fits(menu)
+  claim never panics except ["deep recursion"]
+  claim terminates
+
+  largest = movable.first_items(group_size)
+  prove menu.worth(largest) <= menu.worth(movable)
+  _ = exhaustive.improve(edit plan, menu, largest, group_search_work / plan.headroom.size)
 }
 
 // Searches a few lots at a time, which finds most of what a full search would.
 fn improve_in_groups(edit best: Plan, menu: Menu, movable: [Size]) {
-  proved require best.fits(menu), best.is_affordable(), menu.has_lots(movable)
-  claim best.fits(menu) and best.is_affordable()
+  proved require best.fits(menu), menu.has_lots(movable)
+  claim best.fits(menu) and (best.is_affordable() or best == old best)
   claim never panics except ["deep recursion"]
   claim terminates
 
   var rng = random.new(1), positions = List.filled_by(movable.size, at => at)
   for _ in 0..group_rounds {
-    invariant best.fits(menu) and best.is_affordable()
+    invariant best.fits(menu) and (best.is_affordable() or best == old best)
     invariant every at in positions { 0 <= at < movable.size }
 
     rng.shuffle(edit positions)
@@ -86,9 +112,9 @@ fn improve_in_groups(edit best: Plan, menu: Menu, movable: [Size]) {
 // Keeping a large lot from a sale can take more moves at once than a group has. So this starts
 // afresh with the lot held by each heir in turn, and fits the other lots around it.
 fn try_to_keep(edit best: Plan, start: Plan, menu: Menu, movable: [Size], lot: Size) {
-  proved require best.fits(menu), best.is_affordable(), start.fits(menu)
+  proved require best.fits(menu), start.fits(menu)
   proved require menu.has_lots(movable), lot < menu.lots.size
-  claim best.fits(menu) and best.is_affordable()
+  claim best.fits(menu) and (best.is_affordable() or best == old best)
   claim never panics
   claim terminates
 
@@ -100,25 +126,26 @@ fn try_to_keep(edit best: Plan, start: Plan, menu: Menu, movable: [Size], lot: S
     greedy.relieve(edit trial, menu, others)
     if not trial.is_affordable() { continue }
     greedy.take_back(edit trial, menu, movable)
-    if trial.cost < best.cost { best = trial }
+    if trial.cost < best.cost_to_beat() { best = trial }
   }
 }
 
-// Tries again to keep the largest lots that are sold, and then to improve on any new plan.
+// Tries again to keep the largest lots, if they're sold or there's no affordable plan yet, and then
+// to improve on any new plan.
 fn reconsider_sales(edit best: Plan, start: Plan, menu: Menu, movable: [Size]) {
-  proved require best.fits(menu), best.is_affordable(), start.fits(menu), menu.has_lots(movable)
-  claim best.fits(menu) and best.is_affordable()
+  proved require best.fits(menu), start.fits(menu), menu.has_lots(movable)
+  claim best.fits(menu) and (best.is_affordable() or best == old best)
   claim never panics except ["deep recursion"]
   claim terminates
 
-  cost_before = best.cost
+  cost_before = best.cost_to_beat()
   for lot in movable.first_items(second_chance_lots) {
-    if menu.lots[lot][best.picks[lot]].fate is :sold {
+    if menu.lots[lot][best.picks[lot]].fate is :sold or not best.is_affordable() {
       try_to_keep(edit best, start, menu, movable, lot)
     }
   }
 
-  if best.cost < cost_before { improve_in_groups(edit best, menu, movable) }
+  if best.cost_to_beat() < cost_before { improve_in_groups(edit best, menu, movable) }
 }
 
 // The lots that have more than one choice. The largest come first, since deciding them rules out
@@ -139,33 +166,69 @@ fn movable_lots(estate: Estate, menu: Menu) -> List<Size> {
   movable
 }
 
-pub fn reassign(estate: Estate, first: [Fate]) -> Reassignment {
+// Looks for the best affordable plan that only sells lots which are sold in `fallback`.
+fn search(estate: Estate, first: [Fate], fallback: [Fate]) -> Finding {
   proved require estate.is_plan(first), knaster.are_first_choices(estate, first)
-  claim nobody_is_short(estate, result.fates)
-  claim move_rules.are_allowed(estate, first, result.fates)
-  claim move_rules.are_needed(estate, first, result.fates)
+  proved require fallback.size == first.size,
+    every at, fate in fallback { fate == first[at] or fate is :sold }
+  claim if nobody_is_short(estate, fallback) { result.fates is not none }
+  claim if result.fates is some(fates) {
+    nobody_is_short(estate, fates)
+      and move_rules.are_needed(estate, first, fates)
+      and every at, lot in estate.lots {
+        choices.is_possible(estate, lot, first[at], fallback[at] is :sold, fates[at])
+      }
+  }
+
   claim never panics except ["deep recursion"]
   claim terminates
 
-  fallback = forced_sales.sell_until_affordable(estate, first)
   menu = Menu(estate, first, fallback)
 
   movable = movable_lots(estate, menu)
   start = Plan(estate, menu)
   var best = quick_plan(start, fallback, menu, movable)
+  if not best.is_affordable() { exchange_largest_lots(edit best, menu, movable) }
   if movable.size > group_size { improve_in_groups(edit best, menu, movable) }
 
-  is_best = movable.size <= max_lots_to_search
+  is_complete = movable.size <= max_lots_to_search
     and exhaustive.improve(edit best, menu, movable, full_search_work / estate.heirs.size)
 
-  if not is_best and movable.size <= max_lots_to_search {
+  if not is_complete and movable.size <= max_lots_to_search {
     reconsider_sales(edit best, start, menu, movable)
   }
+
+  if not best.is_affordable() { return Finding { fates: none, is_complete } }
 
   // However far the search got, this leaves no lot moved without need.
   greedy.take_back(edit best, menu, movable)
   proof every_move_is_needed(best, menu, first, movable)
-  Reassignment { fates: best.fates(menu), is_best }
+  Finding { fates: best.fates(menu), is_complete }
+}
+
+pub fn reassign(estate: Estate, first: [Fate]) -> Reassignment {
+  proved require estate.is_plan(first), knaster.are_first_choices(estate, first)
+  claim nobody_is_short(estate, result.fates)
+  claim move_rules.are_allowed(estate, first, result.fates)
+  claim move_rules.are_needed(estate, first, result.fates)
+  claim move_rules.own_sales_come_first(estate, first, result.fates)
+  claim never panics except ["deep recursion"]
+  claim terminates
+
+  // This search always finds a plan, and it usually sells only the short heirs' lots anyway.
+  wide = search(estate, first, forced_sales.sell_until_affordable(estate, first))
+  fates = wide.fates else panic("everyone can afford the fallback")
+  if forced_sales.spares_the_others(estate, first, fates) {
+    return Reassignment { fates, is_best: wide.is_complete }
+  }
+
+  sparing = search(estate, first, forced_sales.sell_short_heirs_lots(estate, first))
+  if sparing.fates is some(spared) {
+    proof forced_sales.short_winners_run_short(estate, first)
+    return Reassignment { fates: spared, is_best: sparing.is_complete }
+  }
+
+  Reassignment { fates, is_best: wide.is_complete and sparing.is_complete }
 }
 
 proof fn every_move_is_needed(plan: Plan, menu: Menu, first: [Fate], movable: [Size]) {

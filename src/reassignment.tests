@@ -188,3 +188,32 @@ test "an estate that's too large to search is still divided with care" {
   expect not found.is_best
   expect_nothing_moved_needlessly(estate, found.fates)
 }
+
+test "an exchange of large lots spares an heir who isn't short, even with too many lots to search" {
+  large = [
+    lot([12_000, 0], 8000),
+    lot([4000, 2000], 2000),
+    lot([6000, 11_000], 4000),
+    lot([8000, 8000], 2000),
+    lot([7000, 1000], 1000),
+  ]
+
+  trifles = List.filled(each(0, max_lots_to_search), lot([0, 0]))
+  expect fates_of(estate_of([heir(2, 500), heir(1, 0)], large + trifles))[..5]
+    == [:to_heir(0), :to_heir(1), :sold, :to_heir(0), :to_heir(1)]
+}
+
+test "a second try with each large lot finds a plan that spares the heirs who aren't short" {
+  set_time_limit(120s)
+  var rng = random.new(1)
+  cabin = lot([178_500, 253_500, 228_000], 10_500)
+  piano = lot([153_000, 420_000, 447_000], 210_000)
+  heirs = [heir(2, 37_000), heir(1, 0), heir(3, 11_500)]
+  small_things = List.filled_by(300, _ => {
+    worth = 20 + rng.below(1500)
+    lot(heirs.map(_ => Cents(rng.below(2 * worth))), worth * 7 / 10)
+  })
+
+  estate = estate_of(heirs, [cabin, piano] + small_things)
+  expect sells_only_for_the_short(estate, knaster.first_choices(estate), fates_of(estate))
+}

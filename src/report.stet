@@ -5,6 +5,7 @@ import printf
 import unicode
 import ./division { Division }
 import ./estate { Estate, Fate, Parts }
+import ./forced_sales { spares_the_others }
 import ./knaster
 import ./settlement
 import ./shares { Share }
@@ -99,6 +100,10 @@ fn cautions(division: Division) -> List<Text> {
 
   if not division.is_best {
     notes.push("There were too many plans to try them all. Another might give up less value.")
+    first = knaster.first_choices(division.estate)
+    if not spares_the_others(division.estate, first, division.fates) {
+      notes.push("No plan was found that avoids selling the lots of heirs who aren't short.")
+    }
   }
 
   notes

@@ -88,6 +88,15 @@ test "the summary points out what the executor should look into" {
     """)
 }
 
+test "the summary says if the search gave up without sparing the heirs who aren't short" {
+  trifles = List.filled(1001, lot([0, 0]))
+  lots = trifles + [lot([9000, 8000], 1000), lot([2000, 2400], 1000)]
+  gave_up = "  There were too many plans to try them all. Another might give up less value.\n"
+  not_spared = "  No plan was found that avoids selling the lots of heirs who aren't short.\n"
+  expect summary(divide(estate_of([heir(1, 0), heir(1, 0)], lots))).ends_with(gave_up + not_spared)
+  expect summary(divide(estate_of([heir(1, 0), heir(1, 600)], lots))).ends_with(gave_up)
+}
+
 test "a keepsake that nobody can pay for stays with its winner" {
   letters = lot([500_00, each(400_00, 0)])
   division = divide(estate_of([heir(1, 0), heir(1, 0)], [letters]))

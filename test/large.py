@@ -60,8 +60,17 @@ def many_things_wanted_by_one():
     return {"cash": 0, "items": items, "heirs": heirs}
 
 
+def with_two_lots_beyond_everyone(estate):
+    """The piano's winner isn't short until the cabin is sold, so the estate is searched twice."""
+    estate["items"] += [{"name": name, "sale_price": 10**6} for name in ("cabin", "piano")]
+    for at, heir in enumerate(estate["heirs"]):
+        heir["valuations"]["cabin"] = 10**9 + (at == 0)
+        heir["valuations"]["piano"] = 2 * 10**7 + (at == 1)
+    return estate
+
+
 def run(*arguments):
-    # No run should take more than a few seconds.
+    # No run should take more than about twenty seconds.
     return subprocess.check_output([os.environ["PROGRAM"], *arguments], text=True, timeout=60)
 
 
@@ -153,3 +162,6 @@ if __name__ == "__main__":
     for value in by_taste, each_on_their_own_scale, by_the_same_appraisal:
         for item_count in 1200, 10_000:
             divide(inventory(item_count, 10, 2000, value))
+
+    slowest = with_two_lots_beyond_everyone(inventory(10_000, 10, 2000, each_on_their_own_scale))
+    assert "No plan was found that avoids selling" in divide(slowest)
