@@ -1,3 +1,5 @@
+import ./division { divide }
+
 const sample = """
   \{"cash": 10.50,
    "items": [
@@ -13,11 +15,13 @@ const sample = """
      \{"name": "Cy", "share": "0", "cash_limit": 0}]}
   """
 
-// The message for the sample with one mistake in it.
-fn refusal(right: Str, wrong: Str) -> Text {
-  _ = read_estate(sample.replace(right, wrong)) catch e { return "{e}" }
+fn verdict(source: Str) -> Text {
+  _ = read_estate(source) catch e { return "{e}" }
   "accepted"
 }
+
+// The message for the sample with one mistake in it.
+fn refusal(right: Str, wrong: Str) -> Text { verdict(sample.replace(right, wrong)) }
 
 test "an inventory becomes bequests and lots" {
   expect read_estate(sample) == Estate {
@@ -47,9 +51,32 @@ test "a bequest comes out of its set, and the rest stay together" {
   expect estate.lots == read_estate(sample).lots
 }
 
-test "a set may have the name of an item that isn't in it" {
-  estate = read_estate(sample.replace("Dining set", "Piano").replace("dining set", "Piano"))
-  expect estate.lots.map(lot => lot.sale_price) == [500, 4000]
+// An inventory with a stool and a metronome in the set "Piano", and an item with these fields.
+fn music_room(fields: Str) -> Text {
+  """
+    \{"cash": 0,
+     "items": [
+       \{"sale_price": 3000, {fields}},
+       \{"name": "Stool", "sale_price": 50, "set": "Piano"},
+       \{"name": "Metronome", "sale_price": 20, "set": "Piano"}],
+     "heirs": [
+       \{"name": "Ann", "share": "1/2", "cash_limit": 9000,
+        "valuations": \{"Piano": 5000, "Stool": 50, "Metronome": 20}},
+       \{"name": "Ben", "share": "1/2", "cash_limit": 9000,
+        "valuations": \{"Piano": 4000, "Stool": 100, "Metronome": 40}}]}
+    """
+}
+
+test "an item can't have the name of a set that it isn't in" {
+  fields = `"name": "piano"` + each("", `, "left_to": "Ben"`, `, "set": "Parlor"`)
+  expect verdict(music_room(fields))
+    == `"piano" has the name of a set that it isn't in; put it in the set, or rename one of them`
+}
+
+test "an item may be in the set of its own name" {
+  division = divide(read_estate(music_room(`"name": "Piano", "set": "Piano"`)))
+  expect division.fates == [:to_heir(0)] and division.cash == [-2302_50, 2302_50]
+  expect verdict(music_room(`"name": "piano", "set": " PIANO", "left_to": "Ben"`)) == "accepted"
 }
 
 test "each mistake is explained" {
