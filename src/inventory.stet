@@ -313,6 +313,15 @@ pub fn Inventory.to_estate(self) -> Estate fails Problem {
     }
   }
 
+  // An item that has a set's name is in that set.
+  claim if succeeds {
+    every item in @items {
+      every member in @items {
+        if member.set is some(set) and is_same_name(item.name, set) { go_together(item, member) }
+      }
+    }
+  }
+
   heirs = read_heirs(@heirs)
   names = @items.map(item => Text(item.name))
   if first_repeat(names) is some(at) { fail Problem.repeated_item(names[at]) }
