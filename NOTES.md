@@ -1,7 +1,7 @@
 # Notes
 
 ## Open questions about the spec
-8. **Does an item belong to a set that has its name?** Here it doesn't, unless it names the set too. If a stool and a metronome are in the set "Piano", the item "Piano" is a separate lot and may go to another heir, with no warning. The alternative is to refuse such an inventory.
+None.
 
 ## Rules that must always hold
 A *lot* is an item, or a set that must stay together. An heir is *short* if they can't pay with every lot at its first choice.
@@ -34,6 +34,7 @@ A *lot* is an item, or a set that must stay together. An heir is *short* if they
 - Payments are worked out exactly, and each is rounded up or down to a cent: going down the list of heirs, what each is due is rounded down, and the fraction is carried to the next. Once lots have to be moved, a plan that's over a limit by a fraction of a cent counts as over it, and that goes for who is short too.
 - An heir whose share is 0 gets only their bequests. Any valuations of theirs are unused, and their statement has no account.
 - A valuation or a sale price for a bequeathed item is allowed, and unused.
-- Names are the same if they differ only in case or in the spaces around them. Two heirs, or two items, can't have the same name, whether in an inventory or in an Estate. A set's own name isn't an item.
+- Names are the same if they differ only in case or in the spaces around them. Two heirs, or two items, can't have the same name, whether in an inventory or in an Estate.
+- An inventory is refused if an item, bequeathed or not, has the name of a set that it isn't in. In an Estate, which lists each set's contents, a set's own name isn't an item.
 - An inventory is refused if it has an unknown field, a negative amount, a fraction of a cent or a set of one item. So debts have to be paid before the cash is entered.
 - The arithmetic sets three limits. The cash and each lot's highest figure can add up to 1,000,000,000,000,000, the shares' common denominator can be up to 1,000,000,000, and there can be 10,000,000,000 lots.

@@ -39,7 +39,7 @@ Start from [examples/family.json](examples/family.json). The file holds everyone
 |-|-|
 | `cash` | The estate's cash. |
 | an item's `sale_price` | What a sale would bring in, after costs. It's needed unless the item is bequeathed. |
-| an item's `set` | Optional. Items that name the same set stay together, and their figures are added up. |
+| an item's `set` | Optional. Items that name the same set stay together, and their figures are added up. An item that has a set's name has to be in that set. |
 | an item's `left_to` | Optional. The heir to whom the will leaves it. |
 | an heir's `share` | Text such as `"1/3"` or `"12.5%"`. The shares have to add up to exactly 1. |
 | an heir's `cash_limit` | The most that they can pay. |
@@ -78,6 +78,7 @@ Building an Estate that breaks its type's conditions panics, as when an item or 
 - Each item is in exactly one bequest or one lot, and nothing else is.
 - A bequest goes to the heir that it names.
 - Any other item makes one lot with the rest of its set that isn't bequeathed, and with nothing else.
+- An item that has a set's name is in that set, though a bequest still takes it out.
 - The cash, the limits and the shares are exactly those entered. So are each lot's sale price and valuations, added up over its items. The valuations of an heir with no share count as 0.
 
 **Of every Estate** (src/division.stet, src/move_rules.stet and src/keepsakes.stet):

@@ -38,6 +38,7 @@ pub type Problem =
   | shares_not_whole(parts: Int, out_of: Int)
   | shares_too_fine
   | unknown_legatee(item: Text, heir: Text)
+  | outside_its_set(item: Text)
   | set_of_one(set: Text)
   | no_sale_price(item: Text)
   | no_valuation(heir: Text, item: Text)
@@ -54,6 +55,7 @@ pub Problem is Shown {
         "the shares add up to {parts}/{out_of}, and not to the whole"
       :shares_too_fine => "the shares have no common denominator up to {max_parts.with_commas()}"
       :unknown_legatee(item, heir) => "\"{item}\" is left to \"{heir}\", who isn't among the heirs"
+      :outside_its_set(item) => "\"{item}\" has the name of a set that it isn't in; put it in the set, or rename one of them"
       :set_of_one(set) => "only one item is in the set \"{set}\"; check how the others spell it"
       :no_sale_price(item) => "\"{item}\" needs a sale_price, in case nobody can afford it"
       :no_valuation(heir, item) =>
@@ -174,6 +176,28 @@ type LotKey = set(Text) | single(Text)
 
 fn lot_key(item: Item) -> LotKey {
   if item.set is some(set) { :set(unicode.name_key(set)) } else { :single(item.name) }
+}
+
+// Whether each item that has a set's name is in that set.
+spec fn namesakes_go_together(items: [Item]) -> Bool {
+  every item in items {
+    every member in items {
+      if member.set is some(set) and is_same_name(item.name, set) { go_together(item, member) }
+    }
+  }
+}
+
+// An item with a set's name was most likely meant to be in it, and would be parted from it.
+fn check_namesakes(items: [Item]) {
+  claim succeeds == namesakes_go_together(items)
+
+  lot_keys = Set.of(items.map(item => lot_key(item)))
+  for item in items {
+    namesake = LotKey.set(unicode.name_key(item.name))
+    if lot_keys.has(namesake) and lot_key(item) != namesake {
+      fail Problem.outside_its_set(item.name)
+    }
+  }
 }
 
 // A set of one is most likely a misspelling, which would split the set that was meant.
@@ -314,17 +338,12 @@ pub fn Inventory.to_estate(self) -> Estate fails Problem {
   }
 
   // An item that has a set's name is in that set.
-  claim if succeeds {
-    every item in @items {
-      every member in @items {
-        if member.set is some(set) and is_same_name(item.name, set) { go_together(item, member) }
-      }
-    }
-  }
+  claim if succeeds { namesakes_go_together(@items) }
 
   heirs = read_heirs(@heirs)
   names = @items.map(item => Text(item.name))
   if first_repeat(names) is some(at) { fail Problem.repeated_item(names[at]) }
+  check_namesakes(@items)
   check_sets(@items)
 
   bequests = read_bequests(@items, heirs)

@@ -73,6 +73,11 @@ test "an item can't have the name of a set that it isn't in" {
     == `"piano" has the name of a set that it isn't in; put it in the set, or rename one of them`
 }
 
+test "an item is named even if the set with its name has only one item" {
+  source = music_room(`"name": "Piano"`).replace(`20, "set": "Piano"`, "20")
+  expect read_estate(source) fails Problem.outside_its_set("Piano")
+}
+
 test "an item may be in the set of its own name" {
   division = divide(read_estate(music_room(`"name": "Piano", "set": "Piano"`)))
   expect division.fates == [:to_heir(0)] and division.cash == [-2302_50, 2302_50]

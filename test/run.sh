@@ -30,6 +30,10 @@ expect_text out 'You pay 23,675.00. Your limit is 25,000.00.'
 expect_exit 1 "$PROGRAM" statement family.json Dan
 expect_text err 'no heir is named "Dan"'
 
+sed 's/Dining set/piano/' family.json > namesake.json
+expect_exit 1 "$PROGRAM" divide namesake.json
+expect_text err '"Piano" has the name of a set'
+
 expect_exit 2 "$PROGRAM" divide missing
 expect_text err 'no such file or folder'
 
