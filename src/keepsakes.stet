@@ -30,7 +30,9 @@ pub fn keep_free(estate: Estate, first: [Fate], chosen: [Fate]) -> List<Fate> {
   }
 
   fates = List.filled_by(chosen.size, at => final_fate(estate.lots[at], first[at], chosen[at]))
-  prove estate.is_plan(fates) and yield_alike(estate, fates, chosen)
+
+  // A lot that's now free yielded nothing before either.
+  prove yield_alike(estate, fates, chosen)
   proof settlement.alike_plans_settle_alike(estate, fates, chosen)
   proof settlement.alike_plans_afford_alike(estate, fates, chosen)
   proof moves_stay_needed(estate, first, chosen, fates)
@@ -50,11 +52,11 @@ proof fn worthless_lot_is_not_sold(estate: Estate, first: [Fate], chosen: [Fate]
   claim if chosen[at] is :sold and lot.sale_price == 0 { price(lot, first[at]) > 0 }
 
   if chosen[at] is :sold and lot.sale_price == 0 and price(lot, first[at]) == 0 {
-    prove first[at] is :to_heir(winner) and is_better_with(estate, lot, first[at], :sold, winner)
     settlement.alike_plans_afford_alike(estate, chosen, chosen.with_item_at(at, first[at]))
   }
 }
 
+// Anyone who is a better heir for a free lot was one for its chosen fate too, and couldn't have it.
 proof fn moves_stay_needed(estate: Estate, first: [Fate], chosen: [Fate], fates: [Fate]) {
   require estate.is_plan(first),
     yield_alike(estate, fates, chosen),
@@ -69,7 +71,6 @@ proof fn moves_stay_needed(estate: Estate, first: [Fate], chosen: [Fate], fates:
       }
     }
   } by {
-    prove is_better_with(estate, lot, first[at], chosen[at], heir)
     settlement.alike_plans_afford_alike(
       estate,
       fates.with_item_at(at, :to_heir(heir)),

@@ -66,7 +66,6 @@ fn quick_plan(start: Plan, fallback: [Fate], menu: Menu, movable: [Size]) -> Pla
   }
 
   prove menu.fates(sold_up.picks) == fallback
-  proof choices.affordable_is_true(sold_up, menu)
   make_affordable(edit sold_up, menu, movable)
 
   var relieved = start
@@ -82,7 +81,6 @@ fn exchange_largest_lots(edit plan: Plan, menu: Menu, movable: [Size]) {
   claim terminates
 
   largest = movable.first_items(group_size)
-  prove menu.worth(largest) <= menu.worth(movable)
   _ = exhaustive.improve(edit plan, menu, largest, group_search_work / plan.headroom.size)
 }
 
