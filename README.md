@@ -2,7 +2,7 @@
 
 A library, with a small command, that divides an estate's belongings among heirs with unequal shares, by their sealed valuations.
 
-Specific bequests come out first. Each remaining *lot* (an item, or a set that must stay together) goes to the heir who values it most, and cash payments balance the shares, by Knaster's method. If someone can't afford their payment, lots are reassigned or sold, giving up as little value as it can. An heir is *short* if they can't pay with every lot at its first choice, and the other heirs' lots are only sold if no plan is found that avoids it. A keepsake that would be given up for nothing stays with its winner, free of charge. Each heir gets a list and an account in their own valuations. [NOTES.md](NOTES.md) has the open questions and the finer rules.
+Specific bequests come out first. Each remaining *lot* (an item, or a set that must stay together) goes to the heir who values it most, and cash payments balance the shares, by Knaster's method. If someone can't afford their payment, lots are reassigned or sold, giving up as little value as it can. An heir is *short* if they can't pay with every lot at its first choice, and the other heirs' lots are only sold if no plan is found that avoids it. A keepsake that would be given up for nothing stays with its winner, free of charge. Each heir gets a list and an account in their own valuations. [NOTES.md](NOTES.md) has the finer rules.
 
 ## Running it
 
