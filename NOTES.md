@@ -4,18 +4,19 @@
 None.
 
 ## Rules that must always hold
-A *lot* is an item, or a set that must stay together. An heir is *short* if they can't pay with every lot at its first choice.
+A *lot* is an item, or a set that must stay together. An heir is *short* if they can't pay with every lot at its first choice. An heir's *credit* is the largest debt whose every payment is within their yearly limit. It's added to their cash limit in judging what they can pay, unless instalments can't be used.
 1. Every item goes to exactly one heir or is sold, and a set stays together.
 2. What was left to me in the will comes to me, and I pay nothing for it.
-3. What the heirs receive in cash, less what they pay, is the estate's cash plus the sale proceeds, to the cent.
-4. I'm never asked to pay more than my limit.
+3. What the heirs receive in cash now, less what they pay now, is the estate's cash plus the sale proceeds, to the cent. Each year pays out exactly what it takes in.
+4. I never pay more than my cash limit now or my yearly limit in any year, and never wait for more than my wait limit.
 5. If everyone can afford it, each lot goes to whoever values it most, and I get at least my share of the estate as I valued it.
-6. I never pay more than what I receive is worth to me, so if I receive nothing, I pay nothing.
-7. My statement shows nobody else's valuations or limit.
+6. Interest aside, I never pay more than what I receive is worth to me, so if I receive nothing, I pay nothing.
+7. My statement shows nobody else's valuations, limits or schedule.
 8. Whatever is left after everyone's share is split by shares too.
 9. A lot that I won is only sold if I'm short, or if no plan was found that avoids selling the lots of heirs who aren't. It only passes to an heir who has a share. No lot is moved if it could be given back with everyone still able to pay.
 10. The executor gets an answer for every inventory that's accepted.
 11. No lot that an heir wanted is sold for nothing, or given to someone who valued it at nothing.
+12. Interest aside, what I pay or receive now and later adds up to my balance exactly.
 
 ## Other rules
 - The executor gives a sale price for every item that isn't bequeathed: what it would bring in, after costs.
@@ -32,9 +33,16 @@ A *lot* is an item, or a set that must stay together. An heir is *short* if they
 - If the chosen plan would sell a lot for 0.00, or pass it from its winner to an heir who valued it at 0, its winner keeps it free of charge. It counts as worth nothing to anyone, and while the plan is being chosen it counts as the sale or reassignment that it replaces. So it changes no payment, and no other lot's fate.
 - The summary and each statement list such a lot under its winner, as `free of charge`. Their account has it among their belongings, at their valuation. The account of anyone who valued it shows a net gain or a shortfall, "counting lots kept free".
 - Payments are worked out exactly, and each is rounded up or down to a cent: going down the list of heirs, what each is due is rounded down, and the fraction is carried to the next. Once lots have to be moved, a plan that's over a limit by a fraction of a cent counts as over it, and that goes for who is short too.
+- An heir pays their balance now, up to their cash limit, and owes only the rest. Interest is extra, and changes no balance.
+- A debt is split into equal yearly parts, with the odd cents going one each to the earliest years. With each part comes a year's interest on what that heir owed at the year's start, rounded down to a cent.
+- An heir's *room* is the lesser of their wait limit and the cash due to them, or 0 if none is due. The total debt is shared in proportion to room. Each year, the total of the parts and the total interest are each shared in proportion to what the heirs are still owed at its start. Each sharing is rounded as payments are.
+- If the total debt exceeds the total room, no other plan with credit is tried, and the estate is divided as if it had no terms. The summary says so, and how much more the heirs would have to wait for. No statement mentions it.
+- A plan that's chosen with credit stands even if nobody ends up owing anything, so it can differ from the plan without terms.
+- The summary only shows instalments if there's a debt, and a statement only if its heir owes or waits. They then list every year of the terms, even one in which a tiny debt brings 0.00.
 - An heir whose share is 0 gets only their bequests. Any valuations of theirs are unused, and their statement has no account.
 - A valuation or a sale price for a bequeathed item is allowed, and unused.
 - Names are the same if they differ only in case or in the spaces around them. Two heirs, or two items, can't have the same name, whether in an inventory or in an Estate.
 - An inventory is refused if an item, bequeathed or not, has the name of a set that it isn't in. In an Estate, which lists each set's contents, a set's own name isn't an item.
 - An inventory is refused if it has an unknown field, a negative amount, a fraction of a cent or a set of one item. So debts have to be paid before the cash is entered.
+- Terms need both `years`, a whole number from 1 to 30, and `interest`, from "0%" to "20%" with at most two decimals. Zeros at the end don't count as decimals. A yearly limit or a wait limit above 0 needs terms, whether in an inventory or in an Estate.
 - The arithmetic sets three limits. The cash and each lot's highest figure can add up to 1,000,000,000,000,000, the shares' common denominator can be up to 1,000,000,000, and there can be 10,000,000,000 lots.
