@@ -1,6 +1,7 @@
 // Estates for the tests. All amounts are in cents.
 import random
 import ./estate { Cents, Estate, Heir, Lot, Parts, max_cents }
+import ./terms { BasisPoints, Rate, Terms, Years }
 
 pub fn heir(parts: Parts, cash_limit: Cents = max_cents) -> Heir {
   Heir { name: "heir", parts, cash_limit }
@@ -8,6 +9,10 @@ pub fn heir(parts: Parts, cash_limit: Cents = max_cents) -> Heir {
 
 pub fn lot(valuations: [Cents], sale_price: Cents = 0) -> Lot {
   Lot { name: "lot", sale_price, valuations: copy valuations }
+}
+
+pub fn terms_of(years: Years, basis_points: BasisPoints) -> Terms {
+  Terms { years, interest: Rate { basis_points } }
 }
 
 // Numbers the heirs and the lots, since no two can have the same name.
