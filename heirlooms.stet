@@ -11,6 +11,7 @@ import ./src/inventory
 import ./src/report
 import ./src/shares
 import ./src/statement
+import ./src/terms
 
 // What the executor enters. `Inventory.to_estate` checks it.
 pub type Inventory = inventory.Inventory
@@ -29,6 +30,12 @@ pub type Lot = estate.Lot
 pub type Bequest = estate.Bequest
 pub type Cents = estate.Cents
 pub type Parts = estate.Parts
+
+// The terms for paying over the years, in an Inventory or an Estate.
+pub type Terms = terms.Terms
+pub type Years = terms.Years
+pub type Rate = terms.Rate
+pub type BasisPoints = terms.BasisPoints
 
 // Who gets what and who pays what, and one heir's view of that.
 pub type Division = division.Division

@@ -1,5 +1,6 @@
 // What there is to divide, and among whom. Heirs are known by their position in `Estate.heirs`.
 import unicode
+import ./terms { Terms }
 
 // These limits come from the arithmetic. An exact amount is a count of cents times the square of
 // the number of parts, a plan's cost is one times the square of the number of lots, and each has to
@@ -13,8 +14,10 @@ pub type Parts = Int where 0 <= it <= max_parts
 
 pub data Heir {
   name: Text,
-  parts: Parts,       // Their share is this many of all the heirs' parts.
-  cash_limit: Cents,  // the most that they can pay
+  parts: Parts,             // Their share is this many of all the heirs' parts.
+  cash_limit: Cents,        // the most that they can pay now
+  yearly_limit: Cents = 0,  // the most that they can pay each year, with interest
+  wait_limit: Cents = 0,    // the most of their cash that they'll wait for
 }
 
 // An item, or a set of items that must stay together.
@@ -32,14 +35,21 @@ pub data Bequest {
   taken_from: Text? = none,  // the set that it would otherwise have stayed with
 }
 
-pub data Estate { cash: Cents, heirs: List<Heir>, lots: List<Lot>, bequests: List<Bequest> = [] }
+pub data Estate {
+  cash: Cents,
+  heirs: List<Heir>,
+  lots: List<Lot>,
+  bequests: List<Bequest> = [],
+  terms: Terms? = none,  // Without them, everything is paid now.
+}
   where 1 <= heirs.sum(heir => heir.parts) <= max_parts,
     lots.size <= max_lots,
     every lot in lots { lot.valuations.size == heirs.size },
     every bequest in bequests { bequest.heir < heirs.size },
     cash + lots.sum(lot => lot.highest_figure()) <= max_cents,
     first_repeat(heirs.map(heir => heir.name)) is none,
-    first_repeat(item_names(lots, bequests)) is none
+    first_repeat(item_names(lots, bequests)) is none,
+    terms is not none or every heir in heirs { heir.yearly_limit == 0 and heir.wait_limit == 0 }
 
 // What becomes of a lot.
 pub type Fate =

@@ -40,3 +40,10 @@ test "a set's own name isn't an item" {
 }
 
 test "two heirs can't have the same name" { expect is_refused([], [], first_heir: "ben ") }
+
+test "a yearly limit or a wait limit needs terms" {
+  ann = heir_named("Ann")
+  heir = each(Heir { ..ann, yearly_limit: 1 }, Heir { ..ann, wait_limit: 1 })
+  sim.allow_panics(1)
+  expect tasks.isolated(() => Estate { cash: 0, heirs: [heir], lots: [] }) fails _
+}

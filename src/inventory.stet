@@ -7,6 +7,7 @@ import ./estate {
   Bequest, Cents, Estate, Heir, Lot, find_heir, first_repeat, is_same_name, max_cents, max_parts,
 }
 import ./shares { Share }
+import ./terms { Terms }
 
 pub type Money = Decimal(2)
 pub type Amount = Money where 0 <= it.units <= max_cents, "must be from 0 to 1,000,000,000,000,000"
@@ -25,13 +26,15 @@ pub data HeirEntry {
   share: Share,
   cash_limit: Amount,
   valuations: Map<Text, Amount> = Map(),  // by the item's name
+  yearly_limit: Amount = 0,
+  wait_limit: Amount = 0,
 }
 
-pub data Inventory { cash: Amount, items: List<Item>, heirs: List<HeirEntry> }
+pub data Inventory { cash: Amount, items: List<Item>, heirs: List<HeirEntry>, terms: Terms? = none }
 
 pub Inventory is Json
 
-// Why an inventory was refused. No message gives a valuation, since those are private.
+// Why an inventory was refused. No message gives a valuation or a limit, since those are private.
 pub type Problem =
   | repeated_heir(heir: Text)
   | repeated_item(item: Text)
@@ -45,6 +48,7 @@ pub type Problem =
   | repeated_valuation(heir: Text, item: Text)
   | unknown_item(heir: Text, item: Text)
   | too_valuable
+  | no_terms(heir: Text, field: Text)
 
 pub Problem is Shown {
   fn text(self) -> Text {
@@ -63,15 +67,18 @@ pub Problem is Shown {
       :repeated_valuation(heir, item) => "\"{heir}\" has valued \"{item}\" twice"
       :unknown_item(heir, item) => "\"{heir}\" has valued \"{item}\", which isn't among the items"
       :too_valuable => "the estate could come to more than {(max_cents / 100).with_commas()}"
+      :no_terms(heir, field) => "\"{heir}\" has a {field}, but the inventory has no terms"
     }
   }
 }
 
-// Whether these are the heirs that were entered, each with their own limit and their exact share.
+// Whether these are the heirs that were entered, each with their own limits and their exact share.
 spec fn are_heirs_of(heirs: [Heir], entries: [HeirEntry]) -> Bool {
   heirs.size == entries.size and every at, entry in entries {
     heirs[at].name == entry.name
       and heirs[at].cash_limit == entry.cash_limit.units
+      and heirs[at].yearly_limit == entry.yearly_limit.units
+      and heirs[at].wait_limit == entry.wait_limit.units
       and heirs[at].parts * entry.share.denominator
         == entry.share.numerator * heirs.sum(heir => heir.parts)
   }
@@ -89,11 +96,25 @@ fn read_heirs(entries: [HeirEntry]) -> List<Heir> {
     }
   }
 
-  heirs = List.filled_by(entries.size, at => {
-    Heir { name: entries[at].name, parts: parts[at], cash_limit: entries[at].cash_limit.units }
+  heirs = List.filled_by(entries.size, at => Heir {
+    name: entries[at].name,
+    parts: parts[at],
+    cash_limit: entries[at].cash_limit.units,
+    yearly_limit: entries[at].yearly_limit.units,
+    wait_limit: entries[at].wait_limit.units,
   })
 
   heirs
+}
+
+// Without terms these limits would go unused, and a lot that the heir could keep might be sold.
+fn check_no_instalments(heirs: [Heir]) {
+  claim succeeds == every heir in heirs { heir.yearly_limit == 0 and heir.wait_limit == 0 }
+
+  for heir in heirs {
+    if heir.yearly_limit > 0 { fail Problem.no_terms(heir.name, "yearly_limit") }
+    if heir.wait_limit > 0 { fail Problem.no_terms(heir.name, "wait_limit") }
+  }
 }
 
 // What an heir wrote for an item. An heir with no share takes no part in the division.
@@ -310,9 +331,9 @@ fn read_lots(items: [Item], entries: [HeirEntry], valuations: [Map<Text, Cents>]
 
 // Takes out the bequests first, and makes lots of what's left.
 pub fn Inventory.to_estate(self) -> Estate fails Problem {
-  // The cash, the shares and the limits are those that were entered.
+  // The cash, the terms, the shares and the limits are those that were entered.
   claim if succeeds {
-    result.cash == @cash.units and are_heirs_of(result.heirs, @heirs)
+    result.cash == @cash.units and result.terms == @terms and are_heirs_of(result.heirs, @heirs)
   }
 
   // Every item is in exactly one bequest or one lot, and nothing else is.
@@ -340,7 +361,13 @@ pub fn Inventory.to_estate(self) -> Estate fails Problem {
   // An item that has a set's name is in that set.
   claim if succeeds { namesakes_go_together(@items) }
 
+  // Only an inventory with terms has a yearly limit or a wait limit.
+  claim if succeeds and @terms is none {
+    every entry in @heirs { entry.yearly_limit == 0 and entry.wait_limit == 0 }
+  }
+
   heirs = read_heirs(@heirs)
+  if @terms is none { check_no_instalments(heirs) }
   names = @items.map(item => Text(item.name))
   if first_repeat(names) is some(at) { fail Problem.repeated_item(names[at]) }
   check_namesakes(@items)
@@ -361,7 +388,7 @@ pub fn Inventory.to_estate(self) -> Estate fails Problem {
 
   cash: Cents = @cash.units
   _ = total(lots.map(lot => lot.highest_figure()) + [cash])
-  Estate { cash, heirs, lots, bequests }
+  Estate { cash, heirs, lots, bequests, terms: @terms }
 }
 
 // Reads an Inventory from JSON. An unknown field is refused, since a misspelled "left_to" would

@@ -1,4 +1,5 @@
 import ./division { divide }
+import ./samples { terms_of }
 
 const sample = """
   \{"cash": 10.50,
@@ -120,8 +121,63 @@ test "a malformed field is named" {
   expect refusal(`"cash_limit": 5,`, "") == `"heirs[0].cash_limit": is needed`
 }
 
+// An inventory that begins with these fields, in which Ann would pay over the years and Ben wait.
+fn cabin(fields: Str) -> Text {
+  """
+    \{{fields} "cash": 0,
+     "items": [\{"name": "Cabin", "sale_price": 70000}],
+     "heirs": [
+       \{"name": "Ann", "share": "1/2", "cash_limit": 15000, "yearly_limit": 9000,
+        "valuations": \{"Cabin": 100000}},
+       \{"name": "Ben", "share": "1/2", "cash_limit": 0, "wait_limit": 30000,
+        "valuations": \{"Cabin": 80000}}]}
+    """
+}
+
+fn cabin_on(terms: Str) -> Text { cabin("\"terms\": \{{terms}},") }
+
+test "the terms and each heir's limits are read" {
+  estate = read_estate(cabin_on(`"years": 4, "interest": "5%"`))
+  expect estate.terms == terms_of(4, 500)
+  expect estate.heirs == [
+    Heir { name: "Ann", parts: 1, cash_limit: 15_000_00, yearly_limit: 9000_00 },
+    Heir { name: "Ben", parts: 1, cash_limit: 0, wait_limit: 30_000_00 },
+  ]
+
+  expect read_estate(cabin_on(`"years": 30, "interest": "20%"`)).terms == terms_of(30, 2000)
+  expect read_estate(cabin_on(`"years": 1, "interest": "0%"`)).terms == terms_of(1, 0)
+}
+
+test "the years have to be whole, and from 1 to 30" {
+  expect verdict(cabin_on(`"interest": "5%", "years": ` + each("0", "31")))
+    == `"terms.years": must be a whole number from 1 to 30`
+  expect verdict(cabin_on(`"interest": "5%", "years": 2.5`))
+    == `"terms.years": must be a whole number`
+}
+
+test "the interest has to be a percentage from 0% to 20%, with at most two decimals" {
+  interest = each(`"20.01%"`, `"4.125%"`, `"-1%"`, `"4"`)
+  expect verdict(cabin_on(`"years": 4, "interest": ` + interest))
+    == `"terms.interest": must be from "0%" to "20%", with a percent sign and at most two decimals`
+  expect verdict(cabin_on(`"years": 4, "interest": 4`)) == `"terms.interest": must be a string`
+}
+
+test "terms need both of their fields" {
+  expect verdict(cabin_on(`"years": 4`)) == `"terms.interest": is needed`
+  expect verdict(cabin_on(`"interest": "5%"`)) == `"terms.years": is needed`
+}
+
+test "a yearly limit or a wait limit above 0 needs terms" {
+  expect verdict(cabin("")) == `"Ann" has a yearly_limit, but the inventory has no terms`
+
+  only_ben = cabin("").replace("9000", "0")
+  expect verdict(only_ben) == `"Ben" has a wait_limit, but the inventory has no terms`
+  expect verdict(only_ben.replace("30000", "0")) == "accepted"
+}
+
 test "damaged input is refused or read, and never panics" (position: u16, new_byte: u8?) {
-  var input = copy sample.bytes
+  source = each(sample, cabin_on(`"years": 4, "interest": "5%"`))
+  var input = copy source.bytes
   index = Int(position) % input.size
   if new_byte is some(byte) { input[index] = byte } else { input.truncate(index) }
   _ = read_estate(input) catch _ {}
