@@ -7,6 +7,12 @@ pub fn heir(parts: Parts, cash_limit: Cents = max_cents) -> Heir {
   Heir { name: "heir", parts, cash_limit }
 }
 
+pub fn borrower(parts: Parts, cash_limit: Cents, yearly_limit: Cents) -> Heir {
+  Heir { ..heir(parts, cash_limit), yearly_limit }
+}
+
+pub fn lender(parts: Parts, wait_limit: Cents) -> Heir { Heir { ..heir(parts, 0), wait_limit } }
+
 pub fn lot(valuations: [Cents], sale_price: Cents = 0) -> Lot {
   Lot { name: "lot", sale_price, valuations: copy valuations }
 }

@@ -169,7 +169,7 @@ fn exact_dues(heirs: [Heir], total: Int, counted: [Int]) -> List<i128> {
 
 // Rounds each exact amount up or down to a cent. What one loses is carried to the next, so their
 // total stays the same.
-fn round_to_cents(amounts: [i128], cent: i128) -> List<Int> {
+pub fn round_to_cents(amounts: [i128], cent: i128) -> List<Int> {
   proved require 0 < cent <= max_exact_cent,
     every amount in amounts { 0 <= amount <= max_cents * cent }
   claim never panics
