@@ -7,6 +7,7 @@ pub module
 import json
 import ./src/division
 import ./src/estate
+import ./src/instalments
 import ./src/inventory
 import ./src/report
 import ./src/shares
@@ -40,6 +41,8 @@ pub type BasisPoints = terms.BasisPoints
 // Who gets what and who pays what, and one heir's view of that.
 pub type Division = division.Division
 pub type Fate = estate.Fate
+pub type Schedule = instalments.Schedule
+pub type Instalment = instalments.Instalment
 pub type Statement = statement.Statement
 pub type Entry = statement.Entry
 pub type Account = statement.Account
@@ -52,7 +55,7 @@ pub fn read_estate(source: [u8]) -> Estate fails Problem | json.Error {
 // Returns the position of the heir with this name, ignoring case and the spaces around it.
 pub fn find_heir(heirs: [Heir], name: Str) -> Size? { estate.find_heir(heirs, name) }
 
-// Gives each lot to an heir or sells it, and works out payments that are within everyone's limit.
+// Gives each lot to an heir or sells it, and works out payments that are within everyone's limits.
 pub fn divide(entered: Estate) -> Division { division.divide(entered) }
 
 // One heir's list and account, in their own valuations.

@@ -1,5 +1,6 @@
 // The library's way in: `divide` takes an estate, and says who gets what and who pays what.
 import ./estate { Estate, Fate, Heir, Lot }
+import ./instalments { Schedule, schedule }
 import ./keepsakes { keep_free }
 import ./knaster { is_first_choice }
 import ./move_rules
@@ -9,8 +10,12 @@ import ./settlement { sale_proceeds, settle, value_realized, value_received }
 pub type Division {
   pub readonly estate: Estate,
   pub readonly fates: List<Fate>,  // what becomes of each lot
-  pub readonly cash: List<Int>,    // the cents that each heir receives, or pays if it's negative
-  pub readonly is_best: Bool,      // false if a better plan wasn't ruled out
+  pub readonly cash: List<Int>,  // each heir's whole balance in cents, negative if they pay
+  pub readonly schedules: List<Schedule>,  // what of it moves now, and what in each year
+  pub readonly is_best: Bool,  // false if a better plan wasn't ruled out
+
+  // How much more the heirs would have had to wait for. If it's above 0, instalments weren't used.
+  pub readonly missing_room: Int,
 }
   // Every lot goes to one heir or is sold.
   claim @estate.is_plan(@fates) and @cash.size == @estate.heirs.size
@@ -29,8 +34,17 @@ pub type Division {
   // No cent is made or lost.
   claim @cash.sum() == @estate.cash + sale_proceeds(@estate.lots, @fates)
 
-  // Nobody pays more than their limit, or more than what they receive is worth to them.
-  claim every heir, cash in @cash { -cash <= @estate.heirs[heir].cash_limit }
+  // Nobody pays more than their cash limit now. Without terms, or without room, that's all they
+  // pay.
+  claim @schedules.size == @cash.size
+  claim every heir, own in @schedules { -own.now <= @estate.heirs[heir].cash_limit }
+  claim if @estate.terms is none or @missing_room > 0 {
+    every heir, own in @schedules {
+      own.now == @cash[heir] and own.later == 0 and own.years == []
+    }
+  }
+
+  // Interest aside, nobody pays more than what they receive is worth to them.
   claim every heir, cash in @cash { -cash <= value_received(@estate.lots, @fates, heir) }
 
   // Everyone gets their share of what's realized, to within a cent.
@@ -41,6 +55,11 @@ pub type Division {
 
   // Each payment is within a cent of what Knaster's rule gives, which splits the surplus by shares.
   claim settlement.follows_the_rule(@estate, @fates, @cash)
+
+// The estate, with the cash limits by which the lots' fates were decided.
+pub fn Division.as_judged(self) -> Estate {
+  if @missing_room > 0 { @estate } else { @estate.with_credit() }
+}
 
 fn is_affordable(heirs: [Heir], cash: [Int]) -> Bool {
   every at, heir in heirs { cash[at] >= -heir.cash_limit }
@@ -73,31 +92,44 @@ fn choose_fates(estate: Estate, first: [Fate]) -> Reassignment {
 pub fn divide(estate: Estate) -> Division {
   claim result.estate == estate and result.cash == settle(estate, result.fates)
 
+  // In the claims below, a limit includes the heir's credit, unless instalments weren't used.
+  spec judged = result.as_judged()
+
   // Lots go to their highest valuers, unless that would take someone over their limit.
   spec first_cash = settle(estate, knaster.first_choices(estate))
-  claim if (every at, heir in estate.heirs { -first_cash[at] <= heir.cash_limit }) {
+  claim if (every at, heir in judged.heirs { -first_cash[at] <= heir.cash_limit }) {
     every at, lot in estate.lots { is_first_choice(estate.heirs, lot, result.fates[at]) }
   }
 
   // Otherwise a lot may pass to another heir who values it enough, be sold if its winner is
   // short, or stay with them free of charge if it would fetch nothing.
-  claim move_rules.are_allowed(estate, knaster.first_choices(estate), result.fates)
+  claim move_rules.are_allowed(judged, knaster.first_choices(estate), result.fates)
 
   // If selling the short heirs' own lots is enough, nobody else's is sold.
-  claim move_rules.own_sales_come_first(estate, knaster.first_choices(estate), result.fates)
+  claim move_rules.own_sales_come_first(judged, knaster.first_choices(estate), result.fates)
 
   // No lot is reassigned or sold that could have stayed with a better heir, the rest being as they
   // are.
-  claim move_rules.are_needed(estate, knaster.first_choices(estate), result.fates)
+  claim move_rules.are_needed(judged, knaster.first_choices(estate), result.fates)
 
   // The executor always gets an answer. Only the stack is left out, and the search goes at most
   // 1,000 calls deep.
   claim never panics except ["deep recursion"]
   claim terminates
 
-  Reassignment { fates, is_best } = choose_fates(estate, knaster.first_choices(estate))
+  first = knaster.first_choices(estate)
+  on_credit = choose_fates(estate.with_credit(), first)
+  missing_room = instalments.missing_room(estate.heirs, settle(estate, on_credit.fates))
+  Reassignment { fates, is_best } = if missing_room > 0 {
+    choose_fates(estate, first)
+  } else {
+    on_credit
+  }
+
   prove every heir, each in estate.heirs { each.parts > 0 or not fates.has(:to_heir(heir)) }
-  Division { estate, fates, cash: settle(estate, fates), is_best }
+  cash = settle(estate, fates)
+  schedules = schedule(estate.terms, estate.heirs, cash)
+  Division { estate, fates, cash, schedules, is_best, missing_room }
 }
 
 // When every lot goes to its highest valuer, what's realized is all that an heir thought the lots

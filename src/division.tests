@@ -1,5 +1,8 @@
-import ./estate { Cents }
-import ./samples { DrawnEstate, estate_of, heir, lot }
+import ./estate { Cents, max_cents }
+import ./samples {
+  DrawnEstate, DrawnTerms, borrower, cabin_on_credit, cabin_with_two_lenders, estate_of, heir,
+  lender, lot, terms_of, without_terms,
+}
 
 test "an heir may pay exactly their limit, and not a cent more" {
   lots = [lot([1000, 600], 500)]
@@ -101,4 +104,134 @@ test "the cabin isn't sold if an heir can keep it by giving up everything else" 
 
   lots = appraisals.map(dollars => lot(heirs.map(_ => Cents(dollars * 100)), dollars * 70))
   expect not divide(estate_of(heirs, lots)).fates.has(:sold)
+}
+
+// What an heir receives now, and then in each year.
+fn amounts(division: Division, heir: Size) -> List<Int> {
+  own = division.schedules[heir]
+  [own.now] + own.years.map(year => year.amount())
+}
+
+fn interest(division: Division, heir: Size) -> List<Int> {
+  division.schedules[heir].years.map(year => year.interest)
+}
+
+test "an heir keeps the cabin by paying over the years" {
+  division = divide(cabin_on_credit())
+  expect division.fates == [:to_heir(0)] and division.cash == [-45_000_00, 45_000_00]
+  expect amounts(division, 0) == [-15_000_00, -9000_00, -8625_00, -8250_00, -7875_00]
+  expect amounts(division, 1) == [15_000_00, 9000_00, 8625_00, 8250_00, 7875_00]
+  expect interest(division, 0).sum() == -3750_00 and interest(division, 1).sum() == 3750_00
+}
+
+test "an heir who can pay it all now owes nothing" {
+  division = divide(cabin_on_credit(cash_limit: 45_000_00))
+  expect amounts(division, 0) == [-45_000_00] and amounts(division, 1) == [45_000_00]
+}
+
+test "the cabin is sold if credit is a cent short" {
+  division = divide(cabin_on_credit(yearly_limit: 8999_99))
+  expect division.fates == [:sold] and division.missing_room == 0
+  expect amounts(division, each(0, 1)) == [35_000_00]
+}
+
+test "the cabin is sold if the others won't wait for enough" {
+  division = divide(cabin_on_credit(wait_limit: 20_000_00))
+  expect division.fates == [:sold] and division.missing_room == 10_000_00
+  expect amounts(division, each(0, 1)) == [35_000_00]
+}
+
+test "no other plan with credit is tried if the first lacks room" {
+  // The second heir could buy the cabin with a debt of 5,000, for which the first would wait.
+  var estate = cabin_on_credit(wait_limit: 29_999_99)
+  estate.heirs[0].wait_limit = 50_000_00
+  estate.heirs[1].cash_limit = 35_000_00
+  estate.heirs[1].yearly_limit = 9000_00
+  division = divide(estate)
+  expect division.fates == [:sold] and division.missing_room == 1
+}
+
+test "a debt is shared in proportion to room" {
+  division = divide(cabin_with_two_lenders())
+  expect division.fates == [:to_heir(0)] and division.cash == [-48_500_00, 30_750_00, 25_750_00]
+  expect division.schedules.map(own => own.later) == [-38_500_00, 25_877_04, 12_622_96]
+  expect amounts(division, 0) == [-10_000_00, -14_373_34, -13_859_99, -13_346_66]
+  expect amounts(division, 1) == [4872_96, 9660_76, 9315_73, 8970_70]
+  expect amounts(division, 2) == [13_127_04, 4712_58, 4544_26, 4375_96]
+  expect interest(division, 0) == [-1540_00, -1026_66, -513_33]
+  expect interest(division, 1) == [1035_08, 690_05, 345_02]
+  expect interest(division, 2) == [504_92, 336_61, 168_31]
+}
+
+test "a lot is reassigned so that the rest are within an heir's credit" {
+  cabin = lot([90_000_00, 70_000_00], 60_000_00)
+  lots = [cabin, lot([6000_00, 5000_00], 3000_00), lot([10_000_00, 0], 8000_00)]
+  heirs = [borrower(1, 10_000_00, 6000_00), lender(1, 50_000_00)]
+  division = divide(estate_of(heirs, lots, terms: terms_of(5, 0)))
+  expect division.fates == [:to_heir(0), :to_heir(1), :to_heir(0)]
+  expect amounts(division, 0) == [-10_000_00] + List.filled(5, -6000_00)
+  expect amounts(division, 1) == [10_000_00] + List.filled(5, 6000_00)
+}
+
+test "two heirs can owe at once, and one who pays doesn't wait" {
+  ann = Heir { ..borrower(1, 5000_00, 5000_00), wait_limit: 9000_00 }
+  heirs = [ann, borrower(1, 0, 2000_00), lender(1, 20_000_00)]
+  cabin = lot([30_000_00, 24_000_00, 21_000_00], 20_000_00)
+  boat = lot([9000_00, 21_000_00, 12_000_00], 10_000_00)
+  division = divide(estate_of(heirs, [cabin, boat], terms: terms_of(2, 1000)))
+  expect division.fates == [:to_heir(0), :to_heir(1)]
+  expect amounts(division, 0) == [-5000_00, -4800_00, -4400_00]
+  expect amounts(division, 1) == [0, -1200_00, -1100_00]
+  expect amounts(division, 2) == [5000_00, 6000_00, 5500_00]
+}
+
+test "a keepsake isn't free if its winner's credit covers it" {
+  letters = lot([500_00, 400_00])
+  terms = terms_of(2, 350)
+  paid_for = divide(estate_of([borrower(1, 0, 125_00), lender(1, 500_00)], [letters], terms: terms))
+  expect paid_for.fates == [:to_heir(0)] and amounts(paid_for, 0) == [0, -120_37, -116_43]
+
+  free = divide(estate_of([borrower(1, 0, 120_00), lender(1, 500_00)], [letters], terms: terms))
+  expect free.fates == [:kept_free(0)] and amounts(free, each(0, 1)) == [0]
+}
+
+test "credit counts in judging who is short, even if nobody ends up owing" {
+  // The third heir wins the second lot, and is only short without credit.
+  lots = [lot([1000, 100, 600], 300), lot([800, 100, 1700], 800), lot([1700, 1600, 1300], 900)]
+  heirs = [heir(1, 200), borrower(1, 0, 200), borrower(1, 0, 100)]
+  estate = estate_of(heirs, lots, terms: terms_of(1, 0))
+  expect divide(without_terms(estate)).fates == [:to_heir(0), :sold, :sold]
+
+  division = divide(estate)
+  expect division.fates == [:to_heir(2), :to_heir(0), :sold] and division.cash == [100, 500, 300]
+}
+
+test "the highest limits add up without overflow" {
+  heirs = [borrower(1, each(0, 1, max_cents), max_cents), lender(999_999_999, max_cents)]
+  division = divide(estate_of(heirs, [lot([max_cents, max_cents - 1])], terms: terms_of(30, 2000)))
+  expect division.fates == [:to_heir(0)] and division.missing_room == 0
+}
+
+test "lots and balances are those with credit as cash, or else those without terms" (
+  drawn: DrawnEstate,
+  drawn_terms: DrawnTerms,
+) {
+  plain = drawn.estate()
+  estate = drawn_terms.add_to(plain)
+  var richer = copy plain
+  for at, each in estate.heirs {
+    richer.heirs[at].cash_limit += drawn_terms.terms.credit(each.yearly_limit)
+  }
+
+  on_credit = divide(richer)
+  var debt = 0, room = 0
+  for at, cash in on_credit.cash {
+    if cash < -plain.heirs[at].cash_limit { debt += -cash - plain.heirs[at].cash_limit }
+    if cash > 0 { room += min(cash, estate.heirs[at].wait_limit) }
+  }
+
+  expected = if debt > room { divide(plain) } else { on_credit }
+  division = divide(estate)
+  expect division.fates == expected.fates and division.cash == expected.cash
+  expect division.missing_room == max(debt - room, 0)
 }

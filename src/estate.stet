@@ -72,6 +72,18 @@ pub spec fn Estate.whole(self) -> Int { @heirs.sum(heir => heir.parts) }
 
 pub fn Estate.total_parts(self) -> Parts { @heirs.sum(heir => heir.parts) }
 
+// The estate with each heir's credit added to their cash limit. No balance is above `max_cents`, so
+// a limit of that much is as good as any higher one.
+pub fn Estate.with_credit(self) -> Estate {
+  agreed = @terms else return self
+  heirs = @heirs.map(heir => Heir {
+    ..heir,
+    cash_limit: min(heir.cash_limit + agreed.credit(heir.yearly_limit), max_cents),
+  })
+
+  Estate { ..self, heirs }
+}
+
 // Whether this is a fate for each lot, and names only the estate's heirs.
 pub fn Estate.is_plan(self, fates: [Fate]) -> Bool {
   fates.size == @lots.size

@@ -101,7 +101,7 @@ fn cautions(division: Division) -> List<Text> {
   if not division.is_best {
     notes.push("There were too many plans to try them all. Another might give up less value.")
     first = knaster.first_choices(division.estate)
-    if not spares_the_others(division.estate, first, division.fates) {
+    if not spares_the_others(division.as_judged(), first, division.fates) {
       notes.push("No plan was found that avoids selling the lots of heirs who aren't short.")
     }
   }

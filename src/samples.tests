@@ -22,12 +22,35 @@ pub fn terms_of(years: Years, basis_points: BasisPoints) -> Terms {
 }
 
 // Numbers the heirs and the lots, since no two can have the same name.
-pub fn estate_of(heirs: [Heir], lots: [Lot], cash: Cents = 0) -> Estate {
+pub fn estate_of(heirs: [Heir], lots: [Lot], cash: Cents = 0, terms: Terms? = none) -> Estate {
   Estate {
     cash,
+    terms,
     heirs: List.filled_by(heirs.size, at => Heir { ..heirs[at], name: "heir{at}" }),
     lots: List.filled_by(lots.size, at => Lot { ..lots[at], name: "lot{at}" }),
   }
+}
+
+// The first heir wants the cabin, and can only keep it by paying the second over the years.
+pub fn cabin_on_credit(
+  cash_limit: Cents = 15_000_00,
+  yearly_limit: Cents = 9000_00,
+  wait_limit: Cents = 30_000_00,
+) -> Estate {
+  heirs = [borrower(1, cash_limit, yearly_limit), lender(1, wait_limit)]
+  estate_of(heirs, [lot([100_000_00, 80_000_00], 70_000_00)], terms: terms_of(4, 500))
+}
+
+// The first heir keeps the cabin, and the other two wait for different amounts.
+pub fn cabin_with_two_lenders() -> Estate {
+  heirs = [borrower(2, 10_000_00, 20_000_00), lender(1, 99_000_00), lender(1, 15_000_00)]
+  cabin = lot([120_000_00, 100_000_00, 80_000_00], 60_000_00)
+  estate_of(heirs, [cabin], cash: 8000_00, terms: terms_of(3, 400))
+}
+
+pub fn without_terms(estate: Estate) -> Estate {
+  heirs = estate.heirs.map(each => Heir { ..each, yearly_limit: 0, wait_limit: 0 })
+  Estate { ..estate, heirs, terms: none }
 }
 
 // Generated estates have few, small figures, so that ties and tight limits are common.
@@ -52,6 +75,18 @@ pub fn DrawnEstate.estate(self, max_lots: Size = 12) -> Estate {
   })
 
   estate_of(heirs, lots, @cash * 17)
+}
+
+pub data DrawnTerms { terms: Terms, yearly_limits: [Figure; 4], wait_limits: [Figure; 4] }
+
+pub fn DrawnTerms.add_to(self, estate: Estate) -> Estate {
+  heirs = List.filled_by(estate.heirs.size, at => Heir {
+    ..estate.heirs[at],
+    yearly_limit: @yearly_limits[at] * 13,
+    wait_limit: @wait_limits[at] * 90,
+  })
+
+  Estate { ..estate, heirs, terms: @terms }
 }
 
 // A cabin, a piano and some smaller things, among siblings who have little cash.
