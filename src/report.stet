@@ -6,10 +6,12 @@ import unicode
 import ./division { Division }
 import ./estate { Estate, Fate, Parts }
 import ./forced_sales { spares_the_others }
+import ./instalments { Instalment }
 import ./knaster
 import ./settlement
 import ./shares { Share }
 import ./statement { Account, Entry, Statement, look_alike, statement_for }
+import ./terms { Terms }
 
 type Row = List<Text>
 
@@ -59,11 +61,16 @@ fn belongings_table(division: Division) -> Text {
   unicode.format_table(rows, [])
 }
 
+fn has_debt(division: Division) -> Bool { division.schedules.any(own => own.later < 0) }
+
+// What moves now, which is everything unless there's a debt.
 fn cash_table(division: Division) -> Text {
   estate = division.estate
-  var rows: List<Row> = [["Cash", "Share", "Paid in", "Paid out"]]
+  now = division.schedules.map(own => own.now)
+  heading = if has_debt(division) { "Cash now" } else { "Cash" }
+  var rows: List<Row> = [[heading, "Share", "Paid in", "Paid out"]]
   for at, heir in estate.heirs {
-    cash = division.cash[at]
+    cash = now[at]
     rows.push([
       "  {heir.name}",
       "{share(heir.parts, estate.total_parts())}",
@@ -77,16 +84,67 @@ fn cash_table(division: Division) -> Text {
     if division.fates[at] is :sold { proceeds += lot.sale_price }
   }
 
-  paid_in = estate.cash + proceeds + division.cash.sum(cash => max(-cash, 0))
+  paid_in = estate.cash + proceeds + now.sum(cash => max(-cash, 0))
   rows.push(["  The estate's cash", "", money(estate.cash)])
   rows.push(["  Sale proceeds", "", money(proceeds)])
-  rows.push(["  Total", "", money(paid_in), money(division.cash.sum(cash => max(cash, 0)))])
+  rows.push(["  Total", "", money(paid_in), money(now.sum(cash => max(cash, 0)))])
   unicode.format_table(rows, [:left, :right, :right, :right])
+}
+
+fn terms_text(terms: Terms) -> Text {
+  "over {terms.years.with_noun("year", "years")} at {terms.interest}"
+}
+
+fn debts_table(division: Division, terms: Terms) -> Text {
+  var rows: List<Row> = [["Instalments {terms_text(terms)}", "Owes", "Waits for"]]
+  for at, own in division.schedules {
+    name = "  {division.estate.heirs[at].name}"
+    if own.later < 0 { rows.push([name, money(-own.later)]) }
+    if own.later > 0 { rows.push([name, "", money(own.later)]) }
+  }
+
+  owed = division.schedules.sum(own => max(-own.later, 0))
+  awaited = division.schedules.sum(own => max(own.later, 0))
+  rows.push(["  Total", money(owed), money(awaited)])
+  unicode.format_table(rows, [:left, :right, :right])
+}
+
+// What some instalments come to, and the interest in that. They're all paid, or all received.
+fn amount_cells(instalments: [Instalment]) -> Row {
+  amount = instalments.sum(each => each.amount())
+  [money(amount.abs()), money(instalments.sum(each => each.interest).abs())]
+}
+
+fn year_table(division: Division, year: Size) -> Text {
+  var rows: List<Row> = [
+    ["Year {year + 1}", "Paid in", "Interest in it", "Paid out", "Interest in it"],
+  ]
+  var paid_in = List<Instalment>(), paid_out = List<Instalment>()
+  for at, own in division.schedules {
+    name: Row = ["  {division.estate.heirs[at].name}"]
+    instalment = own.years[year]
+    if own.later < 0 {
+      rows.push(name + amount_cells([instalment]))
+      paid_in.push(instalment)
+    } else if own.later > 0 {
+      rows.push(name + ["", ""] + amount_cells([instalment]))
+      paid_out.push(instalment)
+    }
+  }
+
+  total: Row = ["  Total"]
+  rows.push(total + amount_cells(paid_in) + amount_cells(paid_out))
+  unicode.format_table(rows, [:left, :right, :right, :right, :right])
 }
 
 // What the executor may want to look into before she acts.
 fn cautions(division: Division) -> List<Text> {
   var notes = List<Text>()
+  if division.missing_room > 0 {
+    more = money(division.missing_room)
+    notes.push("Instalments weren't used. The heirs would have to wait for {more} more.")
+  }
+
   for bequest in division.estate.bequests {
     set = bequest.taken_from else continue
     notes.push("\"{bequest.item}\" is bequeathed, so it was taken out of the set \"{set}\".")
@@ -109,9 +167,15 @@ fn cautions(division: Division) -> List<Text> {
   notes
 }
 
-// Who gets what and who pays what. It has nobody's valuations or limit.
+// Who gets what and who pays what. It has nobody's valuations, but an heir who owes pays just their
+// cash limit now.
 pub fn summary(division: Division) -> Text {
   var sections: List<Text> = [belongings_table(division), cash_table(division)]
+  if has_debt(division) and division.estate.terms is some(terms) {
+    sections.push(debts_table(division, terms))
+    for year in 0..terms.years { sections.push(year_table(division, year)) }
+  }
+
   notes = cautions(division)
   if not notes.is_empty() {
     sections.push("Notes\n" + notes.map(note => line("  {note}")).join(""))

@@ -1,7 +1,10 @@
 import ./division { divide }
-import ./estate { Bequest }
+import ./estate { Bequest, Cents }
 import ./inventory
-import ./samples { estate_of, heir, lot }
+import ./samples {
+  borrower, cabin_on_credit, cabin_with_two_lenders, estate_of, heir, lender, lot, terms_of,
+  without_terms,
+}
 
 const family: [u8] = embed "../examples/family.json"
 
@@ -174,4 +177,98 @@ test "someone with no share is told only of their bequests" {
     You have no share in the rest of the estate, and nothing to pay.
 
     """
+}
+
+test "the summary shows what moves now, who owes or waits, and each year" {
+  expect summary(divide(cabin_with_two_lenders())) == """
+    Belongings  Go to
+      lot0      heir0
+
+    Cash now             Share    Paid in   Paid out
+      heir0                1/2  10,000.00
+      heir1                1/4              4,872.96
+      heir2                1/4             13,127.04
+      The estate's cash          8,000.00
+      Sale proceeds                  0.00
+      Total                     18,000.00  18,000.00
+
+    Instalments over 3 years at 4%       Owes  Waits for
+      heir0                         38,500.00
+      heir1                                    25,877.04
+      heir2                                    12,622.96
+      Total                         38,500.00  38,500.00
+
+    Year 1     Paid in  Interest in it   Paid out  Interest in it
+      heir0  14,373.34        1,540.00
+      heir1                              9,660.76        1,035.08
+      heir2                              4,712.58          504.92
+      Total  14,373.34        1,540.00  14,373.34        1,540.00
+
+    Year 2     Paid in  Interest in it   Paid out  Interest in it
+      heir0  13,859.99        1,026.66
+      heir1                              9,315.73          690.05
+      heir2                              4,544.26          336.61
+      Total  13,859.99        1,026.66  13,859.99        1,026.66
+
+    Year 3     Paid in  Interest in it   Paid out  Interest in it
+      heir0  13,346.66          513.33
+      heir1                              8,970.70          345.02
+      heir2                              4,375.96          168.31
+      Total  13,346.66          513.33  13,346.66          513.33
+
+    """
+}
+
+// Two heirs owe, one waits, and the last is paid in full now.
+fn two_debts() -> Estate {
+  heirs = [borrower(1, 0, 500_00), borrower(1, 0, 500_00), lender(1, 500_00), heir(1, 0)]
+  lots = [lot([400_00, 400_00, 400_00, 400_00]), lot([0, 320_00, 320_00, 320_00])]
+  estate_of(heirs, lots, cash: 400_00, terms: terms_of(1, 250))
+}
+
+test "the summary adds up several debts, and leaves out an heir who neither owes nor waits" {
+  expect summary(divide(two_debts())).ends_with("""
+
+    Instalments over 1 year at 2.5%    Owes  Waits for
+      heir0                          180.00
+      heir1                           20.00
+      heir2                                     200.00
+      Total                          200.00     200.00
+
+    Year 1   Paid in  Interest in it  Paid out  Interest in it
+      heir0   184.50            4.50
+      heir1    20.50            0.50
+      heir2                             205.00            5.00
+      Total   205.00            5.00    205.00            5.00
+
+    """)
+}
+
+test "with no debt, the summary is as it would be without terms" {
+  estate = each(cabin_on_credit(cash_limit: 45_000_00), cabin_on_credit(yearly_limit: 8999_99))
+  expect summary(divide(estate)) == summary(divide(without_terms(estate)))
+}
+
+test "the summary says if instalments weren't used for lack of room" {
+  estate = cabin_on_credit(wait_limit: 20_000_00)
+  expect summary(divide(estate)) == summary(divide(without_terms(estate))) + """
+
+    Notes
+      Instalments weren't used. The heirs would have to wait for 10,000.00 more.
+
+    """
+}
+
+// The second heir is only short at first without their credit.
+fn summary_of_hard_search(credit: Cents) -> Text {
+  lots = List.filled(1001, lot([0, 0, 0])) + [lot([9000, 8000, 0], 1000), lot([0, 9000, 0], 1000)]
+  heirs = [heir(1, 0), borrower(1, 0, credit), heir(1, 0)]
+  summary(divide(estate_of(heirs, lots, terms: terms_of(1, 0))))
+}
+
+test "the note on heirs who aren't short counts their credit, unless instalments weren't used" {
+  expect summary_of_hard_search(credit: 300).contains("No plan was found")
+
+  lacking_room = summary_of_hard_search(credit: 4000)
+  expect lacking_room.contains("weren't used") and not lacking_room.contains("No plan was found")
 }
