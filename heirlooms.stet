@@ -46,6 +46,7 @@ pub type Instalment = instalments.Instalment
 pub type Statement = statement.Statement
 pub type Entry = statement.Entry
 pub type Account = statement.Account
+pub type Deferral = statement.Deferral
 
 // Reads an Inventory from JSON, and checks it.
 pub fn read_estate(source: [u8]) -> Estate fails Problem | json.Error {

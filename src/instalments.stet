@@ -19,6 +19,8 @@ pub data Schedule {
   years: List<Instalment>,  // one for each year of the terms, or empty if no heir owes anything
 }
 
+pub fn Schedule.total_interest(self) -> Int { @years.sum(year => year.interest) }
+
 // What each heir can't pay now.
 fn debts_of(heirs: [Heir], balances: [Int]) -> List<Cents> {
   List.filled_by(heirs.size, at => Cents(max(-balances[at] - heirs[at].cash_limit, 0)))

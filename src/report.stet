@@ -4,13 +4,13 @@ import decimal
 import printf
 import unicode
 import ./division { Division }
-import ./estate { Estate, Fate, Parts }
+import ./estate { Cents, Estate, Fate, Parts }
 import ./forced_sales { spares_the_others }
 import ./instalments { Instalment }
 import ./knaster
 import ./settlement
 import ./shares { Share }
-import ./statement { Account, Entry, Statement, look_alike, statement_for }
+import ./statement { Account, Deferral, Entry, Statement, look_alike, statement_for }
 import ./terms { Terms }
 
 type Row = List<Text>
@@ -245,6 +245,37 @@ fn lot_rows(own: Statement) -> List<Row> {
   rows + entry_rows("Sold", sold)
 }
 
+fn schedule_table(deferral: Deferral) -> Text {
+  schedule = deferral.schedule
+  direction = if schedule.later < 0 { "You pay" } else { "You receive" }
+  var rows: List<Row> = [
+    ["Your instalments, {terms_text(deferral.terms)}", direction, "Interest in it"],
+    ["  Now", money(schedule.now.abs())],
+  ]
+
+  for year, instalment in schedule.years {
+    name: Row = ["  Year {year + 1}"]
+    rows.push(name + amount_cells([instalment]))
+  }
+
+  rows.push(["  Total interest", "", money(schedule.total_interest().abs())])
+  unicode.format_table(rows, [:left, :right, :right])
+}
+
+fn deferred_closing_lines(deferral: Deferral, cash_limit: Cents) -> Text {
+  schedule = deferral.schedule
+  now = money(schedule.now.abs())
+  interest = money(schedule.total_interest().abs())
+  later = "{money(schedule.later.abs())} later, plus {interest} in interest"
+  if schedule.later < 0 {
+    return line("You pay {now} now, and {later}.")
+      + line("Your limits are {money(cash_limit)} now and {money(deferral.yearly_limit)} a year.")
+  }
+
+  line("You receive {now} in cash now, and {later}.")
+    + line("You agreed to wait for up to {money(deferral.wait_limit)}.")
+}
+
 fn closing_line(own: Statement) -> Text {
   cash = own.account.cash
   if cash < 0 {
@@ -273,11 +304,17 @@ pub fn statement_text(own: Statement) -> Text {
   }
 
   table = unicode.format_table(rows, [:left, :right])
-  line("Statement for {own.names[own.heir]}") + table + "\n" + line(closing_line(own))
+  ending = if own.deferral is some(deferral) {
+    schedule_table(deferral) + "\n" + deferred_closing_lines(deferral, own.cash_limit)
+  } else {
+    line(closing_line(own))
+  }
+
+  line("Statement for {own.names[own.heir]}") + table + "\n" + ending
 }
 
 // An heir reads the same words whatever the others' valuations and limits were, as long as each lot
-// has the same fate and this heir has the same payment.
+// has the same fate and this heir has the same payments.
 pub proof fn statement_text_is_private(a: Division, b: Division, heir: Size) {
   require look_alike(a, b, heir)
   claim statement_text(statement_for(a, heir)) == statement_text(statement_for(b, heir))

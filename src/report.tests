@@ -1,5 +1,5 @@
 import ./division { divide }
-import ./estate { Bequest, Cents }
+import ./estate { Bequest }
 import ./inventory
 import ./samples {
   borrower, cabin_on_credit, cabin_with_two_lenders, estate_of, heir, lender, lot, terms_of,
@@ -271,4 +271,60 @@ test "the note on heirs who aren't short counts their credit, unless instalments
 
   lacking_room = summary_of_hard_search(credit: 4000)
   expect lacking_room.contains("weren't used") and not lacking_room.contains("No plan was found")
+}
+
+test "the statement of an heir who owes goes on from their whole balance" {
+  expect statement_text(statement_for(divide(cabin_on_credit()), 0)).ends_with("""
+      Balance                                      -45,000.00
+
+    Your instalments, over 4 years at 5%    You pay  Interest in it
+      Now                                 15,000.00
+      Year 1                               9,000.00        1,500.00
+      Year 2                               8,625.00        1,125.00
+      Year 3                               8,250.00          750.00
+      Year 4                               7,875.00          375.00
+      Total interest                                       3,750.00
+
+    You pay 15,000.00 now, and 30,000.00 later, plus 3,750.00 in interest.
+    Your limits are 15,000.00 now and 9,000.00 a year.
+
+    """)
+}
+
+test "the statement of an heir who waits has only their own schedule" {
+  expect statement_text(statement_for(divide(cabin_with_two_lenders()), 2)).ends_with("""
+      Balance                                       25,750.00
+
+    Your instalments, over 3 years at 4%  You receive  Interest in it
+      Now                                   13,127.04
+      Year 1                                 4,712.58          504.92
+      Year 2                                 4,544.26          336.61
+      Year 3                                 4,375.96          168.31
+      Total interest                                         1,009.84
+
+    You receive 13,127.04 in cash now, and 12,622.96 later, plus 1,009.84 in interest.
+    You agreed to wait for up to 15,000.00.
+
+    """)
+}
+
+test "an heir with no cash pays nothing now" {
+  expect statement_text(statement_for(divide(two_debts()), 1))
+    .contains("\nYou pay 0.00 now, and 20.00 later, plus 0.50 in interest.\n")
+}
+
+test "an heir who neither owes nor waits isn't told of the others' instalments" {
+  expect statement_text(statement_for(divide(two_debts()), 3))
+    .ends_with(" 300.00\n\nYou receive 300.00 in cash.\n")
+}
+
+test "with no debt, each statement is as it would be without terms" {
+  estate = each(
+    cabin_on_credit(cash_limit: 45_000_00),
+    cabin_on_credit(yearly_limit: 8999_99),
+    cabin_on_credit(wait_limit: 20_000_00),
+  )
+
+  at = each(0, 1)
+  expect statement_for(divide(estate), at) == statement_for(divide(without_terms(estate)), at)
 }

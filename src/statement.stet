@@ -1,7 +1,9 @@
 // One heir's list and account, in their own valuations. Amounts are in cents.
 import ./division { Division }
 import ./estate { Cents, Fate, Lot, Parts }
+import ./instalments { Schedule }
 import ./settlement { value_received }
+import ./terms { Terms }
 
 // A lot, as one heir may see it.
 pub data Entry { name: Text, contents: List<Text>, valuation: Cents, sale_price: Cents, fate: Fate }
@@ -15,7 +17,11 @@ pub data Statement {
   bequests: List<Text>,
   entries: List<Entry>,  // every lot, so that they can check the totals
   account: Account,
+  deferral: Deferral? = none,  // none unless they owe or wait
 }
+
+// When an heir's balance moves, with the terms and their own limits.
+pub data Deferral { schedule: Schedule, terms: Terms, yearly_limit: Cents, wait_limit: Cents }
 
 pub data Account {
   lots_value: Int,  // all the lots, whoever gets them
@@ -23,7 +29,7 @@ pub data Account {
   fair_share: Int,      // their share of those two, rounded down
   surplus: Int,         // what they get beyond that, which is negative for a shortfall
   value_received: Int,  // the lots that they get, including any that they keep free
-  cash: Int,            // what they receive, or pay if it's negative
+  cash: Int,            // their whole balance, which they pay if it's negative
 }
 
 // What the lots that an heir keeps free of charge are worth to them.
@@ -76,6 +82,20 @@ fn entry_for(lot: Lot, fate: Fate, heir: Size) -> Entry {
   }
 }
 
+fn deferral_for(division: Division, heir: Size) -> Deferral? {
+  proved require heir < division.estate.heirs.size
+
+  schedule = division.schedules[heir]
+  if schedule.later == 0 { return none }
+  own = division.estate.heirs[heir]
+  Deferral {
+    schedule,
+    terms: try division.estate.terms,
+    yearly_limit: own.yearly_limit,
+    wait_limit: own.wait_limit,
+  }
+}
+
 pub fn statement_for(division: Division, heir: Size) -> Statement {
   require heir < division.estate.heirs.size
 
@@ -98,6 +118,15 @@ pub fn statement_for(division: Division, heir: Size) -> Statement {
   claim result.bequests
     == division.estate.bequests.filter(bequest => bequest.heir == heir).map(bequest => bequest.item)
 
+  // It has their own schedule and limits if they owe or wait, and otherwise nothing on instalments.
+  claim (result.deferral is none) == (division.schedules[heir].later == 0)
+  claim if result.deferral is some(deferral) {
+    deferral.schedule == division.schedules[heir]
+      and deferral.terms == division.estate.terms
+      and deferral.yearly_limit == division.estate.heirs[heir].yearly_limit
+      and deferral.wait_limit == division.estate.heirs[heir].wait_limit
+  }
+
   estate = division.estate
   Statement {
     heir,
@@ -111,10 +140,12 @@ pub fn statement_for(division: Division, heir: Size) -> Statement {
       at => entry_for(estate.lots[at], division.fates[at], heir),
     ),
     account: account_for(division, heir),
+    deferral: deferral_for(division, heir),
   }
 }
 
-// Whether two divisions differ at most in the other heirs' valuations, limits and payments.
+// Whether two divisions differ at most in the other heirs' valuations, limits and payments. If this
+// heir neither owes nor waits, the terms may differ too.
 pub spec fn look_alike(a: Division, b: Division, heir: Size) -> Bool {
   heir < a.estate.heirs.size
     and a.estate.heirs.map(each => each.parts) == b.estate.heirs.map(each => each.parts)
@@ -124,6 +155,9 @@ pub spec fn look_alike(a: Division, b: Division, heir: Size) -> Bool {
     and a.estate.bequests == b.estate.bequests
     and a.fates == b.fates
     and a.cash[heir] == b.cash[heir]
+    and a.schedules[heir].later == b.schedules[heir].later
+    and (a.schedules[heir].later == 0
+      or (a.schedules[heir] == b.schedules[heir] and a.estate.terms == b.estate.terms))
     and every at, lot in a.estate.lots {
       lot.name == b.estate.lots[at].name
         and lot.contents == b.estate.lots[at].contents
@@ -133,7 +167,7 @@ pub spec fn look_alike(a: Division, b: Division, heir: Size) -> Bool {
 }
 
 // A statement tells an heir nothing about the others' figures, beyond each lot's fate and what
-// this heir's own payment is.
+// this heir's own payments are.
 pub proof fn statement_is_private(a: Division, b: Division, heir: Size) {
   require look_alike(a, b, heir)
   claim statement_for(a, heir) == statement_for(b, heir)
