@@ -28,12 +28,16 @@ pub data Terms { years: Years, interest: Rate }
 
 // The part of a debt that's repaid in a year. The first year is 0.
 pub fn Terms.part(self, debt: Cents, year: Size) -> Cents {
+  claim never panics
+
   debt / @years + Int(year < debt % @years)
 }
 
 // What's left of a debt at the start of a year.
 pub fn Terms.still_owed(self, debt: Cents, year: Size) -> Cents {
   require year <= @years
+  claim never panics
+  claim result <= debt
 
   debt - year * (debt / @years) - min(year, debt % @years)
 }
@@ -41,12 +45,18 @@ pub fn Terms.still_owed(self, debt: Cents, year: Size) -> Cents {
 // The interest that comes with a year's part.
 pub fn Terms.interest_due(self, debt: Cents, year: Size) -> Cents {
   require year < @years
+  claim never panics
+  claim result <= @still_owed(debt, year)
+
+  // It's rounded down to a cent.
+  claim 0 <= @still_owed(debt, year) * @interest.basis_points - result * 10_000 < 10_000
 
   Cents(i128(@still_owed(debt, year)) * @interest.basis_points / 10_000)
 }
 
 pub fn Terms.payment(self, debt: Cents, year: Size) -> Int {
   require year < @years
+  claim never panics
 
   @part(debt, year) + @interest_due(debt, year)
 }
@@ -65,10 +75,47 @@ pub fn Terms.credit(self, yearly_limit: Cents) -> Cents {
   var affordable = 0, too_large = max_cents + 1
   while too_large - affordable > 1 {
     decreases too_large - affordable
+    invariant 0 <= affordable < too_large <= max_cents + 1
+    invariant @payment(affordable, 0) <= yearly_limit
+    invariant too_large > max_cents or @payment(too_large, 0) > yearly_limit
 
     debt = (affordable + too_large) / 2
     if @payment(debt, 0) <= yearly_limit { affordable = debt } else { too_large = debt }
   }
 
+  prove every debt: Cents {
+    if debt <= affordable {
+      every year in 0..@years { @payment(debt, year) <= yearly_limit }
+    }
+  } by {
+    prove every year in 0..@years { @payment(debt, year) <= yearly_limit } by {
+      first_payment_is_largest(self, debt, affordable, year)
+    }
+  }
+
+  prove every debt: Cents {
+    if debt > affordable { @payment(debt, 0) > yearly_limit }
+  } by {
+    first_payment_is_largest(self, too_large, debt, 0)
+  }
+
   affordable
+}
+
+// No payment on a debt is above the first payment on that debt, or on a larger one.
+proof fn first_payment_is_largest(terms: Terms, debt: Cents, larger: Cents, year: Size) {
+  require debt <= larger, year < terms.years
+  claim terms.payment(debt, year) <= terms.payment(larger, 0)
+
+  prove terms.part(debt, year) <= terms.part(larger, 0) by { cases terms.years }
+  prove terms.still_owed(debt, year) * terms.interest.basis_points
+    <= larger * terms.interest.basis_points
+}
+
+// The parts repay the whole debt. They differ by at most a cent, and the larger ones come first.
+pub proof fn parts_repay_the_debt(terms: Terms, debt: Cents, year: Size) {
+  require year < terms.years
+  claim terms.still_owed(debt, 0) == debt and terms.still_owed(debt, terms.years) == 0
+  claim terms.still_owed(debt, year + 1) == terms.still_owed(debt, year) - terms.part(debt, year)
+  claim every earlier in 0..year { 0 <= terms.part(debt, earlier) - terms.part(debt, year) <= 1 }
 }
