@@ -1,6 +1,6 @@
 // The library's way in: `divide` takes an estate, and says who gets what and who pays what.
-import ./estate { Estate, Fate, Heir, Lot }
-import ./instalments { Schedule, schedule }
+import ./estate { Estate, Fate, Heir, Lot, credit_of, differ_only_in_limits }
+import ./instalments { Schedule, debt, schedule, total_debt, total_room }
 import ./keepsakes { keep_free }
 import ./knaster { is_first_choice }
 import ./move_rules
@@ -34,14 +34,36 @@ pub type Division {
   // No cent is made or lost.
   claim @cash.sum() == @estate.cash + sale_proceeds(@estate.lots, @fates)
 
-  // Nobody pays more than their cash limit now. Without terms, or without room, that's all they
-  // pay.
+  // Each heir has a schedule, and they all have the same years.
   claim @schedules.size == @cash.size
+  claim every own in @schedules { own.years.size == @schedules[0].years.size }
+
+  // Nobody pays more than their cash limit now or their yearly limit in any year, or waits for more
+  // than they agreed to.
   claim every heir, own in @schedules { -own.now <= @estate.heirs[heir].cash_limit }
-  claim if @estate.terms is none or @missing_room > 0 {
-    every heir, own in @schedules {
-      own.now == @cash[heir] and own.later == 0 and own.years == []
+  claim every heir, own in @schedules {
+    every year in own.years {
+      -(year.part + year.interest) <= @estate.heirs[heir].yearly_limit
     }
+  }
+
+  claim every heir, own in @schedules { own.later <= @estate.heirs[heir].wait_limit }
+
+  // Interest aside, what moves now and later adds up to the balance.
+  claim every heir, own in @schedules {
+    own.now + own.later == @cash[heir] and own.later == own.years.sum(year => year.part)
+  }
+
+  // No cent is made or lost now, or in any year.
+  claim @schedules.sum(own => own.now) == @estate.cash + sale_proceeds(@estate.lots, @fates)
+  claim every year in 0..@schedules[0].years.size {
+    @schedules.sum(own => own.years[year].part) == 0
+      and @schedules.sum(own => own.years[year].interest) == 0
+  }
+
+  // Without terms, or without room, the whole balance moves now.
+  claim if @estate.terms is none or @missing_room > 0 {
+    every heir, own in @schedules { own.now == @cash[heir] and own.years.is_empty() }
   }
 
   // Interest aside, nobody pays more than what they receive is worth to them.
@@ -74,11 +96,17 @@ fn choose_fates(estate: Estate, first: [Fate]) -> Reassignment {
     not move_rules.is_thrown_away(estate, lot, result.fates[at])
   }
 
+  claim if settle(estate, result.fates) returns cash {
+    every at, heir in estate.heirs { -cash[at] <= heir.cash_limit }
+  }
+
   claim never panics except ["deep recursion"]
-  claim if is_affordable(estate.heirs, settle(estate, first)) {
-    result.fates == first
-  } else {
-    settlement.nobody_is_short(estate, result.fates)
+  claim if settle(estate, first) returns cash {
+    if (every at, heir in estate.heirs { -cash[at] <= heir.cash_limit }) {
+      result.fates == first
+    } else {
+      settlement.nobody_is_short(estate, result.fates)
+    }
   }
 
   if is_affordable(estate.heirs, settle(estate, first)) {
@@ -91,12 +119,19 @@ fn choose_fates(estate: Estate, first: [Fate]) -> Reassignment {
 
 pub fn divide(estate: Estate) -> Division {
   claim result.estate == estate and result.cash == settle(estate, result.fates)
+  claim result.schedules == schedule(estate.terms, estate.heirs, result.cash)
 
-  // In the claims below, a limit includes the heir's credit, unless instalments weren't used.
-  spec judged = result.as_judged()
+  // Instalments are only given up if the plan that's chosen with credit has more debt than room.
+  spec credit_plan = choose_fates(estate.with_credit(), knaster.first_choices(estate))
+  spec balances = settle(estate.with_credit(), credit_plan.fates)
+  claim result.missing_room
+    == max(total_debt(estate.heirs, balances) - total_room(estate.heirs, balances), 0)
+
+  // In the claims below, a limit includes the heir's credit, unless instalments were given up.
+  spec judged = if result.missing_room > 0 { estate } else { estate.with_credit() }
 
   // Lots go to their highest valuers, unless that would take someone over their limit.
-  spec first_cash = settle(estate, knaster.first_choices(estate))
+  spec first_cash = settle(judged, knaster.first_choices(estate))
   claim if (every at, heir in judged.heirs { -first_cash[at] <= heir.cash_limit }) {
     every at, lot in estate.lots { is_first_choice(estate.heirs, lot, result.fates[at]) }
   }
@@ -118,18 +153,33 @@ pub fn divide(estate: Estate) -> Division {
   claim terminates
 
   first = knaster.first_choices(estate)
-  on_credit = choose_fates(estate.with_credit(), first)
-  missing_room = instalments.missing_room(estate.heirs, settle(estate, on_credit.fates))
+  credited = estate.with_credit()
+  proof limits_change_no_first_choice(estate, credited, first)
+  on_credit = choose_fates(credited, first)
+  cash_on_credit = settle(credited, on_credit.fates)
+  prove every at, heir in credited.heirs { -cash_on_credit[at] <= heir.cash_limit }
+  missing_room = instalments.missing_room(estate.heirs, cash_on_credit)
   Reassignment { fates, is_best } = if missing_room > 0 {
     choose_fates(estate, first)
   } else {
     on_credit
   }
 
+  prove every at, lot in estate.lots { is_first_choice(estate.heirs, lot, first[at]) }
   prove every heir, each in estate.heirs { each.parts > 0 or not fates.has(:to_heir(heir)) }
+  prove every at, lot in estate.lots { not move_rules.is_thrown_away(estate, lot, fates[at]) }
   cash = settle(estate, fates)
+  proof settlement.limits_change_no_payment(estate, credited, fates)
+  prove if missing_room == 0 { cash == cash_on_credit }
+  prove if missing_room > 0 or estate.terms is none { total_debt(estate.heirs, cash) == 0 }
+  prove every at, heir in estate.heirs { debt(heir, cash[at]) <= credit_of(heir, estate.terms) }
   schedules = schedule(estate.terms, estate.heirs, cash)
   Division { estate, fates, cash, schedules, is_best, missing_room }
+}
+
+proof fn limits_change_no_first_choice(a: Estate, b: Estate, first: [Fate]) {
+  require differ_only_in_limits(a, b), a.is_plan(first), knaster.are_first_choices(a, first)
+  claim b.is_plan(first) and knaster.are_first_choices(b, first)
 }
 
 // When every lot goes to its highest valuer, what's realized is all that an heir thought the lots

@@ -72,15 +72,41 @@ pub spec fn Estate.whole(self) -> Int { @heirs.sum(heir => heir.parts) }
 
 pub fn Estate.total_parts(self) -> Parts { @heirs.sum(heir => heir.parts) }
 
+// The largest debt that an heir may take on.
+pub spec fn credit_of(heir: Heir, terms: Terms?) -> Int {
+  claim result >= 0
+
+  if terms is some(agreed) { agreed.credit(heir.yearly_limit) } else { 0 }
+}
+
+// Whether two estates have the same things to divide, among the same shares.
+pub spec fn differ_only_in_limits(a: Estate, b: Estate) -> Bool {
+  a.cash == b.cash
+    and a.lots == b.lots
+    and a.heirs.size == b.heirs.size
+    and a.whole() == b.whole()
+    and every at, heir in a.heirs { heir.parts == b.heirs[at].parts }
+}
+
 // The estate with each heir's credit added to their cash limit. No balance is above `max_cents`, so
 // a limit of that much is as good as any higher one.
 pub fn Estate.with_credit(self) -> Estate {
+  claim differ_only_in_limits(self, result)
+  claim every at, heir in @heirs {
+    result.heirs[at].cash_limit == min(heir.cash_limit + credit_of(heir, @terms), max_cents)
+  }
+
+  claim if @terms is none { result == self }
+  claim never panics
+  claim terminates
+
   agreed = @terms else return self
   heirs = @heirs.map(heir => Heir {
     ..heir,
     cash_limit: min(heir.cash_limit + agreed.credit(heir.yearly_limit), max_cents),
   })
 
+  prove heirs.map(heir => heir.name) == @heirs.map(heir => heir.name)
   Estate { ..self, heirs }
 }
 

@@ -7,7 +7,7 @@
 // An *exact* amount is in cents times the square of the number of parts, so it's a whole number.
 part proofs/settlement
 
-import ./estate { Cents, Estate, Fate, Heir, Lot, max_cents, max_parts }
+import ./estate { Cents, Estate, Fate, Heir, Lot, differ_only_in_limits, max_cents, max_parts }
 
 // One cent as an exact amount, with the finest shares.
 pub const max_exact_cent: i128 = i128(max_parts) * max_parts
@@ -251,6 +251,10 @@ pub fn settle(estate: Estate, fates: [Fate]) -> List<Int> {
   claim result.sum() == estate.cash + sale_proceeds(estate.lots, fates)
   claim never panics
 
+  // Neither what's received nor what's paid comes to more than an estate can.
+  claim result.sum(cash => max(cash, 0)) <= max_cents
+    and result.sum(cash => max(-cash, 0)) <= max_cents
+
   // Nobody pays more than what they receive is worth to them.
   claim every heir, cash in result { -cash <= value_received(estate.lots, fates, heir) }
 
@@ -291,7 +295,9 @@ pub fn settle(estate: Estate, fates: [Fate]) -> List<Int> {
     if estate.heirs[heir].parts == 0 { due == 0 }
   }
 
-  List.filled_by(dues.size, heir => dues[heir] - totals.received[heir])
+  balances = List.filled_by(dues.size, heir => dues[heir] - totals.received[heir])
+  proof sides_are_bounded(balances, dues, totals.received)
+  balances
 }
 
 // One cent, as an exact amount.

@@ -235,3 +235,32 @@ pub proof fn headroom_is_bounded(estate: Estate, fates: [Fate], heir: Int) {
   prove total_surplus(estate, fates) <= whole * (estate.cash + value_yielded(estate.lots, fates))
   prove total_surplus(estate, fates) <= max_parts * max_cents
 }
+
+proof fn sides_are_bounded(balances: [Int], dues: [Int], received: [Int]) {
+  require dues.size == balances.size, received.size == balances.size
+  require every at, balance in balances {
+    dues[at] >= 0 and received[at] >= 0 and balance == dues[at] - received[at]
+  }
+
+  claim balances.sum(cash => max(cash, 0)) <= dues.sum()
+  claim balances.sum(cash => max(-cash, 0)) <= received.sum()
+
+  if balances.size > 0 {
+    last = balances.size - 1
+    sides_are_bounded(balances[..last], dues[..last], received[..last])
+  }
+}
+
+// Limits decide which plan is chosen, and play no part in its payments.
+pub proof fn limits_change_no_payment(a: Estate, b: Estate, fates: [Fate]) {
+  require differ_only_in_limits(a, b), a.is_plan(fates)
+  claim b.is_plan(fates) and settle(a, fates) == settle(b, fates)
+
+  one = add_up(a, fates)
+  other = add_up(b, fates)
+  prove one == other
+  prove range_list(0, a.heirs.size).sum(at => a.heirs[at].parts * one.counted[at])
+    == range_list(0, b.heirs.size).sum(at => b.heirs[at].parts * one.counted[at])
+  prove exact_dues(a.heirs, one.yielded, one.counted)
+    == exact_dues(b.heirs, one.yielded, one.counted)
+}
