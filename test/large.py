@@ -69,6 +69,13 @@ def with_two_lots_beyond_everyone(estate):
     return estate
 
 
+def on_credit(estate, yearly_limit, wait_limit):
+    estate["terms"] = {"years": 30, "interest": "20%"}
+    for heir in estate["heirs"]:
+        heir |= {"yearly_limit": yearly_limit, "wait_limit": wait_limit}
+    return estate
+
+
 def run(*arguments):
     # No run should take more than about twenty seconds.
     return subprocess.check_output([os.environ["PROGRAM"], *arguments], text=True, timeout=60)
@@ -151,17 +158,50 @@ def check(estate, is_searched_in_full):
         assert statement_items(statement) == theirs, heir["name"]
 
 
+def printed_schedule(statement):
+    """Returns what an heir receives now, and each year's amount and interest. Paying is negative."""
+    sign = -1 if "\nYou pay " in statement else 1
+    years = re.findall(r"^  Year \d+ +(\S+) +(\S+)$", statement, re.M)
+    return printed_cash(statement), [(sign * cents(a), sign * cents(b)) for a, b in years]
+
+
+def check_instalments(estate):
+    summary = divide(estate)
+    statements = [run("statement", "estate.json", heir["name"]) for heir in estate["heirs"]]
+    schedules = [printed_schedule(statement) for statement in statements]
+    for heir, statement, (now, years) in zip(estate["heirs"], statements, schedules):
+        later = sum(amount - interest for amount, interest in years)
+        assert now + later == cents(re.search(r"^  Balance +(\S+)", statement, re.M)[1])
+        assert -now <= heir["cash_limit"] * 100 and later <= heir["wait_limit"] * 100
+        assert all(-amount <= heir["yearly_limit"] * 100 for amount, _ in years)
+
+    proceeds = cents(re.search(r"^  Sale proceeds +(\S+)", summary, re.M)[1])
+    assert [now for now, _ in schedules] == summary_cash(summary)
+    assert sum(now for now, _ in schedules) == estate["cash"] * 100 + proceeds
+
+    deferred = [years for _, years in schedules if years]
+    assert len(deferred) > 2
+    for year in range(estate["terms"]["years"]):
+        assert sum(years[year][0] for years in deferred) == 0, year
+
+
 if __name__ == "__main__":
     check(inventory(item_count=42, heir_count=5, dollars=2000), is_searched_in_full=True)
     check(inventory(item_count=42, heir_count=5, dollars=10**13), is_searched_in_full=True)
     check(inventory(item_count=5000, heir_count=4, dollars=2000), is_searched_in_full=False)
     check(many_things_wanted_by_one(), is_searched_in_full=False)
 
+    check_instalments(on_credit(inventory(42, 5, 10**13), 10**12, 10**15))
+    check_instalments(on_credit(inventory(5000, 4, 2000), 20_000, 10**9))
+
     # However the heirs value things, the answer comes in time: at the most lots that get a full
     # search, and far beyond that.
     for value in by_taste, each_on_their_own_scale, by_the_same_appraisal:
         for item_count in 1200, 10_000:
             divide(inventory(item_count, 10, 2000, value))
+
+    # With credit and nobody to wait for it, the estate is divided twice.
+    assert "Instalments weren't used" in divide(on_credit(inventory(10_000, 10, 2000), 1000, 0))
 
     slowest = with_two_lots_beyond_everyone(inventory(10_000, 10, 2000, each_on_their_own_scale))
     assert "No plan was found that avoids selling" in divide(slowest)

@@ -8,7 +8,7 @@ cd user
 stet add "$project" family/heirlooms
 cp "$project/examples/family.json" src/
 cat > src/main.stet <<'STET'
-import family/heirlooms { Estate, Heir, Lot, divide, statement_for }
+import family/heirlooms { Estate, Heir, Lot, Rate, Terms, divide, statement_for }
 
 const entered: [u8] = embed "family.json"
 
@@ -34,6 +34,21 @@ fn main() {
   _ = heirlooms.read_estate(`{"cash": 0, "items": [], "heirs": []}`) catch heirlooms.Problem(e) {
     Console.print("{e}")
   }
+
+  on_credit = divide(Estate {
+    ..division.estate,
+    terms: Terms { years: 2, interest: Rate { basis_points: 350 } },
+    heirs: [
+      Heir { name: "Ann", parts: 2, cash_limit: 400_00, yearly_limit: 1_100_00 },
+      Heir { name: "Ben", parts: 1, cash_limit: 0, wait_limit: 2_000_00 },
+    ],
+  })
+
+  ann = on_credit.schedules[0]
+  Console.print("{ann.now} {ann.years.map(year => year.amount())}")
+  if statement_for(on_credit, 1).deferral is some(deferral) {
+    Console.print("{deferral.schedule.later} {deferral.schedule.total_interest()}")
+  }
 }
 STET
 
@@ -45,4 +60,6 @@ kept free by 1
 goes to 1
 [-2367500, 2642500, 2425000]
 the shares add up to 0/1, and not to the whole
+-40000 [-107000, -103500]
+200000 10500
 TEXT

@@ -34,6 +34,21 @@ sed 's/Dining set/piano/' family.json > namesake.json
 expect_exit 1 "$PROGRAM" divide namesake.json
 expect_text err '"Piano" has the name of a set'
 
+cp "$(dirname "$0")/../examples/instalments.json" .
+expect_exit 0 "$PROGRAM" divide instalments.json
+expect_text out 'Total  14,373.34        1,540.00  14,373.34        1,540.00'
+
+expect_exit 0 "$PROGRAM" statement instalments.json Ben
+expect_text out 'You receive 4,872.96 in cash now, and 25,877.04 later, plus 2,070.15 in interest.'
+
+sed 's/"4%"/"20.01%"/' instalments.json > usury.json
+expect_exit 1 "$PROGRAM" divide usury.json
+expect_text err '"terms.interest": must be from "0%" to "20%"'
+
+sed '/"terms"/d' instalments.json > no_terms.json
+expect_exit 1 "$PROGRAM" divide no_terms.json
+expect_text err '"Ann" has a yearly_limit, but the inventory has no terms'
+
 expect_exit 2 "$PROGRAM" divide missing
 expect_text err 'no such file or folder'
 
