@@ -2,7 +2,7 @@
 
 A library, with a small command, that divides an estate's belongings among heirs with unequal shares, by their sealed valuations.
 
-Specific bequests come out first. Each remaining *lot* (an item, or a set that must stay together) goes to the heir who values it most, and cash payments balance the shares, by Knaster's method. If someone can't afford their payment, lots are reassigned or sold, giving up as little value as it can. An heir is *short* if they can't pay with every lot at its first choice, and the other heirs' lots are only sold if no plan is found that avoids it. A keepsake that would be given up for nothing stays with its winner, free of charge. Each heir gets a list and an account in their own valuations. [NOTES.md](NOTES.md) has the finer rules.
+Specific bequests come out first. Each remaining *lot* (an item, or a set that must stay together) goes to the heir who values it most, and cash payments balance the shares, by Knaster's method. If someone can't afford their payment, lots are reassigned or sold, giving up as little value as it can. An heir is *short* if they can't pay with every lot at its first choice, and the other heirs' lots are only sold if no plan is found that avoids it. A keepsake that would be given up for nothing stays with its winner, free of charge. If the inventory has terms, an heir can pay part of their balance over the years. Each heir gets a list and an account in their own valuations. [NOTES.md](NOTES.md) has the finer rules.
 
 ## Running it
 
@@ -38,14 +38,51 @@ Start from [examples/family.json](examples/family.json). The file holds everyone
 | Field | Meaning |
 |-|-|
 | `cash` | The estate's cash. |
+| `terms` | Optional, such as `{"years": 10, "interest": "4%"}`. Both fields are needed: 1 to 30 whole years, and 0% to 20% with at most two decimals. |
 | an item's `sale_price` | What a sale would bring in, after costs. It's needed unless the item is bequeathed. |
 | an item's `set` | Optional. Items that name the same set stay together, and their figures are added up. An item that has a set's name has to be in that set. |
 | an item's `left_to` | Optional. The heir to whom the will leaves it. |
 | an heir's `share` | Text such as `"1/3"` or `"12.5%"`. The shares have to add up to exactly 1. |
-| an heir's `cash_limit` | The most that they can pay. |
+| an heir's `cash_limit` | The most that they can pay now. |
+| an heir's `yearly_limit` | The most that they can pay each year, with interest. It's 0 if left out, and needs `terms` to be more. |
+| an heir's `wait_limit` | The most of their cash that they'll wait for. It's 0 if left out, and needs `terms` to be more. |
 | an heir's `valuations` | What each item that isn't bequeathed is worth to them. Write 0 for one that they don't want. |
 
 If a sale brings in a different amount, take that item out, add what it fetched to `cash`, and divide again before anything else changes hands.
+
+## Paying over the years
+An heir's *credit* is the largest debt whose every payment is within their yearly limit, and it's added to their cash limit when the lots are decided. They pay now up to their cash limit, and owe the rest in equal yearly parts, with interest on what's left. The heirs who are due cash share the wait in proportion to their *room*, which is the lesser of their wait limit and that cash. If there isn't room for the whole debt, the estate is divided as if it had no terms, and the summary says how much more they'd have to wait for.
+
+In [examples/instalments.json](examples/instalments.json), Ann's balance for the cabin is 48,500, and she can find 10,000 now and 20,000 a year:
+
+    tmp/main divide examples/instalments.json
+
+    Cash now             Share    Paid in   Paid out
+      Ann                  1/2  10,000.00
+      Ben                  1/4              4,872.96
+      Cleo                 1/4             13,127.04
+      The estate's cash          8,000.00
+      Sale proceeds                  0.00
+      Total                     18,000.00  18,000.00
+
+    Instalments over 3 years at 4%       Owes  Waits for
+      Ann                           38,500.00
+      Ben                                      25,877.04
+      Cleo                                     12,622.96
+      Total                         38,500.00  38,500.00
+
+    Year 1     Paid in  Interest in it   Paid out  Interest in it
+      Ann    14,373.34        1,540.00
+      Ben                                9,660.76        1,035.08
+      Cleo                               4,712.58          504.92
+      Total  14,373.34        1,540.00  14,373.34        1,540.00
+
+Years 2 and 3 follow. Payments pass through the executor, so each statement has only its own heir's schedule.
+
+### What the amounts can still give away
+- An heir who owes pays exactly their cash limit now, so **the summary shows that limit**, and is for the executor alone.
+- With two heirs, one's schedule mirrors the other's. The one who waits can work out the other's cash limit exactly, and that their yearly limit is at least the first payment. The one who owes learns that the other's wait limit is at least the debt.
+- With more heirs, one who waits can tell how the total debt compares with the total room. If they know that nobody else waits, they see what those who owe pay in all, and heirs who compare statements can work out the same.
 
 ## The library
 Add it to your project with `stet add DIR family/heirlooms`. [heirlooms.stet](heirlooms.stet) lists what you can call. It reads and prints nothing, and amounts are in cents.
@@ -70,6 +107,8 @@ fn main() {
 
 A lot's Fate is `to_heir(heir)`, `kept_free(heir)` or `sold`, and `fate.recipient()` is the heir who gets it, if any.
 
+For instalments, give the Estate `terms: Terms { years: 10, interest: Rate { basis_points: 400 } }`, which is 4%, and its heirs a `yearly_limit` or a `wait_limit`. `division.cash[heir]` is still the whole balance. `division.schedules[heir]` splits it into `now` and `later`, and each of its `years` has a `part`, its `interest` and their `amount()`. All are negative for an heir who pays, and `years` is empty if nobody owes. `division.missing_room` is above 0 if instalments weren't used for lack of room. A Statement has a `deferral` if its heir owes or waits.
+
 Building an Estate that breaks its type's conditions panics, as when an item or an heir is listed twice. For figures that people enter, use `read_estate` or `Inventory.to_estate`, which say what's wrong. `summary` turns a Division into the executor's text, and `statement_text` turns a Statement into an heir's.
 
 ## How sure it is
@@ -79,13 +118,15 @@ Building an Estate that breaks its type's conditions panics, as when an item or 
 - A bequest goes to the heir that it names.
 - Any other item makes one lot with the rest of its set that isn't bequeathed, and with nothing else.
 - An item that has a set's name is in that set, though a bequest still takes it out.
-- The cash, the limits and the shares are exactly those entered. So are each lot's sale price and valuations, added up over its items. The valuations of an heir with no share count as 0.
+- It only has a yearly limit or a wait limit above 0 if it has terms.
+- The cash, the terms, the limits and the shares are exactly those entered. So are each lot's sale price and valuations, added up over its items. The valuations of an heir with no share count as 0.
 
-**Of every Estate** (src/division.stet, src/move_rules.stet and src/keepsakes.stet):
+**Of every Estate** (src/division.stet, src/move_rules.stet and src/keepsakes.stet). What an heir can afford includes their credit here, unless instalments weren't used:
 - `divide` returns an answer. It always ends, and never overflows or panics, unless memory or the stack runs out.
 - Each lot goes to one heir or is sold, and the bequests are left as they were.
-- What the heirs receive in cash, less what they pay, is the estate's cash plus the sale proceeds, to the cent.
-- Nobody pays more than their limit, or more than what they receive is worth to them.
+- What the heirs receive in cash now, less what they pay now, is the estate's cash plus the sale proceeds, to the cent. Each year pays out exactly what it takes in.
+- Nobody pays more than their cash limit now or their yearly limit in any year, or waits for more than their wait limit.
+- Interest aside, what an heir pays or receives now and later adds up to their balance, and nobody pays more than what they receive is worth to them.
 - Each heir gets their share, counting a sold lot at its price, a free one at nothing and any other at their own valuation or its recipient's, whichever is lower. The surplus is split by shares too. Both are to within a cent.
 - An heir with no share gets no lot and no cash, and pays nothing.
 - If everyone can afford it, each lot goes to its highest valuer, or is sold because nobody wants it. Each heir then gets their full share by their own valuations, to within a cent. Ties are broken as NOTES.md says.
@@ -95,26 +136,34 @@ Building an Estate that breaks its type's conditions panics, as when an item or 
 - A lot is only kept free by its winner, and only if they want it and it would fetch nothing. That changes no payment and no other lot's fate in the plan that was chosen.
 - No one lot is moved or kept free without need. With the other lots left as they are, someone couldn't pay if it went back to its winner or to an heir who values it more, if a sold lot went to any heir who may have it, or if a free lot were paid for by any heir who wants it. Here a fraction of a cent counts as over the limit.
 
+**Of instalments** (src/terms.stet, src/instalments.stet and src/division.stet):
+- An heir's credit is the largest debt, up to the most that an estate can be worth, whose every payment is within their yearly limit.
+- An heir owes just what's beyond their cash limit. They repay it in parts that differ by at most a cent, the larger first, each with a year's interest on what was left, rounded down.
+- The total debt is shared in proportion to room, to within a cent, and nobody waits for more than their room. An heir who neither owes nor waits pays and receives nothing later.
+- Instalments are given up exactly when the plan that's chosen with credit has more debt than room, and `missing_room` is the difference. Every balance then moves now, as it does without terms.
+
 **Of each heir's statement** (src/statement.stet, src/report.stet and src/main.stet):
-- A Statement has the division's payment and fates, that heir's own valuations, share and limit, and all of their bequests and no others.
-- Its text depends on the other heirs' valuations and limits only through who gets each lot, which lots are free, and that heir's own payment. Those can still give something away: with two heirs, each can work out a total of the other's valuations.
+- A Statement has the division's payment and fates, that heir's own valuations, share and limit, and all of their bequests and no others. If they owe or wait, it also has the terms, their other two limits and their own schedule.
+- Its text depends on the other heirs' valuations and limits only through who gets each lot, which lots are free, and that heir's own balance and schedule. Those can still give something away: with two heirs, each can work out a total of the other's valuations, and instalments [show more](#what-the-amounts-can-still-give-away).
 - When the `statement` command succeeds, its standard output is just that text, for the heir who was named.
 
 The proofs take Stet's own libraries on trust, including its sorting, and `unicode.name_key`, which says when two names are the same.
 
 ### Checked when an Estate is built
-No item is listed twice, across its lots and bequests, no two heirs have the same name, and the figures are within the arithmetic's limits.
+No item is listed twice, across its lots and bequests, no two heirs have the same name, a yearly limit or a wait limit comes with terms, and the figures are within the arithmetic's limits.
 
 ### Only tested
 - That the lots of heirs who aren't short are spared from sale whenever some plan spares them, if that plan has to reassign lots or keep some of the short heirs'. Small estates are compared with a model that tries every plan.
 - That the plan otherwise gives up the least value, and then has the fewest sales and reassignments. The proof above is about one lot at a time, so it wouldn't notice a better plan that moves two. Small estates are compared with the same model, and with themselves at the largest figures.
 - That a cabin which the family could keep isn't sold when the search gives up. That's tried on families that are built around a plan with no sales, and isn't guaranteed.
 - How long it takes. Each branch-and-bound search is proved to keep to its number of steps, but the quick passes before and after it are only timed.
+- That each year's parts and interest are shared in proportion to what the heirs are still owed. Schedules are compared with a model, to the cent.
+- That an estate which lacks room gets the very plan that it would without terms.
 - Which heirs get the odd cents.
-- Reading the JSON and the text of a share, that a valid inventory is accepted, that a missing valuation or sale price is refused and not taken as 0, and the messages for a refusal.
+- Reading the JSON and the text of a share or a rate, that a valid inventory is accepted, that a missing valuation or sale price is refused and not taken as 0, and the messages for a refusal.
 - That the printed text is right: the summary, and the words and figures in a statement.
 - The command's exit codes, and that another project can import the library.
 
 The search stops after a fixed number of steps, so an estate is always divided the same way. A cabin, a piano and forty smaller things take at most a few seconds. The search usually finishes if the heirs' tastes differ, but often not if they go by one appraisal, or if one heir puts higher figures on everything. The summary then says that a better plan may exist, and what's proved above still holds. **A search that gives up can miss a plan that spares the lots of heirs who aren't short.** It has looked for one, and the summary says if it found none.
 
-10,000 items among ten heirs take up to about ten seconds, or twice that if it takes a second search to look for such a plan. The time and memory grow with at least the square of the number of heirs.
+10,000 items among ten heirs take up to about ten seconds, or twice that if it takes a second search to look for such a plan. An estate that lacks room for its instalments is divided twice, which can double the time again. The time and memory grow with at least the square of the number of heirs.
