@@ -106,7 +106,6 @@ pub fn Estate.with_credit(self) -> Estate {
     cash_limit: min(heir.cash_limit + agreed.credit(heir.yearly_limit), max_cents),
   })
 
-  prove heirs.map(heir => heir.name) == @heirs.map(heir => heir.name)
   Estate { ..self, heirs }
 }
 

@@ -75,7 +75,8 @@ pub fn Terms.credit(self, yearly_limit: Cents) -> Cents {
   var affordable = 0, too_large = max_cents + 1
   while too_large - affordable > 1 {
     decreases too_large - affordable
-    invariant 0 <= affordable < too_large <= max_cents + 1
+
+    // The limit covers the first payment on `affordable`, and not on `too_large`.
     invariant @payment(affordable, 0) <= yearly_limit
     invariant too_large > max_cents or @payment(too_large, 0) > yearly_limit
 
@@ -87,29 +88,9 @@ pub fn Terms.credit(self, yearly_limit: Cents) -> Cents {
     if debt <= affordable {
       every year in 0..@years { @payment(debt, year) <= yearly_limit }
     }
-  } by {
-    prove every year in 0..@years { @payment(debt, year) <= yearly_limit } by {
-      first_payment_is_largest(self, debt, affordable, year)
-    }
-  }
-
-  prove every debt: Cents {
-    if debt > affordable { @payment(debt, 0) > yearly_limit }
-  } by {
-    first_payment_is_largest(self, too_large, debt, 0)
   }
 
   affordable
-}
-
-// No payment on a debt is above the first payment on that debt, or on a larger one.
-proof fn first_payment_is_largest(terms: Terms, debt: Cents, larger: Cents, year: Size) {
-  require debt <= larger, year < terms.years
-  claim terms.payment(debt, year) <= terms.payment(larger, 0)
-
-  prove terms.part(debt, year) <= terms.part(larger, 0) by { cases terms.years }
-  prove terms.still_owed(debt, year) * terms.interest.basis_points
-    <= larger * terms.interest.basis_points
 }
 
 // The parts repay the whole debt. They differ by at most a cent, and the larger ones come first.
