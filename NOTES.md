@@ -1,15 +1,18 @@
 # Notes
 
 ## Open questions about the spec
-None.
+Marking an item to be sold can clash with a rule below. Each such inventory is refused for now, with a message that names what to mend.
+- Should a bequest just override a mark? An item that's both bequeathed and marked is refused (rule 2).
+- Should marking part of a set sell the whole set, or take that item out of it? It's refused unless all of the set that isn't bequeathed is marked (rule 1).
+- May the executor sell for 0.00 something that an heir wants? A marked lot that would fetch nothing is refused if an heir with a share valued any of it above 0 (rule 11). That's the only use of a marked item's valuations.
 
 ## Rules that must always hold
-A *lot* is an item, or a set that must stay together. An heir is *short* if they can't pay with every lot at its first choice. An heir's *credit* is the largest debt whose every payment is within their yearly limit. It's added to their cash limit in judging what they can pay, unless instalments can't be used.
+A *lot* is an item, or a set that must stay together. A *marked* lot is one that the executor chose to sell, and nobody wins it. An heir is *short* if they can't pay with every lot at its first choice. An heir's *credit* is the largest debt whose every payment is within their yearly limit. It's added to their cash limit in judging what they can pay, unless instalments can't be used.
 1. Every item goes to exactly one heir or is sold, and a set stays together.
 2. What was left to me in the will comes to me, and I pay nothing for it.
 3. What the heirs receive in cash now, less what they pay now, is the estate's cash plus the sale proceeds, to the cent. Each year pays out exactly what it takes in.
 4. I never pay more than my cash limit now or my yearly limit in any year, and never wait for more than my wait limit.
-5. If everyone can afford it, each lot goes to whoever values it most, and I get at least my share of the estate as I valued it.
+5. If everyone can afford it, each lot that isn't marked goes to whoever values it most, and I get at least my share of the estate as I valued it, with marked lots at their prices.
 6. Interest aside, I never pay more than what I receive is worth to me, so if I receive nothing, I pay nothing.
 7. My statement shows nobody else's valuations, limits or schedule.
 8. Whatever is left after everyone's share is split by shares too.
@@ -17,13 +20,18 @@ A *lot* is an item, or a set that must stay together. An heir is *short* if they
 10. The executor gets an answer for every inventory that's accepted.
 11. No lot that an heir wanted is sold for nothing, or given to someone who valued it at nothing.
 12. Interest aside, what I pay or receive now and later adds up to my balance exactly.
+13. What a marked lot brings in is split by our shares, and no valuation of it changes anyone's balance.
+14. If nothing is marked, the summary and the statements say nothing about marking.
 
 ## Other rules
 - The executor gives a sale price for every item that isn't bequeathed: what it would bring in, after costs.
 - A reassigned lot counts, for everyone, at no more than its recipient valued it, and a sold lot counts at its price. Otherwise an heir with no cash could name a huge figure and take the estate. An heir can then get less than their share by their own valuations, and their account shows the shortfall.
 - A bequest doesn't count against a share. It comes off the top, and the shares apply to the rest.
 - If part of a set is bequeathed, that item leaves the set, and the rest stay together. The executor's summary points it out.
-- A lot that would fetch more than any heir values it still goes to its highest valuer, and the executor's summary points it out. The exception is a lot that everyone values at nothing, which is sold if it would fetch anything.
+- A set whose items are marked is sold as one lot, for their total price, and is listed with its contents like any other set.
+- Marked lots are listed after the other lots in the summary, and after the other sold lots in a statement.
+- A marked lot that no heir with a share valued above 0 may be sold for 0.00. The accounts then have their row for it, at 0.00. In an Estate a marked lot has no valuations, so any may be.
+- An unmarked lot that would fetch more than any heir values it still goes to its highest valuer, and the executor's summary points it out. The exception is a lot that everyone values at nothing, which is sold if it would fetch anything.
 - A tie for the highest valuation goes to the larger share, and then to the heir who is listed first.
 - Among plans that give up the same value, the one with fewer sales wins, and then the one with fewer reassignments. A sale above the highest valuation counts as no loss, and not as a gain.
 - A lot isn't reassigned to an heir who values it below its sale price, unless they tied with its winner.
@@ -45,4 +53,4 @@ A *lot* is an item, or a set that must stay together. An heir is *short* if they
 - An inventory is refused if an item, bequeathed or not, has the name of a set that it isn't in. In an Estate, which lists each set's contents, a set's own name isn't an item.
 - An inventory is refused if it has an unknown field, a negative amount, a fraction of a cent or a set of one item. So debts have to be paid before the cash is entered.
 - Terms need both `years`, a whole number from 1 to 30, and `interest`, from "0%" to "20%" with at most two decimals. Zeros at the end don't count as decimals. A yearly limit or a wait limit above 0 needs terms, whether in an inventory or in an Estate.
-- The arithmetic sets three limits. The cash and each lot's highest figure can add up to 1,000,000,000,000,000, the shares' common denominator can be up to 1,000,000,000, and there can be 10,000,000,000 lots.
+- The arithmetic sets three limits. The cash, each marked lot's price and each other lot's highest figure can add up to 1,000,000,000,000,000, the shares' common denominator can be up to 1,000,000,000, and there can be 10,000,000,000 lots.
