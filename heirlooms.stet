@@ -28,6 +28,7 @@ pub type Problem = inventory.Problem
 pub type Estate = estate.Estate
 pub type Heir = estate.Heir
 pub type Lot = estate.Lot
+pub type MarkedLot = estate.MarkedLot
 pub type Bequest = estate.Bequest
 pub type Cents = estate.Cents
 pub type Parts = estate.Parts

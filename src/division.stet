@@ -32,7 +32,7 @@ pub type Division {
   claim every at, lot in @estate.lots { not move_rules.is_thrown_away(@estate, lot, @fates[at]) }
 
   // No cent is made or lost.
-  claim @cash.sum() == @estate.cash + sale_proceeds(@estate.lots, @fates)
+  claim @cash.sum() == @estate.funds() + sale_proceeds(@estate.lots, @fates)
 
   // Each heir has a schedule, and they all have the same years.
   claim @schedules.size == @cash.size
@@ -55,7 +55,7 @@ pub type Division {
   }
 
   // No cent is made or lost now, or in any year.
-  claim @schedules.sum(own => own.now) == @estate.cash + sale_proceeds(@estate.lots, @fates)
+  claim @schedules.sum(own => own.now) == @estate.funds() + sale_proceeds(@estate.lots, @fates)
   claim every year in 0..@schedules[0].years.size {
     @schedules.sum(own => own.years[year].part) == 0
       and @schedules.sum(own => own.years[year].interest) == 0
@@ -72,7 +72,7 @@ pub type Division {
   // Everyone gets their share of what's realized, to within a cent.
   claim every heir, cash in @cash {
     (value_received(@estate.lots, @fates, heir) + cash + 1) * @estate.heirs.sum(each => each.parts)
-      > @estate.heirs[heir].parts * (@estate.cash + value_realized(@estate.lots, @fates, heir))
+      > @estate.heirs[heir].parts * (@estate.funds() + value_realized(@estate.lots, @fates, heir))
   }
 
   // Each payment is within a cent of what Knaster's rule gives, which splits the surplus by shares.
@@ -194,7 +194,7 @@ pub proof fn first_choices_realize_every_valuation(estate: Estate, fates: [Fate]
 // What an heir gets beyond their share of what's realized, in cents times all the parts.
 pub spec fn Division.gain(self, heir: Size) -> Int {
   @estate.whole() * (value_received(@estate.lots, @fates, heir) + @cash[heir])
-    - @estate.heirs[heir].parts * (@estate.cash + value_realized(@estate.lots, @fates, heir))
+    - @estate.heirs[heir].parts * (@estate.funds() + value_realized(@estate.lots, @fates, heir))
 }
 
 // Nobody gains at another's expense. Apart from a cent of rounding each, any two heirs' gains are

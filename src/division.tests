@@ -1,7 +1,7 @@
 import ./estate { Cents, max_cents }
 import ./samples {
-  DrawnEstate, DrawnTerms, borrower, cabin_on_credit, cabin_with_two_lenders, estate_of, heir,
-  lender, lot, terms_of, without_terms,
+  DrawnEstate, DrawnTerms, Figure, borrower, cabin_on_credit, cabin_with_two_lenders, estate_of,
+  heir, lender, lot, terms_of, with_marked, without_terms,
 }
 
 test "an heir may pay exactly their limit, and not a cent more" {
@@ -234,4 +234,44 @@ test "lots and balances are those with credit as cash, or else those without ter
   division = divide(estate)
   expect division.fates == expected.fates and division.cash == expected.cash
   expect division.missing_room == max(debt - room, 0)
+}
+
+test "what marked lots bring in is split by shares" {
+  expect divide(with_marked(estate_of([heir(3), heir(0), heir(1)], []), [400])).cash
+    == [300, 0, 100]
+
+  thirds = estate_of([heir(1, 0), heir(1, 0), heir(1, 0)], [])
+  expect divide(with_marked(thirds, [60_00, 40_00])).cash == [33_33, 33_33, 33_34]
+}
+
+test "marking the boat lets an heir keep the cabin" {
+  heirs = [heir(1, 30_000_00), heir(1, 0)]
+  cabin = lot([100_000_00, 80_000_00], 70_000_00)
+  unmarked = divide(estate_of(heirs, [cabin, lot([0, 32_000_00], 30_000_00)]))
+  expect unmarked.fates == [:sold, :to_heir(1)] and unmarked.cash == [43_000_00, 27_000_00]
+
+  marked = divide(with_marked(estate_of(heirs, [cabin]), [30_000_00]))
+  expect marked.fates == [:to_heir(0)] and marked.cash == [-30_000_00, 60_000_00]
+}
+
+test "what a marked lot brings in is paid out now, beside any instalments" {
+  estate = cabin_on_credit(cash_limit: 10_000_00, yearly_limit: 6000_00, wait_limit: 20_000_00)
+  division = divide(with_marked(estate, [30_000_00]))
+  expect division.fates == [:to_heir(0)]
+  expect amounts(division, 0) == [-10_000_00, -6000_00, -5750_00, -5500_00, -5250_00]
+  expect amounts(division, 1) == [40_000_00, 6000_00, 5750_00, 5500_00, 5250_00]
+}
+
+test "an estate is divided as if its marked lots were cash" (
+  drawn: DrawnEstate,
+  drawn_terms: DrawnTerms?,
+  figures: List<Figure>,
+) {
+  plain = if drawn_terms is some(terms) { terms.add_to(drawn.estate()) } else { drawn.estate() }
+  prices = figures.first_items(3).map(figure => Cents(figure * 37))
+  expected = divide(Estate { ..plain, cash: plain.cash + prices.sum() })
+  division = divide(with_marked(plain, prices))
+  expect division.fates == expected.fates and division.cash == expected.cash
+  expect division.schedules == expected.schedules
+  expect division.missing_room == expected.missing_room and division.is_best == expected.is_best
 }

@@ -35,20 +35,29 @@ pub data Bequest {
   taken_from: Text? = none,  // the set that it would otherwise have stayed with
 }
 
+// An item or a set that the executor has marked to be sold. Nobody wins it, so it has no
+// valuations.
+pub data MarkedLot {
+  name: Text,
+  contents: List<Text> = [],  // the items of a set, or empty for a single item
+  sale_price: Cents,
+}
+
 pub data Estate {
   cash: Cents,
   heirs: List<Heir>,
   lots: List<Lot>,
   bequests: List<Bequest> = [],
-  terms: Terms? = none,  // Without them, everything is paid now.
+  terms: Terms? = none,          // Without them, everything is paid now.
+  marked: List<MarkedLot> = [],  // These aren't among `lots`.
 }
   where 1 <= heirs.sum(heir => heir.parts) <= max_parts,
     lots.size <= max_lots,
     every lot in lots { lot.valuations.size == heirs.size },
     every bequest in bequests { bequest.heir < heirs.size },
-    cash + lots.sum(lot => lot.highest_figure()) <= max_cents,
+    cash + marked.sum(lot => lot.sale_price) + lots.sum(lot => lot.highest_figure()) <= max_cents,
     first_repeat(heirs.map(heir => heir.name)) is none,
-    first_repeat(item_names(lots, bequests)) is none,
+    first_repeat(item_names(lots, bequests, marked)) is none,
     terms is not none or every heir in heirs { heir.yearly_limit == 0 and heir.wait_limit == 0 }
 
 // What becomes of a lot.
@@ -72,6 +81,22 @@ pub spec fn Estate.whole(self) -> Int { @heirs.sum(heir => heir.parts) }
 
 pub fn Estate.total_parts(self) -> Parts { @heirs.sum(heir => heir.parts) }
 
+// What the marked lots bring in.
+pub fn Estate.marked_proceeds(self) -> Cents {
+  claim result == @marked.sum(lot => lot.sale_price)
+  claim never panics
+
+  @marked.sum(lot => lot.sale_price)
+}
+
+// The cash that there is to split by shares, whatever becomes of `lots`.
+pub fn Estate.funds(self) -> Cents {
+  claim result == @cash + @marked_proceeds()
+  claim never panics
+
+  @cash + @marked_proceeds()
+}
+
 // The largest debt that an heir may take on.
 pub spec fn credit_of(heir: Heir, terms: Terms?) -> Int {
   claim result >= 0
@@ -81,7 +106,7 @@ pub spec fn credit_of(heir: Heir, terms: Terms?) -> Int {
 
 // Whether two estates have the same things to divide, among the same shares.
 pub spec fn differ_only_in_limits(a: Estate, b: Estate) -> Bool {
-  a.cash == b.cash
+  a.funds() == b.funds()
     and a.lots == b.lots
     and a.heirs.size == b.heirs.size
     and a.whole() == b.whole()
@@ -148,26 +173,37 @@ pub spec fn Lot.items(self) -> List<Text> {
   if @contents.is_empty() { [@name] } else { @contents }
 }
 
-// The name of every item, whether it's in a lot or bequeathed.
-pub fn item_names(lots: [Lot], bequests: [Bequest]) -> List<Text> {
-  claim result == lots.flat_map(lot => lot.items()) + bequests.map(bequest => bequest.item)
+pub spec fn MarkedLot.items(self) -> List<Text> {
+  if @contents.is_empty() { [@name] } else { @contents }
+}
+
+// The name of every item, whether it's in a lot, bequeathed or marked.
+pub fn item_names(lots: [Lot], bequests: [Bequest], marked: [MarkedLot]) -> List<Text> {
+  claim result
+    == lots.flat_map(lot => lot.items())
+      + bequests.map(bequest => bequest.item)
+      + marked.flat_map(lot => lot.items())
 
   lots.flat_map(lot => if lot.contents.is_empty() { [lot.name] } else { lot.contents })
     + bequests.map(bequest => bequest.item)
+    + marked.flat_map(lot => if lot.contents.is_empty() { [lot.name] } else { lot.contents })
 }
 
-// How many times an estate lists an item, in its lots and its bequests together.
+// How many times an estate lists an item, in its lots, its bequests and its marked lots together.
 pub spec fn Estate.times_listed(self, item: Text) -> Int {
-  @lots.sum(lot => lot.items().count_of(item)) + @bequests.count(bequest => bequest.item == item)
+  @lots.sum(lot => lot.items().count_of(item))
+    + @bequests.count(bequest => bequest.item == item)
+    + @marked.sum(lot => lot.items().count_of(item))
 }
 
 // No item can be promised to two heirs, or be both given and sold.
 pub proof fn nothing_is_listed_twice(estate: Estate, item: Text) {
   claim estate.times_listed(item) <= 1
 
-  names = item_names(estate.lots, estate.bequests)
+  names = item_names(estate.lots, estate.bequests, estate.marked)
   distinct_names_count_once(names, item)
   count_in_lots(estate.lots, item)
+  count_in_marked(estate.marked, item)
 }
 
 proof fn distinct_names_count_once(names: [Text], item: Text) {
@@ -178,4 +214,9 @@ proof fn distinct_names_count_once(names: [Text], item: Text) {
 proof fn count_in_lots(lots: [Lot], item: Text) {
   claim lots.flat_map(lot => lot.items()).count_of(item)
     == lots.sum(lot => lot.items().count_of(item))
+}
+
+proof fn count_in_marked(marked: [MarkedLot], item: Text) {
+  claim marked.flat_map(lot => lot.items()).count_of(item)
+    == marked.sum(lot => lot.items().count_of(item))
 }

@@ -36,7 +36,8 @@ test "an item can't be in two lots, twice in one, or bequeathed twice" {
 
 test "a set's own name isn't an item" {
   estate = estate_with([set("Piano", ["Stool", "Metronome"]), single("Clock")], ["Piano"])
-  expect item_names(estate.lots, estate.bequests) == ["Stool", "Metronome", "Clock", "Piano"]
+  expect item_names(estate.lots, estate.bequests, estate.marked)
+    == ["Stool", "Metronome", "Clock", "Piano"]
 }
 
 test "two heirs can't have the same name" { expect is_refused([], [], first_heir: "ben ") }
@@ -46,4 +47,20 @@ test "a yearly limit or a wait limit needs terms" {
   heir = each(Heir { ..ann, yearly_limit: 1 }, Heir { ..ann, wait_limit: 1 })
   sim.allow_panics(1)
   expect tasks.isolated(() => Estate { cash: 0, heirs: [heir], lots: [] }) fails _
+}
+
+test "a marked item can't also be in a lot, bequeathed or marked again" {
+  estate = estate_with([single("Piano")], ["Ring"])
+  car = MarkedLot { name: "Car", sale_price: 1 }
+  name = each("piano", "ring", "car")
+  again = each(MarkedLot { ..car, name }, MarkedLot { ..car, name: "Set", contents: ["Rug", name] })
+  sim.allow_panics(1)
+  expect tasks.isolated(() => Estate { ..estate, marked: [car, again] }) fails _
+}
+
+test "a marked lot's price counts toward the most that an estate can be worth" {
+  marked: List<MarkedLot> = [MarkedLot { name: "Car", sale_price: max_cents }]
+  estate = Estate { ..estate_with([], []), marked }
+  sim.allow_panics(1)
+  expect tasks.isolated(() => Estate { ..estate, cash: 1 }) fails _
 }

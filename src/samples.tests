@@ -1,6 +1,6 @@
 // Estates for the tests. All amounts are in cents.
 import random
-import ./estate { Cents, Estate, Heir, Lot, Parts, max_cents }
+import ./estate { Cents, Estate, Heir, Lot, MarkedLot, Parts, max_cents }
 import ./terms { BasisPoints, Rate, Terms, Years }
 
 pub fn heir(parts: Parts, cash_limit: Cents = max_cents) -> Heir {
@@ -29,6 +29,13 @@ pub fn estate_of(heirs: [Heir], lots: [Lot], cash: Cents = 0, terms: Terms? = no
     heirs: List.filled_by(heirs.size, at => Heir { ..heirs[at], name: "heir{at}" }),
     lots: List.filled_by(lots.size, at => Lot { ..lots[at], name: "lot{at}" }),
   }
+}
+
+// The estate with a marked lot at each of these prices.
+pub fn with_marked(estate: Estate, prices: [Cents]) -> Estate {
+  marked =
+    List.filled_by(prices.size, at => MarkedLot { name: "marked{at}", sale_price: prices[at] })
+  Estate { ..estate, marked }
 }
 
 // The first heir wants the cabin, and can only keep it by paying the second over the years.

@@ -68,14 +68,14 @@ pub spec fn value_yielded(lots: [Lot], fates: [Fate]) -> Int {
 pub spec fn own_share(estate: Estate, fates: [Fate], heir: Int) -> Int {
   require estate.is_plan(fates), 0 <= heir < estate.heirs.size
 
-  estate.heirs[heir].parts * (estate.cash + value_realized(estate.lots, fates, heir))
+  estate.heirs[heir].parts * (estate.funds() + value_realized(estate.lots, fates, heir))
 }
 
 // What's left once every heir has their own share, in the same units.
 pub spec fn total_surplus(estate: Estate, fates: [Fate]) -> Int {
   require estate.is_plan(fates)
 
-  estate.whole() * (estate.cash + value_yielded(estate.lots, fates))
+  estate.whole() * (estate.funds() + value_yielded(estate.lots, fates))
     - range_list(0, estate.heirs.size).sum(heir => own_share(estate, fates, heir))
 }
 
@@ -193,7 +193,7 @@ pub fn round_to_cents(amounts: [i128], cent: i128) -> List<Int> {
 
 // The totals that the payments are worked out from.
 data Totals {
-  yielded: Int,         // the cash, and the price of every lot
+  yielded: Int,         // the funds, and the price of every lot
   counted: List<Int>,   // what that counts for in each heir's share
   received: List<Int>,  // the price of each heir's lots
 }
@@ -204,27 +204,27 @@ fn add_up(estate: Estate, fates: [Fate]) -> Totals {
   claim result.yielded <= max_cents
     and every value in result.received { 0 <= value <= result.yielded }
   claim result.counted.size == estate.heirs.size and result.received.size == estate.heirs.size
-  claim result.yielded == estate.cash + sale_proceeds(estate.lots, fates) + result.received.sum()
-  claim result.yielded == estate.cash + value_yielded(estate.lots, fates)
+  claim result.yielded == estate.funds() + sale_proceeds(estate.lots, fates) + result.received.sum()
+  claim result.yielded == estate.funds() + value_yielded(estate.lots, fates)
   claim every heir in 0..estate.heirs.size {
     0 <= result.counted[heir] <= result.yielded
-      and result.counted[heir] == estate.cash + value_realized(estate.lots, fates, heir)
+      and result.counted[heir] == estate.funds() + value_realized(estate.lots, fates, heir)
       and result.received[heir] == value_received(estate.lots, fates, heir)
   }
 
   heir_count = estate.heirs.size
-  var yielded: Int = estate.cash
+  var yielded: Int = estate.funds()
   var counted = List.filled(heir_count, yielded), received = List.filled(heir_count, 0)
   for at, lot in estate.lots {
-    invariant yielded <= estate.cash + estate.lots[..at].sum(done => done.highest_figure())
+    invariant yielded <= estate.funds() + estate.lots[..at].sum(done => done.highest_figure())
     invariant every value in received { 0 <= value <= yielded }
     invariant counted.size == heir_count and received.size == heir_count
-    invariant yielded == estate.cash + value_yielded(estate.lots[..at], fates)
-    invariant yielded == estate.cash + sale_proceeds(estate.lots[..at], fates) + received.sum()
+    invariant yielded == estate.funds() + value_yielded(estate.lots[..at], fates)
+    invariant yielded == estate.funds() + sale_proceeds(estate.lots[..at], fates) + received.sum()
     invariant every heir in 0..heir_count { 0 <= counted[heir] <= yielded }
     invariant every heir in 0..heir_count {
       counted[heir]
-        == estate.cash
+        == estate.funds()
           + range_list(0, at).sum(done => counted_value(estate.lots[done], fates[done], heir))
     }
 
@@ -248,7 +248,7 @@ fn add_up(estate: Estate, fates: [Fate]) -> Totals {
 pub fn settle(estate: Estate, fates: [Fate]) -> List<Int> {
   require estate.is_plan(fates)
   claim result.size == estate.heirs.size
-  claim result.sum() == estate.cash + sale_proceeds(estate.lots, fates)
+  claim result.sum() == estate.funds() + sale_proceeds(estate.lots, fates)
   claim never panics
 
   // Neither what's received nor what's paid comes to more than an estate can.
@@ -261,7 +261,7 @@ pub fn settle(estate: Estate, fates: [Fate]) -> List<Int> {
   // Everyone gets their share of what's realized, to within a cent.
   claim every heir, cash in result {
     (value_received(estate.lots, fates, heir) + cash + 1) * estate.heirs.sum(each => each.parts)
-      > estate.heirs[heir].parts * (estate.cash + value_realized(estate.lots, fates, heir))
+      > estate.heirs[heir].parts * (estate.funds() + value_realized(estate.lots, fates, heir))
   }
 
   // The surplus is split by shares too.

@@ -15,7 +15,7 @@ proof fn surplus_is_not_negative(estate: Estate, fates: [Fate]) {
   require estate.is_plan(fates)
   claim total_surplus(estate, fates) >= 0
 
-  total = estate.cash + value_yielded(estate.lots, fates)
+  total = estate.funds() + value_yielded(estate.lots, fates)
   heirs = range_list(0, estate.heirs.size)
 
   sum_le(heirs, heir => own_share(estate, fates, heir), heir => total * estate.heirs[heir].parts)
@@ -210,7 +210,7 @@ proof fn one_heir_receives(estate: Estate, fates: [Fate], count: Int, at: Int) {
 
 proof fn yield_is_bounded(estate: Estate, fates: [Fate]) {
   require estate.is_plan(fates)
-  claim estate.cash + value_yielded(estate.lots, fates) <= max_cents
+  claim estate.funds() + value_yielded(estate.lots, fates) <= max_cents
 }
 
 pub proof fn headroom_is_bounded(estate: Estate, fates: [Fate], heir: Int) {
@@ -232,7 +232,7 @@ pub proof fn headroom_is_bounded(estate: Estate, fates: [Fate], heir: Int) {
     value_realized(estate.lots, fates, each) >= 0 and own_share(estate, fates, each) >= 0
   }
 
-  prove total_surplus(estate, fates) <= whole * (estate.cash + value_yielded(estate.lots, fates))
+  prove total_surplus(estate, fates) <= whole * (estate.funds() + value_yielded(estate.lots, fates))
   prove total_surplus(estate, fates) <= max_parts * max_cents
 }
 
