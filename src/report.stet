@@ -30,6 +30,8 @@ fn contents_rows(contents: [Text], indent: Str) -> List<Row> {
   contents.map(item => ["{indent}- {item}"])
 }
 
+fn sale_cells(price: Int, reason: Str) -> Row { ["sold", "for {money(price)}, {reason}"] }
+
 fn outcome(estate: Estate, fate: Fate, first_choice: Fate, sale_price: Int) -> Row {
   match fate {
     :to_heir(heir) => [
@@ -39,7 +41,7 @@ fn outcome(estate: Estate, fate: Fate, first_choice: Fate, sale_price: Int) -> R
     :kept_free(heir) => [estate.heirs[heir].name, free_remark]
     :sold => {
       reason = if fate == first_choice { "nobody wanted it" } else { "to meet the cash limits" }
-      ["sold", "for {money(sale_price)}, {reason}"]
+      sale_cells(sale_price, reason)
     }
   }
 }
@@ -55,6 +57,12 @@ fn belongings_table(division: Division) -> Text {
   for at, lot in estate.lots {
     name: Row = ["  {lot.name}"]
     rows.push(name + outcome(estate, division.fates[at], first[at], lot.sale_price))
+    rows.append(contents_rows(lot.contents, "    "))
+  }
+
+  for lot in estate.marked {
+    name: Row = ["  {lot.name}"]
+    rows.push(name + sale_cells(lot.sale_price, "by the executor's choice"))
     rows.append(contents_rows(lot.contents, "    "))
   }
 
@@ -79,7 +87,7 @@ fn cash_table(division: Division) -> Text {
     ])
   }
 
-  var proceeds = 0
+  var proceeds: Int = estate.marked_proceeds()
   for at, lot in estate.lots {
     if division.fates[at] is :sold { proceeds += lot.sale_price }
   }

@@ -1,5 +1,5 @@
 import ./division { divide }
-import ./estate { Bequest }
+import ./estate { Bequest, MarkedLot }
 import ./inventory
 import ./samples {
   borrower, cabin_on_credit, cabin_with_two_lenders, estate_of, heir, lender, lot, terms_of,
@@ -160,6 +160,7 @@ test "a name can't forge a line" {
   for at in 0..2 { estate.heirs[at].name = "{forged}{at}" }
   estate.lots[0].name = forged
   estate.bequests.push(Bequest { item: "{forged} too", heir: 0, taken_from: forged })
+  estate.marked.push(MarkedLot { name: forged, contents: ["{forged} sold"], sale_price: 1 })
   division = divide(estate)
   text = summary(division) + statement_text(statement_for(division, 0))
   expect not text.contains("\nYou pay 0.00") and not text.contains("\u{1b}")
@@ -327,4 +328,33 @@ test "with no debt, each statement is as it would be without terms" {
 
   at = each(0, 1)
   expect statement_for(divide(estate), at) == statement_for(divide(without_terms(estate)), at)
+}
+
+// Nobody wants the one lot, and a painting and a set are marked.
+fn three_sales() -> Estate {
+  marked: List<MarkedLot> = [
+    MarkedLot { name: "Painting", sale_price: 500_00 },
+    MarkedLot { name: "Dining set", contents: ["Table", "Chairs"], sale_price: 80_00 },
+  ]
+
+  Estate { ..estate_of([heir(1), heir(1)], [lot([0, 0], 6_00)], cash: 10_00), marked }
+}
+
+test "the summary lists marked lots as sold, and counts them as proceeds and not as cash" {
+  expect summary(divide(three_sales())) == """
+    Belongings    Go to
+      lot0        sold   for 6.00, nobody wanted it
+      Painting    sold   for 500.00, by the executor's choice
+      Dining set  sold   for 80.00, by the executor's choice
+        - Table
+        - Chairs
+
+    Cash                 Share  Paid in  Paid out
+      heir0                1/2             298.00
+      heir1                1/2             298.00
+      The estate's cash           10.00
+      Sale proceeds              586.00
+      Total                      596.00    596.00
+
+    """
 }
