@@ -4,7 +4,7 @@ import decimal
 import printf
 import unicode
 import ./division { Division }
-import ./estate { Cents, Estate, Fate, Parts }
+import ./estate { Cents, Estate, Fate, MarkedLot, Parts }
 import ./forced_sales { spares_the_others }
 import ./instalments { Instalment }
 import ./knaster
@@ -200,16 +200,31 @@ fn remark(entry: Entry) -> Text {
   }
 }
 
-// A heading and its entries, or nothing if there are none.
-fn entry_rows(heading: Str, entries: [Entry]) -> List<Row> {
-  if entries.is_empty() { return [] }
-  var rows: List<Row> = [[], [heading, "Your valuation"]]
+fn entry_rows(entries: [Entry]) -> List<Row> {
+  var rows = List<Row>()
   for entry in entries {
     rows.push(["  {entry.name}", money(entry.valuation), remark(entry)])
     rows.append(contents_rows(entry.contents, "    "))
   }
 
   rows
+}
+
+fn marked_rows(marked: [MarkedLot]) -> List<Row> {
+  var rows = List<Row>()
+  for lot in marked {
+    rows.push(["  {lot.name}", "", "for {money(lot.sale_price)}"])
+    rows.append(contents_rows(lot.contents, "    "))
+  }
+
+  rows
+}
+
+// A heading and its rows, or nothing if there are none.
+fn under_heading(heading: Str, rows: [Row]) -> List<Row> {
+  if rows.is_empty() { return [] }
+  top: List<Row> = [[], [heading, "Your valuation"]]
+  top + rows
 }
 
 // Names the difference between an heir's share and what's due to them. A lot that they valued and
@@ -226,11 +241,18 @@ fn account_rows(own: Statement) -> List<Row> {
   own_share = share(own.parts, own.total_parts)
   valued_a_free_lot = own.entries.any(entry => entry.fate is :kept_free(_) and entry.valuation > 0)
   difference = difference_label(account.surplus >= 0, valued_a_free_lot)
-  [
+  var rows: List<Row> = [
     [],
     ["Your account, in your own valuations"],
     ["  All the belongings, apart from bequests", money(account.lots_value)],
     ["  The estate's cash", money(account.estate_cash)],
+  ]
+
+  if not own.marked.is_empty() {
+    rows.push(["  Sold by the executor's choice", money(account.marked_proceeds)])
+  }
+
+  rows + [
     ["  Your share of those ({own_share})", money(account.fair_share)],
     ["  {difference}", money(account.surplus.abs())],
     ["  Due to you", money(account.fair_share + account.surplus)],
@@ -242,15 +264,15 @@ fn account_rows(own: Statement) -> List<Row> {
 // Every lot, under the heir who gets it, and then those that are sold.
 fn lot_rows(own: Statement) -> List<Row> {
   received = own.entries.filter(entry => entry.fate.recipient() == own.heir)
-  var rows = entry_rows("You receive", received)
+  var rows = under_heading("You receive", entry_rows(received))
   for other, name in own.names {
     if other == own.heir { continue }
     theirs = own.entries.filter(entry => entry.fate.recipient() == other)
-    rows.append(entry_rows("{name} receives", theirs))
+    rows.append(under_heading("{name} receives", entry_rows(theirs)))
   }
 
   sold = own.entries.filter(entry => entry.fate is :sold)
-  rows + entry_rows("Sold", sold)
+  rows + under_heading("Sold", entry_rows(sold) + marked_rows(own.marked))
 }
 
 fn schedule_table(deferral: Deferral) -> Text {

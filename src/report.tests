@@ -3,7 +3,7 @@ import ./estate { Bequest, MarkedLot }
 import ./inventory
 import ./samples {
   borrower, cabin_on_credit, cabin_with_two_lenders, estate_of, heir, lender, lot, terms_of,
-  without_terms,
+  with_marked, without_terms,
 }
 
 const family: [u8] = embed "../examples/family.json"
@@ -167,7 +167,8 @@ test "a name can't forge a line" {
 }
 
 test "someone with no share is told only of their bequests" {
-  plain = estate_of([heir(1), heir(0)], [lot([100, 0])], cash: 500)
+  unmarked = estate_of([heir(1), heir(0)], [lot([100, 0])], cash: 500)
+  plain = each(unmarked, with_marked(unmarked, [70]))
   division = divide(Estate { ..plain, bequests: [Bequest { item: "Clock", heir: 1 }] })
   expect statement_text(statement_for(division, 1)) == """
     Statement for heir1
@@ -357,4 +358,36 @@ test "the summary lists marked lots as sold, and counts them as proceeds and not
       Total                      596.00    596.00
 
     """
+}
+
+test "a statement lists marked lots as sold, with no valuation, and its account has their total" {
+  expect statement_text(statement_for(divide(three_sales()), 0)) == """
+    Statement for heir0
+
+    Sold                                       Your valuation
+      lot0                                               0.00  for 6.00
+      Painting                                                 for 500.00
+      Dining set                                               for 80.00
+        - Table
+        - Chairs
+
+    Your account, in your own valuations
+      All the belongings, apart from bequests            0.00
+      The estate's cash                                 10.00
+      Sold by the executor's choice                    580.00
+      Your share of those (1/2)                        295.00
+      Plus your part of the surplus                      3.00
+      Due to you                                       298.00
+      Less the belongings that you receive               0.00
+      Balance                                          298.00
+
+    You receive 298.00 in cash.
+
+    """
+}
+
+test "an account has its row for marked lots even if they bring in nothing" {
+  division = divide(with_marked(estate_of([heir(1)], []), [0]))
+  expect statement_text(statement_for(division, 0))
+    .contains("  Sold by the executor's choice                      0.00\n")
 }

@@ -1,6 +1,6 @@
 // One heir's list and account, in their own valuations. Amounts are in cents.
 import ./division { Division }
-import ./estate { Cents, Fate, Lot, Parts }
+import ./estate { Cents, Fate, Lot, MarkedLot, Parts }
 import ./instalments { Schedule }
 import ./settlement { value_received }
 import ./terms { Terms }
@@ -15,18 +15,20 @@ pub data Statement {
   total_parts: Parts,
   cash_limit: Cents,
   bequests: List<Text>,
-  entries: List<Entry>,  // every lot, so that they can check the totals
+  entries: List<Entry>,  // every lot that isn't marked, so that they can check the totals
   account: Account,
-  deferral: Deferral? = none,  // none unless they owe or wait
+  deferral: Deferral? = none,    // none unless they owe or wait
+  marked: List<MarkedLot> = [],  // what's sold by the executor's choice
 }
 
 // When an heir's balance moves, with the terms and their own limits.
 pub data Deferral { schedule: Schedule, terms: Terms, yearly_limit: Cents, wait_limit: Cents }
 
 pub data Account {
-  lots_value: Int,  // all the lots, whoever gets them
+  lots_value: Int,  // all the lots that aren't marked, whoever gets them
   estate_cash: Cents,
-  fair_share: Int,      // their share of those two, rounded down
+  marked_proceeds: Cents = 0,
+  fair_share: Int,      // their share of those three, rounded down
   surplus: Int,         // what they get beyond that, which is negative for a shortfall
   value_received: Int,  // the lots that they get, including any that they keep free
   cash: Int,            // their whole balance, which they pay if it's negative
@@ -45,12 +47,13 @@ fn account_for(division: Division, heir: Size) -> Account {
   proved require heir < division.estate.heirs.size
   spec estate = division.estate
   claim result.cash == division.cash[heir] and result.estate_cash == estate.cash
+  claim result.marked_proceeds == estate.marked.sum(lot => lot.sale_price)
   claim result.lots_value == estate.lots.sum(lot => lot.valuations[heir])
   claim result.value_received
     == value_received(estate.lots, division.fates, heir)
       + value_kept_free(estate.lots, division.fates, heir)
   claim result.fair_share
-    == (result.lots_value + estate.cash) * estate.heirs[heir].parts
+    == (result.lots_value + estate.cash + result.marked_proceeds) * estate.heirs[heir].parts
       / estate.heirs.sum(each => each.parts)
   claim result.fair_share + result.surplus == result.value_received + result.cash
 
@@ -65,11 +68,21 @@ fn account_for(division: Division, heir: Size) -> Account {
   }
 
   estate_cash = division.estate.cash
+  marked_proceeds = division.estate.marked_proceeds()
   parts = division.estate.heirs[heir].parts
-  fair_share = Int(i128(lots_value + estate_cash) * parts / division.estate.total_parts())
+  fair_share =
+    Int(i128(lots_value + estate_cash + marked_proceeds) * parts / division.estate.total_parts())
   cash = division.cash[heir]
   surplus = received + cash - fair_share
-  Account { lots_value, estate_cash, fair_share, surplus, value_received: received, cash }
+  Account {
+    lots_value,
+    estate_cash,
+    marked_proceeds,
+    fair_share,
+    surplus,
+    value_received: received,
+    cash,
+  }
 }
 
 fn entry_for(lot: Lot, fate: Fate, heir: Size) -> Entry {
@@ -114,6 +127,8 @@ pub fn statement_for(division: Division, heir: Size) -> Statement {
       and result.entries[at].valuation == lot.valuations[heir]
   }
 
+  claim result.marked == division.estate.marked
+
   // It has everything that was left to them, and nothing that was left to another.
   claim result.bequests
     == division.estate.bequests.filter(bequest => bequest.heir == heir).map(bequest => bequest.item)
@@ -141,6 +156,7 @@ pub fn statement_for(division: Division, heir: Size) -> Statement {
     ),
     account: account_for(division, heir),
     deferral: deferral_for(division, heir),
+    marked: estate.marked,
   }
 }
 
@@ -153,6 +169,7 @@ pub spec fn look_alike(a: Division, b: Division, heir: Size) -> Bool {
     and a.estate.heirs[heir] == b.estate.heirs[heir]
     and a.estate.cash == b.estate.cash
     and a.estate.bequests == b.estate.bequests
+    and a.estate.marked == b.estate.marked
     and a.fates == b.fates
     and a.cash[heir] == b.cash[heir]
     and a.schedules[heir].later == b.schedules[heir].later

@@ -1,7 +1,7 @@
 import ./division { divide }
 import ./estate { Bequest, Estate }
 import ./knaster
-import ./samples { DrawnEstate, estate_of, heir, lot }
+import ./samples { DrawnEstate, estate_of, heir, lot, with_marked }
 
 test "an account shows the share, the surplus and the balance" {
   division = divide(estate_of([heir(3), heir(1)], [lot([800, 1200]), lot([40, 0])], cash: 100))
@@ -55,5 +55,18 @@ test "nobody has a shortfall unless a lot was reassigned, sold or kept free" (dr
     account = statement_for(division, at).account
     expect account.surplus >= 0 or not is_unchanged
     expect account.fair_share + account.surplus >= 0
+  }
+}
+
+test "an heir's share covers what marked lots bring in" {
+  estate = estate_of([heir(2, 50_000_00), heir(1, 0)], [lot([9000_00, 6300_00], 4000_00)], 3000_00)
+  expect statement_for(divide(with_marked(estate, [12_000_00])), 1).account == Account {
+    lots_value: 6300_00,
+    estate_cash: 3000_00,
+    marked_proceeds: 12_000_00,
+    fair_share: 7100_00,
+    surplus: 300_00,
+    value_received: 0,
+    cash: 7400_00,
   }
 }
