@@ -4,7 +4,8 @@ part proofs/inventory
 import json { Json }
 import unicode
 import ./estate {
-  Bequest, Cents, Estate, Heir, Lot, find_heir, first_repeat, is_same_name, max_cents, max_parts,
+  Bequest, Cents, Estate, Heir, Lot, MarkedLot, find_heir, first_repeat, is_same_name, max_cents,
+  max_parts,
 }
 import ./shares { Share }
 import ./terms { Terms }
@@ -19,6 +20,7 @@ pub data Item {
   sale_price: Amount?,  // It's needed unless the item is bequeathed.
   set: Name?,           // Items that name the same set stay together.
   left_to: Name?,       // the heir to whom the will leaves it
+  sell: Bool = false,   // whether the executor has marked it to be sold
 }
 
 pub data HeirEntry {
@@ -49,6 +51,7 @@ pub type Problem =
   | unknown_item(heir: Text, item: Text)
   | too_valuable
   | no_terms(heir: Text, field: Text)
+  | marked_without_price(item: Text)
 
 pub Problem is Shown {
   fn text(self) -> Text {
@@ -68,6 +71,7 @@ pub Problem is Shown {
       :unknown_item(heir, item) => "\"{heir}\" has valued \"{item}\", which isn't among the items"
       :too_valuable => "the estate could come to more than {(max_cents / 100).with_commas()}"
       :no_terms(heir, field) => "\"{heir}\" has a {field}, but the inventory has no terms"
+      :marked_without_price(item) => "\"{item}\" needs a sale_price, since it's marked to be sold"
     }
   }
 }
@@ -237,6 +241,7 @@ fn total(amounts: [Cents]) -> Cents {
 }
 
 fn sale_price(item: Item) -> Cents {
+  if item.sell and item.sale_price is none { fail Problem.marked_without_price(item.name) }
   (item.sale_price else fail Problem.no_sale_price(item.name)).units
 }
 
@@ -249,11 +254,14 @@ spec fn go_together(a: Item, b: Item) -> Bool {
   }
 }
 
+spec fn total_price(items: [Item]) -> Int {
+  items.sum(item => if item.sale_price is some(price) { price.units } else { 0 })
+}
+
 // Whether a lot has just these items, and their sale prices and each heir's valuations added up.
 spec fn is_lot_of(lot: Lot, members: [Item], entries: [HeirEntry]) -> Bool {
   lot.items() == members.map(item => Text(item.name))
-    and lot.sale_price
-      == members.sum(item => if item.sale_price is some(price) { price.units } else { 0 })
+    and lot.sale_price == total_price(members)
     and lot.valuations.size == entries.size
     and every heir, entry in entries {
       lot.valuations[heir] == members.sum(item => entry.valuation_of(item))
@@ -329,14 +337,39 @@ fn read_lots(items: [Item], entries: [HeirEntry], valuations: [Map<Text, Cents>]
   lots
 }
 
-// Takes out the bequests first, and makes lots of what's left.
+// Whether each item is sold with the rest of its set and nothing else, for their total price.
+spec fn are_sold_as(items: [Item], marked: [MarkedLot]) -> Bool {
+  every item in items {
+    any lot in marked {
+      members = items.filter(other => go_together(item, other))
+      lot.items() == members.map(member => Text(member.name))
+        and lot.sale_price == total_price(members)
+    }
+  }
+}
+
+// Marked items make lots as the others do, but without anyone's valuations.
+fn read_marked(items: [Item]) -> List<MarkedLot> {
+  proved require items.all_distinct(item => item.name)
+  claim if succeeds { are_sold_as(items, result) }
+  claim if succeeds {
+    every name: Text {
+      result.sum(lot => lot.items().count_of(name)) == items.count(item => item.name == name)
+    }
+  }
+
+  lots = read_lots(items, [], [])
+  lots.map(lot => MarkedLot { name: lot.name, contents: lot.contents, sale_price: lot.sale_price })
+}
+
+// Takes out the bequests first and then the marked items, and makes lots of what's left.
 pub fn Inventory.to_estate(self) -> Estate fails Problem {
   // The cash, the terms, the shares and the limits are those that were entered.
   claim if succeeds {
     result.cash == @cash.units and result.terms == @terms and are_heirs_of(result.heirs, @heirs)
   }
 
-  // Every item is in exactly one bequest or one lot, and nothing else is.
+  // Every item is in exactly one bequest, one marked lot or one other lot, and nothing else is.
   claim if succeeds {
     every name: Text {
       result.times_listed(name) == Int(@items.any(item => item.name == name))
@@ -348,12 +381,17 @@ pub fn Inventory.to_estate(self) -> Estate fails Problem {
     every item in @items { is_honored(item, result.bequests, result.heirs) }
   }
 
-  // Any other item makes one lot with the rest of its set, and with nothing else.
-  spec not_bequeathed = @items.filter(item => item.left_to is none)
+  // A marked item is sold at its price, whatever anyone thought it worth.
   claim if succeeds {
-    every item in not_bequeathed {
+    are_sold_as(@items.filter(item => item.left_to is none and item.sell), result.marked)
+  }
+
+  // Any other item makes one lot with the rest of its set, and with nothing else.
+  spec others = @items.filter(item => item.left_to is none and not item.sell)
+  claim if succeeds {
+    every item in others {
       any lot in result.lots {
-        is_lot_of(lot, not_bequeathed.filter(other => go_together(item, other)), @heirs)
+        is_lot_of(lot, others.filter(other => go_together(item, other)), @heirs)
       }
     }
   }
@@ -376,10 +414,14 @@ pub fn Inventory.to_estate(self) -> Estate fails Problem {
   bequests = read_bequests(@items, heirs)
   item_keys = Set.of(names.map(name => unicode.name_key(name)))
   valuations = @heirs.map(entry => read_valuations(entry, item_keys))
-  lots = read_lots(@items.filter(item => item.left_to is none), @heirs, valuations)
+  to_sell = @items.filter(item => item.left_to is none and item.sell)
+  to_divide = @items.filter(item => item.left_to is none and not item.sell)
+  marked = read_marked(to_sell)
+  lots = read_lots(to_divide, @heirs, valuations)
 
   prove every name: Text {
-    @items.filter(item => item.left_to is none).count(item => item.name == name)
+    to_sell.count(item => item.name == name)
+        + to_divide.count(item => item.name == name)
         + @items.count(item => item.left_to is not none and item.name == name)
       == Int(@items.any(item => item.name == name))
   } by {
@@ -387,8 +429,8 @@ pub fn Inventory.to_estate(self) -> Estate fails Problem {
   }
 
   cash: Cents = @cash.units
-  _ = total(lots.map(lot => lot.highest_figure()) + [cash])
-  Estate { cash, heirs, lots, bequests, terms: @terms }
+  _ = total(lots.map(lot => lot.highest_figure()) + marked.map(lot => lot.sale_price) + [cash])
+  Estate { cash, heirs, lots, bequests, terms: @terms, marked }
 }
 
 // Reads an Inventory from JSON. An unknown field is refused, since a misspelled "left_to" would

@@ -176,7 +176,7 @@ test "a yearly limit or a wait limit above 0 needs terms" {
 }
 
 test "damaged input is refused or read, and never panics" (position: u16, new_byte: u8?) {
-  source = each(sample, cabin_on(`"years": 4, "interest": "5%"`))
+  source = each(sample, marking(sample, ["Piano"]), cabin_on(`"years": 4, "interest": "5%"`))
   var input = copy source.bytes
   index = Int(position) % input.size
   if new_byte is some(byte) { input[index] = byte } else { input.truncate(index) }
@@ -229,4 +229,36 @@ test "every item is in one bequest or one lot, with the rest of its set" (drawn:
   dollars = drawn.sum(item => if item.left_to is none { item.figure } else { 0 })
   expect estate.lots.sum(lot => lot.sale_price) == dollars * 100
   expect estate.lots.sum(lot => lot.valuations[1]) == dollars * 200
+}
+
+// The inventory with each of these items marked to be sold.
+fn marking(source: Str, items: [Str]) -> Text {
+  var marked = Text(source)
+  for item in items {
+    marked = marked.replace("\"name\": \"{item}\"", "\"name\": \"{item}\", \"sell\": true")
+  }
+
+  marked
+}
+
+test "a marked item is taken out of the lots, whoever has valued it" {
+  plain = read_estate(sample)
+  valuation = each(`"Piano": 90, `, `"Piano": 0, `, `"Piano": 1000000000000000, `, "")
+  expect read_estate(marking(sample, ["Piano"]).replace(`"Piano": 90, `, valuation)) == Estate {
+    ..plain,
+    lots: [plain.lots[0]],
+    marked: [MarkedLot { name: "Piano", sale_price: 4000 }],
+  }
+}
+
+test "a set whose items are marked is sold as one lot, and its valuations aren't added up" {
+  source = sample.replace(`"Table": 7`, `"Table": 1000000000000000`)
+  expect read_estate(marking(source, ["Table", "Chairs"])).marked
+    == [MarkedLot { name: "Dining set", contents: ["Table", "Chairs"], sale_price: 500 }]
+}
+
+test "a marked item counts at its price toward the most that an estate can be worth" {
+  source = marking(sample, ["Piano"])
+  expect verdict(source.replace("10.50", "999999999999952")) == "accepted"
+  expect read_estate(source.replace("10.50", "999999999999952.01")) fails Problem.too_valuable
 }

@@ -2,6 +2,7 @@
 import server/scenarios { CommandResult, run_command, start_command, write_file }
 
 const family: [u8] = embed "../examples/family.json"
+const marked_car: [u8] = embed "../examples/marked.json"
 
 fn with_tool(scene: fn()) {
   scenarios.run(main, autostart: false, () => {
@@ -52,5 +53,109 @@ test "a reader that goes away ends the tool with 141" with scenarios {
     process = start_command("divide family.json")
     process.close_output()
     expect process.wait_for_exit(1m) == 141
+  })
+}
+
+// Divides an estate whose one item is a painting with these fields.
+fn divide_painting(fields: Str) -> CommandResult {
+  write_file(
+    "painting.json",
+    """
+      \{"cash": 0,
+       "items": [\{"name": "Painting", {fields}}],
+       "heirs": [
+         \{"name": "Ann", "share": "1/2", "cash_limit": 1000, "valuations": \{"Painting": 100}},
+         \{"name": "Ben", "share": "1/2", "cash_limit": 0, "valuations": \{"Painting": 0}}]}
+      """,
+  )
+  run_command("divide painting.json")
+}
+
+test "a marked painting is sold, with no warning about its price" with scenarios {
+  with_tool(() => {
+    stdout = """
+      Belongings  Go to
+        Painting  sold   for 50,000.00, by the executor's choice
+
+      Cash                 Share    Paid in   Paid out
+        Ann                  1/2             25,000.00
+        Ben                  1/2             25,000.00
+        The estate's cash              0.00
+        Sale proceeds             50,000.00
+        Total                     50,000.00  50,000.00
+
+      """
+    expect divide_painting(`"sale_price": 50000, "sell": true`) == CommandResult { stdout }
+  })
+}
+
+test "a sell of false is the same as none" with scenarios {
+  with_tool(() => {
+    kept = divide_painting(`"sale_price": 50000, "sell": false`)
+    expect kept == divide_painting(`"sale_price": 50000`)
+    expect kept.stdout == """
+      Belongings  Go to
+        Painting  Ann
+
+      Cash                 Share  Paid in  Paid out
+        Ann                  1/2    25.00
+        Ben                  1/2              25.00
+        The estate's cash            0.00
+        Sale proceeds                0.00
+        Total                       25.00     25.00
+
+      Notes
+        "Painting" would sell for more than any heir valued it.
+
+      """
+  })
+}
+
+test "a mark with no sale price, or that isn't true or false, exits with 1" with scenarios {
+  with_tool(() => {
+    expect divide_painting(`"sell": true`) == CommandResult {
+      exit_code: 1,
+      stderr: "heirlooms: \"Painting\" needs a sale_price, since it's marked to be sold\n",
+    }
+
+    for value in [`"yes"`, "1", "0", `"true"`] {
+      expect divide_painting(`"sale_price": 50000, "sell": ` + value) == CommandResult {
+        exit_code: 1,
+        stderr: "heirlooms: \"items[0].sell\": must be true or false\n",
+      }
+    }
+
+    expect divide_painting(`"sale_price": 50000, "sell": null`)
+      == CommandResult { exit_code: 1, stderr: "heirlooms: \"items[0].sell\": is null\n" }
+  })
+}
+
+test "an heir's statement is the same whether or not they valued a marked car" with scenarios {
+  with_tool(() => {
+    for valuation in [`"Car": 20000, `, ""] {
+      write_file("marked.json", marked_car.replace(`"Car": 20000, `, valuation))
+      expect run_command("statement marked.json Ann").stdout == """
+        Statement for Ann
+
+        You receive                                Your valuation
+          Piano                                          9,000.00
+
+        Sold                                       Your valuation
+          Car                                                      for 12,000.00
+
+        Your account, in your own valuations
+          All the belongings, apart from bequests        9,000.00
+          The estate's cash                              3,000.00
+          Sold by the executor's choice                 12,000.00
+          Your share of those (2/3)                     16,000.00
+          Plus your part of the surplus                    600.00
+          Due to you                                    16,600.00
+          Less the belongings that you receive           9,000.00
+          Balance                                        7,600.00
+
+        You receive 7,600.00 in cash.
+
+        """
+    }
   })
 }

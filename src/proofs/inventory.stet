@@ -3,7 +3,10 @@ part of inventory
 
 proof fn listed_once(items: [Item], name: Text) {
   require items.all_distinct(item => item.name)
-  claim items.filter(item => item.left_to is none).count(item => item.name == name)
+  claim items.filter(item => item.left_to is none and item.sell).count(item => item.name == name)
+      + items
+        .filter(item => item.left_to is none and not item.sell)
+        .count(item => item.name == name)
       + items.count(item => item.left_to is not none and item.name == name)
     == Int(items.any(item => item.name == name))
 
