@@ -52,6 +52,9 @@ pub type Problem =
   | too_valuable
   | no_terms(heir: Text, field: Text)
   | marked_without_price(item: Text)
+  | marked_bequest(item: Text)
+  | set_partly_marked(set: Text, unmarked: Text)
+  | marked_for_nothing(item: Text)
 
 pub Problem is Shown {
   fn text(self) -> Text {
@@ -72,6 +75,9 @@ pub Problem is Shown {
       :too_valuable => "the estate could come to more than {(max_cents / 100).with_commas()}"
       :no_terms(heir, field) => "\"{heir}\" has a {field}, but the inventory has no terms"
       :marked_without_price(item) => "\"{item}\" needs a sale_price, since it's marked to be sold"
+      :marked_bequest(item) => "\"{item}\" is bequeathed, so it can't be marked to be sold"
+      :set_partly_marked(set, unmarked) => "only part of the set \"{set}\" is marked to be sold; mark \"{unmarked}\" too, or take what's marked out of the set"
+      :marked_for_nothing(item) => "\"{item}\" is marked to be sold for nothing, but an heir wants it; unmark it, or check its sale_price"
     }
   }
 }
@@ -186,9 +192,14 @@ fn read_bequests(items: [Item], heirs: [Heir]) -> List<Bequest> {
     }
   }
 
+  claim if succeeds {
+    every item in items { item.left_to is none or not item.sell }
+  }
+
   var bequests = List<Bequest>()
   for item in items {
     legatee = item.left_to else continue
+    if item.sell { fail Problem.marked_bequest(item.name) }
     heir = find_heir(heirs, legatee) else fail Problem.unknown_legatee(item.name, legatee)
     bequests.push(Bequest { item: item.name, heir, taken_from: item.set.map(set => Text(set)) })
   }
@@ -362,6 +373,65 @@ fn read_marked(items: [Item]) -> List<MarkedLot> {
   lots.map(lot => MarkedLot { name: lot.name, contents: lot.contents, sale_price: lot.sale_price })
 }
 
+// Whether no marked item is in a set with an unmarked one.
+spec fn are_apart(marked: [Item], unmarked: [Item]) -> Bool {
+  every item in unmarked {
+    item.set is none or every other in marked { not go_together(item, other) }
+  }
+}
+
+// Selling part of a set would split it.
+fn check_marked_sets(marked: [Item], unmarked: [Item]) {
+  claim succeeds == are_apart(marked, unmarked)
+
+  marked_keys = Set.of(marked.map(item => lot_key(item)))
+  for item in unmarked {
+    if item.set is some(set) and marked_keys.has(lot_key(item)) {
+      fail Problem.set_partly_marked(set, item.name)
+    }
+  }
+}
+
+// Whether each marked item that an heir wants fetches something, or is in a set that does.
+spec fn wanted_fetch_something(marked: [Item], entries: [HeirEntry]) -> Bool {
+  every item in marked {
+    (every entry in entries { entry.valuation_of(item) == 0 }) or any other in marked {
+      go_together(item, other) and other.sale_price is some(price) and price.units > 0
+    }
+  }
+}
+
+// Whether an heir with a share gave this item a valuation above 0.
+fn is_wanted(item: Item, entries: [HeirEntry], valuations: [Map<Text, Cents>]) -> Bool {
+  proved require valuations.size == entries.size,
+    every heir, entry in entries { entry.gave(valuations[heir]) }
+  claim result == any entry in entries { entry.valuation_of(item) > 0 }
+
+  key = unicode.name_key(item.name)
+  for heir, entry in entries {
+    if entry.share.numerator > 0 and valuations[heir].get(key) is some(cents) and cents > 0 {
+      return true
+    }
+  }
+
+  false
+}
+
+// A mark doesn't allow something that an heir wants to be thrown away.
+fn check_marked_prices(marked: [Item], entries: [HeirEntry], valuations: [Map<Text, Cents>]) {
+  proved require valuations.size == entries.size,
+    every heir, entry in entries { entry.gave(valuations[heir]) }
+  claim succeeds == wanted_fetch_something(marked, entries)
+
+  priced = marked.filter(item => item.sale_price is some(price) and price.units > 0)
+  priced_keys = Set.of(priced.map(item => lot_key(item)))
+  for item in marked {
+    if not priced_keys.has(lot_key(item)) and is_wanted(item, entries, valuations) {
+      fail Problem.marked_for_nothing(item.name)
+    }
+  }
+}
+
 // Takes out the bequests first and then the marked items, and makes lots of what's left.
 pub fn Inventory.to_estate(self) -> Estate fails Problem {
   // The cash, the terms, the shares and the limits are those that were entered.
@@ -382,9 +452,8 @@ pub fn Inventory.to_estate(self) -> Estate fails Problem {
   }
 
   // A marked item is sold at its price, whatever anyone thought it worth.
-  claim if succeeds {
-    are_sold_as(@items.filter(item => item.left_to is none and item.sell), result.marked)
-  }
+  spec for_sale = @items.filter(item => item.left_to is none and item.sell)
+  claim if succeeds { are_sold_as(for_sale, result.marked) }
 
   // Any other item makes one lot with the rest of its set, and with nothing else.
   spec others = @items.filter(item => item.left_to is none and not item.sell)
@@ -394,6 +463,15 @@ pub fn Inventory.to_estate(self) -> Estate fails Problem {
         is_lot_of(lot, others.filter(other => go_together(item, other)), @heirs)
       }
     }
+  }
+
+  // No mark sells a bequest, splits a set, or throws away something that an heir wants.
+  claim if succeeds {
+    every item in @items { item.left_to is none or not item.sell }
+  }
+
+  claim if succeeds {
+    are_apart(for_sale, others) and wanted_fetch_something(for_sale, @heirs)
   }
 
   // An item that has a set's name is in that set.
@@ -416,7 +494,9 @@ pub fn Inventory.to_estate(self) -> Estate fails Problem {
   valuations = @heirs.map(entry => read_valuations(entry, item_keys))
   to_sell = @items.filter(item => item.left_to is none and item.sell)
   to_divide = @items.filter(item => item.left_to is none and not item.sell)
+  check_marked_sets(to_sell, to_divide)
   marked = read_marked(to_sell)
+  check_marked_prices(to_sell, @heirs, valuations)
   lots = read_lots(to_divide, @heirs, valuations)
 
   prove every name: Text {

@@ -262,3 +262,40 @@ test "a marked item counts at its price toward the most that an estate can be wo
   expect verdict(source.replace("10.50", "999999999999952")) == "accepted"
   expect read_estate(source.replace("10.50", "999999999999952.01")) fails Problem.too_valuable
 }
+
+test "a bequest can't be marked" {
+  source = sample.replace(`"left_to"`, each(`"left_to"`, `"sale_price": 9, "left_to"`))
+  expect verdict(marking(source, ["Ring"]))
+    == `"Ring" is bequeathed, so it can't be marked to be sold`
+  expect refusal(`"left_to"`, `"sell": false, "left_to"`) == "accepted"
+}
+
+test "part of a set can't be marked, unless the rest is bequeathed" {
+  expect verdict(marking(sample, ["Chairs"]))
+    == `only part of the set "Dining set" is marked to be sold; mark "Table" too, or take what's marked out of the set`
+
+  source = sample.replace(`"Table", `, `"Table", "left_to": "Bob", `)
+  estate = read_estate(marking(source, ["Chairs"]))
+  expect estate.marked == [MarkedLot { name: "dining set", contents: ["Chairs"], sale_price: 200 }]
+  expect estate.bequests[0] == Bequest { item: "Table", heir: 1, taken_from: "Dining set" }
+}
+
+test "a marked item is only sold for nothing if no heir with a share wants it" {
+  source = marking(sample, ["Piano"]).replace(`"sale_price": 40`, `"sale_price": 0`)
+  only_bob = source.replace(`"Piano": 90, `, "")
+  expect verdict(each(source, only_bob))
+    == `"Piano" is marked to be sold for nothing, but an heir wants it; unmark it, or check its sale_price`
+
+  only_cy = only_bob
+    .replace(`"piano": 60`, `"piano": 0`)
+    .replace(`"cash_limit": 0}`, `"cash_limit": 0, "valuations": {"Piano": 5}}`)
+  expect read_estate(only_cy).marked == [MarkedLot { name: "Piano", sale_price: 0 }]
+}
+
+test "a marked set only has to fetch something as a whole" {
+  source = marking(sample, ["Table", "Chairs"]).replace(`"sale_price": 3`, `"sale_price": 0`)
+  expect verdict(source) == "accepted"
+  expect read_estate(
+    source.replace(`"sale_price": 2`, `"sale_price": 0`)
+  ) fails Problem.marked_for_nothing("Table")
+}
