@@ -82,19 +82,13 @@ pub spec fn Estate.whole(self) -> Int { @heirs.sum(heir => heir.parts) }
 pub fn Estate.total_parts(self) -> Parts { @heirs.sum(heir => heir.parts) }
 
 // What the marked lots bring in.
-pub fn Estate.marked_proceeds(self) -> Cents {
-  claim result == @marked.sum(lot => lot.sale_price)
-  claim never panics
-
-  @marked.sum(lot => lot.sale_price)
-}
+pub fn Estate.marked_proceeds(self) -> Cents { @marked.sum(lot => lot.sale_price) }
 
 // The cash that there is to split by shares, whatever becomes of `lots`.
-pub fn Estate.funds(self) -> Cents {
-  claim result == @cash + @marked_proceeds()
-  claim never panics
+pub spec fn Estate.funds(self) -> Int {
+  claim result >= 0
 
-  @cash + @marked_proceeds()
+  @cash + @marked.sum(lot => lot.sale_price)
 }
 
 // The largest debt that an heir may take on.

@@ -213,7 +213,7 @@ fn add_up(estate: Estate, fates: [Fate]) -> Totals {
   }
 
   heir_count = estate.heirs.size
-  var yielded: Int = estate.funds()
+  var yielded: Int = estate.cash + estate.marked_proceeds()
   var counted = List.filled(heir_count, yielded), received = List.filled(heir_count, 0)
   for at, lot in estate.lots {
     invariant yielded <= estate.funds() + estate.lots[..at].sum(done => done.highest_figure())
@@ -336,7 +336,7 @@ pub fn can_befall(estate: Estate, lot: Lot, fate: Fate) -> Bool {
 }
 
 // What one lot adds to an heir's cash, exactly. Before rounding, an heir's cash is the sum of these
-// and their share of the estate's cash.
+// and their share of the estate's funds.
 pub spec fn cash_from(estate: Estate, lot: Lot, fate: Fate, heir: Int) -> Int {
   opaque
 
