@@ -185,6 +185,27 @@ def check_instalments(estate):
         assert sum(years[year][0] for years in deferred) == 0, year
 
 
+def check_marked(estate):
+    """Marking items has to give what deleting them and adding their prices to the cash gives."""
+    # That's every set, and some single items.
+    marked = [item for at, item in enumerate(estate["items"]) if "set" in item or at % 10 == 5]
+    for item in marked:
+        item |= {"sell": True, "sale_price": item["sale_price"] + 1}
+    summary = divide(estate)
+
+    estate["items"] = [item for item in estate["items"] if "sell" not in item]
+    for item in marked:
+        estate["cash"] += item["sale_price"]
+        for heir in estate["heirs"]:
+            del heir["valuations"][item["name"]]
+    by_hand = divide(estate)
+
+    sold = [(item["name"], "sold") for item in marked]
+    assert printed_fates(summary) == printed_fates(by_hand) + sold
+    assert summary_cash(summary) == summary_cash(by_hand)
+    assert summary.split("\n\n")[2:] == by_hand.split("\n\n")[2:]
+
+
 if __name__ == "__main__":
     check(inventory(item_count=42, heir_count=5, dollars=2000), is_searched_in_full=True)
     check(inventory(item_count=42, heir_count=5, dollars=10**13), is_searched_in_full=True)
@@ -193,6 +214,9 @@ if __name__ == "__main__":
 
     check_instalments(on_credit(inventory(42, 5, 10**13), 10**12, 10**15))
     check_instalments(on_credit(inventory(5000, 4, 2000), 20_000, 10**9))
+
+    check_marked(inventory(42, 5, 10**13))
+    check_marked(on_credit(inventory(10_000, 4, 2000), 20_000, 10**9))
 
     # However the heirs value things, the answer comes in time: at the most lots that get a full
     # search, and far beyond that.

@@ -8,7 +8,7 @@ cd user
 stet add "$project" family/heirlooms
 cp "$project/examples/family.json" src/
 cat > src/main.stet <<'STET'
-import family/heirlooms { Estate, Heir, Lot, Rate, Terms, divide, statement_for }
+import family/heirlooms { Estate, Heir, Lot, MarkedLot, Rate, Terms, divide, statement_for }
 
 const entered: [u8] = embed "family.json"
 
@@ -49,6 +49,10 @@ fn main() {
   if statement_for(on_credit, 1).deferral is some(deferral) {
     Console.print("{deferral.schedule.later} {deferral.schedule.total_interest()}")
   }
+
+  car = MarkedLot { name: "Car", sale_price: 12_000_00 }
+  with_car = divide(Estate { ..division.estate, marked: [car] })
+  Console.print("{with_car.cash} {statement_for(with_car, 1).account.marked_proceeds}")
 }
 STET
 
@@ -62,4 +66,5 @@ goes to 1
 the shares add up to 0/1, and not to the whole
 -40000 [-107000, -103500]
 200000 10500
+[560000, 640000] 1200000
 TEXT

@@ -49,6 +49,26 @@ sed '/"terms"/d' instalments.json > no_terms.json
 expect_exit 1 "$PROGRAM" divide no_terms.json
 expect_text err '"Ann" has a yearly_limit, but the inventory has no terms'
 
+cp "$(dirname "$0")/../examples/marked.json" .
+expect_exit 0 "$PROGRAM" divide marked.json
+expect_text out "Car       sold   for 12,000.00, by the executor's choice"
+
+cat > unvalued.json <<'JSON'
+{"cash": 0,
+ "items": [
+   {"name": "Lamp", "sale_price": 60, "sell": true},
+   {"name": "Rug", "sale_price": 40, "sell": true}],
+ "heirs": [
+   {"name": "Ann", "share": "1/3", "cash_limit": 0},
+   {"name": "Ben", "share": "1/3", "cash_limit": 0},
+   {"name": "Cleo", "share": "1/3", "cash_limit": 0}]}
+JSON
+for due in Ann:33.33 Ben:33.33 Cleo:33.34; do
+  expect_exit 0 "$PROGRAM" statement unvalued.json "${due%:*}"
+  expect_text out "Sold by the executor's choice                    100.00"
+  expect_text out "You receive ${due#*:} in cash."
+done
+
 expect_exit 2 "$PROGRAM" divide missing
 expect_text err 'no such file or folder'
 
