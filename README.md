@@ -2,7 +2,7 @@
 
 A library, with a small command, that divides an estate's belongings among heirs with unequal shares, by their sealed valuations.
 
-Specific bequests come out first. Each remaining *lot* (an item, or a set that must stay together) goes to the heir who values it most, and cash payments balance the shares, by Knaster's method. If someone can't afford their payment, lots are reassigned or sold, giving up as little value as it can. An heir is *short* if they can't pay with every lot at its first choice, and the other heirs' lots are only sold if no plan is found that avoids it. A keepsake that would be given up for nothing stays with its winner, free of charge. If the inventory has terms, an heir can pay part of their balance over the years. Each heir gets a list and an account in their own valuations. [NOTES.md](NOTES.md) has the finer rules.
+Specific bequests come out first, and then anything that the executor has marked to be sold. Each remaining *lot* (an item, or a set that must stay together) goes to the heir who values it most, and cash payments balance the shares, by Knaster's method. If someone can't afford their payment, lots are reassigned or sold, giving up as little value as it can. An heir is *short* if they can't pay with every lot at its first choice, and the other heirs' lots are only sold if no plan is found that avoids it. A keepsake that would be given up for nothing stays with its winner, free of charge. If the inventory has terms, an heir can pay part of their balance over the years. Each heir gets a list and an account in their own valuations. [NOTES.md](NOTES.md) has the finer rules.
 
 ## Running it
 
@@ -42,13 +42,29 @@ Start from [examples/family.json](examples/family.json). The file holds everyone
 | an item's `sale_price` | What a sale would bring in, after costs. It's needed unless the item is bequeathed. |
 | an item's `set` | Optional. Items that name the same set stay together, and their figures are added up. An item that has a set's name has to be in that set. |
 | an item's `left_to` | Optional. The heir to whom the will leaves it. |
+| an item's `sell` | Optional. `true` [marks it to be sold](#marking-an-item-to-be-sold), and `false` is the same as leaving it out. |
 | an heir's `share` | Text such as `"1/3"` or `"12.5%"`. The shares have to add up to exactly 1. |
 | an heir's `cash_limit` | The most that they can pay now. |
 | an heir's `yearly_limit` | The most that they can pay each year, with interest. It's 0 if left out, and needs `terms` to be more. |
 | an heir's `wait_limit` | The most of their cash that they'll wait for. It's 0 if left out, and needs `terms` to be more. |
-| an heir's `valuations` | What each item that isn't bequeathed is worth to them. Write 0 for one that they don't want. |
+| an heir's `valuations` | What each item that isn't bequeathed or marked is worth to them. Write 0 for one that they don't want. |
 
-If a sale brings in a different amount, take that item out, add what it fetched to `cash`, and divide again before anything else changes hands.
+If a sale brings in a different amount, mark that item, put what it fetched as its `sale_price`, and divide again before anything else changes hands.
+
+## Marking an item to be sold
+Add `"sell": true` to it, as in [examples/marked.json](examples/marked.json):
+
+    {"name": "Car", "sale_price": 12000, "sell": true}
+
+It's sold at its sale price, and the rest is divided as if that price were part of the cash. Heirs needn't value it, and no valuation of it changes a balance. The summary counts it under "Sale proceeds":
+
+    Belongings  Go to
+      Piano     Ann
+      Car       sold   for 12,000.00, by the executor's choice
+
+The statement of each heir with a share lists it under "Sold", and their account has a row for the marked items' total.
+
+A mark is refused if the item has no sale price, is bequeathed, or would be sold for nothing though an heir with a share wants it. A set stays together, so mark all of it that isn't bequeathed, and it's sold as one lot. To sell just one of its items, take that item out of the set.
 
 ## Paying over the years
 An heir's *credit* is the largest debt whose every payment is within their yearly limit, and it's added to their cash limit when the lots are decided. They pay now up to their cash limit, and owe the rest in equal yearly parts, with interest on what's left. The heirs who are due cash share the wait in proportion to their *room*, which is the lesser of their wait limit and that cash. If there isn't room for the whole debt, the estate is divided as if it had no terms, and the summary says how much more they'd have to wait for.
@@ -109,22 +125,28 @@ A lot's Fate is `to_heir(heir)`, `kept_free(heir)` or `sold`, and `fate.recipien
 
 For instalments, give the Estate `terms: Terms { years: 10, interest: Rate { basis_points: 400 } }`, which is 4%, and its heirs a `yearly_limit` or a `wait_limit`. `division.cash[heir]` is still the whole balance. `division.schedules[heir]` splits it into `now` and `later`, and each of its `years` has a `part`, its `interest` and their `amount()`. All are negative for an heir who pays, and `years` is empty if nobody owes. `division.missing_room` is above 0 if instalments weren't used for lack of room. A Statement has a `deferral` if its heir owes or waits.
 
+To mark an Inventory's Item, give it `sell: true`. In an Estate, list it in `marked` in place of `lots`, as in `marked: [MarkedLot { name: "Car", sale_price: 12_000_00 }]`. It has no valuations, and no place in `division.fates`. A Statement has the same `marked`, and their total is its account's `marked_proceeds`.
+
 Building an Estate that breaks its type's conditions panics, as when an item or an heir is listed twice. For figures that people enter, use `read_estate` or `Inventory.to_estate`, which say what's wrong. `summary` turns a Division into the executor's text, and `statement_text` turns a Statement into an heir's.
 
 ## How sure it is
 ### Proved
+Here a *lot* is one that isn't marked, unless it's called marked.
+
 **Of every Inventory that's accepted** (src/inventory.stet):
-- Each item is in exactly one bequest or one lot, and nothing else is.
-- A bequest goes to the heir that it names.
+- Each item is in exactly one bequest, one marked lot or one other lot, and nothing else is.
+- A bequest goes to the heir that it names, and isn't marked.
+- A marked item makes one marked lot with the rest of its set that isn't bequeathed, at their total price. That's above 0 if an heir with a share wanted any of them.
 - Any other item makes one lot with the rest of its set that isn't bequeathed, and with nothing else.
 - An item that has a set's name is in that set, though a bequest still takes it out.
 - It only has a yearly limit or a wait limit above 0 if it has terms.
 - The cash, the terms, the limits and the shares are exactly those entered. So are each lot's sale price and valuations, added up over its items. The valuations of an heir with no share count as 0.
 
-**Of every Estate** (src/division.stet, src/move_rules.stet and src/keepsakes.stet). What an heir can afford includes their credit here, unless instalments weren't used:
+**Of every Estate** (src/division.stet, src/move_rules.stet, src/keepsakes.stet and src/proofs/settlement.stet). What an heir can afford includes their credit here, unless instalments weren't used:
 - `divide` returns an answer. It always ends, and never overflows or panics, unless memory or the stack runs out.
 - Each lot goes to one heir or is sold, and the bequests are left as they were.
-- What the heirs receive in cash now, less what they pay now, is the estate's cash plus the sale proceeds, to the cent. Each year pays out exactly what it takes in.
+- What the heirs receive in cash now, less what they pay now, is the estate's cash plus the sale proceeds, including the marked lots', to the cent. Each year pays out exactly what it takes in.
+- Whatever becomes of the other lots, the marked lots add just an heir's share of their prices to that heir's balance, before it's rounded.
 - Nobody pays more than their cash limit now or their yearly limit in any year, or waits for more than their wait limit.
 - Interest aside, what an heir pays or receives now and later adds up to their balance, and nobody pays more than what they receive is worth to them.
 - Each heir gets their share, counting a sold lot at its price, a free one at nothing and any other at their own valuation or its recipient's, whichever is lower. The surplus is split by shares too. Both are to within a cent.
@@ -143,14 +165,14 @@ Building an Estate that breaks its type's conditions panics, as when an item or 
 - Instalments are given up exactly when the plan that's chosen with credit has more debt than room, and `missing_room` is the difference. Every balance then moves now, as it does without terms.
 
 **Of each heir's statement** (src/statement.stet, src/report.stet and src/main.stet):
-- A Statement has the division's payment and fates, that heir's own valuations, share and limit, and all of their bequests and no others. If they owe or wait, it also has the terms, their other two limits and their own schedule.
+- A Statement has the division's payment, fates and marked lots, that heir's own valuations, share and limit, and all of their bequests and no others. If they owe or wait, it also has the terms, their other two limits and their own schedule.
 - Its text depends on the other heirs' valuations and limits only through who gets each lot, which lots are free, and that heir's own balance and schedule. Those can still give something away: with two heirs, each can work out a total of the other's valuations, and instalments [show more](#what-the-amounts-can-still-give-away).
 - When the `statement` command succeeds, its standard output is just that text, for the heir who was named.
 
 The proofs take Stet's own libraries on trust, including its sorting, and `unicode.name_key`, which says when two names are the same.
 
 ### Checked when an Estate is built
-No item is listed twice, across its lots and bequests, no two heirs have the same name, a yearly limit or a wait limit comes with terms, and the figures are within the arithmetic's limits.
+No item is listed twice, across its lots, marked lots and bequests, no two heirs have the same name, a yearly limit or a wait limit comes with terms, and the figures are within the arithmetic's limits.
 
 ### Only tested
 - That the lots of heirs who aren't short are spared from sale whenever some plan spares them, if that plan has to reassign lots or keep some of the short heirs'. Small estates are compared with a model that tries every plan.
@@ -159,6 +181,7 @@ No item is listed twice, across its lots and bequests, no two heirs have the sam
 - How long it takes. Each branch-and-bound search is proved to keep to its number of steps, but the quick passes before and after it are only timed.
 - That each year's parts and interest are shared in proportion to what the heirs are still owed. Schedules are compared with a model, to the cent.
 - That an estate which lacks room gets the very plan that it would without terms.
+- That marking an item gives the very plan and instalments that leaving it out and adding its price to the cash would, and that its valuations leave the Estate the same.
 - Which heirs get the odd cents.
 - Reading the JSON and the text of a share or a rate, that a valid inventory is accepted, that a missing valuation or sale price is refused and not taken as 0, and the messages for a refusal.
 - That the printed text is right: the summary, and the words and figures in a statement.
