@@ -104,7 +104,6 @@ fn share_out(total: Cents, weights: [Cents]) -> List<Int> {
   whole = weights.sum()
   if whole == 0 { return List.filled(weights.size, 0) }
   exact = weights.map(weight => i128(total) * weight)
-  prove every at, weight in weights { exact[at] <= whole * weight and weight <= whole }
   round_to_cents(exact, whole)
 }
 

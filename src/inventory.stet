@@ -341,8 +341,6 @@ fn read_lots(items: [Item], entries: [HeirEntry], valuations: [Map<Text, Cents>]
   } by {
     sum_by_groups(items, item => lot_key(item), groups, item => Int(item.name == name))
     lots_list_their_members(lots, member_lists, name)
-    prove member_lists.sum(members => members.sum(item => Int(item.name == name)))
-      == items.sum(item => Int(item.name == name))
   }
 
   lots

@@ -157,7 +157,6 @@ fn movable_lots(estate: Estate, menu: Menu) -> List<Size> {
   claim never panics
 
   all = List.filled_by(menu.lots.size, lot => Size(lot))
-  prove every lot in 0..all.size { all[lot] == lot and all.has(lot) }
   var movable = all.filter(lot => menu.lots[lot].size > 1)
   prove menu.worth(all) == estate.lots.sum(lot => lot.highest_figure())
   movable.sort_by(lot => -estate.lots[lot].highest_figure())

@@ -84,6 +84,7 @@ pub fn Terms.credit(self, yearly_limit: Cents) -> Cents {
     if @payment(debt, 0) <= yearly_limit { affordable = debt } else { too_large = debt }
   }
 
+  // The search only tried the first year, but no later year or smaller debt costs more.
   prove every debt: Cents {
     if debt <= affordable {
       every year in 0..@years { @payment(debt, year) <= yearly_limit }

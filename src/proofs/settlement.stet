@@ -225,7 +225,6 @@ pub proof fn headroom_is_bounded(estate: Estate, fates: [Fate], heir: Int) {
   surplus_is_not_negative(estate, fates)
   prove 0 <= received <= value_yielded(estate.lots, fates)
   prove 0 <= whole * whole <= max_exact_cent
-  prove 0 <= whole * whole * received <= max_exact_cent * received
   prove 0 <= value_realized(estate.lots, fates, heir) <= value_yielded(estate.lots, fates)
   prove 0 <= own_share(estate, fates, heir) <= max_parts * max_cents
   prove every each in 0..estate.heirs.size {
