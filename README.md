@@ -149,9 +149,9 @@ Here a *lot* is one that isn't marked, unless it's called marked.
 - Whatever becomes of the other lots, the marked lots add just an heir's share of their prices to that heir's balance, before it's rounded.
 - Nobody pays more than their cash limit now or their yearly limit in any year, or waits for more than their wait limit.
 - Interest aside, what an heir pays or receives now and later adds up to their balance, and nobody pays more than what they receive is worth to them.
-- Each heir gets their share, counting a sold lot at its price, a free one at nothing and any other at their own valuation or its recipient's, whichever is lower. The surplus is split by shares too. Both are to within a cent.
+- Each heir gets their share, counting a sold or marked lot at its price, a free one at nothing and any other at their own valuation or its recipient's, whichever is lower. The surplus is split by shares too. Both are to within a cent.
 - An heir with no share gets no lot and no cash, and pays nothing.
-- If everyone can afford it, each lot goes to its highest valuer, or is sold because nobody wants it. Each heir then gets their full share by their own valuations, to within a cent. Ties are broken as NOTES.md says.
+- If everyone can afford it, each lot goes to its highest valuer, or is sold because nobody wants it. Each heir then gets their full share by their own valuations, with marked lots at their prices, to within a cent. Ties are broken as NOTES.md says.
 - A lot only passes to another heir if they value it at no less than its sale price, or tied with its winner.
 - If selling all that the short heirs won would let everyone pay, nothing that another heir won is sold. Otherwise it's only sold if its winner couldn't pay after those sales, or the further ones that they'd force. That never happens to an heir whose limit covers the full value of what they won.
 - No lot is sold for nothing, and none that an heir with a share wanted goes to someone who valued it at nothing.
