@@ -131,45 +131,55 @@ Building an Estate that breaks its type's conditions panics, as when an item or 
 
 ## How sure it is
 ### Proved
-Here a *lot* is one that isn't marked, unless it's called marked.
+The proofs are about the library's figures. Reading the JSON, printing the figures and finding the *best* plan are [only tested](#only-tested).
+
+Here a *lot* is one that isn't marked, unless it's called marked. Its *winner* is its highest valuer among the heirs with a share. An heir's *balance* is all the cash that they receive or pay, now and later, without interest. What they can *afford* includes their credit, unless instalments weren't used.
 
 **Of every Inventory that's accepted** (src/inventory.stet):
-- Each item is in exactly one bequest, one marked lot or one other lot, and nothing else is.
+- Each item is in exactly one bequest, marked lot or other lot, and no item is added.
 - A bequest goes to the heir that it names, and isn't marked.
-- A marked item makes one marked lot with the rest of its set that isn't bequeathed, at their total price. That's above 0 if an heir with a share wanted any of them.
-- Any other item makes one lot with the rest of its set that isn't bequeathed, and with nothing else.
+- A set makes one lot, apart from its bequests, and is either all marked or not at all. Any other item that isn't bequeathed is a lot by itself.
 - An item that has a set's name is in that set, though a bequest still takes it out.
+- A marked lot's price is its items' total. That's above 0 if an heir with a share wanted any of them.
 - It only has a yearly limit or a wait limit above 0 if it has terms.
-- The cash, the terms, the limits and the shares are exactly those entered. So are each lot's sale price and valuations, added up over its items. The valuations of an heir with no share count as 0.
+- The cash, the terms, the limits and the shares are exactly those in the Inventory. So are each lot's sale price and valuations, added up over its items. The valuations of an heir with no share count as 0.
 
-**Of every Estate** (src/division.stet, src/move_rules.stet, src/keepsakes.stet and src/proofs/settlement.stet). What an heir can afford includes their credit here, unless instalments weren't used:
-- `divide` returns an answer. It always ends, and never overflows or panics, unless memory or the stack runs out.
+**Of who gets what** (src/division.stet, src/move_rules.stet and src/keepsakes.stet):
+- `divide` always returns an answer, unless memory or the stack runs out.
 - Each lot goes to one heir or is sold, and the bequests are left as they were.
+- If everyone can afford it, each lot goes to its winner, or is sold because nobody wants it. Ties are broken as NOTES.md says.
+- A lot only passes to another heir if they value it at no less than its sale price, or tied with its winner.
+- If selling all that the short heirs won would let everyone pay, nothing that another heir won is sold. If it wouldn't, another heir's lot is only sold if those sales, or further ones that they force, would leave that heir unable to pay. Either way, their lots may still be reassigned.
+- An heir who can afford the full value of what they won has none of it sold.
+- No lot is sold for nothing, and none that an heir with a share wanted goes to someone who valued it at nothing.
+- Only its winner keeps a lot free, and only if they want it and it would fetch nothing. Keeping it, in place of giving it up for nothing, changes no payment and no other lot's fate.
+- No single move can be undone. With the other lots left as they are, someone would be over their limit, if only by a fraction of a cent, if:
+  - a reassigned lot went back to its winner, or to an heir who values it more than its recipient does
+  - a lot that's sold to meet the limits went to its winner, or to an heir to whom it may pass
+  - a free lot were paid for by an heir who wants it
+
+**Of the money** (src/division.stet and src/proofs/settlement.stet):
 - What the heirs receive in cash now, less what they pay now, is the estate's cash plus the sale proceeds, including the marked lots', to the cent. Each year pays out exactly what it takes in.
-- Whatever becomes of the other lots, the marked lots add just an heir's share of their prices to that heir's balance, before it's rounded.
 - Nobody pays more than their cash limit now or their yearly limit in any year, or waits for more than their wait limit.
 - Interest aside, what an heir pays or receives now and later adds up to their balance, and nobody pays more than what they receive is worth to them.
-- Each heir gets their share, counting a sold or marked lot at its price, a free one at nothing and any other at their own valuation or its recipient's, whichever is lower. The surplus is split by shares too. Both are to within a cent.
+- If everyone can afford what they won, each heir gets at least their share by their own valuations, with marked lots at their prices, to within a cent.
+- Otherwise they can get less than that. They still get their share to within a cent, counting a sold or marked lot at its price, a free one at nothing, and any other at their own valuation or its recipient's, whichever is lower.
+- Whatever is left after those shares is split by shares too, to within a cent.
+- The marked lots' prices are split by shares. Like the estate's cash, that money can change who can afford the other lots, and so change the balances further.
 - An heir with no share gets no lot and no cash, and pays nothing.
-- If everyone can afford it, each lot goes to its highest valuer, or is sold because nobody wants it. Each heir then gets their full share by their own valuations, with marked lots at their prices, to within a cent. Ties are broken as NOTES.md says.
-- A lot only passes to another heir if they value it at no less than its sale price, or tied with its winner.
-- If selling all that the short heirs won would let everyone pay, nothing that another heir won is sold. Otherwise it's only sold if its winner couldn't pay after those sales, or the further ones that they'd force. That never happens to an heir whose limit covers the full value of what they won.
-- No lot is sold for nothing, and none that an heir with a share wanted goes to someone who valued it at nothing.
-- A lot is only kept free by its winner, and only if they want it and it would fetch nothing. That changes no payment and no other lot's fate in the plan that was chosen.
-- No one lot is moved or kept free without need. With the other lots left as they are, someone couldn't pay if it went back to its winner or to an heir who values it more, if a sold lot went to any heir who may have it, or if a free lot were paid for by any heir who wants it. Here a fraction of a cent counts as over the limit.
 
 **Of instalments** (src/terms.stet, src/instalments.stet and src/division.stet):
 - An heir's credit is the largest debt, up to the most that an estate can be worth, whose every payment is within their yearly limit.
 - An heir owes just what's beyond their cash limit. They repay it in parts that differ by at most a cent, the larger first, each with a year's interest on what was left, rounded down.
 - The total debt is shared in proportion to room, to within a cent, and nobody waits for more than their room. An heir who neither owes nor waits pays and receives nothing later.
-- Instalments are given up exactly when the plan that's chosen with credit has more debt than room, and `missing_room` is the difference. Every balance then moves now, as it does without terms.
+- Instalments are given up exactly when the plan that's chosen with credit has more debt than room, even if another plan would fit. `missing_room` is the difference, and every balance then moves now.
 
 **Of each heir's statement** (src/statement.stet, src/report.stet and src/main.stet):
-- A Statement has the division's payment, fates and marked lots, that heir's own valuations, share and limit, and all of their bequests and no others. If they owe or wait, it also has the terms, their other two limits and their own schedule.
-- Its text depends on the other heirs' valuations and limits only through who gets each lot, which lots are free, and that heir's own balance and schedule. Those can still give something away: with two heirs, each can work out a total of the other's valuations, and instalments [show more](#what-the-amounts-can-still-give-away).
+- A Statement has each lot's fate, the marked lots, and that heir's own balance, valuations, share and cash limit. It has all of their bequests and no others. If they owe or wait, it also has the terms, their other two limits and their own schedule.
+- Its text tells them nothing about the others' valuations and limits, beyond what follows from each lot's fate and their own balance and schedule. **Those can still give figures away.** With two heirs, each can work out a total of the other's valuations. With one lot, a balance can give away its recipient's exact valuation, even among more heirs. Instalments [show more](#what-the-amounts-can-still-give-away).
 - When the `statement` command succeeds, its standard output is just that text, for the heir who was named.
 
-The proofs take Stet's own libraries on trust, including its sorting, and `unicode.name_key`, which says when two names are the same.
+The command and other projects reach the proved code through heirlooms.stet, and that it passes each call on unchanged is only tested. The proofs take Stet's own libraries on trust, including its sorting, and `unicode.name_key`, which says when two names are the same.
 
 ### Checked when an Estate is built
 No item is listed twice, across its lots, marked lots and bequests, no two heirs have the same name, a yearly limit or a wait limit comes with terms, and the figures are within the arithmetic's limits.
