@@ -25,3 +25,32 @@ README.md or NOTES.md allows each of these, but it could hurt someone. Unless a 
 7. **A hundred heirs can take minutes.** 200 items among heirs with no cash, who each value them on their own scale, took 3 s with 20 heirs, 24 s with 50 and 187 s with 100. Each statement divides the estate again.
 8. **A set that's spelled two ways is split, with no warning.** Two items are in "Tea set", and two in "Tea set" with a no-break space, as pasted text can have. Ann gets one "Tea set" and Ben another. A misspelling is only caught if it leaves a set of one.
 9. **A marked item's valuation can refuse the inventory,** though the ticket calls it "allowed and unused". A sofa with a sale price of 0 is marked, and Ann values it at 100. This is the third open question in NOTES.md.
+
+## 2027-01-08, of a43f83b
+This looked where the review above didn't. **One bug was found, which affects callers of the library and not the command.**
+
+### The bug
+**An Inventory that's built in cents, as README.md says, comes out 100 times too large.**
+- Input: README.md's own library example, with the same figures, built as an Inventory and passed through `to_estate` to `divide`. The piano has `sale_price: 4_000_00`. Ann (2/3, `cash_limit: 5_000_00`) values it at `9_000_00`, and Ben (1/3, `cash_limit: 0`) at `6_300_00`.
+- The right answer: `division.cash` is `[-240000, 240000]`, so Ann pays 2,400.00. "The library" says that "amounts are in cents", with no exception, and recommends `Inventory.to_estate` for figures that people enter.
+- What it did: it compiled and ran with no warning, and gave `[-24000000, 24000000]`. Ann's statement ends "You pay 240,000.00. Your limit is 500,000.00." The answer is right if the figures are written as `4_000` and so on. README.md may be the side that's wrong, since heirlooms.stet only says that "an Estate's amounts are in cents". Neither gives an Inventory another unit.
+
+### What was tried
+- 3,750 estates of 15 to 42 lots and two to four heirs, with someone short, against a separate exact solver. Every plan was the best.
+- 300 estates of 121 to 2,401 lots, each built around a plan with no sales (2 below).
+- 1,400 families of about 42 items, to see the search miss a plan that spares the heirs who aren't short. It never did.
+- 20,000 small estates. Those with a moved lot were divided again with the items reversed, with a limit raised, and with the sold lots marked (3, 5 and 6).
+- `null` and the wrong kind of JSON value in most fields, and wrong command lines.
+- From another project: an Inventory built in code, one written to JSON and read back, and an Estate with its parts scaled up to the limit.
+- Time, on 1,200 estates of 42 to 10,000 items and up to ten heirs, valued in eight ways. The slowest took 11 s, or 7 s among those with 42 items.
+
+### For the owner to decide
+The documents or a ticket allow each of these, but it could hurt someone. The defaults are as in the review above.
+
+1. **Writing 0, as an heir is told to, can cost them most of their share.** README.md and the refusal for a missing valuation both say to write 0 for an item that they don't want. Four heirs have a quarter each of a cabin that would sell for 70,000. Ann (cash limit 90,000), Ben and Cleo value it at 100,000, and Dan writes 0. Dan receives 6,250.00, and Ben and Cleo 31,250.00 each. A sale would bring him 17,500.00, and writing 70,000 brings him 19,375.00. Nothing warns him or the executor.
+2. **Above 1,000 lots, the cabin can be sold even when it's easy to keep.** Ann (cash limit 20,000) and Ben both value a cabin at 120,000 and each of 1,000 books at 100. Everything would sell for 70% of that. The cabin is sold for 84,000.00, which loses 36,000, though Ann could take it, leave Ben the books and pay 10,000. With 999 books she keeps it. The cabin was sold despite a better plan in 30 of 120 estates above that size, and in none of 180 below it. The summary only says that another plan "might give up less value", and README.md doesn't mention the threshold.
+3. **Dividing again after a sale can force another sale, even if it fetched more.** A cabin, a boat, a piano and a clock would sell for 42,000, 30,000, 14,000 and 5,000. Ann (cash limit 10,000) values them at 60,000, 60,000, 20,000 and 15,000, and Ben at 90,000, 48,000, 0 and 0. Only the cabin is sold, and Ben gets the boat. It fetches 43,000, so the executor marks it at that price, as README.md says. Now Ann gets the boat, and the piano is sold "to meet the cash limits", though the first plan is still affordable. The same happens at 42,000.
+4. **The summary doesn't say that the search gave up, if instalments then weren't used.** The terms are 10 years at 0%. Ann (yearly limit 11,000) values a cabin at 200,000, and things 1 to 40 at 100 times their number. Ben values each at 90% of that, and each would sell for 70%. With Ben's wait limit at 200,000, the summary says that there were too many plans. At 100,000 the cabin is sold, and it only says that the heirs would have to wait for 9,992.50 more, a figure from that same unfinished search. NOTES.md says that giving up is reported, but the instalments ticket asked for no other change to the text. No case was found in which giving up cost the cabin here.
+5. **Offering more cash can get another heir's lot sold.** Ann, Ben and Cleo have a third each, and Ann and Ben have cash limits of 10,000. A piano would sell for 10,000, and they value it at 16,000, 20,000 and 20,000. A clock would sell for 7,000, and they value it at 8,000, 0 and 15,000. The clock is sold, and Ann gets the piano. If Cleo offers 1,000, the piano is sold and Ann gets the clock. All three are worse off, and Ben's cash falls from 7,666.67 to 4,222.23.
+6. **The order of the items can decide which is sold.** A cabin and a boat would each sell for 30,000. Ann values each at 90,000, and Ben (cash limit 30,000) at 60,000. Whichever is listed second is sold. NOTES.md has no rule for that tie.
+7. **A cabin that's valued at `100.000` is valued at 100.00,** with no warning, so an heir who writes thousands with a point loses it. `"1,000"` is refused, but as `"heirs[1].valuations.*": isn't valid`, which names no item.
