@@ -96,7 +96,8 @@ test "each mistake is explained" {
     == `only one item is in the set "Dining set"; check how the others spell it`
   expect refusal(`, "sale_price": 40`, "")
     == `"Piano" needs a sale_price, in case nobody can afford it`
-  expect refusal(`"table": 0, `, "") == `"Bob" hasn't valued "Table"; write 0 if they don't want it`
+  expect refusal(`"table": 0, `, "")
+    == `"Bob" hasn't valued "Table"; if they don't want it, write what it would sell for`
   expect refusal(`"table": 0`, `"table": 0, "TABLE": 1`) == `"Bob" has valued "TABLE" twice`
   expect refusal(`"table"`, `"stable"`) == `"Bob" has valued "stable", which isn't among the items`
 }

@@ -159,3 +159,51 @@ test "an heir's statement is the same whether or not they valued a marked car" w
     }
   })
 }
+
+fn divide_inventory(source: Str) -> CommandResult {
+  write_file("inventory.json", source)
+  run_command("divide inventory.json")
+}
+
+// An inventory in which everyone but Dan wants the cabin.
+fn cabin_among_four(dans_valuations: Str) -> Text {
+  """
+    \{"cash": 0,
+     "items": [\{"name": "Cabin", "sale_price": 70000}],
+     "heirs": [
+       \{"name": "Ann", "share": "1/4", "cash_limit": 90000, "valuations": \{"Cabin": 100000}},
+       \{"name": "Ben", "share": "1/4", "cash_limit": 0, "valuations": \{"Cabin": 100000}},
+       \{"name": "Cleo", "share": "1/4", "cash_limit": 0, "valuations": \{"Cabin": 100000}},
+       \{"name": "Dan", "share": "1/4", "cash_limit": 0, "valuations": \{{dans_valuations}}}]}
+    """
+}
+
+test "an heir who doesn't want an item is told to write its sale price" with scenarios {
+  with_tool(() => {
+    message = `"Dan" hasn't valued "Cabin"; if they don't want it, write what it would sell for`
+    expect divide_inventory(cabin_among_four(""))
+      == CommandResult { exit_code: 1, stderr: "heirlooms: {message}\n" }
+  })
+}
+
+test "the executor is warned if writing 0 has cost an heir" with scenarios {
+  with_tool(() => {
+    expect divide_inventory(cabin_among_four(`"Cabin": 0`)).stdout == """
+      Belongings  Go to
+        Cabin     Ann
+
+      Cash                 Share    Paid in   Paid out
+        Ann                  1/4  68,750.00
+        Ben                  1/4             31,250.00
+        Cleo                 1/4             31,250.00
+        Dan                  1/4              6,250.00
+        The estate's cash              0.00
+        Sale proceeds                  0.00
+        Total                     68,750.00  68,750.00
+
+      Notes
+        "Dan" would get more if everything were sold. Check their low valuations.
+
+      """
+  })
+}

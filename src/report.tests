@@ -391,3 +391,62 @@ test "an account has its row for marked lots even if they bring in nothing" {
   expect statement_text(statement_for(division, 0))
     .contains("  Sold by the executor's choice                      0.00\n")
 }
+
+// The notes that the summary prints.
+fn notes_of(division: Division) -> List<Text> {
+  text = summary(division)
+  (_, some(notes)) = text.cut_text("\nNotes\n") else return []
+  notes.lines().map(note => Text(note.trim()))
+}
+
+fn low_note(at: Size) -> Text {
+  "\"heir{at}\" would get more if everything were sold. Check their low valuations."
+}
+
+test "a low valuation is only noted if it leaves its heir worse off than selling everything" {
+  (written, cash, is_noted) = each(
+    (0, [-68_750_00, 31_250_00, 31_250_00, 6250_00], true),
+    (59_999_00, [-72_499_94, 27_500_06, 27_500_06, 17_499_82], true),
+    (60_000_00, [-72_500_00, 27_500_00, 27_500_00, 17_500_00], false),
+    (70_000_00, [-73_125_00, 26_875_00, 26_875_00, 19_375_00], false),
+  )
+
+  heirs = [heir(1, 90_000_00), heir(1, 0), heir(1, 0), heir(1, 0)]
+  cabin = lot([100_000_00, 100_000_00, 100_000_00, written], 70_000_00)
+  division = divide(estate_of(heirs, [cabin]))
+  expect division.fates == [:to_heir(0)] and division.cash == cash
+  expect notes_of(division) == if is_noted { [low_note(3)] } else { [] }
+}
+
+test "selling everything counts the cash and the marked lots, and no bequest" {
+  (piano, cash, is_noted) = each((2000, 9125_00, false), (0, 8625_00, true))
+  division = divide(inventory.read_estate("""
+    \{"cash": 4000,
+     "items": [
+       \{"name": "Ring", "sale_price": 50000, "left_to": "heir0"},
+       \{"name": "Car", "sale_price": 12000, "sell": true},
+       \{"name": "Piano", "sale_price": 4000},
+       \{"name": "Clock", "sale_price": 1000}],
+     "heirs": [
+       \{"name": "heir0", "share": "1/2", "cash_limit": 0,
+        "valuations": \{"Piano": 5000, "Clock": 1000}},
+       \{"name": "heir1", "share": "1/2", "cash_limit": 0,
+        "valuations": \{"Piano": {piano}, "Clock": 1500}}]}
+    """))
+
+  expect division.fates == [:to_heir(0), :to_heir(1)] and division.cash[1] == cash
+  expect notes_of(division) == if is_noted { [low_note(1)] } else { [] }
+}
+
+const gave_up_note = "There were too many plans to try them all. Another might give up less value."
+
+test "notes on low valuations come in the heirs' order, between those on lots and on the search" {
+  lots = [lot([0, 90, 0], 100), lot([0, 9000, 0], 8000), lot([0, 90_000, 0], 100)]
+  heirs = [heir(1, 0), heir(1, 5000), heir(1, 0)]
+  expect notes_of(divide(estate_of(heirs, lots + List.filled(1001, lot([0, 0, 0]))))) == [
+    `"lot0" would sell for more than any heir valued it.`,
+    low_note(0),
+    low_note(2),
+    gave_up_note,
+  ]
+}
