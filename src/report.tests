@@ -2,8 +2,8 @@ import ./division { divide }
 import ./estate { Bequest, MarkedLot }
 import ./inventory
 import ./samples {
-  borrower, cabin_on_credit, cabin_with_two_lenders, estate_of, heir, lender, lot, terms_of,
-  with_marked, without_terms,
+  DrawnEstate, DrawnTerms, Figure, borrower, cabin_on_credit, cabin_with_two_lenders, estate_of,
+  heir, lender, lot, terms_of, with_marked, without_terms,
 }
 
 const family: [u8] = embed "../examples/family.json"
@@ -449,4 +449,33 @@ test "notes on low valuations come in the heirs' order, between those on lots an
     low_note(2),
     gave_up_note,
   ]
+}
+
+// The figure in the row "Due to you" of an heir's statement.
+fn printed_due(division: Division, at: Size) -> Int {
+  text = statement_text(statement_for(division, at))
+  row = text.lines().first_where(row => row.contains("Due to you")) else panic("they have a share")
+  row.replace("Due to you", "").replace(",", "").replace(".", "").trim().to_int()
+    else panic("it's an amount")
+}
+
+test "the summary names just the heirs who are due less than selling everything would bring" (
+  drawn: DrawnEstate,
+  drawn_terms: DrawnTerms?,
+  marked_price: Figure,
+) {
+  plain = with_marked(drawn.estate(), [marked_price * 37])
+  estate = if drawn_terms is some(terms) { terms.add_to(plain) } else { plain }
+  division = divide(estate)
+  proceeds = estate.cash + marked_price * 37 + estate.lots.sum(each => each.sale_price)
+  var expected = List<Text>()
+  for at, each in estate.heirs {
+    by_selling = proceeds * each.parts / estate.heirs.sum(other => other.parts)
+    if each.parts > 0 and printed_due(division, at) < by_selling {
+      expected.push(low_note(at))
+      expect estate.lots.any(one => one.valuations[at] < one.sale_price)
+    }
+  }
+
+  expect notes_of(division).filter(note => note.contains("would get more")) == expected
 }
