@@ -22,6 +22,7 @@ A *lot* is an item, or a set that must stay together. A *marked* lot is one that
 12. Interest aside, what I pay or receive now and later adds up to my balance exactly.
 13. What a marked lot brings in is split by our shares, and no valuation of it changes anyone's balance.
 14. If nothing is marked, the summary and the statements say nothing about marking.
+15. If I value nothing below its sale price, I'm due at least my share of what selling everything would bring, rounded down to a cent. Whenever I'm due less, the summary says so.
 
 ## Other rules
 - The executor gives a sale price for every item that isn't bequeathed: what it would bring in, after costs.
@@ -32,6 +33,7 @@ A *lot* is an item, or a set that must stay together. A *marked* lot is one that
 - Marked lots are listed after the other lots in the summary, and after the other sold lots in a statement.
 - A marked lot that no heir with a share valued above 0 may be sold for 0.00. The accounts then have their row for it, at 0.00. In an Estate a marked lot has no valuations, so any may be.
 - An unmarked lot that would fetch more than any heir values it still goes to its highest valuer, and the executor's summary points it out. The exception is a lot that everyone values at nothing, which is sold if it would fetch anything.
+- Selling everything would bring the estate's cash plus the sale prices of all that isn't bequeathed. An heir's share of that is compared with the "Due to you" in their statement, which counts any lot that they keep free. The summary's notes on this go in the heirs' order, after those about lots and before those about the search. No statement has one.
 - A tie for the highest valuation goes to the larger share, and then to the heir who is listed first.
 - Among plans that give up the same value, the one with fewer sales wins, and then the one with fewer reassignments. A sale above the highest valuation counts as no loss, and not as a gain.
 - A lot isn't reassigned to an heir who values it below its sale price, unless they tied with its winner.

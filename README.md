@@ -47,9 +47,18 @@ Start from [examples/family.json](examples/family.json). The file holds everyone
 | an heir's `cash_limit` | The most that they can pay now. |
 | an heir's `yearly_limit` | The most that they can pay each year, with interest. It's 0 if left out, and needs `terms` to be more. |
 | an heir's `wait_limit` | The most of their cash that they'll wait for. It's 0 if left out, and needs `terms` to be more. |
-| an heir's `valuations` | What each item that isn't bequeathed or marked is worth to them. Write 0 for one that they don't want. |
+| an heir's `valuations` | What each item that isn't bequeathed or marked is worth to them. For [one that they don't want](#an-item-that-an-heir-doesnt-want), write what it would sell for. |
 
 If a sale brings in a different amount, mark that item, put what it fetched as its `sale_price`, and divide again before anything else changes hands.
+
+### An item that an heir doesn't want
+They should write what it would sell for. An heir who values nothing below its sale price is due at least their share of what selling everything would bring, rounded down to a cent.
+
+**A lower figure can cost them most of their share,** since that share is worked out from their own valuations. Say that four heirs have a quarter each of a cabin that would sell for 70,000, and three of them value it at 100,000. A sale would bring Dan, the fourth, 17,500.00. If one of the others takes it, he gets 19,375.00 for writing 70,000, and only 6,250.00 for writing 0. Whenever an heir is due less than selling everything would bring them, the summary says so:
+
+    "Dan" would get more if everything were sold. Check their low valuations.
+
+**They may still win the item,** or be given it when its winner can't pay, and it then counts against their share at the figure that they wrote. So the executor should [mark](#marking-an-item-to-be-sold) whatever nobody wants.
 
 ## Marking an item to be sold
 Add `"sell": true` to it, as in [examples/marked.json](examples/marked.json):

@@ -69,7 +69,7 @@ pub Problem is Shown {
       :set_of_one(set) => "only one item is in the set \"{set}\"; check how the others spell it"
       :no_sale_price(item) => "\"{item}\" needs a sale_price, in case nobody can afford it"
       :no_valuation(heir, item) =>
-        "\"{heir}\" hasn't valued \"{item}\"; write 0 if they don't want it"
+        "\"{heir}\" hasn't valued \"{item}\"; if they don't want it, write what it would sell for"
       :repeated_valuation(heir, item) => "\"{heir}\" has valued \"{item}\" twice"
       :unknown_item(heir, item) => "\"{heir}\" has valued \"{item}\", which isn't among the items"
       :too_valuable => "the estate could come to more than {(max_cents / 100).with_commas()}"

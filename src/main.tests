@@ -106,6 +106,8 @@ test "a sell of false is the same as none" with scenarios {
 
       Notes
         "Painting" would sell for more than any heir valued it.
+        "Ann" would get more if everything were sold. Check their low valuations.
+        "Ben" would get more if everything were sold. Check their low valuations.
 
       """
   })

@@ -10,7 +10,9 @@ import ./instalments { Instalment }
 import ./knaster
 import ./settlement
 import ./shares { Share }
-import ./statement { Account, Deferral, Entry, Statement, look_alike, statement_for }
+import ./statement {
+  Account, Deferral, Entry, Statement, look_alike, statement_for, would_gain_by_sale,
+}
 import ./terms { Terms }
 
 type Row = List<Text>
@@ -161,6 +163,14 @@ fn cautions(division: Division) -> List<Text> {
   for at, lot in division.estate.lots {
     if settlement.price(lot, division.fates[at]) < lot.sale_price {
       notes.push("\"{lot.name}\" would sell for more than any heir valued it.")
+    }
+  }
+
+  for at, heir in division.estate.heirs {
+    if would_gain_by_sale(division, at) {
+      notes.push(
+        "\"{heir.name}\" would get more if everything were sold. Check their low valuations."
+      )
     }
   }
 

@@ -87,6 +87,7 @@ test "the summary points out what the executor should look into" {
     Notes
       "Stool" is bequeathed, so it was taken out of the set "Piano set".
       "lot0" would sell for more than any heir valued it.
+      "heir1" would get more if everything were sold. Check their low valuations.
 
     """)
 }

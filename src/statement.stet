@@ -1,6 +1,6 @@
 // One heir's list and account, in their own valuations. Amounts are in cents.
 import ./division { Division }
-import ./estate { Cents, Fate, Lot, MarkedLot, Parts }
+import ./estate { Cents, Estate, Fate, Lot, MarkedLot, Parts }
 import ./instalments { Schedule }
 import ./settlement { value_received }
 import ./terms { Terms }
@@ -83,6 +83,28 @@ fn account_for(division: Division, heir: Size) -> Account {
     value_received: received,
     cash,
   }
+}
+
+// An heir's share of what selling everything but the bequests would bring, rounded down.
+spec fn share_of_sale(estate: Estate, heir: Size) -> Int {
+  require heir < estate.heirs.size
+
+  (estate.funds() + estate.lots.sum(lot => lot.sale_price)) * estate.heirs[heir].parts
+    / estate.whole()
+}
+
+// Whether an heir is due less than they'd get if everything were sold.
+pub fn would_gain_by_sale(division: Division, heir: Size) -> Bool {
+  require heir < division.estate.heirs.size
+
+  spec own = account_for(division, heir)
+  claim result == (own.value_received + own.cash < share_of_sale(division.estate, heir))
+
+  estate = division.estate
+  account = account_for(division, heir)
+  proceeds = estate.cash + estate.marked_proceeds() + estate.lots.sum(lot => lot.sale_price)
+  account.fair_share + account.surplus
+    < i128(proceeds) * estate.heirs[heir].parts / estate.total_parts()
 }
 
 fn entry_for(lot: Lot, fate: Fate, heir: Size) -> Entry {
