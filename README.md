@@ -167,13 +167,14 @@ Here a *lot* is one that isn't marked, unless it's called marked. Its *winner* i
   - a lot that's sold to meet the limits went to its winner, or to an heir to whom it may pass
   - a free lot were paid for by an heir who wants it
 
-**Of the money** (src/division.stet and src/proofs/settlement.stet):
+**Of the money** (src/division.stet, src/statement.stet and src/proofs/settlement.stet):
 - What the heirs receive in cash now, less what they pay now, is the estate's cash plus the sale proceeds, including the marked lots', to the cent. Each year pays out exactly what it takes in.
 - Nobody pays more than their cash limit now or their yearly limit in any year, or waits for more than their wait limit.
 - Interest aside, what an heir pays or receives now and later adds up to their balance, and nobody pays more than what they receive is worth to them.
 - If everyone can afford what they won, each heir gets at least their share by their own valuations, with marked lots at their prices, to within a cent.
 - Otherwise they can get less than that. They still get their share to within a cent, counting a sold or marked lot at its price, a free one at nothing, and any other at their own valuation or its recipient's, whichever is lower.
 - Whatever is left after those shares is split by shares too, to within a cent.
+- An heir who values no lot below its sale price is due at least their share of what selling everything would bring, rounded down to a cent, whatever is reassigned or sold.
 - The marked lots' prices are split by shares. Like the estate's cash, that money can change who can afford the other lots, and so change the balances further.
 - An heir with no share gets no lot and no cash, and pays nothing.
 
@@ -202,6 +203,7 @@ No item is listed twice, across its lots, marked lots and bequests, no two heirs
 - That an estate which lacks room gets the very plan that it would without terms.
 - That marking an item gives the very plan and instalments that leaving it out and adding its price to the cash would, and that its valuations leave the Estate the same.
 - Which heirs get the odd cents.
+- That the summary names just the heirs who are due less than selling everything would bring them. The comparison behind that note is proved.
 - Reading the JSON and the text of a share or a rate, that a valid inventory is accepted, that a missing valuation or sale price is refused and not taken as 0, and the messages for a refusal.
 - That the printed text is right: the summary, and the words and figures in a statement.
 - The command's exit codes, and that another project can import the library.

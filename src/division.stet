@@ -31,6 +31,9 @@ pub type Division {
   // who didn't.
   claim every at, lot in @estate.lots { not move_rules.is_thrown_away(@estate, lot, @fates[at]) }
 
+  // A lot only yields less than its sale price if every heir with a share valued it below that.
+  claim move_rules.reach_sale_prices(@estate, @fates)
+
   // No cent is made or lost.
   claim @cash.sum() == @estate.funds() + sale_proceeds(@estate.lots, @fates)
 
@@ -168,6 +171,12 @@ pub fn divide(estate: Estate) -> Division {
   prove every at, lot in estate.lots { is_first_choice(estate.heirs, lot, first[at]) }
   prove every heir, each in estate.heirs { each.parts > 0 or not fates.has(:to_heir(heir)) }
   prove every at, lot in estate.lots { not move_rules.is_thrown_away(estate, lot, fates[at]) }
+  proof move_rules.allowed_fates_reach_sale_prices(
+    estate,
+    if missing_room > 0 { estate } else { credited },
+    first,
+    fates,
+  )
   cash = settle(estate, fates)
   proof settlement.limits_change_no_payment(estate, credited, fates)
   prove if missing_room == 0 { cash == cash_on_credit }

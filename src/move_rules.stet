@@ -1,8 +1,9 @@
 // The rules for reassigning and selling, in the words that `divide`'s claims use. They're written
 // apart from the search and call none of it. `first` is each lot's first choice.
-import ./estate { Estate, Fate, Lot }
+import ./estate { Estate, Fate, Lot, differ_only_in_limits }
 import ./forced_sales { after_sales, runs_short }
-import ./settlement { can_befall, is_short, nobody_is_short }
+import ./knaster { are_first_choices }
+import ./settlement { can_befall, is_short, nobody_is_short, price, value_realized }
 
 // A lot only goes to an heir who has a share. They have to value it at no less than a sale would
 // bring, unless they tied with its winner.
@@ -72,4 +73,35 @@ pub spec fn is_thrown_away(estate: Estate, lot: Lot, fate: Fate) -> Bool {
   recipient = fate.recipient() else return lot.sale_price == 0
   lot.valuations[recipient] == 0
     and any other, heir in estate.heirs { heir.parts > 0 and lot.valuations[other] > 0 }
+}
+
+// Whether each lot yields at least its sale price, unless every heir with a share valued it lower.
+pub spec fn reach_sale_prices(estate: Estate, fates: [Fate]) -> Bool {
+  opaque
+
+  require estate.is_plan(fates)
+
+  every at, lot in estate.lots {
+    price(lot, fates[at]) >= lot.sale_price or every other, heir in estate.heirs {
+      heir.parts == 0 or lot.valuations[other] < lot.sale_price
+    }
+  }
+}
+
+pub proof fn allowed_fates_reach_sale_prices(
+  estate: Estate,
+  judged: Estate,
+  first: [Fate],
+  fates: [Fate],
+) {
+  require differ_only_in_limits(estate, judged), estate.is_plan(first), estate.is_plan(fates)
+  require are_first_choices(estate, first), are_allowed(judged, first, fates)
+  claim reach_sale_prices(estate, fates)
+}
+
+pub proof fn sale_prices_are_realized(estate: Estate, fates: [Fate], heir: Size) {
+  require estate.is_plan(fates), reach_sale_prices(estate, fates)
+  require heir < estate.heirs.size, estate.heirs[heir].parts > 0
+  require every lot in estate.lots { lot.valuations[heir] >= lot.sale_price }
+  claim value_realized(estate.lots, fates, heir) >= estate.lots.sum(lot => lot.sale_price)
 }

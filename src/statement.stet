@@ -2,6 +2,7 @@
 import ./division { Division }
 import ./estate { Cents, Estate, Fate, Lot, MarkedLot, Parts }
 import ./instalments { Schedule }
+import ./move_rules
 import ./settlement { value_received }
 import ./terms { Terms }
 
@@ -105,6 +106,27 @@ pub fn would_gain_by_sale(division: Division, heir: Size) -> Bool {
   proceeds = estate.cash + estate.marked_proceeds() + estate.lots.sum(lot => lot.sale_price)
   account.fair_share + account.surplus
     < i128(proceeds) * estate.heirs[heir].parts / estate.total_parts()
+}
+
+// An heir who values nothing below its sale price is due at least their share of a sale.
+pub proof fn writing_sale_prices_is_safe(division: Division, heir: Size) {
+  spec estate = division.estate
+
+  require heir < estate.heirs.size
+  require every lot in estate.lots { lot.valuations[heir] >= lot.sale_price }
+
+  spec account = statement_for(division, heir).account
+  claim account.fair_share + account.surplus >= share_of_sale(estate, heir)
+
+  if estate.heirs[heir].parts > 0 {
+    move_rules.sale_prices_are_realized(estate, division.fates, heir)
+  }
+
+  due = value_received(estate.lots, division.fates, heir) + division.cash[heir]
+  proceeds = estate.funds() + estate.lots.sum(lot => lot.sale_price)
+  prove (due + 1) * estate.whole() > proceeds * estate.heirs[heir].parts
+  prove due >= share_of_sale(estate, heir)
+  prove value_kept_free(estate.lots, division.fates, heir) >= 0
 }
 
 fn entry_for(lot: Lot, fate: Fate, heir: Size) -> Entry {
