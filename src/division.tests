@@ -106,6 +106,20 @@ test "the cabin isn't sold if an heir can keep it by giving up everything else" 
   expect not divide(estate_of(heirs, lots)).fates.has(:sold)
 }
 
+test "one more book doesn't get the cabin sold" {
+  set_time_limit(120s)
+  (books, kept) = each((999, 99), (1000, 100), (1100, 150))
+  cabin = lot([120_000_00, 120_000_00], 84_000_00)
+  lots = [cabin] + List.filled(books, lot([100_00, 100_00], 70_00))
+  division = divide(estate_of([heir(1, 20_000_00), heir(1, 0)], lots))
+  expect division.fates[0] == :to_heir(0)
+  expect division.fates[1..].count(fate => fate == :to_heir(0)) == kept
+  expect division.fates[1..].count(fate => fate == :to_heir(1)) == books - kept
+
+  paid = if books == 999 { 19_950_00 } else { 20_000_00 }
+  expect division.cash == [-paid, paid]
+}
+
 // What an heir receives now, and then in each year.
 fn amounts(division: Division, heir: Size) -> List<Int> {
   own = division.schedules[heir]
