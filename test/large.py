@@ -69,6 +69,16 @@ def with_two_lots_beyond_everyone(estate):
     return estate
 
 
+def with_three_cabins_just_beyond_everyone(estate):
+    """Each cabin is tried with each heir, who gives up all their other lots before it fails."""
+    price = sum(item["sale_price"] for item in estate["items"]) * 6 // 100
+    for name in "cabin0", "cabin1", "cabin2":
+        estate["items"].append({"name": name, "sale_price": price})
+        for at, heir in enumerate(estate["heirs"]):
+            heir["valuations"][name] = 4 * price - at
+    return estate
+
+
 def on_credit(estate, yearly_limit, wait_limit):
     estate["terms"] = {"years": 30, "interest": "20%"}
     for heir in estate["heirs"]:
@@ -223,6 +233,10 @@ if __name__ == "__main__":
     for value in by_taste, each_on_their_own_scale, by_the_same_appraisal:
         for item_count in 1200, 10_000:
             divide(inventory(item_count, 10, 2000, value))
+
+    # So it does when the largest lots get every second chance.
+    scaled = inventory(10_000, 10, 2000, each_on_their_own_scale)
+    divide(with_three_cabins_just_beyond_everyone(scaled))
 
     # With credit and nobody to wait for it, the estate is divided twice.
     assert "Instalments weren't used" in divide(on_credit(inventory(10_000, 10, 2000), 1000, 0))
