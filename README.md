@@ -197,7 +197,7 @@ No item is listed twice, across its lots, marked lots and bequests, no two heirs
 ### Only tested
 - That the lots of heirs who aren't short are spared from sale whenever some plan spares them, if that plan has to reassign lots or keep some of the short heirs'. Small estates are compared with a model that tries every plan.
 - That the plan otherwise gives up the least value, and then has the fewest sales and reassignments. The proof above is about one lot at a time, so it wouldn't notice a better plan that moves two. Small estates are compared with the same model, and with themselves at the largest figures.
-- That a cabin which the family could keep isn't sold when the search gives up. That's tried on families that are built around a plan with no sales, and isn't guaranteed.
+- That a cabin which the family could keep isn't sold when the search gives up. The three largest lots get a second chance, however many items there are. That's tried on families of up to 30,000 items that are built around a plan with no sales, and isn't guaranteed.
 - How long it takes. Each branch-and-bound search is proved to keep to its number of steps, but the quick passes before and after it are only timed.
 - That each year's parts and interest are shared in proportion to what the heirs are still owed. Schedules are compared with a model, to the cent.
 - That an estate which lacks room gets the very plan that it would without terms.

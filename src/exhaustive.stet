@@ -66,6 +66,16 @@ fn relief_table(menu: Menu, open: [Size], heir_count: Size) -> List<List<Relief>
   table
 }
 
+// Whether some heir is further over their limit than moving all the `open` lots could make up for.
+// Those lots are taken to have their first choices.
+pub fn is_hopeless(plan: Plan, menu: Menu, open: [Size]) -> Bool {
+  proved require plan.fits(menu), menu.has_lots(open), menu.worth(open) <= max_worth
+  claim never panics
+
+  table = relief_table(menu, open, plan.headroom.size)
+  any heir, room in plan.headroom { -room > table[0][heir].cash }
+}
+
 // Whether moving lots from this position on might still give an affordable plan that beats the
 // best.
 fn Search.is_promising(self, from: Size) -> Bool {

@@ -19,3 +19,10 @@ test "a search that has no affordable plan finds one, or shows that there's none
   expect plan.is_affordable() == (limit == 425)
   expect plan.fates(menu) == [:to_heir(if limit == 425 { 1 } else { 0 })]
 }
+
+test "a plan is hopeless if giving up every open lot would leave an heir a cent short" {
+  limit = each(400, 399)
+  estate = estate_of([heir(1, limit), heir(1, 0)], [lot([900, 900]), lot([100, 100], 70)])
+  menu = Menu(estate, [:to_heir(0), :to_heir(0)], fallback: [:sold, :sold])
+  expect is_hopeless(Plan(estate, menu), menu, [1]) == (limit == 399)
+}

@@ -3,7 +3,9 @@ import ./choices { Menu, Plan }
 import ./settlement { max_exact, total_shortfall }
 
 // Choosing each move from all the lots would take time in the square of their number.
-const batch_size = 200
+pub const max_batch_size = 200
+
+pub type BatchSize = Int where 1 <= it <= max_batch_size
 
 // How far the heirs would be over their limits in all, with this choice for one lot.
 fn shortfall_with(plan: Plan, menu: Menu, lot: Size, pick: Size) -> i128 {
@@ -52,7 +54,7 @@ fn cheapest_relief(plan: Plan, menu: Menu, open: [Size]) -> (Size, Size)? {
 }
 
 // Deals the lots out like cards, so that each batch has large ones and small ones.
-fn deal_into_batches(menu: Menu, open: [Size]) -> List<List<Size>> {
+fn deal_into_batches(menu: Menu, open: [Size], batch_size: BatchSize) -> List<List<Size>> {
   proved require menu.has_lots(open)
   claim every batch in result { menu.has_lots(batch) }
   claim never panics
@@ -63,14 +65,14 @@ fn deal_into_batches(menu: Menu, open: [Size]) -> List<List<Size>> {
 }
 
 // Moves open lots to costlier choices until everyone can pay, or until no one move helps. The
-// batches take turns to make their cheapest move.
-pub fn relieve(edit plan: Plan, menu: Menu, open: [Size]) {
+// batches take turns to make their cheapest move, so smaller ones are quicker but less choosy.
+pub fn relieve(edit plan: Plan, menu: Menu, open: [Size], batch_size: BatchSize = max_batch_size) {
   proved require plan.fits(menu), menu.has_lots(open)
   claim plan.fits(menu)
   claim never panics
   claim terminates
 
-  batches = deal_into_batches(menu, open)
+  batches = deal_into_batches(menu, open, batch_size)
   loop {
     decreases menu.lots.sum(options => options.size) - plan.picks.sum()
 

@@ -16,11 +16,12 @@ test "a move that saves nothing can still make room to give a lot back" {
 }
 
 test "every lot is in one batch, and no batch is too large" {
+  batch_size = each(10, max_batch_size)
   count = each(0, 1, batch_size, batch_size + 1, 3 * batch_size)
   estate = estate_of([heir(1)], List.filled(count, lot([1])))
   first = List.filled(count, Fate.to_heir(0))
   open = List.filled_by(count, at => Size(at))
-  batches = deal_into_batches(Menu(estate, first, fallback: first), open)
+  batches = deal_into_batches(Menu(estate, first, fallback: first), open, batch_size)
   expect batches.flat_map(batch => batch).sorted() == open
   expect batches.all(batch => batch.size <= batch_size)
   expect (batches.size > 1) == (count > batch_size)

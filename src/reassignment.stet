@@ -6,7 +6,7 @@ import ./choices { Menu, Plan }
 import ./estate { Estate, Fate, max_cents }
 import ./exhaustive
 import ./forced_sales
-import ./greedy
+import ./greedy { BatchSize, max_batch_size }
 import ./knaster
 import ./move_rules
 import ./settlement { nobody_is_short }
@@ -25,6 +25,11 @@ const max_lots_to_search = 1000
 // with this many of the heirs who value it most.
 const second_chance_lots = 3
 const second_chance_heirs = 10
+
+// With full batches, those tries could take minutes in a large estate. So there the batches shrink
+// to fit this much work, but no further than leaves each one a choice of moves.
+const second_chance_work = 5_000_000
+const min_batch_size = 5
 
 pub data Reassignment {
   fates: List<Fate>,
@@ -107,21 +112,31 @@ fn improve_in_groups(edit best: Plan, menu: Menu, movable: [Size]) {
   }
 }
 
+// There's a try for each heir, and each lot in a batch has a choice for each heir.
+fn second_chance_batch_size(lot_count: Size, heir_count: Size) -> BatchSize {
+  proved require heir_count > 0
+
+  if lot_count <= max_lots_to_search { return max_batch_size }
+  (second_chance_work / lot_count / heir_count / heir_count).clamp(min_batch_size, max_batch_size)
+}
+
 // Keeping a large lot from a sale can take more moves at once than a group has. So this starts
 // afresh with the lot held by each heir in turn, and fits the other lots around it.
 fn try_to_keep(edit best: Plan, start: Plan, menu: Menu, movable: [Size], lot: Size) {
   proved require best.fits(menu), start.fits(menu)
-  proved require menu.has_lots(movable), lot < menu.lots.size
+  proved require menu.has_lots(movable), menu.worth(movable) <= max_cents, lot < menu.lots.size
   claim best.fits(menu) and (best.is_affordable() or best == old best)
   claim never panics
   claim terminates
 
   others = movable.filter(other => other != lot)
+  batch_size = second_chance_batch_size(movable.size, start.headroom.size)
   for pick, choice in menu.lots[lot].first_items(second_chance_heirs) {
     if choice.fate is :sold { continue }
     var trial = start
     trial.pick(menu, lot, pick)
-    greedy.relieve(edit trial, menu, others)
+    if exhaustive.is_hopeless(trial, menu, others) { continue }
+    greedy.relieve(edit trial, menu, others, batch_size)
     if not trial.is_affordable() { continue }
     greedy.take_back(edit trial, menu, movable)
     if trial.cost < best.cost_to_beat() { best = trial }
@@ -131,7 +146,8 @@ fn try_to_keep(edit best: Plan, start: Plan, menu: Menu, movable: [Size], lot: S
 // Tries again to keep the largest lots, if they're sold or there's no affordable plan yet, and then
 // to improve on any new plan.
 fn reconsider_sales(edit best: Plan, start: Plan, menu: Menu, movable: [Size]) {
-  proved require best.fits(menu), start.fits(menu), menu.has_lots(movable)
+  proved require best.fits(menu), start.fits(menu)
+  proved require menu.has_lots(movable), menu.worth(movable) <= max_cents
   claim best.fits(menu) and (best.is_affordable() or best == old best)
   claim never panics except ["deep recursion"]
   claim terminates
@@ -191,10 +207,7 @@ fn search(estate: Estate, first: [Fate], fallback: [Fate]) -> Finding {
   is_complete = movable.size <= max_lots_to_search
     and exhaustive.improve(edit best, menu, movable, full_search_work / estate.heirs.size)
 
-  if not is_complete and movable.size <= max_lots_to_search {
-    reconsider_sales(edit best, start, menu, movable)
-  }
-
+  if not is_complete { reconsider_sales(edit best, start, menu, movable) }
   if not best.is_affordable() { return Finding { fates: none, is_complete } }
 
   // However far the search got, this leaves no lot moved without need.
