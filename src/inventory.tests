@@ -300,3 +300,32 @@ test "a marked set only has to fetch something as a whole" {
     source.replace(`"sale_price": 2`, `"sale_price": 0`)
   ) fails Problem.marked_for_nothing("Table")
 }
+
+// Ann wants the pot and the jug. Ben wants the cups and the saucers, whose set is spelled this way.
+fn tea_things(spelling: Str) -> Text {
+  """
+    \{"cash": 0,
+     "items": [
+       \{"name": "Pot", "sale_price": 10, "set": "Tea set"},
+       \{"name": "Jug", "sale_price": 10, "set": "Tea set"},
+       \{"name": "Cups", "sale_price": 10, "set": "{spelling}"},
+       \{"name": "Saucers", "sale_price": 10, "set": "{spelling}"}],
+     "heirs": [
+       \{"name": "Ann", "share": "1/2", "cash_limit": 1000,
+        "valuations": \{"Pot": 100, "Jug": 100, "Cups": 50, "Saucers": 50}},
+       \{"name": "Ben", "share": "1/2", "cash_limit": 1000,
+        "valuations": \{"Pot": 50, "Jug": 50, "Cups": 80, "Saucers": 80}}]}
+    """
+}
+
+test "a set stays together if its name is pasted with odd spaces" {
+  division = divide(read_estate(tea_things(each("Tea\u{a0}set", "Tea  set", "Tea set\u{200b}"))))
+  expect division.estate.lots.map(lot => lot.name) == ["Tea set"]
+  expect division.estate.lots[0].contents == ["Pot", "Jug", "Cups", "Saucers"]
+  expect division.fates == [:to_heir(0)] and division.cash == [-140_00, 140_00]
+}
+
+test "a name without its space is another set" {
+  division = divide(read_estate(tea_things(each("Teaset", "Tea\u{200b}set"))))
+  expect division.fates == [:to_heir(0), :to_heir(1)] and division.cash == [-10_00, 10_00]
+}

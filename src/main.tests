@@ -183,8 +183,7 @@ fn cabin_among_four(dans_valuations: Str) -> Text {
 test "an heir who doesn't want an item is told to write its sale price" with scenarios {
   with_tool(() => {
     message = `"Dan" hasn't valued "Cabin"; if they don't want it, write what it would sell for`
-    expect divide_inventory(cabin_among_four(""))
-      == CommandResult { exit_code: 1, stderr: "heirlooms: {message}\n" }
+    expect divide_inventory(cabin_among_four("")) == refused(message)
   })
 }
 
@@ -207,5 +206,47 @@ test "the executor is warned if writing 0 has cost an heir" with scenarios {
         "Dan" would get more if everything were sold. Check their low valuations.
 
       """
+  })
+}
+
+// Mary Ann's name and the clock's are each spelled in two ways.
+const wall_clock = """
+  \{"cash": 0,
+   "items": [\{"name": "Wall clock", "sale_price": 10}, \{"name": "Ring", "left_to": "Mary  Ann"}],
+   "heirs": [
+     \{"name": "Mary Ann", "share": "1/2", "cash_limit": 100,
+      "valuations": \{"Wall\u{a0}clock": 100}},
+     \{"name": "Ben", "share": "1/2", "cash_limit": 0, "valuations": \{"Wall clock": 60}}]}
+  """
+
+test "odd spaces don't matter in a valuation, a bequest or the command line" with scenarios {
+  with_tool(() => {
+    write_file("clock.json", wall_clock)
+    text = run_command("statement clock.json Mary\u{a0}Ann").stdout
+    expect text.starts_with("""
+      Statement for Mary Ann
+
+      Left to you in the will
+        Ring
+
+      You receive                                Your valuation
+        Wall clock                                       100.00
+      """)
+    expect text.ends_with("You pay 40.00. Your limit is 100.00.\n")
+  })
+}
+
+fn refused(message: Str) -> CommandResult {
+  CommandResult { exit_code: 1, stderr: "heirlooms: {message}\n" }
+}
+
+test "names that print alike, or as nothing, are refused" with scenarios {
+  with_tool(() => {
+    clocks = wall_clock.replace("Wall clock", "Clock").replace("Ring", "Clock\u{200b}")
+    expect divide_inventory(clocks) == refused("two items are named \"Clock\u{200b}\"")
+    expect divide_inventory(wall_clock.replace("Ben", "Mary\u{a0}Ann"))
+      == refused("two heirs are named \"Mary\u{a0}Ann\"")
+    expect divide_inventory(wall_clock.replace("Ring", "\u{200b}"))
+      == refused(`"items[1].name": can't be blank`)
   })
 }
