@@ -1,5 +1,6 @@
 import sim
 import tasks
+import ./samples { Spelling }
 
 fn heir_named(name: Str) -> Heir { Heir { name, parts: 1, cash_limit: 0 } }
 
@@ -63,4 +64,15 @@ test "a marked lot's price counts toward the most that an estate can be worth" {
   estate = Estate { ..estate_with([], []), marked }
   sim.allow_panics(1)
   expect tasks.isolated(() => Estate { ..estate, cash: 1 }) fails _
+}
+
+test "an Estate can't have an item or an heir twice, however it's pasted" (spelling: Spelling) {
+  expect is_refused([single("Wall clock")], [spelling.of("Wall clock")])
+  expect is_refused([], [], first_heir: spelling.of("Ben"))
+}
+
+test "an invisible character doesn't part a letter from its accent, and accents still count" {
+  heirs = [heir_named("Zoe"), heir_named("Zo\u{e9}")]
+  expect find_heir(heirs, "ZOE\u{200b}\u{301}") == 1
+  expect find_heir(heirs, "Z oe") is none
 }

@@ -1,5 +1,5 @@
 import ./division { divide }
-import ./samples { terms_of }
+import ./samples { Spelling, padding, terms_of }
 
 const sample = """
   \{"cash": 10.50,
@@ -328,4 +328,57 @@ test "a set stays together if its name is pasted with odd spaces" {
 test "a name without its space is another set" {
   division = divide(read_estate(tea_things(each("Teaset", "Tea\u{200b}set"))))
   expect division.fates == [:to_heir(0), :to_heir(1)] and division.cash == [-10_00, 10_00]
+}
+
+test "however a name is pasted, it names the same set, item or heir" (
+  one: Spelling,
+  other: Spelling,
+) {
+  pot = Item { name: one.of("Tea pot"), sale_price: 1, set: one.of("Tea set"), left_to: none }
+  jug = Item { ..pot, name: "Jug", set: other.of("Tea set") }
+  ring = Item { name: "Ring", sale_price: none, set: none, left_to: other.of("Mary Ann") }
+  heir = HeirEntry {
+    name: one.of("Mary Ann"),
+    share: Share.of(1, 1) else panic("that's a share"),
+    cash_limit: 0,
+    valuations: Map.of_pairs([(other.of("Tea pot"), Amount(5)), ("Jug", Amount(2))]),
+  }
+
+  inventory = Inventory { cash: 0, items: [pot, jug, ring], heirs: [heir] }
+  estate = inventory.to_estate()
+  expect estate == Estate {
+    cash: 0,
+    heirs: [Heir { name: heir.name, parts: 1, cash_limit: 0 }],
+    lots: [
+      Lot {
+        name: one.of("Tea set"),
+        contents: [pot.name, "Jug"],
+        sale_price: 200,
+        valuations: [700],
+      },
+    ],
+    bequests: [Bequest { item: "Ring", heir: 0 }],
+  }
+
+  expect find_heir(estate.heirs, other.of("Mary Ann")) == 0
+
+  twin = HeirEntry { ..heir, name: other.of("Mary Ann") }
+  expect Inventory { ..inventory, heirs: [heir, twin] }.to_estate() fails :repeated_heir(_)
+
+  second_pot = Item { ..ring, name: other.of("Tea pot") }
+  expect Inventory { ..inventory, items: [pot, jug, second_pot] }.to_estate() fails :repeated_item(
+    _
+  )
+
+  namesake = Item { ..ring, name: other.of("Tea set") }
+  expect Inventory { ..inventory, items: [pot, namesake] }.to_estate() fails :outside_its_set(_)
+
+  var twice = copy inventory
+  twice.heirs[0].valuations[one.of("TEA POT")] = 5
+  expect twice.to_estate() fails :repeated_valuation(_, _)
+}
+
+test "a name with nothing visible in it is blank" (drawn: List<u8>) {
+  expect Name.of(padding(drawn)) is none
+  expect Name.of(padding(drawn) + ".") is not none
 }

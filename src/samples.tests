@@ -104,3 +104,35 @@ pub fn family(seed: u64, small_things: Size) -> Estate {
   lots = dollars.map(worth => lot(heirs.map(_ => Cents(worth * rng.below(160))), worth * 70))
   estate_of(heirs, lots, cash: rng.below(5_000_00))
 }
+
+// Some of the characters that Unicode calls white space, and some that it calls default ignorable.
+const spaces: List<Text> = [" ", "\t", "\u{a0}", "\u{2003}", "\u{202f}", "\u{3000}"]
+
+const invisibles: List<Text> = [
+  "\u{200b}",
+  "\u{ad}",
+  "\u{34f}",
+  "\u{200d}",
+  "\u{200e}",
+  "\u{3164}",
+  "\u{fe0f}",
+  "\u{feff}",
+  "\u{e0001}",
+]
+
+fn one_of(texts: [Text], drawn: u8) -> Text { texts[Int(drawn) % texts.size] }
+
+// Text with nothing visible in it.
+pub fn padding(drawn: [u8]) -> Text {
+  drawn.map(each => one_of(invisibles + spaces, each)).join("")
+}
+
+// A way of typing or pasting a name, which leaves it the same name.
+pub data Spelling { space: u8, around_words: List<u8>, between_letters: u8? }
+
+pub fn Spelling.of(self, name: Str) -> Text {
+  around = padding(@around_words)
+  between = @between_letters.map(drawn => one_of(invisibles, drawn)) else ""
+  words = name.words().map(word => word.char_list().map(letter => "{letter}").join(between))
+  words.map(word => around + word + around).join(one_of(spaces, @space))
+}
