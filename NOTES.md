@@ -8,7 +8,7 @@ Marking an item to be sold can clash with a rule below. Each such inventory is r
 
 ## Rules that must always hold
 A *lot* is an item, or a set that must stay together. A *marked* lot is one that the executor chose to sell, and nobody wins it. An heir is *short* if they can't pay with every lot at its first choice. An heir's *credit* is the largest debt whose every payment is within their yearly limit. It's added to their cash limit in judging what they can pay, unless instalments can't be used.
-1. Every item goes to exactly one heir or is sold, and a set stays together.
+1. Every item goes to exactly one heir or is sold, and a set stays together, even if its name is pasted with odd spaces.
 2. What was left to me in the will comes to me, and I pay nothing for it.
 3. What the heirs receive in cash now, less what they pay now, is the estate's cash plus the sale proceeds, to the cent. Each year pays out exactly what it takes in.
 4. I never pay more than my cash limit now or my yearly limit in any year, and never wait for more than my wait limit.
@@ -51,7 +51,8 @@ A *lot* is an item, or a set that must stay together. A *marked* lot is one that
 - The summary only shows instalments if there's a debt, and a statement only if its heir owes or waits. They then list every year of the terms, even one in which a tiny debt brings 0.00.
 - An heir whose share is 0 gets only their bequests. Any valuations of theirs are unused, and their statement has no account.
 - A valuation or a sale price for a bequeathed item is allowed, and unused.
-- Names are the same if they differ only in case or in the spaces around them. Two heirs, or two items, can't have the same name, whether in an inventory or in an Estate.
+- Two heirs, or two items, can't have the same name, whether in an inventory or in an Estate. README.md says when names are the same. A tab or a line break counts as a space, and a zero-width space counts as nothing, so it doesn't part two words.
+- A set is printed as the first item in its lot spells it.
 - An inventory is refused if an item, bequeathed or not, has the name of a set that it isn't in. In an Estate, which lists each set's contents, a set's own name isn't an item.
 - An inventory is refused if it has an unknown field, a negative amount, a fraction of a cent or a set of one item. So debts have to be paid before the cash is entered.
 - Terms need both `years`, a whole number from 1 to 30, and `interest`, from "0%" to "20%" with at most two decimals. Zeros at the end don't count as decimals. A yearly limit or a wait limit above 0 needs terms, whether in an inventory or in an Estate.

@@ -51,6 +51,11 @@ Start from [examples/family.json](examples/family.json). The file holds everyone
 
 If a sale brings in a different amount, mark that item, put what it fetched as its `sale_price`, and divide again before anything else changes hands.
 
+### Names
+Two names are the same if they differ only in case, in the spaces around them, in the kind or number of spaces between words, or in invisible characters, which are those that Unicode calls default ignorable. That holds wherever names are compared, including the command line and the library. Names print as typed, apart from control characters and marks that change the direction of text. A name with nothing visible in it is refused as blank.
+
+**Any other misspelling makes a different name, and so can split a set.** "Teaset" isn't "Tea set", and that's only caught if it leaves a set of one item, so check each set's contents in the summary.
+
 ### An item that an heir doesn't want
 They should write what it would sell for. An heir who values nothing below its sale price is due at least their share of what selling everything would bring, rounded down to a cent.
 
@@ -189,7 +194,7 @@ Here a *lot* is one that isn't marked, unless it's called marked. Its *winner* i
 - Its text tells them nothing about the others' valuations and limits, beyond what follows from each lot's fate and their own balance and schedule. **Those can still give figures away.** With two heirs, each can work out a total of the other's valuations. With one lot, a balance can give away its recipient's exact valuation, even among more heirs. Instalments [show more](#what-the-amounts-can-still-give-away).
 - When the `statement` command succeeds, its standard output is just that text, for the heir who was named.
 
-The command and other projects reach the proved code through heirlooms.stet, and that it passes each call on unchanged is only tested. The proofs take Stet's own libraries on trust, including its sorting, and `unicode.name_key`, which says when two names are the same.
+The command and other projects reach the proved code through heirlooms.stet, and that it passes each call on unchanged is only tested. So is `name_key` in src/estate.stet, which tells the proofs when two names are the same. They take Stet's own libraries on trust, including its sorting and its Unicode tables.
 
 ### Checked when an Estate is built
 No item is listed twice, across its lots, marked lots and bequests, no two heirs have the same name, a yearly limit or a wait limit comes with terms, and the figures are within the arithmetic's limits.
@@ -203,6 +208,7 @@ No item is listed twice, across its lots, marked lots and bequests, no two heirs
 - That an estate which lacks room gets the very plan that it would without terms.
 - That marking an item gives the very plan and instalments that leaving it out and adding its price to the cash would, and that its valuations leave the Estate the same.
 - Which heirs get the odd cents.
+- That odd spaces and invisible characters leave a name the same, wherever it's used.
 - That the summary names just the heirs who are due less than selling everything would bring them. The comparison behind that note is proved.
 - Reading the JSON and the text of a share or a rate, that a valid inventory is accepted, that a missing valuation or sale price is refused and not taken as 0, and the messages for a refusal.
 - That the printed text is right: the summary, and the words and figures in a statement.

@@ -54,7 +54,8 @@ pub fn read_estate(source: [u8]) -> Estate fails Problem | json.Error {
   inventory.read_estate(source)
 }
 
-// Returns the position of the heir with this name, ignoring case and the spaces around it.
+// Returns the position of the heir with this name, ignoring case, invisible characters, the spaces
+// around it, and the kind or number of spaces between its words.
 pub fn find_heir(heirs: [Heir], name: Str) -> Size? { estate.find_heir(heirs, name) }
 
 // Gives each lot to an heir or sells it, and works out payments that are within everyone's limits.

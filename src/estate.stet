@@ -134,8 +134,18 @@ pub fn Estate.is_plan(self, fates: [Fate]) -> Bool {
     and fates.all(fate => fate.recipient() is not some(heir) or heir < @heirs.size)
 }
 
-// Names are the same if they differ only in case, or in the spaces around them.
-pub spec fn is_same_name(a: Str, b: Str) -> Bool { unicode.name_key(a) == unicode.name_key(b) }
+// Names are the same if they differ only in case, in invisible characters, in the spaces around
+// them, or in the kind or number of spaces between their words.
+pub fn name_key(name: Str) -> Text {
+  var visible = ""
+  for char in name.chars {
+    if not unicode.is_default_ignorable(char) { visible.push_char(char) }
+  }
+
+  unicode.name_key(unicode.words(visible).join(" "))
+}
+
+pub spec fn is_same_name(a: Str, b: Str) -> Bool { name_key(a) == name_key(b) }
 
 pub fn find_heir(heirs: [Heir], name: Str) -> Size? {
   claim if result is some(at) { at < heirs.size and is_same_name(heirs[at].name, name) }
@@ -143,20 +153,20 @@ pub fn find_heir(heirs: [Heir], name: Str) -> Size? {
     every heir in heirs { not is_same_name(heir.name, name) }
   }
 
-  key = unicode.name_key(name)
-  heirs.find_where(heir => unicode.name_key(heir.name) == key)
+  key = name_key(name)
+  heirs.find_where(heir => name_key(heir.name) == key)
 }
 
 // Returns the position of the first name that's the same as an earlier one.
 pub fn first_repeat(names: [Text]) -> Size? {
   claim if result is some(at) { at < names.size }
   claim (result is none) == every at, name in names {
-    every earlier in 0..at { unicode.name_key(names[earlier]) != unicode.name_key(name) }
+    every earlier in 0..at { name_key(names[earlier]) != name_key(name) }
   }
 
   var keys = Set<Text>()
   for at, name in names {
-    if not keys.add(unicode.name_key(name)) { return at }
+    if not keys.add(name_key(name)) { return at }
   }
 
   none

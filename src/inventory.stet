@@ -2,10 +2,9 @@
 part proofs/inventory
 
 import json { Json }
-import unicode
 import ./estate {
   Bequest, Cents, Estate, Heir, Lot, MarkedLot, find_heir, first_repeat, is_same_name, max_cents,
-  max_parts,
+  max_parts, name_key,
 }
 import ./shares { Share }
 import ./terms { Terms }
@@ -13,7 +12,7 @@ import ./terms { Terms }
 pub type Money = Decimal(2)
 pub type Amount = Money where 0 <= it.units <= max_cents, "must be from 0 to 1,000,000,000,000,000"
 
-pub type Name = Text where not unicode.trim(it).is_empty(), "can't be blank"
+pub type Name = Text where not name_key(it).is_empty(), "can't be blank"
 
 pub data Item {
   name: Name,
@@ -138,10 +137,10 @@ spec fn HeirEntry.valuation_of(self, item: Item) -> Int {
 // Whether these are just the figures that the heir gave, by the key of each item's name.
 spec fn HeirEntry.gave(self, by_key: Map<Text, Cents>) -> Bool {
   (every item, amount in @valuations {
-    by_key.get(unicode.name_key(item)) is some(cents) and cents == amount.units
+    by_key.get(name_key(item)) is some(cents) and cents == amount.units
   })
     and every key, _ in by_key {
-      any item, _ in @valuations { unicode.name_key(item) == key }
+      any item, _ in @valuations { name_key(item) == key }
     }
 }
 
@@ -151,7 +150,7 @@ fn read_valuations(entry: HeirEntry, item_keys: Set<Text>) -> Map<Text, Cents> {
 
   var by_key = Map<Text, Cents>()
   for item, amount in entry.valuations {
-    key = unicode.name_key(item)
+    key = name_key(item)
     if not item_keys.has(key) { fail Problem.unknown_item(entry.name, item) }
     if by_key.has(key) { fail Problem.repeated_valuation(entry.name, item) }
     by_key[key] = amount.units
@@ -167,7 +166,7 @@ fn valuation(entry: HeirEntry, by_key: Map<Text, Cents>, item: Item) -> Cents {
   claim if succeeds { result == entry.valuation_of(item) }
 
   if entry.share.numerator == 0 { return 0 }
-  by_key.get(unicode.name_key(item.name)) else fail Problem.no_valuation(entry.name, item.name)
+  by_key.get(name_key(item.name)) else fail Problem.no_valuation(entry.name, item.name)
 }
 
 // Whether an item that the will leaves to someone is among these bequests, and goes to that heir.
@@ -211,7 +210,7 @@ fn read_bequests(items: [Item], heirs: [Heir]) -> List<Bequest> {
 type LotKey = set(Text) | single(Text)
 
 fn lot_key(item: Item) -> LotKey {
-  if item.set is some(set) { :set(unicode.name_key(set)) } else { :single(item.name) }
+  if item.set is some(set) { :set(name_key(set)) } else { :single(item.name) }
 }
 
 // Whether each item that has a set's name is in that set.
@@ -229,7 +228,7 @@ fn check_namesakes(items: [Item]) {
 
   lot_keys = Set.of(items.map(item => lot_key(item)))
   for item in items {
-    namesake = LotKey.set(unicode.name_key(item.name))
+    namesake = LotKey.set(name_key(item.name))
     if lot_keys.has(namesake) and lot_key(item) != namesake {
       fail Problem.outside_its_set(item.name)
     }
@@ -405,7 +404,7 @@ fn is_wanted(item: Item, entries: [HeirEntry], valuations: [Map<Text, Cents>]) -
     every heir, entry in entries { entry.gave(valuations[heir]) }
   claim result == any entry in entries { entry.valuation_of(item) > 0 }
 
-  key = unicode.name_key(item.name)
+  key = name_key(item.name)
   for heir, entry in entries {
     if entry.share.numerator > 0 and valuations[heir].get(key) is some(cents) and cents > 0 {
       return true
@@ -488,7 +487,7 @@ pub fn Inventory.to_estate(self) -> Estate fails Problem {
   check_sets(@items)
 
   bequests = read_bequests(@items, heirs)
-  item_keys = Set.of(names.map(name => unicode.name_key(name)))
+  item_keys = Set.of(names.map(name => name_key(name)))
   valuations = @heirs.map(entry => read_valuations(entry, item_keys))
   to_sell = @items.filter(item => item.left_to is none and item.sell)
   to_divide = @items.filter(item => item.left_to is none and not item.sell)
