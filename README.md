@@ -115,7 +115,9 @@ Years 2 and 3 follow. Payments pass through the executor, so each statement has 
 - With more heirs, one who waits can tell how the total debt compares with the total room. If they know that nobody else waits, they see what those who owe pay in all, and heirs who compare statements can work out the same.
 
 ## The library
-Add it to your project with `stet add DIR family/heirlooms`. [heirlooms.stet](heirlooms.stet) lists what you can call. It reads and prints nothing, and amounts are in cents.
+Add it to your project with `stet add DIR family/heirlooms`. [heirlooms.stet](heirlooms.stet) lists what you can call. It reads and prints nothing.
+
+**Amounts come in two units.** An Inventory's are whole units with up to two decimals, as in its JSON, so 4,000.00 is `4000`. An Estate's, and every answer's, are cents, so there it's `4_000_00`.
 
 ```stet
 import family/heirlooms { Estate, Heir, Lot, divide, statement_for }
@@ -134,6 +136,32 @@ fn main() {
   Console.print("{statement_for(division, 1).account.fair_share}")  // 210000
 }
 ```
+
+Here is the same family as an Inventory:
+
+```stet
+import family/heirlooms { HeirEntry, Inventory, Item, Share, divide, statement_for, statement_text }
+
+fn thirds(count: Int) -> Share { Share.of(count, 3) else panic("that isn't a share") }
+
+fn main() {
+  // These are whole units, and not cents.
+  piano = Item { name: "Piano", sale_price: 4000, set: none, left_to: none }
+  var ann = HeirEntry { name: "Ann", share: thirds(2), cash_limit: 5000 }
+  var ben = HeirEntry { name: "Ben", share: thirds(1), cash_limit: 0 }
+  ann.valuations["Piano"] = 9000
+  ben.valuations["Piano"] = 6300
+
+  // The answers are in cents.
+  division = divide(Inventory { cash: 0, items: [piano], heirs: [ann, ben] }.to_estate())
+  Console.print("{division.cash}")  // [-240000, 240000]
+
+  text = statement_text(statement_for(division, 0))
+  Console.print(text.lines().last() else "")  // You pay 2,400.00. Your limit is 5,000.00.
+}
+```
+
+If your program holds cents, `Money.units(4_000_00)` turns them into an Inventory's amount.
 
 A lot's Fate is `to_heir(heir)`, `kept_free(heir)` or `sold`, and `fate.recipient()` is the heir who gets it, if any.
 
@@ -212,7 +240,7 @@ No item is listed twice, across its lots, marked lots and bequests, no two heirs
 - That the summary names just the heirs who are due less than selling everything would bring them. The comparison behind that note is proved.
 - Reading the JSON and the text of a share or a rate, that a valid inventory is accepted, that a missing valuation or sale price is refused and not taken as 0, and the messages for a refusal.
 - That the printed text is right: the summary, and the words and figures in a statement.
-- The command's exit codes, and that another project can import the library.
+- The command's exit codes, that another project can import the library, and that the two programs above print what their comments say.
 
 The search stops after a fixed number of steps, so an estate is always divided the same way. A cabin, a piano and forty smaller things take at most a few seconds. The search usually finishes if the heirs' tastes differ, but often not if they go by one appraisal, or if one heir puts higher figures on everything. The summary then says that a better plan may exist, and what's proved above still holds. **A search that gives up can miss a plan that spares the lots of heirs who aren't short.** It has looked for one, and the summary says if it found none.
 

@@ -1,7 +1,10 @@
 // Divides an estate's belongings among heirs with unequal shares, by their sealed valuations.
 //
 // This is all that other projects can import. The code and its claims are in src/. Nothing here
-// reads or prints, and an Estate's amounts are in cents.
+// reads or prints.
+//
+// An Inventory's amounts are whole units with up to two decimals, as in its JSON. An Estate's, and
+// every answer's, are cents.
 pub module
 
 import json
@@ -14,7 +17,7 @@ import ./src/shares
 import ./src/statement
 import ./src/terms
 
-// What the executor enters. `Inventory.to_estate` checks it.
+// What the executor enters, in whole units with up to two decimals. `to_estate` checks it.
 pub type Inventory = inventory.Inventory
 pub type Item = inventory.Item
 pub type HeirEntry = inventory.HeirEntry
@@ -24,7 +27,7 @@ pub type Amount = inventory.Amount
 pub type Share = shares.Share
 pub type Problem = inventory.Problem
 
-// What there is to divide. Building an Estate that breaks its conditions panics.
+// What there is to divide, in cents. Building an Estate that breaks its conditions panics.
 pub type Estate = estate.Estate
 pub type Heir = estate.Heir
 pub type Lot = estate.Lot
@@ -39,7 +42,7 @@ pub type Years = terms.Years
 pub type Rate = terms.Rate
 pub type BasisPoints = terms.BasisPoints
 
-// Who gets what and who pays what, and one heir's view of that.
+// Who gets what and who pays what, in cents, and one heir's view of that.
 pub type Division = division.Division
 pub type Fate = estate.Fate
 pub type Schedule = instalments.Schedule

@@ -14,7 +14,8 @@ pub type Division {
   pub readonly schedules: List<Schedule>,  // what of it moves now, and what in each year
   pub readonly is_best: Bool,  // false if a better plan wasn't ruled out
 
-  // How much more the heirs would have had to wait for. If it's above 0, instalments weren't used.
+  // How many more cents the heirs would have had to wait for. If it's above 0, instalments weren't
+  // used.
   pub readonly missing_room: Int,
 }
   // Every lot goes to one heir or is sold.

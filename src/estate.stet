@@ -9,6 +9,7 @@ pub const max_cents = 100_000_000_000_000_000
 pub const max_parts = 1_000_000_000
 pub const max_lots = 10_000_000_000
 
+// An amount in cents, so 4,000.00 is 4_000_00.
 pub type Cents = Int where 0 <= it <= max_cents
 pub type Parts = Int where 0 <= it <= max_parts
 
@@ -43,6 +44,7 @@ pub data MarkedLot {
   sale_price: Cents,
 }
 
+// Its amounts are cents, unlike an Inventory's.
 pub data Estate {
   cash: Cents,
   heirs: List<Heir>,

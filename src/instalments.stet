@@ -4,7 +4,7 @@ import ./estate { Cents, Heir, credit_of, max_cents }
 import ./settlement { round_to_cents }
 import ./terms { Terms }
 
-// What one heir receives or pays in one year.
+// What one heir receives or pays in one year, in cents.
 pub data Instalment {
   part: Int,  // a part of their balance
   interest: Int,
@@ -12,7 +12,7 @@ pub data Instalment {
 
 pub fn Instalment.amount(self) -> Int { @part + @interest }
 
-// When one heir's balance moves.
+// When one heir's balance moves, in cents.
 pub data Schedule {
   now: Int,
   later: Int,               // what they wait for, or owe if it's negative, interest aside

@@ -9,11 +9,15 @@ import ./estate {
 import ./shares { Share }
 import ./terms { Terms }
 
+// Whole units with up to two decimals, such as 4000 or 12.50. `Money.units(cents)` takes cents.
 pub type Money = Decimal(2)
+
+// An amount in an Inventory, in whole units with up to two decimals, and not in cents.
 pub type Amount = Money where 0 <= it.units <= max_cents, "must be from 0 to 1,000,000,000,000,000"
 
 pub type Name = Text where not name_key(it).is_empty(), "can't be blank"
 
+// One of the belongings, with its price in whole units with up to two decimals.
 pub data Item {
   name: Name,
   sale_price: Amount?,  // It's needed unless the item is bequeathed.
@@ -22,6 +26,7 @@ pub data Item {
   sell: Bool = false,   // whether the executor has marked it to be sold
 }
 
+// An heir, with their limits and valuations in whole units with up to two decimals.
 pub data HeirEntry {
   name: Name,
   share: Share,
@@ -31,6 +36,7 @@ pub data HeirEntry {
   wait_limit: Amount = 0,
 }
 
+// Its amounts are whole units with up to two decimals, as in its JSON, and not cents.
 pub data Inventory { cash: Amount, items: List<Item>, heirs: List<HeirEntry>, terms: Terms? = none }
 
 pub Inventory is Json
@@ -429,7 +435,8 @@ fn check_marked_prices(marked: [Item], entries: [HeirEntry], valuations: [Map<Te
   }
 }
 
-// Takes out the bequests first and then the marked items, and makes lots of what's left.
+// Takes out the bequests first and then the marked items, and makes lots of what's left. The
+// Inventory's whole units become the Estate's cents.
 pub fn Inventory.to_estate(self) -> Estate fails Problem {
   // The cash, the terms, the shares and the limits are those that were entered.
   claim if succeeds {

@@ -25,6 +25,7 @@ pub data Statement {
 // When an heir's balance moves, with the terms and their own limits.
 pub data Deferral { schedule: Schedule, terms: Terms, yearly_limit: Cents, wait_limit: Cents }
 
+// How an heir's balance comes about, in cents.
 pub data Account {
   lots_value: Int,  // all the lots that aren't marked, whoever gets them
   estate_cash: Cents,

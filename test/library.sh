@@ -53,6 +53,7 @@ fn main() {
   car = MarkedLot { name: "Car", sale_price: 12_000_00 }
   with_car = divide(Estate { ..division.estate, marked: [car] })
   Console.print("{with_car.cash} {statement_for(with_car, 1).account.marked_proceeds}")
+  Console.print("{heirlooms.Money.units(4_000_00)}")
 }
 STET
 
@@ -67,4 +68,5 @@ the shares add up to 0/1, and not to the whole
 -40000 [-107000, -103500]
 200000 10500
 [560000, 640000] 1200000
+4000.00
 TEXT
