@@ -1,5 +1,5 @@
 import ./division { divide }
-import ./estate { Bequest, MarkedLot }
+import ./estate { Bequest, Lot, MarkedLot }
 import ./inventory
 import ./samples {
   DrawnEstate, DrawnTerms, Figure, borrower, cabin_on_credit, cabin_with_two_lenders, estate_of,
@@ -479,4 +479,26 @@ test "the summary names just the heirs who are due less than selling everything 
   }
 
   expect notes_of(division).filter(note => note.contains("would get more")) == expected
+}
+
+// The first heir would pay over ten years for these lots, and for some things that both heirs want.
+fn ten_years_for(lots: [Lot], things: Size, wait_limit: Cents) -> Division {
+  small = List.filled_by(things, at => lot([100_00 * (at + 1), 90_00 * (at + 1)], 70_00 * (at + 1)))
+  heirs = [borrower(1, 0, 11_000_00), lender(1, wait_limit)]
+  divide(estate_of(heirs, lots + small, terms: terms_of(10, 0)))
+}
+
+fn no_room_note(amount: Str) -> Text {
+  "Instalments weren't used. The heirs would have to wait for {amount} more."
+}
+
+test "the summary says that the search with credit gave up, though instalments weren't used" {
+  set_time_limit(300s)
+  cabin = lot([200_000_00, 180_000_00], 140_000_00)
+  hard = ten_years_for([cabin], things: 40, wait_limit: 100_000_00)
+  expect notes_of(hard) == [no_room_note("9,992.50"), gave_up_note] and not hard.is_best
+  expect hard.fates == [Fate.sold] + List.filled(40, Fate.to_heir(0))
+
+  easy = ten_years_for([cabin], things: 0, wait_limit: 90_000_00)
+  expect notes_of(easy) == [no_room_note("5,000.00")] and easy.is_best
 }
