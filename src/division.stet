@@ -96,6 +96,7 @@ fn choose_fates(estate: Estate, first: [Fate]) -> Reassignment {
   claim estate.is_plan(result.fates) and move_rules.are_allowed(estate, first, result.fates)
   claim move_rules.are_needed(estate, first, result.fates)
   claim move_rules.own_sales_come_first(estate, first, result.fates)
+  claim result.is_best == every reassign(_, _) returned found { found.is_best }
   claim every at, lot in estate.lots {
     not move_rules.is_thrown_away(estate, lot, result.fates[at])
   }
@@ -130,6 +131,11 @@ pub fn divide(estate: Estate) -> Division {
   spec balances = settle(estate.with_credit(), credit_plan.fates)
   claim result.missing_room
     == max(total_debt(estate.heirs, balances) - total_room(estate.heirs, balances), 0)
+
+  // The plan is only called the best if no search gave up, with credit or without.
+  claim result.is_best
+    == (credit_plan.is_best
+      and (result.missing_room == 0 or choose_fates(estate, knaster.first_choices(estate)).is_best))
 
   // In the claims below, a limit includes the heir's credit, unless instalments were given up.
   spec judged = if result.missing_room > 0 { estate } else { estate.with_credit() }

@@ -222,6 +222,7 @@ pub fn reassign(estate: Estate, first: [Fate]) -> Reassignment {
   claim move_rules.are_allowed(estate, first, result.fates)
   claim move_rules.are_needed(estate, first, result.fates)
   claim move_rules.own_sales_come_first(estate, first, result.fates)
+  claim result.is_best == every search(_, _, _) returned found { found.is_complete }
   claim never panics except ["deep recursion"]
   claim terminates
 

@@ -502,3 +502,12 @@ test "the summary says that the search with credit gave up, though instalments w
   easy = ten_years_for([cabin], things: 0, wait_limit: 90_000_00)
   expect notes_of(easy) == [no_room_note("5,000.00")] and easy.is_best
 }
+
+test "the summary says that a search gave up, even if a second one then finished" {
+  // Only the first search may sell the second heir's quilt, or their many buttons.
+  lots = [lot([8000_00, 4000_00], 1000_00), lot([1000_00, 0], 800_00), lot([0, 4000_00], 3900_00)]
+  buttons = List.filled(1001, lot([0, 1], 1))
+  division = divide(estate_of([heir(1, 1700_00), heir(1, 0)], lots + buttons))
+  expect division.fates[..3] == [:to_heir(0), :sold, :to_heir(1)]
+  expect notes_of(division) == [gave_up_note] and not division.is_best
+}
