@@ -23,6 +23,7 @@ A *lot* is an item, or a set that must stay together. A *marked* lot is one that
 13. What a marked lot brings in is split by our shares, and no valuation of it changes anyone's balance.
 14. If nothing is marked, the summary and the statements say nothing about marking.
 15. If I value nothing below its sale price, I'm due at least my share of what selling everything would bring, rounded down to a cent. Whenever I'm due less, the summary says so.
+16. If a search gave up, the summary says so.
 
 ## Other rules
 - The executor gives a sale price for every item that isn't bequeathed: what it would bring in, after costs.
@@ -38,7 +39,8 @@ A *lot* is an item, or a set that must stay together. A *marked* lot is one that
 - Among plans that give up the same value, the one with fewer sales wins, and then the one with fewer reassignments. A sale above the highest valuation counts as no loss, and not as a gain.
 - A lot isn't reassigned to an heir who values it below its sale price, unless they tied with its winner.
 - If any affordable plan sells no lot that was won by an heir who isn't short, the best such plan is used, even if it gives up more value. Otherwise an heir's lots may also be sold if selling all that was won by those who can't pay, round after round, would leave them unable to pay.
-- If the search gives up, it's enough that it looked for such a plan. The summary says that it gave up, and also if it found none.
+- If the search gives up, it's enough that it looked for such a plan. The summary says if it found none.
+- The note about too many plans appears once, whichever searches gave up: with credit or without, and even if a second search then finished with a plan that spares the heirs who aren't short. If only the search with credit gave up, and instalments weren't used, there's no note that no such plan was found.
 - An heir who could pay for what they won may still have some of it reassigned, so that they can afford a lot that someone else gave up.
 - If the chosen plan would sell a lot for 0.00, or pass it from its winner to an heir who valued it at 0, its winner keeps it free of charge. It counts as worth nothing to anyone, and while the plan is being chosen it counts as the sale or reassignment that it replaces. So it changes no payment, and no other lot's fate.
 - The summary and each statement list such a lot under its winner, as `free of charge`. Their account has it among their belongings, at their valuation. The account of anyone who valued it shows a net gain or a shortfall, "counting lots kept free".

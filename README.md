@@ -188,6 +188,7 @@ Here a *lot* is one that isn't marked, unless it's called marked. Its *winner* i
 
 **Of who gets what** (src/division.stet, src/move_rules.stet and src/keepsakes.stet):
 - `divide` always returns an answer, unless memory or the stack runs out.
+- `is_best` is false exactly when a search reported that it gave up, with credit or without. The summary's note about that is only tested.
 - Each lot goes to one heir or is sold, and the bequests are left as they were.
 - If everyone can afford it, each lot goes to its winner, or is sold because nobody wants it. Ties are broken as NOTES.md says.
 - A lot only passes to another heir if they value it at no less than its sale price, or tied with its winner.
@@ -242,6 +243,6 @@ No item is listed twice, across its lots, marked lots and bequests, no two heirs
 - That the printed text is right: the summary, and the words and figures in a statement.
 - The command's exit codes, that another project can import the library, and that the two programs above print what their comments say.
 
-The search stops after a fixed number of steps, so an estate is always divided the same way. A cabin, a piano and forty smaller things take at most a few seconds. The search usually finishes if the heirs' tastes differ, but often not if they go by one appraisal, or if one heir puts higher figures on everything. The summary then says that a better plan may exist, and what's proved above still holds. **A search that gives up can miss a plan that spares the lots of heirs who aren't short.** It has looked for one, and the summary says if it found none.
+The search stops after a fixed number of steps, so an estate is always divided the same way. A cabin, a piano and forty smaller things take at most a few seconds. The search usually finishes if the heirs' tastes differ, but often not if they go by one appraisal, or if one heir puts higher figures on everything. The summary then says that a better plan may exist, `division.is_best` is false, and what's proved above still holds. That goes for the search with credit even if instalments then weren't used, since the amount that the heirs would have to wait for comes from it. **A search that gives up can miss a plan that spares the lots of heirs who aren't short.** It has looked for one, and the summary says if it found none.
 
 10,000 items among ten heirs take up to about ten seconds, or twice that if it takes a second search to look for such a plan. An estate that lacks room for its instalments is divided twice, which can double the time again. The time and memory grow with at least the square of the number of heirs.

@@ -12,7 +12,12 @@ pub type Division {
   pub readonly fates: List<Fate>,  // what becomes of each lot
   pub readonly cash: List<Int>,  // each heir's whole balance in cents, negative if they pay
   pub readonly schedules: List<Schedule>,  // what of it moves now, and what in each year
-  pub readonly is_best: Bool,  // false if a better plan wasn't ruled out
+
+  // This is false if a better plan wasn't ruled out, since a search gave up with credit or without.
+  pub readonly is_best: Bool,
+
+  // The same, but leaving out the search with credit if instalments then weren't used.
+  pub readonly is_best_as_judged: Bool,
 
   // How many more cents the heirs would have had to wait for. If it's above 0, instalments weren't
   // used.
@@ -169,7 +174,7 @@ pub fn divide(estate: Estate) -> Division {
   cash_on_credit = settle(credited, on_credit.fates)
   prove every at, heir in credited.heirs { -cash_on_credit[at] <= heir.cash_limit }
   missing_room = instalments.missing_room(estate.heirs, cash_on_credit)
-  Reassignment { fates, is_best } = if missing_room > 0 {
+  Reassignment { fates, is_best: is_best_as_judged } = if missing_room > 0 {
     choose_fates(estate, first)
   } else {
     on_credit
@@ -190,7 +195,8 @@ pub fn divide(estate: Estate) -> Division {
   prove if missing_room > 0 or estate.terms is none { total_debt(estate.heirs, cash) == 0 }
   prove every at, heir in estate.heirs { debt(heir, cash[at]) <= credit_of(heir, estate.terms) }
   schedules = schedule(estate.terms, estate.heirs, cash)
-  Division { estate, fates, cash, schedules, is_best, missing_room }
+  is_best = on_credit.is_best and is_best_as_judged
+  Division { estate, fates, cash, schedules, is_best, is_best_as_judged, missing_room }
 }
 
 proof fn limits_change_no_first_choice(a: Estate, b: Estate, first: [Fate]) {

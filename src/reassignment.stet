@@ -33,7 +33,7 @@ const min_batch_size = 5
 
 pub data Reassignment {
   fates: List<Fate>,
-  is_best: Bool,  // false if the search stopped before it could rule out a better plan
+  is_best: Bool,  // false if a search stopped before it could rule out a better plan
 }
 
 // What one search came to. It's complete if it left no plan untried that could be better.
@@ -234,12 +234,13 @@ pub fn reassign(estate: Estate, first: [Fate]) -> Reassignment {
   }
 
   sparing = search(estate, first, forced_sales.sell_short_heirs_lots(estate, first))
+  is_best = wide.is_complete and sparing.is_complete
   if sparing.fates is some(spared) {
     proof forced_sales.short_winners_run_short(estate, first)
-    return Reassignment { fates: spared, is_best: sparing.is_complete }
+    return Reassignment { fates: spared, is_best }
   }
 
-  Reassignment { fates, is_best: wide.is_complete and sparing.is_complete }
+  Reassignment { fates, is_best }
 }
 
 proof fn every_move_is_needed(plan: Plan, menu: Menu, first: [Fate], movable: [Size]) {

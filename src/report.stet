@@ -176,6 +176,10 @@ fn cautions(division: Division) -> List<Text> {
 
   if not division.is_best {
     notes.push("There were too many plans to try them all. Another might give up less value.")
+  }
+
+  // If the search that chose the fates finished, it missed no plan that spares the other heirs.
+  if not division.is_best_as_judged {
     first = knaster.first_choices(division.estate)
     if not spares_the_others(division.as_judged(), first, division.fates) {
       notes.push("No plan was found that avoids selling the lots of heirs who aren't short.")

@@ -493,7 +493,7 @@ fn no_room_note(amount: Str) -> Text {
 }
 
 test "the summary says that the search with credit gave up, though instalments weren't used" {
-  set_time_limit(300s)
+  set_time_limit(120s)
   cabin = lot([200_000_00, 180_000_00], 140_000_00)
   hard = ten_years_for([cabin], things: 40, wait_limit: 100_000_00)
   expect notes_of(hard) == [no_room_note("9,992.50"), gave_up_note] and not hard.is_best
@@ -510,4 +510,18 @@ test "the summary says that a search gave up, even if a second one then finished
   division = divide(estate_of([heir(1, 1700_00), heir(1, 0)], lots + buttons))
   expect division.fates[..3] == [:to_heir(0), :sold, :to_heir(1)]
   expect notes_of(division) == [gave_up_note] and not division.is_best
+}
+
+test "the summary says it once if the searches with credit and without both gave up" {
+  expect summary_of_hard_search(credit: 4000).count(gave_up_note) == 1
+}
+
+test "a search that finished without credit isn't said to have found no plan" {
+  set_time_limit(120s)
+
+  // The second heir wins the piano, and is only short once the cabin is sold.
+  lots = [lot([800_000_00, 780_000_00], 140_000_00), lot([600_000_00, 600_001_00], 1000_00)]
+  division = ten_years_for(lots, things: 40, wait_limit: 0)
+  expect division.fates[..2] == [:sold, :sold] and division.missing_room > 0
+  expect notes_of(division)[1..] == [gave_up_note]
 }
