@@ -1,10 +1,7 @@
 # Notes
 
 ## Open questions about the spec
-Marking an item to be sold can clash with a rule below. Each such inventory is refused for now, with a message that names what to mend.
-- Should a bequest just override a mark? An item that's both bequeathed and marked is refused (rule 2).
-- Should marking part of a set sell the whole set, or take that item out of it? It's refused unless all of the set that isn't bequeathed is marked (rule 1).
-- May the executor sell for 0.00 something that an heir wants? A marked lot that would fetch nothing is refused if an heir with a share valued any of it above 0 (rule 11). That's the only use of a marked item's valuations.
+None.
 
 ## Rules that must always hold
 A *lot* is an item, or a set that must stay together. A *marked* lot is one that the executor chose to sell, and nobody wins it. An heir is *short* if they can't pay with every lot at its first choice. An heir's *credit* is the largest debt whose every payment is within their yearly limit. It's added to their cash limit in judging what they can pay, unless instalments can't be used.
@@ -30,6 +27,9 @@ A *lot* is an item, or a set that must stay together. A *marked* lot is one that
 - A reassigned lot counts, for everyone, at no more than its recipient valued it, and a sold lot counts at its price. Otherwise an heir with no cash could name a huge figure and take the estate. An heir can then get less than their share by their own valuations, and their account shows the shortfall.
 - A bequest doesn't count against a share. It comes off the top, and the shares apply to the rest.
 - If part of a set is bequeathed, that item leaves the set, and the rest stay together. The executor's summary points it out.
+- An item that's both bequeathed and marked is refused.
+- Marking part of a set is refused, unless the rest of it is bequeathed.
+- A marked lot that would fetch nothing is refused if an heir with a share valued any of it above 0. That's the only use of a marked item's valuations.
 - A set whose items are marked is sold as one lot, for their total price, and is listed with its contents like any other set.
 - Marked lots are listed after the other lots in the summary, and after the other sold lots in a statement.
 - A marked lot that no heir with a share valued above 0 may be sold for 0.00. The accounts then have their row for it, at 0.00. In an Estate a marked lot has no valuations, so any may be.
