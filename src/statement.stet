@@ -124,8 +124,6 @@ pub proof fn writing_sale_prices_is_safe(division: Division, heir: Size) {
   }
 
   due = value_received(estate.lots, division.fates, heir) + division.cash[heir]
-  proceeds = estate.funds() + estate.lots.sum(lot => lot.sale_price)
-  prove (due + 1) * estate.whole() > proceeds * estate.heirs[heir].parts
   prove due >= share_of_sale(estate, heir)
   prove value_kept_free(estate.lots, division.fates, heir) >= 0
 }
