@@ -223,7 +223,7 @@ Here a *lot* is one that isn't marked, unless it's called marked. Its *winner* i
 - Its text tells them nothing about the others' valuations and limits, beyond what follows from each lot's fate and their own balance and schedule. **Those can still give figures away.** With two heirs, each can work out a total of the other's valuations. With one lot, a balance can give away its recipient's exact valuation, even among more heirs. Instalments [show more](#what-the-amounts-can-still-give-away).
 - When the `statement` command succeeds, its standard output is just that text, for the heir who was named.
 
-The command and other projects reach the proved code through heirlooms.stet, and that it passes each call on unchanged is only tested. So is `name_key` in src/estate.stet, which tells the proofs when two names are the same. They take Stet's own libraries on trust, including its sorting and its Unicode tables.
+The command and other projects reach the proved code through heirlooms.stet, and that it passes each call on unchanged is only tested. So is `name_key` in src/estate.stet, which says when two names are the same. The proofs take Stet's own libraries on trust, including its sorting and its Unicode tables.
 
 ### Checked when an Estate is built
 No item is listed twice, across its lots, marked lots and bequests, no two heirs have the same name, a yearly limit or a wait limit comes with terms, and the figures are within the arithmetic's limits.
