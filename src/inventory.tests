@@ -1,4 +1,5 @@
 import ./division { divide }
+import ./json_samples { heir_json, inventory_json, item_json }
 import ./samples { Spelling, padding, terms_of }
 
 const sample = """
@@ -52,37 +53,38 @@ test "a bequest comes out of its set, and the rest stay together" {
   expect estate.lots == read_estate(sample).lots
 }
 
-// An inventory with a stool and a metronome in the set "Piano", and an item with these fields.
-fn music_room(fields: Str) -> Text {
-  """
-    \{"cash": 0,
-     "items": [
-       \{"sale_price": 3000, {fields}},
-       \{"name": "Stool", "sale_price": 50, "set": "Piano"},
-       \{"name": "Metronome", "sale_price": 20, "set": "Piano"}],
-     "heirs": [
-       \{"name": "Ann", "share": "1/2", "cash_limit": 9000,
-        "valuations": \{"Piano": 5000, "Stool": 50, "Metronome": 20}},
-       \{"name": "Ben", "share": "1/2", "cash_limit": 9000,
-        "valuations": \{"Piano": 4000, "Stool": 100, "Metronome": 40}}]}
-    """
+// An inventory with this item, and with a stool and a metronome that are in the set "Piano".
+fn music_room(piano: Text, metronomes_set: Str? = "Piano") -> Text {
+  stool = item_json("Stool", 50, set: "Piano")
+  inventory_json(
+    [piano, stool, item_json("Metronome", 20, set: metronomes_set)],
+    [
+      heir_json("Ann", [("Piano", 5000), ("Stool", 50), ("Metronome", 20)], cash_limit: 9000),
+      heir_json("Ben", [("Piano", 4000), ("Stool", 100), ("Metronome", 40)], cash_limit: 9000),
+    ],
+  )
 }
 
 test "an item can't have the name of a set that it isn't in" {
-  fields = `"name": "piano"` + each("", `, "left_to": "Ben"`, `, "set": "Parlor"`)
-  expect verdict(music_room(fields))
+  piano = each(
+    item_json("piano", 3000),
+    item_json("piano", 3000, left_to: "Ben"),
+    item_json("piano", 3000, set: "Parlor"),
+  )
+
+  expect verdict(music_room(piano))
     == `"piano" has the name of a set that it isn't in; put it in the set, or rename one of them`
 }
 
 test "an item is named even if the set with its name has only one item" {
-  source = music_room(`"name": "Piano"`).replace(`20, "set": "Piano"`, "20")
+  source = music_room(item_json("Piano", 3000), metronomes_set: none)
   expect read_estate(source) fails Problem.outside_its_set("Piano")
 }
 
 test "an item may be in the set of its own name" {
-  division = divide(read_estate(music_room(`"name": "Piano", "set": "Piano"`)))
+  division = divide(read_estate(music_room(item_json("Piano", 3000, set: "Piano"))))
   expect division.fates == [:to_heir(0)] and division.cash == [-2302_50, 2302_50]
-  expect verdict(music_room(`"name": "piano", "set": " PIANO", "left_to": "Ben"`)) == "accepted"
+  expect verdict(music_room(item_json("piano", 3000, set: " PIANO", left_to: "Ben"))) == "accepted"
 }
 
 test "each mistake is explained" {
@@ -122,20 +124,12 @@ test "a malformed field is named" {
   expect refusal(`"cash_limit": 5,`, "") == `"heirs[0].cash_limit": is needed`
 }
 
-// An inventory that begins with these fields, in which Ann would pay over the years and Ben wait.
-fn cabin(fields: Str) -> Text {
-  """
-    \{{fields} "cash": 0,
-     "items": [\{"name": "Cabin", "sale_price": 70000}],
-     "heirs": [
-       \{"name": "Ann", "share": "1/2", "cash_limit": 15000, "yearly_limit": 9000,
-        "valuations": \{"Cabin": 100000}},
-       \{"name": "Ben", "share": "1/2", "cash_limit": 0, "wait_limit": 30000,
-        "valuations": \{"Cabin": 80000}}]}
-    """
+// An inventory with these terms, in which Ann would pay over the years and Ben wait.
+fn cabin_on(terms: Str?, yearly_limit: Money = 9000, wait_limit: Money = 30_000) -> Text {
+  ann = heir_json("Ann", [("Cabin", 100_000)], cash_limit: 15_000, yearly_limit: yearly_limit)
+  ben = heir_json("Ben", [("Cabin", 80_000)], wait_limit: wait_limit)
+  inventory_json([item_json("Cabin", 70_000)], [ann, ben], terms: terms)
 }
-
-fn cabin_on(terms: Str) -> Text { cabin("\"terms\": \{{terms}},") }
 
 test "the terms and each heir's limits are read" {
   estate = read_estate(cabin_on(`"years": 4, "interest": "5%"`))
@@ -169,11 +163,10 @@ test "terms need both of their fields" {
 }
 
 test "a yearly limit or a wait limit above 0 needs terms" {
-  expect verdict(cabin("")) == `"Ann" has a yearly_limit, but the inventory has no terms`
-
-  only_ben = cabin("").replace("9000", "0")
-  expect verdict(only_ben) == `"Ben" has a wait_limit, but the inventory has no terms`
-  expect verdict(only_ben.replace("30000", "0")) == "accepted"
+  expect verdict(cabin_on(none)) == `"Ann" has a yearly_limit, but the inventory has no terms`
+  expect verdict(cabin_on(none, yearly_limit: 0))
+    == `"Ben" has a wait_limit, but the inventory has no terms`
+  expect verdict(cabin_on(none, yearly_limit: 0, wait_limit: 0)) == "accepted"
 }
 
 test "damaged input is refused or read, and never panics" (position: u16, new_byte: u8?) {
@@ -303,19 +296,12 @@ test "a marked set only has to fetch something as a whole" {
 
 // Ann wants the pot and the jug. Ben wants the cups and the saucers, whose set is spelled this way.
 fn tea_things(spelling: Str) -> Text {
-  """
-    \{"cash": 0,
-     "items": [
-       \{"name": "Pot", "sale_price": 10, "set": "Tea set"},
-       \{"name": "Jug", "sale_price": 10, "set": "Tea set"},
-       \{"name": "Cups", "sale_price": 10, "set": "{spelling}"},
-       \{"name": "Saucers", "sale_price": 10, "set": "{spelling}"}],
-     "heirs": [
-       \{"name": "Ann", "share": "1/2", "cash_limit": 1000,
-        "valuations": \{"Pot": 100, "Jug": 100, "Cups": 50, "Saucers": 50}},
-       \{"name": "Ben", "share": "1/2", "cash_limit": 1000,
-        "valuations": \{"Pot": 50, "Jug": 50, "Cups": 80, "Saucers": 80}}]}
-    """
+  items = ["Pot", "Jug"].map(name => item_json(name, 10, set: "Tea set"))
+    + ["Cups", "Saucers"].map(name => item_json(name, 10, set: spelling))
+  inventory_json(items, [
+    heir_json("Ann", [("Pot", 100), ("Jug", 100), ("Cups", 50), ("Saucers", 50)], cash_limit: 1000),
+    heir_json("Ben", [("Pot", 50), ("Jug", 50), ("Cups", 80), ("Saucers", 80)], cash_limit: 1000),
+  ])
 }
 
 test "a set stays together if its name is pasted with odd spaces" {

@@ -1,5 +1,7 @@
 // These tests run the real main on a simulated machine.
 import server/scenarios { CommandResult, run_command, start_command, write_file }
+import ./inventory { Money }
+import ./json_samples { heir_json, inventory_json, item_json }
 
 const family: [u8] = embed "../examples/family.json"
 const marked_car: [u8] = embed "../examples/marked.json"
@@ -9,6 +11,15 @@ fn with_tool(scene: fn()) {
     write_file("family.json", family)
     scene()
   })
+}
+
+fn divide_inventory(source: Str) -> CommandResult {
+  write_file("inventory.json", source)
+  run_command("divide inventory.json")
+}
+
+fn refused(message: Str) -> CommandResult {
+  CommandResult { exit_code: 1, stderr: "heirlooms: {message}\n" }
 }
 
 test "each command prints its report" with scenarios {
@@ -23,20 +34,11 @@ test "each command prints its report" with scenarios {
 
 test "a mistake in the inventory or the heir's name exits with 1" with scenarios {
   with_tool(() => {
-    write_file("empty.json", `{"cash": 0, "items": [], "heirs": []}`)
-    expect run_command("divide empty.json") == CommandResult {
-      exit_code: 1,
-      stderr: "heirlooms: the shares add up to 0/1, and not to the whole\n",
-    }
-
-    write_file("debts.json", `{"cash": -5, "items": [], "heirs": []}`)
-    expect run_command("divide debts.json") == CommandResult {
-      exit_code: 1,
-      stderr: "heirlooms: \"cash\": must be from 0 to 1,000,000,000,000,000\n",
-    }
-
-    expect run_command("statement family.json Dan")
-      == CommandResult { exit_code: 1, stderr: "heirlooms: no heir is named \"Dan\"\n" }
+    expect divide_inventory(inventory_json([], []))
+      == refused("the shares add up to 0/1, and not to the whole")
+    expect divide_inventory(inventory_json([], [], cash: -5))
+      == refused(`"cash": must be from 0 to 1,000,000,000,000,000`)
+    expect run_command("statement family.json Dan") == refused(`no heir is named "Dan"`)
   })
 }
 
@@ -56,19 +58,11 @@ test "a reader that goes away ends the tool with 141" with scenarios {
   })
 }
 
-// Divides an estate whose one item is a painting with these fields.
-fn divide_painting(fields: Str) -> CommandResult {
-  write_file(
-    "painting.json",
-    """
-      \{"cash": 0,
-       "items": [\{"name": "Painting", {fields}}],
-       "heirs": [
-         \{"name": "Ann", "share": "1/2", "cash_limit": 1000, "valuations": \{"Painting": 100}},
-         \{"name": "Ben", "share": "1/2", "cash_limit": 0, "valuations": \{"Painting": 0}}]}
-      """,
-  )
-  run_command("divide painting.json")
+// Divides an estate whose one item is a painting, which only Ann wants.
+fn divide_painting(sell: Str?, sale_price: Money? = 50_000) -> CommandResult {
+  ann = heir_json("Ann", [("Painting", 100)], cash_limit: 1000)
+  ben = heir_json("Ben", [("Painting", 0)])
+  divide_inventory(inventory_json([item_json("Painting", sale_price, sell: sell)], [ann, ben]))
 }
 
 test "a marked painting is sold, with no warning about its price" with scenarios {
@@ -85,14 +79,14 @@ test "a marked painting is sold, with no warning about its price" with scenarios
         Total                     50,000.00  50,000.00
 
       """
-    expect divide_painting(`"sale_price": 50000, "sell": true`) == CommandResult { stdout }
+    expect divide_painting(sell: "true") == CommandResult { stdout }
   })
 }
 
 test "a sell of false is the same as none" with scenarios {
   with_tool(() => {
-    kept = divide_painting(`"sale_price": 50000, "sell": false`)
-    expect kept == divide_painting(`"sale_price": 50000`)
+    kept = divide_painting(sell: "false")
+    expect kept == divide_painting(sell: none)
     expect kept.stdout == """
       Belongings  Go to
         Painting  Ann
@@ -115,20 +109,14 @@ test "a sell of false is the same as none" with scenarios {
 
 test "a mark with no sale price, or that isn't true or false, exits with 1" with scenarios {
   with_tool(() => {
-    expect divide_painting(`"sell": true`) == CommandResult {
-      exit_code: 1,
-      stderr: "heirlooms: \"Painting\" needs a sale_price, since it's marked to be sold\n",
-    }
+    expect divide_painting(sell: "true", sale_price: none)
+      == refused(`"Painting" needs a sale_price, since it's marked to be sold`)
 
     for value in [`"yes"`, "1", "0", `"true"`] {
-      expect divide_painting(`"sale_price": 50000, "sell": ` + value) == CommandResult {
-        exit_code: 1,
-        stderr: "heirlooms: \"items[0].sell\": must be true or false\n",
-      }
+      expect divide_painting(sell: value) == refused(`"items[0].sell": must be true or false`)
     }
 
-    expect divide_painting(`"sale_price": 50000, "sell": null`)
-      == CommandResult { exit_code: 1, stderr: "heirlooms: \"items[0].sell\": is null\n" }
+    expect divide_painting(sell: "null") == refused(`"items[0].sell": is null`)
   })
 }
 
@@ -162,34 +150,29 @@ test "an heir's statement is the same whether or not they valued a marked car" w
   })
 }
 
-fn divide_inventory(source: Str) -> CommandResult {
-  write_file("inventory.json", source)
-  run_command("divide inventory.json")
-}
-
 // An inventory in which everyone but Dan wants the cabin.
-fn cabin_among_four(dans_valuations: Str) -> Text {
-  """
-    \{"cash": 0,
-     "items": [\{"name": "Cabin", "sale_price": 70000}],
-     "heirs": [
-       \{"name": "Ann", "share": "1/4", "cash_limit": 90000, "valuations": \{"Cabin": 100000}},
-       \{"name": "Ben", "share": "1/4", "cash_limit": 0, "valuations": \{"Cabin": 100000}},
-       \{"name": "Cleo", "share": "1/4", "cash_limit": 0, "valuations": \{"Cabin": 100000}},
-       \{"name": "Dan", "share": "1/4", "cash_limit": 0, "valuations": \{{dans_valuations}}}]}
-    """
+fn cabin_among_four(dans_valuations: [(Str, Int)]) -> Text {
+  inventory_json(
+    [item_json("Cabin", 70_000)],
+    [
+      heir_json("Ann", [("Cabin", 100_000)], share: "1/4", cash_limit: 90_000),
+      heir_json("Ben", [("Cabin", 100_000)], share: "1/4"),
+      heir_json("Cleo", [("Cabin", 100_000)], share: "1/4"),
+      heir_json("Dan", dans_valuations, share: "1/4"),
+    ],
+  )
 }
 
 test "an heir who doesn't want an item is told to write its sale price" with scenarios {
   with_tool(() => {
     message = `"Dan" hasn't valued "Cabin"; if they don't want it, write what it would sell for`
-    expect divide_inventory(cabin_among_four("")) == refused(message)
+    expect divide_inventory(cabin_among_four([])) == refused(message)
   })
 }
 
 test "the executor is warned if writing 0 has cost an heir" with scenarios {
   with_tool(() => {
-    expect divide_inventory(cabin_among_four(`"Cabin": 0`)).stdout == """
+    expect divide_inventory(cabin_among_four([("Cabin", 0)])).stdout == """
       Belongings  Go to
         Cabin     Ann
 
@@ -210,18 +193,15 @@ test "the executor is warned if writing 0 has cost an heir" with scenarios {
 }
 
 // Mary Ann's name and the clock's are each spelled in two ways.
-const wall_clock = """
-  \{"cash": 0,
-   "items": [\{"name": "Wall clock", "sale_price": 10}, \{"name": "Ring", "left_to": "Mary  Ann"}],
-   "heirs": [
-     \{"name": "Mary Ann", "share": "1/2", "cash_limit": 100,
-      "valuations": \{"Wall\u{a0}clock": 100}},
-     \{"name": "Ben", "share": "1/2", "cash_limit": 0, "valuations": \{"Wall clock": 60}}]}
-  """
+fn wall_clock() -> Text {
+  items = [item_json("Wall clock", 10), item_json("Ring", left_to: "Mary  Ann")]
+  mary_ann = heir_json("Mary Ann", [("Wall\u{a0}clock", 100)], cash_limit: 100)
+  inventory_json(items, [mary_ann, heir_json("Ben", [("Wall clock", 60)])])
+}
 
 test "odd spaces don't matter in a valuation, a bequest or the command line" with scenarios {
   with_tool(() => {
-    write_file("clock.json", wall_clock)
+    write_file("clock.json", wall_clock())
     text = run_command("statement clock.json Mary\u{a0}Ann").stdout
     expect text.starts_with("""
       Statement for Mary Ann
@@ -236,17 +216,13 @@ test "odd spaces don't matter in a valuation, a bequest or the command line" wit
   })
 }
 
-fn refused(message: Str) -> CommandResult {
-  CommandResult { exit_code: 1, stderr: "heirlooms: {message}\n" }
-}
-
 test "names that print alike, or as nothing, are refused" with scenarios {
   with_tool(() => {
-    clocks = wall_clock.replace("Wall clock", "Clock").replace("Ring", "Clock\u{200b}")
+    clocks = wall_clock().replace("Wall clock", "Clock").replace("Ring", "Clock\u{200b}")
     expect divide_inventory(clocks) == refused("two items are named \"Clock\u{200b}\"")
-    expect divide_inventory(wall_clock.replace("Ben", "Mary\u{a0}Ann"))
+    expect divide_inventory(wall_clock().replace("Ben", "Mary\u{a0}Ann"))
       == refused("two heirs are named \"Mary\u{a0}Ann\"")
-    expect divide_inventory(wall_clock.replace("Ring", "\u{200b}"))
+    expect divide_inventory(wall_clock().replace("Ring", "\u{200b}"))
       == refused(`"items[1].name": can't be blank`)
   })
 }

@@ -1,6 +1,7 @@
 import ./division { divide }
 import ./estate { Bequest, Lot, MarkedLot }
 import ./inventory
+import ./json_samples { heir_json, inventory_json, item_json }
 import ./samples {
   DrawnEstate, DrawnTerms, Figure, borrower, cabin_on_credit, cabin_with_two_lenders, estate_of,
   heir, lender, lot, terms_of, with_marked, without_terms,
@@ -421,20 +422,19 @@ test "a low valuation is only noted if it leaves its heir worse off than selling
 
 test "selling everything counts the cash and the marked lots, and no bequest" {
   (piano, cash, is_noted) = each((2000, 9125_00, false), (0, 8625_00, true))
-  division = divide(inventory.read_estate("""
-    \{"cash": 4000,
-     "items": [
-       \{"name": "Ring", "sale_price": 50000, "left_to": "heir0"},
-       \{"name": "Car", "sale_price": 12000, "sell": true},
-       \{"name": "Piano", "sale_price": 4000},
-       \{"name": "Clock", "sale_price": 1000}],
-     "heirs": [
-       \{"name": "heir0", "share": "1/2", "cash_limit": 0,
-        "valuations": \{"Piano": 5000, "Clock": 1000}},
-       \{"name": "heir1", "share": "1/2", "cash_limit": 0,
-        "valuations": \{"Piano": {piano}, "Clock": 1500}}]}
-    """))
+  items = [
+    item_json("Ring", 50_000, left_to: "heir0"),
+    item_json("Car", 12_000, sell: "true"),
+    item_json("Piano", 4000),
+    item_json("Clock", 1000),
+  ]
 
+  heirs = [
+    heir_json("heir0", [("Piano", 5000), ("Clock", 1000)]),
+    heir_json("heir1", [("Piano", piano), ("Clock", 1500)]),
+  ]
+
+  division = divide(inventory.read_estate(inventory_json(items, heirs, cash: 4000)))
   expect division.fates == [:to_heir(0), :to_heir(1)] and division.cash[1] == cash
   expect notes_of(division) == if is_noted { [low_note(1)] } else { [] }
 }
