@@ -1,7 +1,7 @@
 import ./estate { Cents, max_cents }
 import ./samples {
-  DrawnEstate, DrawnTerms, Figure, borrower, cabin_on_credit, cabin_with_two_lenders, estate_of,
-  heir, lender, lot, terms_of, with_marked, without_terms,
+  DrawnEstate, DrawnTerms, Figure, amounts, borrower, cabin_on_credit, cabin_with_two_lenders,
+  estate_of, heir, lender, lot, terms_of, with_marked, without_terms,
 }
 
 test "an heir may pay exactly their limit, and not a cent more" {
@@ -120,39 +120,33 @@ test "one more book doesn't get the cabin sold" {
   expect division.cash == [-paid, paid]
 }
 
-// What an heir receives now, and then in each year.
-fn amounts(division: Division, heir: Size) -> List<Int> {
-  own = division.schedules[heir]
-  [own.now] + own.years.map(year => year.amount())
-}
-
-fn interest(division: Division, heir: Size) -> List<Int> {
-  division.schedules[heir].years.map(year => year.interest)
-}
+fn interest(own: Schedule) -> List<Int> { own.years.map(year => year.interest) }
 
 test "an heir keeps the cabin by paying over the years" {
   division = divide(cabin_on_credit())
   expect division.fates == [:to_heir(0)] and division.cash == [-45_000_00, 45_000_00]
-  expect amounts(division, 0) == [-15_000_00, -9000_00, -8625_00, -8250_00, -7875_00]
-  expect amounts(division, 1) == [15_000_00, 9000_00, 8625_00, 8250_00, 7875_00]
-  expect interest(division, 0).sum() == -3750_00 and interest(division, 1).sum() == 3750_00
+  expect amounts(division.schedules[0]) == [-15_000_00, -9000_00, -8625_00, -8250_00, -7875_00]
+  expect amounts(division.schedules[1]) == [15_000_00, 9000_00, 8625_00, 8250_00, 7875_00]
+  expect interest(division.schedules[0]).sum() == -3750_00
+    and interest(division.schedules[1]).sum() == 3750_00
 }
 
 test "an heir who can pay it all now owes nothing" {
   division = divide(cabin_on_credit(cash_limit: 45_000_00))
-  expect amounts(division, 0) == [-45_000_00] and amounts(division, 1) == [45_000_00]
+  expect amounts(division.schedules[0]) == [-45_000_00]
+    and amounts(division.schedules[1]) == [45_000_00]
 }
 
 test "the cabin is sold if credit is a cent short" {
   division = divide(cabin_on_credit(yearly_limit: 8999_99))
   expect division.fates == [:sold] and division.missing_room == 0
-  expect amounts(division, each(0, 1)) == [35_000_00]
+  expect amounts(division.schedules[each(0, 1)]) == [35_000_00]
 }
 
 test "the cabin is sold if the others won't wait for enough" {
   division = divide(cabin_on_credit(wait_limit: 20_000_00))
   expect division.fates == [:sold] and division.missing_room == 10_000_00
-  expect amounts(division, each(0, 1)) == [35_000_00]
+  expect amounts(division.schedules[each(0, 1)]) == [35_000_00]
 }
 
 test "no other plan with credit is tried if the first lacks room" {
@@ -169,12 +163,12 @@ test "a debt is shared in proportion to room" {
   division = divide(cabin_with_two_lenders())
   expect division.fates == [:to_heir(0)] and division.cash == [-48_500_00, 30_750_00, 25_750_00]
   expect division.schedules.map(own => own.later) == [-38_500_00, 25_877_04, 12_622_96]
-  expect amounts(division, 0) == [-10_000_00, -14_373_34, -13_859_99, -13_346_66]
-  expect amounts(division, 1) == [4872_96, 9660_76, 9315_73, 8970_70]
-  expect amounts(division, 2) == [13_127_04, 4712_58, 4544_26, 4375_96]
-  expect interest(division, 0) == [-1540_00, -1026_66, -513_33]
-  expect interest(division, 1) == [1035_08, 690_05, 345_02]
-  expect interest(division, 2) == [504_92, 336_61, 168_31]
+  expect amounts(division.schedules[0]) == [-10_000_00, -14_373_34, -13_859_99, -13_346_66]
+  expect amounts(division.schedules[1]) == [4872_96, 9660_76, 9315_73, 8970_70]
+  expect amounts(division.schedules[2]) == [13_127_04, 4712_58, 4544_26, 4375_96]
+  expect interest(division.schedules[0]) == [-1540_00, -1026_66, -513_33]
+  expect interest(division.schedules[1]) == [1035_08, 690_05, 345_02]
+  expect interest(division.schedules[2]) == [504_92, 336_61, 168_31]
 }
 
 test "a lot is reassigned so that the rest are within an heir's credit" {
@@ -183,8 +177,8 @@ test "a lot is reassigned so that the rest are within an heir's credit" {
   heirs = [borrower(1, 10_000_00, 6000_00), lender(1, 50_000_00)]
   division = divide(estate_of(heirs, lots, terms: terms_of(5, 0)))
   expect division.fates == [:to_heir(0), :to_heir(1), :to_heir(0)]
-  expect amounts(division, 0) == [-10_000_00] + List.filled(5, -6000_00)
-  expect amounts(division, 1) == [10_000_00] + List.filled(5, 6000_00)
+  expect amounts(division.schedules[0]) == [-10_000_00] + List.filled(5, -6000_00)
+  expect amounts(division.schedules[1]) == [10_000_00] + List.filled(5, 6000_00)
 }
 
 test "two heirs can owe at once, and one who pays doesn't wait" {
@@ -194,19 +188,19 @@ test "two heirs can owe at once, and one who pays doesn't wait" {
   boat = lot([9000_00, 21_000_00, 12_000_00], 10_000_00)
   division = divide(estate_of(heirs, [cabin, boat], terms: terms_of(2, 1000)))
   expect division.fates == [:to_heir(0), :to_heir(1)]
-  expect amounts(division, 0) == [-5000_00, -4800_00, -4400_00]
-  expect amounts(division, 1) == [0, -1200_00, -1100_00]
-  expect amounts(division, 2) == [5000_00, 6000_00, 5500_00]
+  expect amounts(division.schedules[0]) == [-5000_00, -4800_00, -4400_00]
+  expect amounts(division.schedules[1]) == [0, -1200_00, -1100_00]
+  expect amounts(division.schedules[2]) == [5000_00, 6000_00, 5500_00]
 }
 
 test "a keepsake isn't free if its winner's credit covers it" {
   letters = lot([500_00, 400_00])
   terms = terms_of(2, 350)
   paid_for = divide(estate_of([borrower(1, 0, 125_00), lender(1, 500_00)], [letters], terms: terms))
-  expect paid_for.fates == [:to_heir(0)] and amounts(paid_for, 0) == [0, -120_37, -116_43]
+  expect paid_for.fates == [:to_heir(0)] and amounts(paid_for.schedules[0]) == [0, -120_37, -116_43]
 
   free = divide(estate_of([borrower(1, 0, 120_00), lender(1, 500_00)], [letters], terms: terms))
-  expect free.fates == [:kept_free(0)] and amounts(free, each(0, 1)) == [0]
+  expect free.fates == [:kept_free(0)] and amounts(free.schedules[each(0, 1)]) == [0]
 }
 
 test "credit counts in judging who is short, even if nobody ends up owing" {
@@ -272,8 +266,8 @@ test "what a marked lot brings in is paid out now, beside any instalments" {
   estate = cabin_on_credit(cash_limit: 10_000_00, yearly_limit: 6000_00, wait_limit: 20_000_00)
   division = divide(with_marked(estate, [30_000_00]))
   expect division.fates == [:to_heir(0)]
-  expect amounts(division, 0) == [-10_000_00, -6000_00, -5750_00, -5500_00, -5250_00]
-  expect amounts(division, 1) == [40_000_00, 6000_00, 5750_00, 5500_00, 5250_00]
+  expect amounts(division.schedules[0]) == [-10_000_00, -6000_00, -5750_00, -5500_00, -5250_00]
+  expect amounts(division.schedules[1]) == [40_000_00, 6000_00, 5750_00, 5500_00, 5250_00]
 }
 
 test "an estate is divided as if its marked lots were cash" (

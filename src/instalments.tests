@@ -1,8 +1,6 @@
 import random
 import ./estate { max_cents }
-import ./samples { borrower, lender, terms_of }
-
-fn amounts(own: Schedule) -> List<Int> { [own.now] + own.years.map(year => year.amount()) }
+import ./samples { amounts, borrower, lender, terms_of }
 
 test "with no debt, everything moves now" {
   expect schedule(terms_of(4, 500), [borrower(1, 700, 500), lender(1, 900)], [-700, 800])

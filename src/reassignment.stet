@@ -19,7 +19,7 @@ const group_size = 14
 const group_rounds = 4000
 
 // The search recurses once for each lot that it moves, and wouldn't finish with more than this.
-const max_lots_to_search = 1000
+pub const max_lots_to_search = 1000
 
 // If the search gives up, this many of the largest lots get a second chance not to be sold, each
 // with this many of the heirs who value it most.

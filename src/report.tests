@@ -4,10 +4,30 @@ import ./inventory
 import ./json_samples { heir_json, inventory_json, item_json }
 import ./samples {
   DrawnEstate, DrawnTerms, Figure, borrower, cabin_on_credit, cabin_with_two_lenders, estate_of,
-  heir, lender, lot, terms_of, with_marked, without_terms,
+  heir, lender, lot, terms_of, too_many_to_search, with_marked, without_terms,
 }
 
 const family: [u8] = embed "../examples/family.json"
+
+// The notes that end the summary, each of which is indented and has a line to itself.
+fn notes_of(division: Division) -> List<Text> {
+  text = summary(division)
+  (_, some(printed)) = text.cut_text("\n\nNotes\n") else return []
+  notes = printed.lines().map(note => Text(note.trim()))
+  expect printed == notes.map(note => "  {note}\n").join("")
+  notes
+}
+
+fn low_note(at: Size) -> Text {
+  "\"heir{at}\" would get more if everything were sold. Check their low valuations."
+}
+
+fn no_room_note(amount: Str) -> Text {
+  "Instalments weren't used. The heirs would have to wait for {amount} more."
+}
+
+const gave_up_note = "There were too many plans to try them all. Another might give up less value."
+const not_spared_note = "No plan was found that avoids selling the lots of heirs who aren't short."
 
 test "the executor's summary" {
   expect summary(divide(inventory.read_estate(family))) == """
@@ -81,25 +101,20 @@ test "a statement says what to pay, and doesn't hide a shortfall" {
 test "the summary points out what the executor should look into" {
   plain = estate_of([heir(1), heir(1)], [lot([100, 90], 101), lot([0, 0], 5), lot([7, 0], 7)])
   bequests: List<Bequest> = [Bequest { item: "Stool", heir: 0, taken_from: "Piano set" }]
-  text = summary(divide(Estate { ..plain, bequests }))
-  expect text.contains("sold   for 0.05, nobody wanted it\n")
-  expect text.ends_with("""
-
-    Notes
-      "Stool" is bequeathed, so it was taken out of the set "Piano set".
-      "lot0" would sell for more than any heir valued it.
-      "heir1" would get more if everything were sold. Check their low valuations.
-
-    """)
+  division = divide(Estate { ..plain, bequests })
+  expect summary(division).contains("sold   for 0.05, nobody wanted it\n")
+  expect notes_of(division) == [
+    `"Stool" is bequeathed, so it was taken out of the set "Piano set".`,
+    `"lot0" would sell for more than any heir valued it.`,
+    low_note(1),
+  ]
 }
 
 test "the summary says if the search gave up without sparing the heirs who aren't short" {
-  trifles = List.filled(1001, lot([0, 0]))
-  lots = trifles + [lot([9000, 8000], 1000), lot([2000, 2400], 1000)]
-  gave_up = "  There were too many plans to try them all. Another might give up less value.\n"
-  not_spared = "  No plan was found that avoids selling the lots of heirs who aren't short.\n"
-  expect summary(divide(estate_of([heir(1, 0), heir(1, 0)], lots))).ends_with(gave_up + not_spared)
-  expect summary(divide(estate_of([heir(1, 0), heir(1, 600)], lots))).ends_with(gave_up)
+  lots = too_many_to_search(lot([0, 0])) + [lot([9000, 8000], 1000), lot([2000, 2400], 1000)]
+  expect notes_of(divide(estate_of([heir(1, 0), heir(1, 0)], lots)))
+    == [gave_up_note, not_spared_note]
+  expect notes_of(divide(estate_of([heir(1, 0), heir(1, 600)], lots))) == [gave_up_note]
 }
 
 test "a keepsake that nobody can pay for stays with its winner" {
@@ -264,17 +279,18 @@ test "the summary says if instalments weren't used for lack of room" {
 }
 
 // The second heir is only short at first without their credit.
-fn summary_of_hard_search(credit: Cents) -> Text {
-  lots = List.filled(1001, lot([0, 0, 0])) + [lot([9000, 8000, 0], 1000), lot([0, 9000, 0], 1000)]
+fn notes_of_hard_search(credit: Cents) -> List<Text> {
+  large = [lot([9000, 8000, 0], 1000), lot([0, 9000, 0], 1000)]
   heirs = [heir(1, 0), borrower(1, 0, credit), heir(1, 0)]
-  summary(divide(estate_of(heirs, lots, terms: terms_of(1, 0))))
+  lots = too_many_to_search(lot([0, 0, 0])) + large
+  notes_of(divide(estate_of(heirs, lots, terms: terms_of(1, 0))))
 }
 
 test "the note on heirs who aren't short counts their credit, unless instalments weren't used" {
-  expect summary_of_hard_search(credit: 300).contains("No plan was found")
+  expect notes_of_hard_search(credit: 300).has(not_spared_note)
 
-  lacking_room = summary_of_hard_search(credit: 4000)
-  expect lacking_room.contains("weren't used") and not lacking_room.contains("No plan was found")
+  lacking_room = notes_of_hard_search(credit: 4000)
+  expect lacking_room[0].contains("weren't used") and not lacking_room.has(not_spared_note)
 }
 
 test "the statement of an heir who owes goes on from their whole balance" {
@@ -394,17 +410,6 @@ test "an account has its row for marked lots even if they bring in nothing" {
     .contains("  Sold by the executor's choice                      0.00\n")
 }
 
-// The notes that the summary prints.
-fn notes_of(division: Division) -> List<Text> {
-  text = summary(division)
-  (_, some(notes)) = text.cut_text("\nNotes\n") else return []
-  notes.lines().map(note => Text(note.trim()))
-}
-
-fn low_note(at: Size) -> Text {
-  "\"heir{at}\" would get more if everything were sold. Check their low valuations."
-}
-
 test "a low valuation is only noted if it leaves its heir worse off than selling everything" {
   (written, cash, is_noted) = each(
     (0, [-68_750_00, 31_250_00, 31_250_00, 6250_00], true),
@@ -439,12 +444,10 @@ test "selling everything counts the cash and the marked lots, and no bequest" {
   expect notes_of(division) == if is_noted { [low_note(1)] } else { [] }
 }
 
-const gave_up_note = "There were too many plans to try them all. Another might give up less value."
-
 test "notes on low valuations come in the heirs' order, between those on lots and on the search" {
   lots = [lot([0, 90, 0], 100), lot([0, 9000, 0], 8000), lot([0, 90_000, 0], 100)]
   heirs = [heir(1, 0), heir(1, 5000), heir(1, 0)]
-  expect notes_of(divide(estate_of(heirs, lots + List.filled(1001, lot([0, 0, 0]))))) == [
+  expect notes_of(divide(estate_of(heirs, lots + too_many_to_search(lot([0, 0, 0]))))) == [
     `"lot0" would sell for more than any heir valued it.`,
     low_note(0),
     low_note(2),
@@ -488,10 +491,6 @@ fn ten_years_for(lots: [Lot], things: Size, wait_limit: Cents) -> Division {
   divide(estate_of(heirs, lots + small, terms: terms_of(10, 0)))
 }
 
-fn no_room_note(amount: Str) -> Text {
-  "Instalments weren't used. The heirs would have to wait for {amount} more."
-}
-
 test "the summary says that the search with credit gave up, though instalments weren't used" {
   set_time_limit(120s)
   cabin = lot([200_000_00, 180_000_00], 140_000_00)
@@ -506,14 +505,14 @@ test "the summary says that the search with credit gave up, though instalments w
 test "the summary says that a search gave up, even if a second one then finished" {
   // Only the first search may sell the second heir's quilt, or their many buttons.
   lots = [lot([8000_00, 4000_00], 1000_00), lot([1000_00, 0], 800_00), lot([0, 4000_00], 3900_00)]
-  buttons = List.filled(1001, lot([0, 1], 1))
+  buttons = too_many_to_search(lot([0, 1], 1))
   division = divide(estate_of([heir(1, 1700_00), heir(1, 0)], lots + buttons))
   expect division.fates[..3] == [:to_heir(0), :sold, :to_heir(1)]
   expect notes_of(division) == [gave_up_note] and not division.is_best
 }
 
 test "the summary says it once if the searches with credit and without both gave up" {
-  expect summary_of_hard_search(credit: 4000).count(gave_up_note) == 1
+  expect notes_of_hard_search(credit: 4000).count(note => note == gave_up_note) == 1
 }
 
 test "a search that finished without credit isn't said to have found no plan" {

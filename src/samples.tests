@@ -1,6 +1,8 @@
 // Estates for the tests. All amounts are in cents.
 import random
 import ./estate { Cents, Estate, Heir, Lot, MarkedLot, Parts, max_cents }
+import ./instalments { Schedule }
+import ./reassignment { max_lots_to_search }
 import ./terms { BasisPoints, Rate, Terms, Years }
 
 pub fn heir(parts: Parts, cash_limit: Cents = max_cents) -> Heir {
@@ -16,6 +18,9 @@ pub fn lender(parts: Parts, wait_limit: Cents) -> Heir { Heir { ..heir(parts, 0)
 pub fn lot(valuations: [Cents], sale_price: Cents = 0) -> Lot {
   Lot { name: "lot", sale_price, valuations: copy valuations }
 }
+
+// Enough copies of a lot that any search which may move them all gives up, and does so quickly.
+pub fn too_many_to_search(copied: Lot) -> List<Lot> { List.filled(max_lots_to_search + 1, copied) }
 
 pub fn terms_of(years: Years, basis_points: BasisPoints) -> Terms {
   Terms { years, interest: Rate { basis_points } }
@@ -59,6 +64,9 @@ pub fn without_terms(estate: Estate) -> Estate {
   heirs = estate.heirs.map(each => Heir { ..each, yearly_limit: 0, wait_limit: 0 })
   Estate { ..estate, heirs, terms: none }
 }
+
+// What an heir receives now, and then in each year.
+pub fn amounts(own: Schedule) -> List<Int> { [own.now] + own.years.map(year => year.amount()) }
 
 // Generated estates have few, small figures, so that ties and tight limits are common.
 pub type Figure = Int where 0 <= it <= 12

@@ -1,5 +1,6 @@
 #!/bin/sh
-# Adds the library to a new project, as a user would, and calls it. It runs in an empty folder.
+# Adds the library to a new project, as a user would, and calls what README.md's programs don't.
+# test/readme.py runs those. This runs in an empty folder.
 set -eu
 project=$(cd "$(dirname "$0")/.." && pwd)
 
@@ -13,20 +14,16 @@ import family/heirlooms { Estate, Heir, Lot, MarkedLot, Rate, Terms, divide, sta
 const entered: [u8] = embed "family.json"
 
 fn main() {
-  division = divide(Estate {
+  estate = Estate {
     cash: 0,
     heirs: [
       Heir { name: "Ann", parts: 2, cash_limit: 5_000_00 },
       Heir { name: "Ben", parts: 1, cash_limit: 0 },
     ],
-    lots: [Lot { name: "Piano", sale_price: 4_000_00, valuations: [9_000_00, 6_300_00] }],
-  })
+    lots: [Lot { name: "Letters", sale_price: 0, valuations: [0, 500_00] }],
+  }
 
-  Console.print("{division.fates} {division.cash}")
-  Console.print("{statement_for(division, 1).account.fair_share}")
-
-  letters = Lot { name: "Letters", sale_price: 0, valuations: [0, 500_00] }
-  [fate] = divide(Estate { ..division.estate, lots: [letters] }).fates else panic("one lot")
+  [fate] = divide(estate).fates else panic("one lot")
   if fate is :kept_free(winner) { Console.print("kept free by {winner}") }
   if fate.recipient() is some(heir) { Console.print("goes to {heir}") }
 
@@ -35,8 +32,10 @@ fn main() {
     Console.print("{e}")
   }
 
+  piano = Lot { name: "Piano", sale_price: 4_000_00, valuations: [9_000_00, 6_300_00] }
   on_credit = divide(Estate {
-    ..division.estate,
+    cash: 0,
+    lots: [piano],
     terms: Terms { years: 2, interest: Rate { basis_points: 350 } },
     heirs: [
       Heir { name: "Ann", parts: 2, cash_limit: 400_00, yearly_limit: 1_100_00 },
@@ -51,7 +50,7 @@ fn main() {
   }
 
   car = MarkedLot { name: "Car", sale_price: 12_000_00 }
-  with_car = divide(Estate { ..division.estate, marked: [car] })
+  with_car = divide(Estate { ..estate, lots: [piano], marked: [car] })
   Console.print("{with_car.cash} {statement_for(with_car, 1).account.marked_proceeds}")
   Console.print("{heirlooms.Money.units(4_000_00)}")
 }
@@ -59,8 +58,6 @@ STET
 
 stet run src/main.stet > printed
 diff - printed <<'TEXT'
-[to_heir(0)] [-240000, 240000]
-210000
 kept free by 1
 goes to 1
 [-2367500, 2642500, 2425000]
