@@ -4,6 +4,8 @@ import ./samples {
   estate_of, heir, lender, lot, terms_of, with_marked, without_terms,
 }
 
+// Cash limits.
+
 test "an heir may pay exactly their limit, and not a cent more" {
   lots = [lot([1000, 600], 500)]
   kept = divide(estate_of([heir(1, 400), heir(1, 0)], lots))
@@ -16,61 +18,6 @@ test "an heir may pay exactly their limit, and not a cent more" {
 test "an heir's part of the estate's cash helps them to pay" {
   division = divide(estate_of([heir(1, 0), heir(1, 0)], [lot([1000, 600], 500)], cash: 800))
   expect division.fates == [:to_heir(0)] and division.cash == [0, 800]
-}
-
-test "a lot isn't sold if its winner could pay even with the short heirs' lots sold" {
-  // Selling the second heir's lot would lose little, and would let the first heir keep theirs.
-  lots = [lot([9000, 1000], 2000), lot([0, 4000], 3990)]
-  division = divide(estate_of([heir(1, 600), heir(1, 5000)], lots))
-  expect division.fates == [:sold, :to_heir(1)]
-}
-
-test "a lot isn't sold for another's sake if selling the short heir's own is enough" {
-  // Selling the quilt would lose only 100, where the boat loses 200.
-  cabin = lot([8000_00, 4000_00], 1000_00)
-  boat = lot([1000_00, 0], 800_00)
-  quilt = lot([0, 4000_00], 3900_00)
-  division = divide(estate_of([heir(1, 1700_00), heir(1, 0)], [cabin, boat, quilt]))
-  expect division.fates == [:to_heir(0), :sold, :to_heir(1)]
-  expect division.cash == [-1600_00, 2400_00] and division.is_best
-}
-
-test "a short heir keeps a keepsake free before another's lot is sold" {
-  letters = lot([1000_00, 0])
-  lots = [lot([8000_00, 4000_00], 1000_00), letters, lot([0, 4000_00], 3900_00)]
-  division = divide(estate_of([heir(1, 2000_00), heir(1, 0)], lots))
-  expect division.fates == [:to_heir(0), :kept_free(0), :to_heir(1)]
-}
-
-test "a sale for nothing still counts as a sale while the plan is chosen" {
-  // The second heir isn't short at first. Keeping their letters free would save their piano, but
-  // would change another lot's fate.
-  letters = lot([2100, 2200])
-  lots = [lot([9000, 8000], 1000), letters, lot([0, 2000], 1900)]
-  expect divide(estate_of([heir(1, 0), heir(1, 0)], lots)).fates == [:sold, :to_heir(1), :sold]
-}
-
-test "a keepsake is only free if nobody who wants it can pay" {
-  letters = lot([500_00, 400_00])
-  free = divide(estate_of([heir(1, 224_99), heir(1, 199_99)], [letters]))
-  expect free.fates == [:kept_free(0)] and free.cash == [0, 0]
-
-  reassigned = divide(estate_of([heir(1, 0), heir(1, 200_00)], [letters]))
-  expect reassigned.fates == [:to_heir(1)] and reassigned.cash == [200_00, -200_00]
-
-  paid_for = divide(estate_of([heir(1, 225_00), heir(1, 0)], [letters]))
-  expect paid_for.fates == [:to_heir(0)] and paid_for.cash == [-225_00, 225_00]
-}
-
-test "a lot that's worth nothing to anyone isn't called free" {
-  division = divide(estate_of([heir(1, 0), heir(1, 0)], [lot([0, 0]), lot([0, 500])]))
-  expect division.fates == [:to_heir(0), :kept_free(1)]
-}
-
-test "one heir's sale can leave another short" {
-  lots = [lot([9000, 8000], 1000), lot([2000, 2400], 1000)]
-  division = divide(estate_of([heir(1, 0), heir(1, 0)], lots))
-  expect division.fates == [:sold, :sold] and division.cash == [1000, 1000] and division.is_best
 }
 
 test "a sole heir gets everything, and an empty estate gives nothing" {
@@ -91,6 +38,31 @@ test "every estate is divided, with the cash in balance and within the limits" (
 
   expect division.cash.sum() == available
   for at, each in estate.heirs { expect division.cash[at] >= -each.cash_limit }
+}
+
+// Which lots are sold.
+
+test "a lot isn't sold if its winner could pay even with the short heirs' lots sold" {
+  // Selling the second heir's lot would lose little, and would let the first heir keep theirs.
+  lots = [lot([9000, 1000], 2000), lot([0, 4000], 3990)]
+  division = divide(estate_of([heir(1, 600), heir(1, 5000)], lots))
+  expect division.fates == [:sold, :to_heir(1)]
+}
+
+test "a lot isn't sold for another's sake if selling the short heir's own is enough" {
+  // Selling the quilt would lose only 100, where the boat loses 200.
+  cabin = lot([8000_00, 4000_00], 1000_00)
+  boat = lot([1000_00, 0], 800_00)
+  quilt = lot([0, 4000_00], 3900_00)
+  division = divide(estate_of([heir(1, 1700_00), heir(1, 0)], [cabin, boat, quilt]))
+  expect division.fates == [:to_heir(0), :sold, :to_heir(1)]
+  expect division.cash == [-1600_00, 2400_00] and division.is_best
+}
+
+test "one heir's sale can leave another short" {
+  lots = [lot([9000, 8000], 1000), lot([2000, 2400], 1000)]
+  division = divide(estate_of([heir(1, 0), heir(1, 0)], lots))
+  expect division.fates == [:sold, :sold] and division.cash == [1000, 1000] and division.is_best
 }
 
 test "the cabin isn't sold if an heir can keep it by giving up everything else" {
@@ -119,6 +91,42 @@ test "one more book doesn't get the cabin sold" {
   paid = if books == 999 { 19_950_00 } else { 20_000_00 }
   expect division.cash == [-paid, paid]
 }
+
+// Free keepsakes.
+
+test "a keepsake is only free if nobody who wants it can pay" {
+  letters = lot([500_00, 400_00])
+  free = divide(estate_of([heir(1, 224_99), heir(1, 199_99)], [letters]))
+  expect free.fates == [:kept_free(0)] and free.cash == [0, 0]
+
+  reassigned = divide(estate_of([heir(1, 0), heir(1, 200_00)], [letters]))
+  expect reassigned.fates == [:to_heir(1)] and reassigned.cash == [200_00, -200_00]
+
+  paid_for = divide(estate_of([heir(1, 225_00), heir(1, 0)], [letters]))
+  expect paid_for.fates == [:to_heir(0)] and paid_for.cash == [-225_00, 225_00]
+}
+
+test "a short heir keeps a keepsake free before another's lot is sold" {
+  letters = lot([1000_00, 0])
+  lots = [lot([8000_00, 4000_00], 1000_00), letters, lot([0, 4000_00], 3900_00)]
+  division = divide(estate_of([heir(1, 2000_00), heir(1, 0)], lots))
+  expect division.fates == [:to_heir(0), :kept_free(0), :to_heir(1)]
+}
+
+test "a sale for nothing still counts as a sale while the plan is chosen" {
+  // The second heir isn't short at first. Keeping their letters free would save their piano, but
+  // would change another lot's fate.
+  letters = lot([2100, 2200])
+  lots = [lot([9000, 8000], 1000), letters, lot([0, 2000], 1900)]
+  expect divide(estate_of([heir(1, 0), heir(1, 0)], lots)).fates == [:sold, :to_heir(1), :sold]
+}
+
+test "a lot that's worth nothing to anyone isn't called free" {
+  division = divide(estate_of([heir(1, 0), heir(1, 0)], [lot([0, 0]), lot([0, 500])]))
+  expect division.fates == [:to_heir(0), :kept_free(1)]
+}
+
+// Instalments.
 
 fn interest(own: Schedule) -> List<Int> { own.years.map(year => year.interest) }
 
@@ -243,6 +251,8 @@ test "lots and balances are those with credit as cash, or else those without ter
   expect division.fates == expected.fates and division.cash == expected.cash
   expect division.missing_room == max(debt - room, 0)
 }
+
+// Marked lots.
 
 test "what marked lots bring in is split by shares" {
   expect divide(with_marked(estate_of([heir(3), heir(0), heir(1)], []), [400])).cash

@@ -25,6 +25,25 @@ fn verdict(source: Str) -> Text {
 // The message for the sample with one mistake in it.
 fn refusal(right: Str, wrong: Str) -> Text { verdict(sample.replace(right, wrong)) }
 
+// The inventory with each of these items marked to be sold.
+fn marking(source: Str, items: [Str]) -> Text {
+  var marked = Text(source)
+  for item in items {
+    marked = marked.replace("\"name\": \"{item}\"", "\"name\": \"{item}\", \"sell\": true")
+  }
+
+  marked
+}
+
+// An inventory with these terms, in which Ann would pay over the years and Ben wait.
+fn cabin_on(terms: Str?, yearly_limit: Money = 9000, wait_limit: Money = 30_000) -> Text {
+  ann = heir_json("Ann", [("Cabin", 100_000)], cash_limit: 15_000, yearly_limit: yearly_limit)
+  ben = heir_json("Ben", [("Cabin", 80_000)], wait_limit: wait_limit)
+  inventory_json([item_json("Cabin", 70_000)], [ann, ben], terms: terms)
+}
+
+// Bequests, sets and lots.
+
 test "an inventory becomes bequests and lots" {
   expect read_estate(sample) == Estate {
     cash: 1050,
@@ -51,130 +70,6 @@ test "a bequest comes out of its set, and the rest stay together" {
     read_estate(sample.replace(`"Ring", "left_to"`, `"Ring", "set": "Dining set", "left_to"`))
   expect estate.bequests == [Bequest { item: "Ring", heir: 2, taken_from: "Dining set" }]
   expect estate.lots == read_estate(sample).lots
-}
-
-// An inventory with this item, and with a stool and a metronome that are in the set "Piano".
-fn music_room(piano: Text, metronomes_set: Str? = "Piano") -> Text {
-  stool = item_json("Stool", 50, set: "Piano")
-  inventory_json(
-    [piano, stool, item_json("Metronome", 20, set: metronomes_set)],
-    [
-      heir_json("Ann", [("Piano", 5000), ("Stool", 50), ("Metronome", 20)], cash_limit: 9000),
-      heir_json("Ben", [("Piano", 4000), ("Stool", 100), ("Metronome", 40)], cash_limit: 9000),
-    ],
-  )
-}
-
-test "an item can't have the name of a set that it isn't in" {
-  piano = each(
-    item_json("piano", 3000),
-    item_json("piano", 3000, left_to: "Ben"),
-    item_json("piano", 3000, set: "Parlor"),
-  )
-
-  expect verdict(music_room(piano))
-    == `"piano" has the name of a set that it isn't in; put it in the set, or rename one of them`
-}
-
-test "an item is named even if the set with its name has only one item" {
-  source = music_room(item_json("Piano", 3000), metronomes_set: none)
-  expect read_estate(source) fails Problem.outside_its_set("Piano")
-}
-
-test "an item may be in the set of its own name" {
-  division = divide(read_estate(music_room(item_json("Piano", 3000, set: "Piano"))))
-  expect division.fates == [:to_heir(0)] and division.cash == [-2302_50, 2302_50]
-  expect verdict(music_room(item_json("piano", 3000, set: " PIANO", left_to: "Ben"))) == "accepted"
-}
-
-test "each mistake is explained" {
-  expect refusal(`"Bob"`, `" ANN"`) == `two heirs are named " ANN"`
-  expect refusal(`"name": "Piano"`, `"name": "ring"`) == `two items are named "Ring"`
-  expect refusal("2/3", "1/2") == "the shares add up to 5/6, and not to the whole"
-  expect refusal("2/3", "1/1000000000")
-    == "the shares have no common denominator up to 1,000,000,000"
-  expect refusal(`"cy"`, `"Di"`) == `"Ring" is left to "Di", who isn't among the heirs`
-  expect refusal("dining set", "dinning set")
-    == `only one item is in the set "Dining set"; check how the others spell it`
-  expect refusal(`, "sale_price": 40`, "")
-    == `"Piano" needs a sale_price, in case nobody can afford it`
-  expect refusal(`"table": 0, `, "")
-    == `"Bob" hasn't valued "Table"; if they don't want it, write what it would sell for`
-  expect refusal(`"table": 0`, `"table": 0, "TABLE": 1`) == `"Bob" has valued "TABLE" twice`
-  expect refusal(`"table"`, `"stable"`) == `"Bob" has valued "stable", which isn't among the items`
-}
-
-test "an estate too large for the arithmetic is refused" {
-  too_large = "the estate could come to more than 1,000,000,000,000,000"
-  expect refusal("10.50", "999999999999902") == "accepted"
-  expect refusal("10.50", "999999999999902.01") == too_large
-  expect refusal(`"Table": 7`, `"Table": 1000000000000000`) == too_large
-}
-
-test "a malformed field is named" {
-  expect refusal("10.50", "-1") == `"cash": must be from 0 to 1,000,000,000,000,000`
-  expect refusal("10.50", "10.505") == `"cash": must have at most 2 digits after the point`
-  expect refusal("left_to", "left_too")
-    == `"items[3]": line 6: left_too isn't allowed here. Did you mean left_to?`
-  expect refusal("2/3", "most")
-    == `"heirs[0].share": must be a share of the whole, such as "1/3" or "12.5%"`
-  expect refusal(`"Bob"`, `" "`) == `"heirs[1].name": can't be blank`
-  expect refusal(`"table": 0`, `"table": 0, "table": 1`)
-    == `"heirs[1].valuations.*, line 11": appears twice`
-  expect refusal(`"cash_limit": 5,`, "") == `"heirs[0].cash_limit": is needed`
-}
-
-// An inventory with these terms, in which Ann would pay over the years and Ben wait.
-fn cabin_on(terms: Str?, yearly_limit: Money = 9000, wait_limit: Money = 30_000) -> Text {
-  ann = heir_json("Ann", [("Cabin", 100_000)], cash_limit: 15_000, yearly_limit: yearly_limit)
-  ben = heir_json("Ben", [("Cabin", 80_000)], wait_limit: wait_limit)
-  inventory_json([item_json("Cabin", 70_000)], [ann, ben], terms: terms)
-}
-
-test "the terms and each heir's limits are read" {
-  estate = read_estate(cabin_on(`"years": 4, "interest": "5%"`))
-  expect estate.terms == terms_of(4, 500)
-  expect estate.heirs == [
-    Heir { name: "Ann", parts: 1, cash_limit: 15_000_00, yearly_limit: 9000_00 },
-    Heir { name: "Ben", parts: 1, cash_limit: 0, wait_limit: 30_000_00 },
-  ]
-
-  expect read_estate(cabin_on(`"years": 30, "interest": "20%"`)).terms == terms_of(30, 2000)
-  expect read_estate(cabin_on(`"years": 1, "interest": "0%"`)).terms == terms_of(1, 0)
-}
-
-test "the years have to be whole, and from 1 to 30" {
-  expect verdict(cabin_on(`"interest": "5%", "years": ` + each("0", "31")))
-    == `"terms.years": must be a whole number from 1 to 30`
-  expect verdict(cabin_on(`"interest": "5%", "years": 2.5`))
-    == `"terms.years": must be a whole number`
-}
-
-test "the interest has to be a percentage from 0% to 20%, with at most two decimals" {
-  interest = each(`"20.01%"`, `"4.125%"`, `"-1%"`, `"4"`)
-  expect verdict(cabin_on(`"years": 4, "interest": ` + interest))
-    == `"terms.interest": must be from "0%" to "20%", with a percent sign and at most two decimals`
-  expect verdict(cabin_on(`"years": 4, "interest": 4`)) == `"terms.interest": must be a string`
-}
-
-test "terms need both of their fields" {
-  expect verdict(cabin_on(`"years": 4`)) == `"terms.interest": is needed`
-  expect verdict(cabin_on(`"interest": "5%"`)) == `"terms.years": is needed`
-}
-
-test "a yearly limit or a wait limit above 0 needs terms" {
-  expect verdict(cabin_on(none)) == `"Ann" has a yearly_limit, but the inventory has no terms`
-  expect verdict(cabin_on(none, yearly_limit: 0))
-    == `"Ben" has a wait_limit, but the inventory has no terms`
-  expect verdict(cabin_on(none, yearly_limit: 0, wait_limit: 0)) == "accepted"
-}
-
-test "damaged input is refused or read, and never panics" (position: u16, new_byte: u8?) {
-  source = each(sample, marking(sample, ["Piano"]), cabin_on(`"years": 4, "interest": "5%"`))
-  var input = copy source.bytes
-  index = Int(position) % input.size
-  if new_byte is some(byte) { input[index] = byte } else { input.truncate(index) }
-  _ = read_estate(input) catch _ {}
 }
 
 // A generated item is in one of two sets or none, and is left to one of two heirs or nobody.
@@ -225,74 +120,41 @@ test "every item is in one bequest or one lot, with the rest of its set" (drawn:
   expect estate.lots.sum(lot => lot.valuations[1]) == dollars * 200
 }
 
-// The inventory with each of these items marked to be sold.
-fn marking(source: Str, items: [Str]) -> Text {
-  var marked = Text(source)
-  for item in items {
-    marked = marked.replace("\"name\": \"{item}\"", "\"name\": \"{item}\", \"sell\": true")
-  }
-
-  marked
+// An inventory with this item, and with a stool and a metronome that are in the set "Piano".
+fn music_room(piano: Text, metronomes_set: Str? = "Piano") -> Text {
+  stool = item_json("Stool", 50, set: "Piano")
+  inventory_json(
+    [piano, stool, item_json("Metronome", 20, set: metronomes_set)],
+    [
+      heir_json("Ann", [("Piano", 5000), ("Stool", 50), ("Metronome", 20)], cash_limit: 9000),
+      heir_json("Ben", [("Piano", 4000), ("Stool", 100), ("Metronome", 40)], cash_limit: 9000),
+    ],
+  )
 }
 
-test "a marked item is taken out of the lots, whoever has valued it" {
-  plain = read_estate(sample)
-  valuation = each(`"Piano": 90, `, `"Piano": 0, `, `"Piano": 1000000000000000, `, "")
-  expect read_estate(marking(sample, ["Piano"]).replace(`"Piano": 90, `, valuation)) == Estate {
-    ..plain,
-    lots: [plain.lots[0]],
-    marked: [MarkedLot { name: "Piano", sale_price: 4000 }],
-  }
+test "an item can't have the name of a set that it isn't in" {
+  piano = each(
+    item_json("piano", 3000),
+    item_json("piano", 3000, left_to: "Ben"),
+    item_json("piano", 3000, set: "Parlor"),
+  )
+
+  expect verdict(music_room(piano))
+    == `"piano" has the name of a set that it isn't in; put it in the set, or rename one of them`
 }
 
-test "a set whose items are marked is sold as one lot, and its valuations aren't added up" {
-  source = sample.replace(`"Table": 7`, `"Table": 1000000000000000`)
-  expect read_estate(marking(source, ["Table", "Chairs"])).marked
-    == [MarkedLot { name: "Dining set", contents: ["Table", "Chairs"], sale_price: 500 }]
+test "an item is named even if the set with its name has only one item" {
+  source = music_room(item_json("Piano", 3000), metronomes_set: none)
+  expect read_estate(source) fails Problem.outside_its_set("Piano")
 }
 
-test "a marked item counts at its price toward the most that an estate can be worth" {
-  source = marking(sample, ["Piano"])
-  expect verdict(source.replace("10.50", "999999999999952")) == "accepted"
-  expect read_estate(source.replace("10.50", "999999999999952.01")) fails Problem.too_valuable
+test "an item may be in the set of its own name" {
+  division = divide(read_estate(music_room(item_json("Piano", 3000, set: "Piano"))))
+  expect division.fates == [:to_heir(0)] and division.cash == [-2302_50, 2302_50]
+  expect verdict(music_room(item_json("piano", 3000, set: " PIANO", left_to: "Ben"))) == "accepted"
 }
 
-test "a bequest can't be marked" {
-  source = sample.replace(`"left_to"`, each(`"left_to"`, `"sale_price": 9, "left_to"`))
-  expect verdict(marking(source, ["Ring"]))
-    == `"Ring" is bequeathed, so it can't be marked to be sold`
-  expect refusal(`"left_to"`, `"sell": false, "left_to"`) == "accepted"
-}
-
-test "part of a set can't be marked, unless the rest is bequeathed" {
-  expect verdict(marking(sample, ["Chairs"]))
-    == `only part of the set "Dining set" is marked to be sold; mark "Table" too, or take what's marked out of the set`
-
-  source = sample.replace(`"Table", `, `"Table", "left_to": "Bob", `)
-  estate = read_estate(marking(source, ["Chairs"]))
-  expect estate.marked == [MarkedLot { name: "dining set", contents: ["Chairs"], sale_price: 200 }]
-  expect estate.bequests[0] == Bequest { item: "Table", heir: 1, taken_from: "Dining set" }
-}
-
-test "a marked item is only sold for nothing if no heir with a share wants it" {
-  source = marking(sample, ["Piano"]).replace(`"sale_price": 40`, `"sale_price": 0`)
-  only_bob = source.replace(`"Piano": 90, `, "")
-  expect verdict(each(source, only_bob))
-    == `"Piano" is marked to be sold for nothing, but an heir wants it; unmark it, or check its sale_price`
-
-  only_cy = only_bob
-    .replace(`"piano": 60`, `"piano": 0`)
-    .replace(`"cash_limit": 0}`, `"cash_limit": 0, "valuations": {"Piano": 5}}`)
-  expect read_estate(only_cy).marked == [MarkedLot { name: "Piano", sale_price: 0 }]
-}
-
-test "a marked set only has to fetch something as a whole" {
-  source = marking(sample, ["Table", "Chairs"]).replace(`"sale_price": 3`, `"sale_price": 0`)
-  expect verdict(source) == "accepted"
-  expect read_estate(
-    source.replace(`"sale_price": 2`, `"sale_price": 0`)
-  ) fails Problem.marked_for_nothing("Table")
-}
+// Names.
 
 // Ann wants the pot and the jug. Ben wants the cups and the saucers, whose set is spelled this way.
 fn tea_things(spelling: Str) -> Text {
@@ -367,4 +229,152 @@ test "however a name is pasted, it names the same set, item or heir" (
 test "a name with nothing visible in it is blank" (drawn: List<u8>) {
   expect Name.of(padding(drawn)) is none
   expect Name.of(padding(drawn) + ".") is not none
+}
+
+// Terms.
+
+test "the terms and each heir's limits are read" {
+  estate = read_estate(cabin_on(`"years": 4, "interest": "5%"`))
+  expect estate.terms == terms_of(4, 500)
+  expect estate.heirs == [
+    Heir { name: "Ann", parts: 1, cash_limit: 15_000_00, yearly_limit: 9000_00 },
+    Heir { name: "Ben", parts: 1, cash_limit: 0, wait_limit: 30_000_00 },
+  ]
+
+  expect read_estate(cabin_on(`"years": 30, "interest": "20%"`)).terms == terms_of(30, 2000)
+  expect read_estate(cabin_on(`"years": 1, "interest": "0%"`)).terms == terms_of(1, 0)
+}
+
+test "the years have to be whole, and from 1 to 30" {
+  expect verdict(cabin_on(`"interest": "5%", "years": ` + each("0", "31")))
+    == `"terms.years": must be a whole number from 1 to 30`
+  expect verdict(cabin_on(`"interest": "5%", "years": 2.5`))
+    == `"terms.years": must be a whole number`
+}
+
+test "the interest has to be a percentage from 0% to 20%, with at most two decimals" {
+  interest = each(`"20.01%"`, `"4.125%"`, `"-1%"`, `"4"`)
+  expect verdict(cabin_on(`"years": 4, "interest": ` + interest))
+    == `"terms.interest": must be from "0%" to "20%", with a percent sign and at most two decimals`
+  expect verdict(cabin_on(`"years": 4, "interest": 4`)) == `"terms.interest": must be a string`
+}
+
+test "terms need both of their fields" {
+  expect verdict(cabin_on(`"years": 4`)) == `"terms.interest": is needed`
+  expect verdict(cabin_on(`"interest": "5%"`)) == `"terms.years": is needed`
+}
+
+test "a yearly limit or a wait limit above 0 needs terms" {
+  expect verdict(cabin_on(none)) == `"Ann" has a yearly_limit, but the inventory has no terms`
+  expect verdict(cabin_on(none, yearly_limit: 0))
+    == `"Ben" has a wait_limit, but the inventory has no terms`
+  expect verdict(cabin_on(none, yearly_limit: 0, wait_limit: 0)) == "accepted"
+}
+
+// Marks.
+
+test "a marked item is taken out of the lots, whoever has valued it" {
+  plain = read_estate(sample)
+  valuation = each(`"Piano": 90, `, `"Piano": 0, `, `"Piano": 1000000000000000, `, "")
+  expect read_estate(marking(sample, ["Piano"]).replace(`"Piano": 90, `, valuation)) == Estate {
+    ..plain,
+    lots: [plain.lots[0]],
+    marked: [MarkedLot { name: "Piano", sale_price: 4000 }],
+  }
+}
+
+test "a set whose items are marked is sold as one lot, and its valuations aren't added up" {
+  source = sample.replace(`"Table": 7`, `"Table": 1000000000000000`)
+  expect read_estate(marking(source, ["Table", "Chairs"])).marked
+    == [MarkedLot { name: "Dining set", contents: ["Table", "Chairs"], sale_price: 500 }]
+}
+
+test "a bequest can't be marked" {
+  source = sample.replace(`"left_to"`, each(`"left_to"`, `"sale_price": 9, "left_to"`))
+  expect verdict(marking(source, ["Ring"]))
+    == `"Ring" is bequeathed, so it can't be marked to be sold`
+  expect refusal(`"left_to"`, `"sell": false, "left_to"`) == "accepted"
+}
+
+test "part of a set can't be marked, unless the rest is bequeathed" {
+  expect verdict(marking(sample, ["Chairs"]))
+    == `only part of the set "Dining set" is marked to be sold; mark "Table" too, or take what's marked out of the set`
+
+  source = sample.replace(`"Table", `, `"Table", "left_to": "Bob", `)
+  estate = read_estate(marking(source, ["Chairs"]))
+  expect estate.marked == [MarkedLot { name: "dining set", contents: ["Chairs"], sale_price: 200 }]
+  expect estate.bequests[0] == Bequest { item: "Table", heir: 1, taken_from: "Dining set" }
+}
+
+test "a marked item is only sold for nothing if no heir with a share wants it" {
+  source = marking(sample, ["Piano"]).replace(`"sale_price": 40`, `"sale_price": 0`)
+  only_bob = source.replace(`"Piano": 90, `, "")
+  expect verdict(each(source, only_bob))
+    == `"Piano" is marked to be sold for nothing, but an heir wants it; unmark it, or check its sale_price`
+
+  only_cy = only_bob
+    .replace(`"piano": 60`, `"piano": 0`)
+    .replace(`"cash_limit": 0}`, `"cash_limit": 0, "valuations": {"Piano": 5}}`)
+  expect read_estate(only_cy).marked == [MarkedLot { name: "Piano", sale_price: 0 }]
+}
+
+test "a marked set only has to fetch something as a whole" {
+  source = marking(sample, ["Table", "Chairs"]).replace(`"sale_price": 3`, `"sale_price": 0`)
+  expect verdict(source) == "accepted"
+  expect read_estate(
+    source.replace(`"sale_price": 2`, `"sale_price": 0`)
+  ) fails Problem.marked_for_nothing("Table")
+}
+
+// Other mistakes.
+
+test "each mistake is explained" {
+  expect refusal(`"Bob"`, `" ANN"`) == `two heirs are named " ANN"`
+  expect refusal(`"name": "Piano"`, `"name": "ring"`) == `two items are named "Ring"`
+  expect refusal("2/3", "1/2") == "the shares add up to 5/6, and not to the whole"
+  expect refusal("2/3", "1/1000000000")
+    == "the shares have no common denominator up to 1,000,000,000"
+  expect refusal(`"cy"`, `"Di"`) == `"Ring" is left to "Di", who isn't among the heirs`
+  expect refusal("dining set", "dinning set")
+    == `only one item is in the set "Dining set"; check how the others spell it`
+  expect refusal(`, "sale_price": 40`, "")
+    == `"Piano" needs a sale_price, in case nobody can afford it`
+  expect refusal(`"table": 0, `, "")
+    == `"Bob" hasn't valued "Table"; if they don't want it, write what it would sell for`
+  expect refusal(`"table": 0`, `"table": 0, "TABLE": 1`) == `"Bob" has valued "TABLE" twice`
+  expect refusal(`"table"`, `"stable"`) == `"Bob" has valued "stable", which isn't among the items`
+}
+
+test "a malformed field is named" {
+  expect refusal("10.50", "-1") == `"cash": must be from 0 to 1,000,000,000,000,000`
+  expect refusal("10.50", "10.505") == `"cash": must have at most 2 digits after the point`
+  expect refusal("left_to", "left_too")
+    == `"items[3]": line 6: left_too isn't allowed here. Did you mean left_to?`
+  expect refusal("2/3", "most")
+    == `"heirs[0].share": must be a share of the whole, such as "1/3" or "12.5%"`
+  expect refusal(`"Bob"`, `" "`) == `"heirs[1].name": can't be blank`
+  expect refusal(`"table": 0`, `"table": 0, "table": 1`)
+    == `"heirs[1].valuations.*, line 11": appears twice`
+  expect refusal(`"cash_limit": 5,`, "") == `"heirs[0].cash_limit": is needed`
+}
+
+test "an estate too large for the arithmetic is refused" {
+  too_large = "the estate could come to more than 1,000,000,000,000,000"
+  expect refusal("10.50", "999999999999902") == "accepted"
+  expect refusal("10.50", "999999999999902.01") == too_large
+  expect refusal(`"Table": 7`, `"Table": 1000000000000000`) == too_large
+}
+
+test "a marked item counts at its price toward the most that an estate can be worth" {
+  source = marking(sample, ["Piano"])
+  expect verdict(source.replace("10.50", "999999999999952")) == "accepted"
+  expect read_estate(source.replace("10.50", "999999999999952.01")) fails Problem.too_valuable
+}
+
+test "damaged input is refused or read, and never panics" (position: u16, new_byte: u8?) {
+  source = each(sample, marking(sample, ["Piano"]), cabin_on(`"years": 4, "interest": "5%"`))
+  var input = copy source.bytes
+  index = Int(position) % input.size
+  if new_byte is some(byte) { input[index] = byte } else { input.truncate(index) }
+  _ = read_estate(input) catch _ {}
 }

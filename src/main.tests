@@ -22,6 +22,8 @@ fn refused(message: Str) -> CommandResult {
   CommandResult { exit_code: 1, stderr: "heirlooms: {message}\n" }
 }
 
+// The commands and their exit codes.
+
 test "each command prints its report" with scenarios {
   divided = divide(heirlooms.read_estate(family))
   with_tool(() => {
@@ -57,6 +59,89 @@ test "a reader that goes away ends the tool with 141" with scenarios {
     expect process.wait_for_exit(1m) == 141
   })
 }
+
+// Names.
+
+// Mary Ann's name and the clock's are each spelled in two ways.
+fn wall_clock() -> Text {
+  items = [item_json("Wall clock", 10), item_json("Ring", left_to: "Mary  Ann")]
+  mary_ann = heir_json("Mary Ann", [("Wall\u{a0}clock", 100)], cash_limit: 100)
+  inventory_json(items, [mary_ann, heir_json("Ben", [("Wall clock", 60)])])
+}
+
+test "odd spaces don't matter in a valuation, a bequest or the command line" with scenarios {
+  with_tool(() => {
+    write_file("clock.json", wall_clock())
+    text = run_command("statement clock.json Mary\u{a0}Ann").stdout
+    expect text.starts_with("""
+      Statement for Mary Ann
+
+      Left to you in the will
+        Ring
+
+      You receive                                Your valuation
+        Wall clock                                       100.00
+      """)
+    expect text.ends_with("You pay 40.00. Your limit is 100.00.\n")
+  })
+}
+
+test "names that print alike, or as nothing, are refused" with scenarios {
+  with_tool(() => {
+    clocks = wall_clock().replace("Wall clock", "Clock").replace("Ring", "Clock\u{200b}")
+    expect divide_inventory(clocks) == refused("two items are named \"Clock\u{200b}\"")
+    expect divide_inventory(wall_clock().replace("Ben", "Mary\u{a0}Ann"))
+      == refused("two heirs are named \"Mary\u{a0}Ann\"")
+    expect divide_inventory(wall_clock().replace("Ring", "\u{200b}"))
+      == refused(`"items[1].name": can't be blank`)
+  })
+}
+
+// An item that an heir doesn't want.
+
+// An inventory in which everyone but Dan wants the cabin.
+fn cabin_among_four(dans_valuations: [(Str, Int)]) -> Text {
+  inventory_json(
+    [item_json("Cabin", 70_000)],
+    [
+      heir_json("Ann", [("Cabin", 100_000)], share: "1/4", cash_limit: 90_000),
+      heir_json("Ben", [("Cabin", 100_000)], share: "1/4"),
+      heir_json("Cleo", [("Cabin", 100_000)], share: "1/4"),
+      heir_json("Dan", dans_valuations, share: "1/4"),
+    ],
+  )
+}
+
+test "an heir who doesn't want an item is told to write its sale price" with scenarios {
+  with_tool(() => {
+    message = `"Dan" hasn't valued "Cabin"; if they don't want it, write what it would sell for`
+    expect divide_inventory(cabin_among_four([])) == refused(message)
+  })
+}
+
+test "the executor is warned if writing 0 has cost an heir" with scenarios {
+  with_tool(() => {
+    expect divide_inventory(cabin_among_four([("Cabin", 0)])).stdout == """
+      Belongings  Go to
+        Cabin     Ann
+
+      Cash                 Share    Paid in   Paid out
+        Ann                  1/4  68,750.00
+        Ben                  1/4             31,250.00
+        Cleo                 1/4             31,250.00
+        Dan                  1/4              6,250.00
+        The estate's cash              0.00
+        Sale proceeds                  0.00
+        Total                     68,750.00  68,750.00
+
+      Notes
+        "Dan" would get more if everything were sold. Check their low valuations.
+
+      """
+  })
+}
+
+// Marks.
 
 // Divides an estate whose one item is a painting, which only Ann wants.
 fn divide_painting(sell: Str?, sale_price: Money? = 50_000) -> CommandResult {
@@ -147,82 +232,5 @@ test "an heir's statement is the same whether or not they valued a marked car" w
 
         """
     }
-  })
-}
-
-// An inventory in which everyone but Dan wants the cabin.
-fn cabin_among_four(dans_valuations: [(Str, Int)]) -> Text {
-  inventory_json(
-    [item_json("Cabin", 70_000)],
-    [
-      heir_json("Ann", [("Cabin", 100_000)], share: "1/4", cash_limit: 90_000),
-      heir_json("Ben", [("Cabin", 100_000)], share: "1/4"),
-      heir_json("Cleo", [("Cabin", 100_000)], share: "1/4"),
-      heir_json("Dan", dans_valuations, share: "1/4"),
-    ],
-  )
-}
-
-test "an heir who doesn't want an item is told to write its sale price" with scenarios {
-  with_tool(() => {
-    message = `"Dan" hasn't valued "Cabin"; if they don't want it, write what it would sell for`
-    expect divide_inventory(cabin_among_four([])) == refused(message)
-  })
-}
-
-test "the executor is warned if writing 0 has cost an heir" with scenarios {
-  with_tool(() => {
-    expect divide_inventory(cabin_among_four([("Cabin", 0)])).stdout == """
-      Belongings  Go to
-        Cabin     Ann
-
-      Cash                 Share    Paid in   Paid out
-        Ann                  1/4  68,750.00
-        Ben                  1/4             31,250.00
-        Cleo                 1/4             31,250.00
-        Dan                  1/4              6,250.00
-        The estate's cash              0.00
-        Sale proceeds                  0.00
-        Total                     68,750.00  68,750.00
-
-      Notes
-        "Dan" would get more if everything were sold. Check their low valuations.
-
-      """
-  })
-}
-
-// Mary Ann's name and the clock's are each spelled in two ways.
-fn wall_clock() -> Text {
-  items = [item_json("Wall clock", 10), item_json("Ring", left_to: "Mary  Ann")]
-  mary_ann = heir_json("Mary Ann", [("Wall\u{a0}clock", 100)], cash_limit: 100)
-  inventory_json(items, [mary_ann, heir_json("Ben", [("Wall clock", 60)])])
-}
-
-test "odd spaces don't matter in a valuation, a bequest or the command line" with scenarios {
-  with_tool(() => {
-    write_file("clock.json", wall_clock())
-    text = run_command("statement clock.json Mary\u{a0}Ann").stdout
-    expect text.starts_with("""
-      Statement for Mary Ann
-
-      Left to you in the will
-        Ring
-
-      You receive                                Your valuation
-        Wall clock                                       100.00
-      """)
-    expect text.ends_with("You pay 40.00. Your limit is 100.00.\n")
-  })
-}
-
-test "names that print alike, or as nothing, are refused" with scenarios {
-  with_tool(() => {
-    clocks = wall_clock().replace("Wall clock", "Clock").replace("Ring", "Clock\u{200b}")
-    expect divide_inventory(clocks) == refused("two items are named \"Clock\u{200b}\"")
-    expect divide_inventory(wall_clock().replace("Ben", "Mary\u{a0}Ann"))
-      == refused("two heirs are named \"Mary\u{a0}Ann\"")
-    expect divide_inventory(wall_clock().replace("Ring", "\u{200b}"))
-      == refused(`"items[1].name": can't be blank`)
   })
 }
