@@ -59,6 +59,15 @@ test "a lot isn't sold for another's sake if selling the short heir's own is eno
   expect division.cash == [-1600_00, 2400_00] and division.is_best
 }
 
+test "of two lots that are alike, the first is reassigned and the second is sold" {
+  alike = lot([90_000_00, 60_000_00], 30_000_00)
+  cabin = Lot { ..alike, name: "Cabin" }
+  boat = Lot { ..alike, name: "Boat" }
+  family = estate_of([heir(1, 0), heir(1, 30_000_00)], [])
+  division = divide(Estate { ..family, lots: each([cabin, boat], [boat, cabin]) })
+  expect division.fates == [:to_heir(1), :sold] and division.cash == [45_000_00, -15_000_00]
+}
+
 test "one heir's sale can leave another short" {
   lots = [lot([9000, 8000], 1000), lot([2000, 2400], 1000)]
   division = divide(estate_of([heir(1, 0), heir(1, 0)], lots))
@@ -104,6 +113,15 @@ test "a keepsake is only free if nobody who wants it can pay" {
 
   paid_for = divide(estate_of([heir(1, 225_00), heir(1, 0)], [letters]))
   expect paid_for.fates == [:to_heir(0)] and paid_for.cash == [-225_00, 225_00]
+}
+
+test "a token valuation takes a keepsake from its winner" {
+  heirs = [heir(1, 0), heir(1, 1_00)]
+  taken = divide(estate_of(heirs, [lot([10_000_00, 1_00])]))
+  expect taken.fates == [:to_heir(1)] and taken.cash == [50, -50]
+
+  kept = divide(estate_of(heirs, [lot([10_000_00, 0])]))
+  expect kept.fates == [:kept_free(0)] and kept.cash == [0, 0]
 }
 
 test "a short heir keeps a keepsake free before another's lot is sold" {

@@ -44,6 +44,52 @@ test "a mistake in the inventory or the heir's name exits with 1" with scenarios
   })
 }
 
+test "an inventory's mistakes are refused one at a time, in a fixed order" with scenarios {
+  ann_values = [("Pot", 20), ("Sofa", 100), ("Clock", 20)]
+  ann = heir_json("Ann", ann_values, yearly_limit: 50)
+  ben = heir_json("Ben", [("Pot", 20)], share: "1/3")
+  pot = item_json("Pot", 10, set: "Tea set")
+  ring = item_json("Ring", 10, left_to: "Di")
+  sofa = item_json("Sofa", 0, sell: "true")
+  ben_with_half = heir_json("Ben", [("Pot", 20)])
+
+  // Each refusal, with the entry that it's about and that entry once it's mended.
+  mistakes: List<(Text, Text, Text)> = [
+    ("the shares add up to 5/6, and not to the whole", ben, ben_with_half),
+    (`"Ann" has a yearly_limit, but the inventory has no terms`, ann, heir_json("Ann", ann_values)),
+    (
+      `only one item is in the set "Tea set"; check how the others spell it`,
+      pot,
+      item_json("Pot", 10),
+    ),
+    (
+      `"Ring" is left to "Di", who isn't among the heirs`,
+      ring,
+      item_json("Ring", 10, left_to: "Ben"),
+    ),
+    (
+      `"Sofa" is marked to be sold for nothing, but an heir wants it; unmark it, or check its sale_price`,
+      sofa,
+      item_json("Sofa", 10, sell: "true"),
+    ),
+    (
+      `"Ben" hasn't valued "Clock"; if they don't want it, write what it would sell for`,
+      ben_with_half,
+      heir_json("Ben", [("Pot", 20), ("Clock", 20)]),
+    ),
+  ]
+
+  with_tool(() => {
+    var source = inventory_json([pot, ring, sofa, item_json("Clock", 10)], [ann, ben])
+    for (message, wrong, mended) in mistakes {
+      expect divide_inventory(source) == refused(message)
+      source = source.replace(wrong, mended)
+    }
+
+    expect divide_inventory(source).exit_code == 0
+  })
+}
+
 test "a missing file or operand exits with 2" with scenarios {
   with_tool(() => {
     expect run_command("divide x")

@@ -3,8 +3,8 @@ import ./estate { Bequest, Lot, MarkedLot }
 import ./inventory
 import ./json_samples { heir_json, inventory_json, item_json }
 import ./samples {
-  DrawnEstate, DrawnTerms, Figure, borrower, cabin_on_credit, cabin_with_two_lenders, estate_of,
-  heir, lender, lot, terms_of, too_many_to_search, with_marked, without_terms,
+  DrawnEstate, DrawnTerms, Figure, amounts, borrower, cabin_on_credit, cabin_with_two_lenders,
+  estate_of, heir, lender, lot, terms_of, too_many_to_search, with_marked, without_terms,
 }
 
 const family: [u8] = embed "../examples/family.json"
@@ -184,6 +184,52 @@ test "the summary points out what the executor should look into" {
     `"lot0" would sell for more than any heir valued it.`,
     low_note(1),
   ]
+}
+
+test "the note on room comes first, and then those on bequests, on lots and on heirs" {
+  items = [
+    item_json("Cabin", 70_000),
+    item_json("Piano", set: "Music", left_to: "Ben"),
+    item_json("Stool", 500, set: "Music"),
+    item_json("Car", 2000, sell: "true"),
+  ]
+
+  ann = heir_json("Ann", [("Cabin", 100_000), ("Stool", 100)], yearly_limit: 10_000)
+  ben = heir_json("Ben", [("Cabin", 80_000), ("Stool", 0)], wait_limit: 20_000)
+  source = inventory_json(items, [ann, ben], terms: `"years": 10, "interest": "0%"`)
+  division = divide(inventory.read_estate(source))
+  expect division.estate.lots.map(each => each.name) == ["Cabin", "Music"]
+  expect division.fates == [:sold, :to_heir(0)] and division.cash == [35_975_00, 36_025_00]
+  expect statement_for(division, 1).bequests == ["Piano"]
+  expect notes_of(division) == [
+    no_room_note("24,025.00"),
+    `"Piano" is bequeathed, so it was taken out of the set "Music".`,
+    `"Music" would sell for more than any heir valued it.`,
+    `"Ann" would get more if everything were sold. Check their low valuations.`,
+    `"Ben" would get more if everything were sold. Check their low valuations.`,
+  ]
+}
+
+test "a set that's all bequeathed makes no lot, and each of its items has a note" {
+  items = ["Pot", "Cups"].map(name => item_json(name, set: "Tea set", left_to: "Ben"))
+  source = inventory_json(items, [heir_json("Ann", []), heir_json("Ben", [])], cash: 100)
+  expect summary(divide(inventory.read_estate(source))) == """
+    Belongings  Go to
+      Pot       Ben    bequest
+      Cups      Ben    bequest
+
+    Cash                 Share  Paid in  Paid out
+      Ann                  1/2              50.00
+      Ben                  1/2              50.00
+      The estate's cash          100.00
+      Sale proceeds                0.00
+      Total                      100.00    100.00
+
+    Notes
+      "Pot" is bequeathed, so it was taken out of the set "Tea set".
+      "Cups" is bequeathed, so it was taken out of the set "Tea set".
+
+    """
 }
 
 test "notes on low valuations come in the heirs' order, between those on lots and on the search" {
@@ -514,6 +560,43 @@ test "the statement of an heir who waits has only their own schedule" {
     You agreed to wait for up to 15,000.00.
 
     """)
+}
+
+// The figures in each row of a text that begins with this label.
+fn figures_after(label: Str, text: Str) -> List<Text> {
+  text.lines().filter_map(row => {
+    figures = try row.trim().strip_prefix(label)
+    figures.words().list().join(" ")
+  })
+}
+
+test "a debt of two cents still has every year listed" {
+  heirs = [borrower(1, 39_98, 1_00), lender(1, 1_00)]
+  division = divide(estate_of(heirs, [lot([100_00, 60_00], 10_00)], terms: terms_of(3, 500)))
+  expect division.fates == [:to_heir(0)]
+
+  name = each("heir0", "heir1")
+  years = summary(division).split_text("\n\nYear ").list()[1..]
+  expect years.map(year => figures_after(name, year))
+    == [["0.01 0.00"], ["0.01 0.00"], ["0.00 0.00"]]
+  expect figures_after("Year", statement_text(statement_for(division, each(0, 1))))
+    == ["1 0.01 0.00", "2 0.01 0.00", "3 0.00 0.00"]
+  expect statement_text(statement_for(division, 0))
+    .contains("\nYou pay 39.98 now, and 0.02 later, plus 0.00 in interest.\n")
+}
+
+test "one account can have a marked lot, a free lot and instalments" {
+  heirs = [borrower(1, 10_000_00, 15_000_00), lender(1, 30_000_00)]
+  lots = [lot([100_000_00, 80_000_00], 70_000_00), lot([4000_00, 0])]
+  division = divide(with_marked(estate_of(heirs, lots, terms: terms_of(2, 0)), [10_000_00]))
+  expect division.fates == [:to_heir(0), :kept_free(0)] and notes_of(division).is_empty()
+  expect amounts(division.schedules[0]) == [-10_000_00, -15_000_00, -15_000_00]
+  expect amounts(division.schedules[1]) == [20_000_00, 15_000_00, 15_000_00]
+
+  text = statement_text(statement_for(division, 0))
+  expect figures_after("Your share of those (1/2)", text) == ["57,000.00"]
+  expect figures_after("Plus your net gain, counting lots kept free", text) == ["7,000.00"]
+  expect figures_after("Balance", text) == ["-40,000.00"]
 }
 
 test "an heir with no cash pays nothing now" {
