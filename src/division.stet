@@ -1,5 +1,9 @@
-// The library's way in: `divide` takes an estate, and says who gets what and who pays what.
+// Decides who gets what and who pays what. The lots' fates are chosen with each heir's credit added
+// to their cash limit, and chosen again without it if the others won't wait for all that's owed.
+part proofs/division
+
 import ./estate { Estate, Fate, Heir, Lot, credit_of, differ_only_in_limits }
+import ./forced_sales { spares_the_others }
 import ./instalments { Schedule, debt, schedule, total_debt, total_room }
 import ./keepsakes { keep_free }
 import ./knaster { is_first_choice }
@@ -87,9 +91,20 @@ pub type Division {
   // Each payment is within a cent of what Knaster's rule gives, which splits the surplus by shares.
   claim settlement.follows_the_rule(@estate, @fates, @cash)
 
+// Whether instalments were given up, since the heirs wouldn't wait for all that would be owed.
+internal fn Division.lacked_room(self) -> Bool { @missing_room > 0 }
+
 // The estate, with the cash limits by which the lots' fates were decided.
 pub fn Division.as_judged(self) -> Estate {
-  if @missing_room > 0 { @estate } else { @estate.with_credit() }
+  if @lacked_room() { @estate } else { @estate.with_credit() }
+}
+
+// Whether a lot is sold that was won by an heir who isn't short, though some plan might spare such
+// lots. None does if the searches that chose these fates finished. A lot that's kept free isn't
+// sold, so this goes by the final fates, and not by what the search found.
+internal fn Division.may_have_missed_a_sparing_plan(self) -> Bool {
+  not @is_best_as_judged
+    and not spares_the_others(@as_judged(), knaster.first_choices(@estate), @fates)
 }
 
 fn is_affordable(heirs: [Heir], cash: [Int]) -> Bool {
@@ -125,6 +140,60 @@ fn choose_fates(estate: Estate, first: [Fate]) -> Reassignment {
 
   chosen = reassign(estate, first)
   Reassignment { ..chosen, fates: keep_free(estate, first, chosen.fates) }
+}
+
+// Whether the heirs would wait for all that's owed, under the plan that's chosen with credit.
+type CreditOutcome = fits(Reassignment) | lacks_room(missing_room: Int, was_best: Bool)
+
+fn try_with_credit(estate: Estate, first: [Fate]) -> CreditOutcome {
+  proved require estate.is_plan(first), knaster.are_first_choices(estate, first)
+
+  spec judged = estate.with_credit()
+  spec plan = choose_fates(judged, first)
+  spec balances = settle(judged, plan.fates)
+  spec lack = total_debt(estate.heirs, balances) - total_room(estate.heirs, balances)
+  claim match result {
+    :fits(chosen) => lack <= 0 and chosen == plan
+    :lacks_room(missing_room, was_best) => missing_room == lack > 0 and was_best == plan.is_best
+  }
+
+  claim if result is :fits(chosen) { are_sound(estate, chosen.fates) }
+  claim if result is :fits(chosen) and settle(judged, first) returns cash {
+    chosen.fates == first or any at, heir in judged.heirs { -cash[at] > heir.cash_limit }
+  }
+
+  claim if result is :fits(chosen) and settle(estate, chosen.fates) returns cash {
+    can_be_scheduled(estate, cash)
+  }
+
+  credited = estate.with_credit()
+  proof limits_change_no_first_choice(estate, credited, first)
+  chosen = choose_fates(credited, first)
+  missing_room = instalments.missing_room(estate.heirs, settle(credited, chosen.fates))
+  if missing_room > 0 { return :lacks_room(missing_room, chosen.is_best) }
+
+  proof allowed_fates_are_sound(estate, credited, first, chosen.fates)
+  proof settlement.limits_change_no_payment(estate, credited, chosen.fates)
+  :fits(chosen)
+}
+
+// Works out the payments for the chosen fates.
+fn settle_up(estate: Estate, chosen: Reassignment) -> Division {
+  proved require are_sound(estate, chosen.fates)
+  proved require if settle(estate, chosen.fates) returns cash { can_be_scheduled(estate, cash) }
+  claim result.estate == estate and result.fates == chosen.fates
+  claim result.is_best == chosen.is_best and result.missing_room == 0
+
+  cash = settle(estate, chosen.fates)
+  Division {
+    estate,
+    fates: chosen.fates,
+    cash,
+    schedules: schedule(estate.terms, estate.heirs, cash),
+    is_best: chosen.is_best,
+    is_best_as_judged: chosen.is_best,
+    missing_room: 0,
+  }
 }
 
 pub fn divide(estate: Estate) -> Division {
@@ -168,40 +237,17 @@ pub fn divide(estate: Estate) -> Division {
   claim terminates
 
   first = knaster.first_choices(estate)
-  credited = estate.with_credit()
-  proof limits_change_no_first_choice(estate, credited, first)
-  on_credit = choose_fates(credited, first)
-  cash_on_credit = settle(credited, on_credit.fates)
-  prove every at, heir in credited.heirs { -cash_on_credit[at] <= heir.cash_limit }
-  missing_room = instalments.missing_room(estate.heirs, cash_on_credit)
-  Reassignment { fates, is_best: is_best_as_judged } = if missing_room > 0 {
-    choose_fates(estate, first)
-  } else {
-    on_credit
-  }
-
+  proof limits_change_no_first_choice(estate, estate.with_credit(), first)
   prove every at, lot in estate.lots { is_first_choice(estate.heirs, lot, first[at]) }
-  prove every heir, each in estate.heirs { each.parts > 0 or not fates.has(:to_heir(heir)) }
-  prove every at, lot in estate.lots { not move_rules.is_thrown_away(estate, lot, fates[at]) }
-  proof move_rules.allowed_fates_reach_sale_prices(
-    estate,
-    if missing_room > 0 { estate } else { credited },
-    first,
-    fates,
-  )
-  cash = settle(estate, fates)
-  proof settlement.limits_change_no_payment(estate, credited, fates)
-  prove if missing_room == 0 { cash == cash_on_credit }
-  prove if missing_room > 0 or estate.terms is none { total_debt(estate.heirs, cash) == 0 }
-  prove every at, heir in estate.heirs { debt(heir, cash[at]) <= credit_of(heir, estate.terms) }
-  schedules = schedule(estate.terms, estate.heirs, cash)
-  is_best = on_credit.is_best and is_best_as_judged
-  Division { estate, fates, cash, schedules, is_best, is_best_as_judged, missing_room }
-}
-
-proof fn limits_change_no_first_choice(a: Estate, b: Estate, first: [Fate]) {
-  require differ_only_in_limits(a, b), a.is_plan(first), knaster.are_first_choices(a, first)
-  claim b.is_plan(first) and knaster.are_first_choices(b, first)
+  match try_with_credit(estate, first) {
+    :fits(chosen) => settle_up(estate, chosen)
+    :lacks_room(missing_room, was_best) => {
+      chosen = choose_fates(estate, first)
+      proof allowed_fates_are_sound(estate, estate, first, chosen.fates)
+      retry = settle_up(estate, chosen)
+      Division { ..retry, is_best: was_best and retry.is_best, missing_room }
+    }
+  }
 }
 
 // When every lot goes to its highest valuer, what's realized is all that an heir thought the lots

@@ -5,7 +5,6 @@ import printf
 import unicode
 import ./division { Division }
 import ./estate { Cents, Estate, Fate, MarkedLot, Parts }
-import ./forced_sales { spares_the_others }
 import ./instalments { Instalment }
 import ./knaster
 import ./settlement
@@ -150,7 +149,7 @@ fn year_table(division: Division, year: Size) -> Text {
 // What the executor may want to look into before she acts.
 fn cautions(division: Division) -> List<Text> {
   var notes = List<Text>()
-  if division.missing_room > 0 {
+  if division.lacked_room() {
     more = money(division.missing_room)
     notes.push("Instalments weren't used. The heirs would have to wait for {more} more.")
   }
@@ -178,12 +177,8 @@ fn cautions(division: Division) -> List<Text> {
     notes.push("There were too many plans to try them all. Another might give up less value.")
   }
 
-  // If the search that chose the fates finished, it missed no plan that spares the other heirs.
-  if not division.is_best_as_judged {
-    first = knaster.first_choices(division.estate)
-    if not spares_the_others(division.as_judged(), first, division.fates) {
-      notes.push("No plan was found that avoids selling the lots of heirs who aren't short.")
-    }
+  if division.may_have_missed_a_sparing_plan() {
+    notes.push("No plan was found that avoids selling the lots of heirs who aren't short.")
   }
 
   notes

@@ -327,6 +327,14 @@ test "the summary says if the search gave up without sparing the heirs who aren'
   expect notes_of(divide(estate_of([heir(1, 0), heir(1, 600)], lots))) == [gave_up_note]
 }
 
+test "a lot that's kept free isn't sold, so it doesn't bring the note that no plan was found" {
+  // The search sells the second heir's letters for nothing, and they then keep them free.
+  lots = too_many_to_search(lot([0, 0])) + [lot([9000, 8000], 1000), lot([2000, 2400])]
+  division = divide(estate_of([heir(1, 0), heir(1, 0)], lots))
+  expect division.fates.last_items(2) == [:sold, :kept_free(1)]
+  expect notes_of(division) == [gave_up_note]
+}
+
 test "the summary says that a search gave up, even if a second one then finished" {
   // Only the first search may sell the second heir's quilt, or their many buttons.
   lots = [lot([8000_00, 4000_00], 1000_00), lot([1000_00, 0], 800_00), lot([0, 4000_00], 3900_00)]
