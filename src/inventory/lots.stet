@@ -1,0 +1,96 @@
+// Makes lots of the items, by adding up the figures of those that stay together.
+part of inventory
+
+fn total(amounts: [Cents]) -> Cents {
+  claim if succeeds { result == amounts.sum() }
+
+  var sum: Cents = 0
+  for amount in amounts { sum = Cents.of(sum + amount) else fail Problem.too_valuable }
+  sum
+}
+
+fn sale_price(item: Item) -> Cents {
+  if item.sell and item.sale_price is none { fail Problem.marked_without_price(item.name) }
+  (item.sale_price else fail Problem.no_sale_price(item.name)).units
+}
+
+spec fn total_price(items: [Item]) -> Int {
+  items.sum(item => if item.sale_price is some(price) { price.units } else { 0 })
+}
+
+// Whether a lot has just these items, and their sale prices and each heir's valuations added up.
+spec fn is_lot_of(lot: Lot, members: [Item], entries: [HeirEntry]) -> Bool {
+  lot.items() == members.map(item => Text(item.name))
+    and lot.sale_price == total_price(members)
+    and lot.valuations.size == entries.size
+    and every heir, entry in entries {
+      lot.valuations[heir] == members.sum(item => entry.valuation_of(item))
+    }
+}
+
+fn lot_valuation(entry: HeirEntry, by_key: Map<Text, Cents>, members: [Item]) -> Cents {
+  proved require entry.gave(by_key)
+  claim if succeeds { result == members.sum(item => entry.valuation_of(item)) }
+
+  total(members.map(item => valuation(entry, by_key, item)))
+}
+
+fn read_lot(members: [Item], entries: [HeirEntry], valuations: [Map<Text, Cents>]) -> Lot {
+  proved require members.size > 0, members[0].set is not none or members.size == 1
+  proved require valuations.size == entries.size,
+    every heir, entry in entries { entry.gave(valuations[heir]) }
+  claim if succeeds { is_lot_of(result, members, entries) }
+
+  first = members[0]
+  Lot {
+    name: first.set else first.name,
+    contents: if first.set is none { [] } else { members.map(item => Text(item.name)) },
+    sale_price: total(members.map(item => sale_price(item))),
+    valuations: List.filled_by(entries.size, heir => {
+      lot_valuation(entries[heir], valuations[heir], members)
+    }),
+  }
+}
+
+fn read_lots(items: [Item], entries: [HeirEntry], valuations: [Map<Text, Cents>]) -> List<Lot> {
+  proved require items.all_distinct(item => item.name)
+  proved require valuations.size == entries.size,
+    every heir, entry in entries { entry.gave(valuations[heir]) }
+  claim if succeeds {
+    every item in items {
+      any lot in result {
+        is_lot_of(lot, items.filter(other => go_together(item, other)), entries)
+      }
+    }
+  }
+
+  claim if succeeds {
+    every name: Text {
+      result.sum(lot => lot.items().count_of(name)) == items.count(item => item.name == name)
+    }
+  }
+
+  groups = items.group_by(item => lot_key(item))
+
+  prove every key, members in groups { members[0].set is not none or members.size == 1 } by {
+    single_is_alone(items, key)
+  }
+
+  member_lists = groups.values()
+
+  lots = member_lists.map(members => read_lot(members, entries, valuations))
+  prove every item in items {
+    member_lists.has(items.filter(other => go_together(item, other)))
+  } by {
+    filter_same(items, other => go_together(item, other), other => lot_key(other) == lot_key(item))
+  }
+
+  prove every name: Text {
+    lots.sum(lot => lot.items().count_of(name)) == items.count(item => item.name == name)
+  } by {
+    sum_by_groups(items, item => lot_key(item), groups, item => Int(item.name == name))
+    lots_list_their_members(lots, member_lists, name)
+  }
+
+  lots
+}
