@@ -102,13 +102,13 @@ pub fn Inventory.to_estate(self) -> Estate fails Problem {
 
   bequests = read_bequests(@items, heirs)
   item_keys = Set.of(names.map(name => name_key(name)))
-  valuations = @heirs.map(entry => read_valuations(entry, item_keys))
+  valuers = @heirs.map(entry => read_valuer(entry, item_keys))
   to_sell = @items.filter(item => item.left_to is none and item.sell)
   to_divide = @items.filter(item => item.left_to is none and not item.sell)
   check_marked_sets(to_sell, to_divide)
   marked = read_marked(to_sell)
-  check_marked_prices(to_sell, @heirs, valuations)
-  lots = read_lots(to_divide, @heirs, valuations)
+  check_marked_prices(to_sell, valuers)
+  lots = read_lots(to_divide, valuers)
 
   prove every name: Text {
     to_sell.count(item => item.name == name)

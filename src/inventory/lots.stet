@@ -28,38 +28,33 @@ spec fn is_lot_of(lot: Lot, members: [Item], entries: [HeirEntry]) -> Bool {
     }
 }
 
-fn lot_valuation(entry: HeirEntry, by_key: Map<Text, Cents>, members: [Item]) -> Cents {
-  proved require entry.gave(by_key)
-  claim if succeeds { result == members.sum(item => entry.valuation_of(item)) }
+fn lot_valuation(valuer: Valuer, members: [Item]) -> Cents {
+  claim if succeeds {
+    result == members.sum(item => valuer.entry.valuation_of(item))
+  }
 
-  total(members.map(item => valuation(entry, by_key, item)))
+  total(members.map(item => valuer.valuation(item)))
 }
 
-fn read_lot(members: [Item], entries: [HeirEntry], valuations: [Map<Text, Cents>]) -> Lot {
+fn read_lot(members: [Item], valuers: [Valuer]) -> Lot {
   proved require members.size > 0, members[0].set is not none or members.size == 1
-  proved require valuations.size == entries.size,
-    every heir, entry in entries { entry.gave(valuations[heir]) }
-  claim if succeeds { is_lot_of(result, members, entries) }
+  claim if succeeds { is_lot_of(result, members, entries_of(valuers)) }
 
   first = members[0]
   Lot {
     name: first.set else first.name,
     contents: if first.set is none { [] } else { members.map(item => Text(item.name)) },
     sale_price: total(members.map(item => sale_price(item))),
-    valuations: List.filled_by(entries.size, heir => {
-      lot_valuation(entries[heir], valuations[heir], members)
-    }),
+    valuations: valuers.map(valuer => lot_valuation(valuer, members)),
   }
 }
 
-fn read_lots(items: [Item], entries: [HeirEntry], valuations: [Map<Text, Cents>]) -> List<Lot> {
+fn read_lots(items: [Item], valuers: [Valuer]) -> List<Lot> {
   proved require items.all_distinct(item => item.name)
-  proved require valuations.size == entries.size,
-    every heir, entry in entries { entry.gave(valuations[heir]) }
   claim if succeeds {
     every item in items {
       any lot in result {
-        is_lot_of(lot, items.filter(other => go_together(item, other)), entries)
+        is_lot_of(lot, items.filter(other => go_together(item, other)), entries_of(valuers))
       }
     }
   }
@@ -78,7 +73,7 @@ fn read_lots(items: [Item], entries: [HeirEntry], valuations: [Map<Text, Cents>]
 
   member_lists = groups.values()
 
-  lots = member_lists.map(members => read_lot(members, entries, valuations))
+  lots = member_lists.map(members => read_lot(members, valuers))
   prove every item in items {
     member_lists.has(items.filter(other => go_together(item, other)))
   } by {

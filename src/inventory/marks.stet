@@ -22,7 +22,7 @@ fn read_marked(items: [Item]) -> List<MarkedLot> {
     }
   }
 
-  lots = read_lots(items, [], [])
+  lots = read_lots(items, [])
   lots.map(lot => MarkedLot { name: lot.name, contents: lot.contents, sale_price: lot.sale_price })
 }
 
@@ -55,15 +55,13 @@ spec fn wanted_fetch_something(marked: [Item], entries: [HeirEntry]) -> Bool {
 }
 
 // A mark doesn't allow something that an heir wants to be thrown away.
-fn check_marked_prices(marked: [Item], entries: [HeirEntry], valuations: [Map<Text, Cents>]) {
-  proved require valuations.size == entries.size,
-    every heir, entry in entries { entry.gave(valuations[heir]) }
-  claim succeeds == wanted_fetch_something(marked, entries)
+fn check_marked_prices(marked: [Item], valuers: [Valuer]) {
+  claim succeeds == wanted_fetch_something(marked, entries_of(valuers))
 
   priced = marked.filter(item => item.sale_price is some(price) and price.units > 0)
   priced_keys = Set.of(priced.map(item => lot_key(item)))
   for item in marked {
-    if not priced_keys.has(lot_key(item)) and is_wanted(item, entries, valuations) {
+    if not priced_keys.has(lot_key(item)) and is_wanted(item, valuers) {
       fail Problem.marked_for_nothing(item.name)
     }
   }

@@ -19,9 +19,12 @@ spec fn HeirEntry.gave(self, by_key: Map<Text, Cents>) -> Bool {
     }
 }
 
-// Returns the heir's valuations, by the key of each item's name.
-fn read_valuations(entry: HeirEntry, item_keys: Set<Text>) -> Map<Text, Cents> {
-  claim if succeeds { entry.gave(result) }
+// An heir, with their valuations by the key of each item's name.
+type Valuer { entry: read HeirEntry, by_key: Map<Text, Cents> }
+  claim @entry.gave(@by_key)
+
+fn read_valuer(entry: HeirEntry, item_keys: Set<Text>) -> Valuer {
+  claim if succeeds { identical(result.entry, entry) }
 
   var by_key = Map<Text, Cents>()
   for item, amount in entry.valuations {
@@ -31,28 +34,27 @@ fn read_valuations(entry: HeirEntry, item_keys: Set<Text>) -> Map<Text, Cents> {
     by_key[key] = amount.units
   }
 
-  by_key
+  Valuer { entry, by_key }
 }
+
+spec fn entries_of(valuers: [Valuer]) -> List<HeirEntry> { valuers.map(valuer => valuer.entry) }
 
 // A valuation that's missing isn't taken as 0, since an heir who forgot the cabin would lose most
 // of their share of it.
-fn valuation(entry: HeirEntry, by_key: Map<Text, Cents>, item: Item) -> Cents {
-  proved require entry.gave(by_key)
-  claim if succeeds { result == entry.valuation_of(item) }
+fn Valuer.valuation(self, item: Item) -> Cents {
+  claim if succeeds { result == @entry.valuation_of(item) }
 
-  if entry.share.numerator == 0 { return 0 }
-  by_key.get(name_key(item.name)) else fail Problem.no_valuation(entry.name, item.name)
+  if @entry.share.numerator == 0 { return 0 }
+  @by_key.get(name_key(item.name)) else fail Problem.no_valuation(@entry.name, item.name)
 }
 
 // Whether an heir with a share gave this item a valuation above 0.
-fn is_wanted(item: Item, entries: [HeirEntry], valuations: [Map<Text, Cents>]) -> Bool {
-  proved require valuations.size == entries.size,
-    every heir, entry in entries { entry.gave(valuations[heir]) }
-  claim result == any entry in entries { entry.valuation_of(item) > 0 }
+fn is_wanted(item: Item, valuers: [Valuer]) -> Bool {
+  claim result == any valuer in valuers { valuer.entry.valuation_of(item) > 0 }
 
   key = name_key(item.name)
-  for heir, entry in entries {
-    if entry.share.numerator > 0 and valuations[heir].get(key) is some(cents) and cents > 0 {
+  for valuer in valuers {
+    if valuer.entry.share.numerator > 0 and valuer.by_key.get(key) is some(cents) and cents > 0 {
       return true
     }
   }
