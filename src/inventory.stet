@@ -42,6 +42,11 @@ pub data Inventory { cash: Amount, items: List<Item>, heirs: List<HeirEntry>, te
 
 pub Inventory is Json
 
+// Refuses an estate that could come to more than the arithmetic allows.
+fn check_total_worth(cash: Cents, lots: [Lot], marked: [MarkedLot]) {
+  _ = total(lots.map(lot => lot.highest_figure()) + marked.map(lot => lot.sale_price) + [cash])
+}
+
 // Takes out the bequests first and then the marked items, and makes lots of what's left. The
 // Inventory's whole units become the Estate's cents.
 pub fn Inventory.to_estate(self) -> Estate fails Problem {
@@ -63,15 +68,15 @@ pub fn Inventory.to_estate(self) -> Estate fails Problem {
   }
 
   // A marked item is sold at its price, whatever anyone thought it worth.
-  spec for_sale = @items.filter(item => item.left_to is none and item.sell)
-  claim if succeeds { are_sold_as(for_sale, result.marked) }
+  spec items_to_sell = @items.filter(item => item.left_to is none and item.sell)
+  claim if succeeds { are_sold_as(items_to_sell, result.marked) }
 
   // Any other item makes one lot with the rest of its set, and with nothing else.
-  spec others = @items.filter(item => item.left_to is none and not item.sell)
+  spec items_to_divide = @items.filter(item => item.left_to is none and not item.sell)
   claim if succeeds {
-    every item in others {
+    every item in items_to_divide {
       any lot in result.lots {
-        is_lot_of(lot, others.filter(other => go_together(item, other)), @heirs)
+        is_lot_of(lot, items_to_divide.filter(other => go_together(item, other)), @heirs)
       }
     }
   }
@@ -82,7 +87,7 @@ pub fn Inventory.to_estate(self) -> Estate fails Problem {
   }
 
   claim if succeeds {
-    are_apart(for_sale, others) and wanted_fetch_something(for_sale, @heirs)
+    are_apart(items_to_sell, items_to_divide) and wanted_fetch_something(items_to_sell, @heirs)
   }
 
   // An item that has a set's name is in that set.
@@ -120,7 +125,7 @@ pub fn Inventory.to_estate(self) -> Estate fails Problem {
   }
 
   cash: Cents = @cash.units
-  _ = total(lots.map(lot => lot.highest_figure()) + marked.map(lot => lot.sale_price) + [cash])
+  check_total_worth(cash, lots, marked)
   Estate { cash, heirs, lots, bequests, terms: @terms, marked }
 }
 

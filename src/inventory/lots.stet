@@ -18,6 +18,18 @@ spec fn total_price(items: [Item]) -> Int {
   items.sum(item => if item.sale_price is some(price) { price.units } else { 0 })
 }
 
+fn lot_name(members: [Item]) -> Text { members[0].set else members[0].name }
+
+fn lot_contents(members: [Item]) -> List<Text> {
+  if members[0].set is none { [] } else { members.map(item => Text(item.name)) }
+}
+
+fn lot_price(members: [Item]) -> Cents {
+  claim if succeeds { result == total_price(members) }
+
+  total(members.map(item => sale_price(item)))
+}
+
 // Whether a lot has just these items, and their sale prices and each heir's valuations added up.
 spec fn is_lot_of(lot: Lot, members: [Item], entries: [HeirEntry]) -> Bool {
   lot.items() == members.map(item => Text(item.name))
@@ -37,14 +49,13 @@ fn lot_valuation(valuer: Valuer, members: [Item]) -> Cents {
 }
 
 fn read_lot(members: [Item], valuers: [Valuer]) -> Lot {
-  proved require members.size > 0, members[0].set is not none or members.size == 1
+  proved require is_group(members)
   claim if succeeds { is_lot_of(result, members, entries_of(valuers)) }
 
-  first = members[0]
   Lot {
-    name: first.set else first.name,
-    contents: if first.set is none { [] } else { members.map(item => Text(item.name)) },
-    sale_price: total(members.map(item => sale_price(item))),
+    name: lot_name(members),
+    contents: lot_contents(members),
+    sale_price: lot_price(members),
     valuations: valuers.map(valuer => lot_valuation(valuer, members)),
   }
 }
@@ -65,26 +76,12 @@ fn read_lots(items: [Item], valuers: [Valuer]) -> List<Lot> {
     }
   }
 
-  groups = items.group_by(item => lot_key(item))
-
-  prove every key, members in groups { members[0].set is not none or members.size == 1 } by {
-    single_is_alone(items, key)
-  }
-
-  member_lists = groups.values()
-
-  lots = member_lists.map(members => read_lot(members, valuers))
-  prove every item in items {
-    member_lists.has(items.filter(other => go_together(item, other)))
-  } by {
-    filter_same(items, other => go_together(item, other), other => lot_key(other) == lot_key(item))
-  }
-
+  groups = group_into_lots(items)
+  lots = groups.map(members => read_lot(members, valuers))
   prove every name: Text {
     lots.sum(lot => lot.items().count_of(name)) == items.count(item => item.name == name)
   } by {
-    sum_by_groups(items, item => lot_key(item), groups, item => Int(item.name == name))
-    lots_list_their_members(lots, member_lists, name)
+    lots_list_their_members(lots, lot => lot.items(), groups, name)
   }
 
   lots

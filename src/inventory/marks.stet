@@ -12,7 +12,20 @@ spec fn are_sold_as(items: [Item], marked: [MarkedLot]) -> Bool {
   }
 }
 
-// Marked items make lots as the others do, but without anyone's valuations.
+fn read_marked_lot(members: [Item]) -> MarkedLot {
+  proved require is_group(members)
+  claim if succeeds {
+    result.items() == members.map(item => Text(item.name))
+      and result.sale_price == total_price(members)
+  }
+
+  MarkedLot {
+    name: lot_name(members),
+    contents: lot_contents(members),
+    sale_price: lot_price(members),
+  }
+}
+
 fn read_marked(items: [Item]) -> List<MarkedLot> {
   proved require items.all_distinct(item => item.name)
   claim if succeeds { are_sold_as(items, result) }
@@ -22,8 +35,15 @@ fn read_marked(items: [Item]) -> List<MarkedLot> {
     }
   }
 
-  lots = read_lots(items, [])
-  lots.map(lot => MarkedLot { name: lot.name, contents: lot.contents, sale_price: lot.sale_price })
+  groups = group_into_lots(items)
+  marked = groups.map(members => read_marked_lot(members))
+  prove every name: Text {
+    marked.sum(lot => lot.items().count_of(name)) == items.count(item => item.name == name)
+  } by {
+    lots_list_their_members(marked, lot => lot.items(), groups, name)
+  }
+
+  marked
 }
 
 // Whether no marked item is in a set with an unmarked one.

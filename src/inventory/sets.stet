@@ -17,6 +17,43 @@ fn lot_key(item: Item) -> LotKey {
   if item.set is some(set) { :set(name_key(set)) } else { :single(item.name) }
 }
 
+// Whether these items could be all of one lot: some of a set, or a single item.
+spec fn is_group(members: [Item]) -> Bool {
+  members.size > 0 and (members[0].set is not none or members.size == 1)
+}
+
+// Returns the members of each lot that these items make, in the order that they first appear.
+fn group_into_lots(items: [Item]) -> List<List<Item>> {
+  proved require items.all_distinct(item => item.name)
+  claim every members in result { is_group(members) }
+  claim every item in items { result.has(items.filter(other => go_together(item, other))) }
+  claim every name: Text {
+    result.sum(members => members.sum(item => Int(item.name == name)))
+      == items.count(item => item.name == name)
+  }
+
+  groups = items.group_by(item => lot_key(item))
+  prove every key, members in groups { members[0].set is not none or members.size == 1 } by {
+    single_is_alone(items, key)
+  }
+
+  member_lists = groups.values()
+  prove every item in items {
+    member_lists.has(items.filter(other => go_together(item, other)))
+  } by {
+    filter_same(items, other => go_together(item, other), other => lot_key(other) == lot_key(item))
+  }
+
+  prove every name: Text {
+    member_lists.sum(members => members.sum(item => Int(item.name == name)))
+      == items.count(item => item.name == name)
+  } by {
+    sum_by_groups(items, item => lot_key(item), groups, item => Int(item.name == name))
+  }
+
+  member_lists
+}
+
 // Whether each item that has a set's name is in that set.
 spec fn namesakes_go_together(items: [Item]) -> Bool {
   every item in items {

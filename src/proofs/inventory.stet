@@ -20,16 +20,21 @@ proof fn single_is_alone(items: [Item], key: LotKey) {
   claim members.size <= 1 or members[0].set is not none
 }
 
-proof fn lots_list_their_members(lots: [Lot], member_lists: [List<Item>], name: Text) {
-  require lots.size == member_lists.size,
-    every at, members in member_lists { lots[at].items() == members.map(item => Text(item.name)) }
-  claim lots.sum(lot => lot.items().count_of(name))
-    == member_lists.sum(members => members.sum(item => Int(item.name == name)))
+proof fn lots_list_their_members<T: Exact>(
+  lots: [T],
+  items_of: fn(T) -> List<Text>,
+  groups: [List<Item>],
+  name: Text,
+) {
+  require lots.size == groups.size,
+    every at, members in groups { items_of(lots[at]) == members.map(item => Text(item.name)) }
+  claim lots.sum(lot => items_of(lot).count_of(name))
+    == groups.sum(members => members.sum(item => Int(item.name == name)))
 
   if lots.size > 0 {
     last = lots.size - 1
-    lots_list_their_members(lots[..last], member_lists[..last], name)
-    prove member_lists[last].map(item => Text(item.name)).count_of(name)
-      == member_lists[last].sum(item => Int(item.name == name))
+    lots_list_their_members(lots[..last], items_of, groups[..last], name)
+    prove groups[last].map(item => Text(item.name)).count_of(name)
+      == groups[last].sum(item => Int(item.name == name))
   }
 }
