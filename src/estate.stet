@@ -93,6 +93,13 @@ pub spec fn Estate.funds(self) -> Int {
   @cash + @marked.sum(lot => lot.sale_price)
 }
 
+// The estate's cash and what the marked lots bring in. It's the code's version of `funds`.
+internal fn Estate.cash_to_split(self) -> Int {
+  claim result == @funds()
+
+  @cash + @marked_proceeds()
+}
+
 // The largest debt that an heir may take on.
 pub spec fn credit_of(heir: Heir, terms: Terms?) -> Int {
   claim result >= 0
@@ -174,13 +181,17 @@ pub fn first_repeat(names: [Text]) -> Size? {
   none
 }
 
-// The names of the items in a lot.
-pub spec fn Lot.items(self) -> List<Text> {
-  if @contents.is_empty() { [@name] } else { @contents }
+// The names of the items in a lot, marked or not.
+spec fn items_of(name: Text, contents: List<Text>) -> List<Text> {
+  if contents.is_empty() { [name] } else { contents }
 }
 
-pub spec fn MarkedLot.items(self) -> List<Text> {
-  if @contents.is_empty() { [@name] } else { @contents }
+pub spec fn Lot.items(self) -> List<Text> { items_of(@name, @contents) }
+pub spec fn MarkedLot.items(self) -> List<Text> { items_of(@name, @contents) }
+
+// The code's version of `items_of`, which is kept apart so that the claims can check it.
+fn contents_or_name(name: Str, contents: [Text]) -> List<Text> {
+  if contents.is_empty() { [name] } else { copy contents }
 }
 
 // The name of every item, whether it's in a lot, bequeathed or marked.
@@ -190,9 +201,9 @@ pub fn item_names(lots: [Lot], bequests: [Bequest], marked: [MarkedLot]) -> List
       + bequests.map(bequest => bequest.item)
       + marked.flat_map(lot => lot.items())
 
-  lots.flat_map(lot => if lot.contents.is_empty() { [lot.name] } else { lot.contents })
+  lots.flat_map(lot => contents_or_name(lot.name, lot.contents))
     + bequests.map(bequest => bequest.item)
-    + marked.flat_map(lot => if lot.contents.is_empty() { [lot.name] } else { lot.contents })
+    + marked.flat_map(lot => contents_or_name(lot.name, lot.contents))
 }
 
 // How many times an estate lists an item, in its lots, its bequests and its marked lots together.
@@ -208,8 +219,8 @@ pub proof fn nothing_is_listed_twice(estate: Estate, item: Text) {
 
   names = item_names(estate.lots, estate.bequests, estate.marked)
   distinct_names_count_once(names, item)
-  count_in_lots(estate.lots, item)
-  count_in_marked(estate.marked, item)
+  count_in_lots(estate.lots, lot => lot.items(), item)
+  count_in_lots(estate.marked, lot => lot.items(), item)
 }
 
 proof fn distinct_names_count_once(names: [Text], item: Text) {
@@ -217,12 +228,6 @@ proof fn distinct_names_count_once(names: [Text], item: Text) {
   claim names.count_of(item) <= 1
 }
 
-proof fn count_in_lots(lots: [Lot], item: Text) {
-  claim lots.flat_map(lot => lot.items()).count_of(item)
-    == lots.sum(lot => lot.items().count_of(item))
-}
-
-proof fn count_in_marked(marked: [MarkedLot], item: Text) {
-  claim marked.flat_map(lot => lot.items()).count_of(item)
-    == marked.sum(lot => lot.items().count_of(item))
+proof fn count_in_lots<T: Exact>(lots: [T], items: fn(T) -> List<Text>, item: Text) {
+  claim lots.flat_map(items).count_of(item) == lots.sum(lot => items(lot).count_of(item))
 }

@@ -4,7 +4,7 @@ import decimal
 import printf
 import unicode
 import ./division { Division }
-import ./estate { Cents, Estate, Fate, MarkedLot, Parts }
+import ./estate { Cents, Estate, Fate, Parts }
 import ./instalments { Instalment }
 import ./knaster
 import ./settlement
@@ -26,9 +26,12 @@ fn share(parts: Parts, total_parts: Parts) -> Share {
   Share.of(parts, total_parts) else panic("an heir's parts are among the total")
 }
 
-// The items of a set, to go below its own row.
-fn contents_rows(contents: [Text], indent: Str) -> List<Row> {
-  contents.map(item => ["{indent}- {item}"])
+// A lot's own row, with these cells after its name, and then a row for each item if it's a set.
+fn rows_for_lot(name: Str, contents: [Text], cells: Row) -> List<Row> {
+  first_cell: Row = ["  {name}"]
+  var rows: List<Row> = [first_cell + cells]
+  for item in contents { rows.push(["    - {item}"]) }
+  rows
 }
 
 fn sale_cells(price: Int, reason: Str) -> Row { ["sold", "for {money(price)}, {reason}"] }
@@ -56,18 +59,15 @@ fn belongings_table(division: Division) -> Text {
 
   first = knaster.first_choices(estate)
   for at, lot in estate.lots {
-    name: Row = ["  {lot.name}"]
-    rows.push(name + outcome(estate, division.fates[at], first[at], lot.sale_price))
-    rows.append(contents_rows(lot.contents, "    "))
+    cells = outcome(estate, division.fates[at], first[at], lot.sale_price)
+    rows.append(rows_for_lot(lot.name, lot.contents, cells))
   }
 
-  for lot in estate.marked {
-    name: Row = ["  {lot.name}"]
-    rows.push(name + sale_cells(lot.sale_price, "by the executor's choice"))
-    rows.append(contents_rows(lot.contents, "    "))
-  }
+  marked = estate.marked.flat_map(lot => {
+    rows_for_lot(lot.name, lot.contents, sale_cells(lot.sale_price, "by the executor's choice"))
+  })
 
-  unicode.format_table(rows, [])
+  unicode.format_table(rows + marked, [])
 }
 
 fn has_debt(division: Division) -> Bool { division.schedules.any(own => own.later < 0) }
@@ -210,23 +210,9 @@ fn remark(entry: Entry) -> Text {
 }
 
 fn entry_rows(entries: [Entry]) -> List<Row> {
-  var rows = List<Row>()
-  for entry in entries {
-    rows.push(["  {entry.name}", money(entry.valuation), remark(entry)])
-    rows.append(contents_rows(entry.contents, "    "))
-  }
-
-  rows
-}
-
-fn marked_rows(marked: [MarkedLot]) -> List<Row> {
-  var rows = List<Row>()
-  for lot in marked {
-    rows.push(["  {lot.name}", "", "for {money(lot.sale_price)}"])
-    rows.append(contents_rows(lot.contents, "    "))
-  }
-
-  rows
+  entries.flat_map(entry => {
+    rows_for_lot(entry.name, entry.contents, [money(entry.valuation), remark(entry)])
+  })
 }
 
 // A heading and its rows, or nothing if there are none.
@@ -281,7 +267,11 @@ fn lot_rows(own: Statement) -> List<Row> {
   }
 
   sold = own.entries.filter(entry => entry.fate is :sold)
-  rows + under_heading("Sold", entry_rows(sold) + marked_rows(own.marked))
+  marked = own.marked.flat_map(lot => {
+    rows_for_lot(lot.name, lot.contents, ["", "for {money(lot.sale_price)}"])
+  })
+
+  rows + under_heading("Sold", entry_rows(sold) + marked)
 }
 
 fn schedule_table(deferral: Deferral) -> Text {

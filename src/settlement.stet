@@ -213,7 +213,7 @@ fn add_up(estate: Estate, fates: [Fate]) -> Totals {
   }
 
   heir_count = estate.heirs.size
-  var yielded: Int = estate.cash + estate.marked_proceeds()
+  var yielded = estate.cash_to_split()
   var counted = List.filled(heir_count, yielded), received = List.filled(heir_count, 0)
   for at, lot in estate.lots {
     invariant yielded <= estate.funds() + estate.lots[..at].sum(done => done.highest_figure())

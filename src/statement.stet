@@ -69,17 +69,15 @@ fn account_for(division: Division, heir: Size) -> Account {
     if division.fates[at].recipient() == heir { received += lot.valuations[heir] }
   }
 
-  estate_cash = division.estate.cash
-  marked_proceeds = division.estate.marked_proceeds()
+  worth = lots_value + division.estate.cash_to_split()
   parts = division.estate.heirs[heir].parts
-  fair_share =
-    Int(i128(lots_value + estate_cash + marked_proceeds) * parts / division.estate.total_parts())
+  fair_share = Int(i128(worth) * parts / division.estate.total_parts())
   cash = division.cash[heir]
   surplus = received + cash - fair_share
   Account {
     lots_value,
-    estate_cash,
-    marked_proceeds,
+    estate_cash: division.estate.cash,
+    marked_proceeds: division.estate.marked_proceeds(),
     fair_share,
     surplus,
     value_received: received,
@@ -104,7 +102,7 @@ pub fn would_gain_by_sale(division: Division, heir: Size) -> Bool {
 
   estate = division.estate
   account = account_for(division, heir)
-  proceeds = estate.cash + estate.marked_proceeds() + estate.lots.sum(lot => lot.sale_price)
+  proceeds = estate.cash_to_split() + estate.lots.sum(lot => lot.sale_price)
   account.fair_share + account.surplus
     < i128(proceeds) * estate.heirs[heir].parts / estate.total_parts()
 }
