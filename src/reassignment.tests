@@ -1,6 +1,7 @@
 import random
 import ./estate { Cents, Heir, Lot }
 import ./samples { DrawnEstate, estate_of, family, heir, lot }
+import ./search { max_lots_to_search }
 
 fn fates_of(estate: Estate) -> List<Fate> { reassign(estate, knaster.first_choices(estate)).fates }
 

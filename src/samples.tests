@@ -2,7 +2,7 @@
 import random
 import ./estate { Cents, Estate, Heir, Lot, MarkedLot, Parts, max_cents }
 import ./instalments { Schedule }
-import ./reassignment { max_lots_to_search }
+import ./search { max_lots_to_search }
 import ./terms { BasisPoints, Rate, Terms, Years }
 
 pub fn heir(parts: Parts, cash_limit: Cents = max_cents) -> Heir {
