@@ -165,29 +165,29 @@ pub type Menu { pub readonly lots: List<Choices>, pub readonly estate: ProofOnly
     are_bounded(choices, @estate.lots[at]) and choices[0].cost == 0
   }
 
-// A lot may be sold if it's sold in `fallback`.
-pub fn Menu.new(estate: Estate, first: [Fate], fallback: [Fate]) -> Menu {
+// `may_sell` says of each lot whether a sale is among its choices.
+pub fn Menu.new(estate: Estate, first: [Fate], may_sell: [Bool]) -> Menu {
   proved require estate.is_plan(first),
     are_first_choices(estate, first),
-    fallback.size == first.size
+    may_sell.size == first.size
   claim result.estate == estate
   claim never panics
   claim every at, choices in result.lots { are_ranked(choices, estate, estate.lots[at], first[at]) }
   claim every at, choices in result.lots {
     every choice in choices {
-      is_possible(estate, estate.lots[at], first[at], fallback[at] is :sold, choice.fate)
+      is_possible(estate, estate.lots[at], first[at], may_sell[at], choice.fate)
     }
   }
 
   claim every at, choices in result.lots { choices[0].fate == first[at] }
   claim every at, choices in result.lots {
-    if fallback[at] is :sold {
+    if may_sell[at] {
       any choice in choices { choice.fate is :sold }
     }
   }
 
   lots = List.filled_by(estate.lots.size, at => {
-    choices_for(estate, estate.lots[at], first[at], may_sell: fallback[at] is :sold)
+    choices_for(estate, estate.lots[at], first[at], may_sell[at])
   })
 
   Menu { lots, estate: proof_only(estate) }

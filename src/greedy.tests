@@ -5,7 +5,7 @@ test "a move that saves nothing can still make room to give a lot back" {
   // The last heir can afford one lot. They hold the second, which the middle heir values as much.
   lots = [lot([0, 290, 300]), lot([400, 300, 300])]
   estate = estate_of([heir(1, 0), heir(1), heir(1, 100)], lots)
-  menu = Menu(estate, [:to_heir(2), :to_heir(0)], fallback: [:to_heir(2), :sold])
+  menu = Menu(estate, [:to_heir(2), :to_heir(0)], may_sell: [false, true])
   var plan = Plan(estate, menu)
   plan.pick(menu, 0, 1)
   plan.pick(menu, 1, 2)
@@ -21,7 +21,8 @@ test "every lot is in one batch, and no batch is too large" {
   estate = estate_of([heir(1)], List.filled(count, lot([1])))
   first = List.filled(count, Fate.to_heir(0))
   open = List.filled_by(count, at => Size(at))
-  batches = deal_into_batches(Menu(estate, first, fallback: first), open, batch_size)
+  menu = Menu(estate, first, may_sell: List.filled(count, false))
+  batches = deal_into_batches(menu, open, batch_size)
   expect batches.flat_map(batch => batch).sorted() == open
   expect batches.all(batch => batch.size <= batch_size)
   expect (batches.size > 1) == (count > batch_size)

@@ -12,6 +12,9 @@ pub data Reassignment {
   is_best: Bool,  // false if a search stopped before it could rule out a better plan
 }
 
+// Says of each lot whether a plan sells it.
+fn sales_in(plan: [Fate]) -> List<Bool> { plan.map(fate => fate is :sold) }
+
 pub fn reassign(estate: Estate, first: [Fate]) -> Reassignment {
   proved require estate.is_plan(first), knaster.are_first_choices(estate, first)
   claim nobody_is_short(estate, result.fates)
@@ -23,13 +26,17 @@ pub fn reassign(estate: Estate, first: [Fate]) -> Reassignment {
   claim terminates
 
   // This search always finds a plan, and it usually sells only the short heirs' lots anyway.
-  wide = search.best_plan(estate, first, forced_sales.sell_until_affordable(estate, first))
-  fates = wide.fates else panic("everyone can afford the fallback")
+  forced = forced_sales.sell_until_affordable(estate, first)
+  wide = search.best_plan(estate, first, may_sell: sales_in(forced))
+  prove search.selling_all(first, sales_in(forced)) == forced
+  fates = wide.fates else panic("everyone can pay after the forced sales")
   if forced_sales.spares_the_others(estate, first, fates) {
     return Reassignment { fates, is_best: wide.is_complete }
   }
 
-  sparing = search.best_plan(estate, first, forced_sales.sell_short_heirs_lots(estate, first))
+  own_sales = forced_sales.sell_short_heirs_lots(estate, first)
+  sparing = search.best_plan(estate, first, may_sell: sales_in(own_sales))
+  prove search.selling_all(first, sales_in(own_sales)) == own_sales
   is_best = wide.is_complete and sparing.is_complete
   if sparing.fates is some(spared) {
     proof forced_sales.short_winners_run_short(estate, first)

@@ -43,31 +43,48 @@ fn make_affordable(edit plan: Plan, menu: Menu, movable: [Size]) {
   if plan.is_affordable() { greedy.take_back(edit plan, menu, movable) }
 }
 
-// The better of two quick plans, which start from the first choices and from `fallback`.
-fn quick_plan(start: Plan, fallback: [Fate], menu: Menu, movable: [Size]) -> Plan {
-  proved require start.fits(menu), menu.has_lots(movable), menu.estate.is_plan(fallback)
-  proved require every lot, fate in fallback {
-    any choice in menu.lots[lot] { choice.fate == fate }
+// The plan that differs from `start` by selling every lot that has a sale among its choices.
+fn with_every_sale(start: Plan, menu: Menu) -> Plan {
+  proved require start.fits(menu)
+  claim result.fits(menu) and every lot, options in menu.lots {
+    if options.any(choice => choice.fate is :sold) {
+      options[result.picks[lot]].fate is :sold
+    } else {
+      result.picks[lot] == start.picks[lot]
+    }
   }
 
+  claim never panics
+
+  var plan = start
+  for lot, options in menu.lots {
+    invariant plan.fits(menu) and every other, offered in menu.lots {
+      if other < lot and offered.any(choice => choice.fate is :sold) {
+        offered[plan.picks[other]].fate is :sold
+      } else {
+        plan.picks[other] == start.picks[other]
+      }
+    }
+
+    if options.find_where(choice => choice.fate is :sold) is some(pick) {
+      plan.pick(menu, lot, pick)
+    }
+  }
+
+  plan
+}
+
+// The better of two quick plans, one made from `start` and one from `sold_up`.
+fn quick_plan(start: Plan, take sold_up: Plan, menu: Menu, movable: [Size]) -> Plan {
+  proved require start.fits(menu), sold_up.fits(menu), menu.has_lots(movable)
   claim result.fits(menu)
-  claim if nobody_is_short(menu.estate, fallback) { result.is_affordable() }
+  claim if (old sold_up).is_affordable() { result.is_affordable() }
   claim never panics
   claim terminates
 
-  var sold_up = start
-  for lot, fate in fallback {
-    invariant every done in 0..lot { menu.lots[done][sold_up.picks[done]].fate == fallback[done] }
-
-    pick = menu.lots[lot].find_where(choice => choice.fate == fate) else panic("it may be sold")
-    sold_up.pick(menu, lot, pick)
-  }
-
-  prove menu.fates(sold_up.picks) == fallback
-  make_affordable(edit sold_up, menu, movable)
-
   var relieved = start
   make_affordable(edit relieved, menu, movable)
+  make_affordable(edit sold_up, menu, movable)
   if relieved.cost_to_beat() <= sold_up.cost_to_beat() { relieved } else { sold_up }
 }
 
@@ -172,28 +189,35 @@ fn movable_lots(estate: Estate, menu: Menu) -> List<Size> {
   movable
 }
 
-// Looks for the best affordable plan that only sells lots which are sold in `fallback`.
-pub fn best_plan(estate: Estate, first: [Fate], fallback: [Fate]) -> Finding {
+// The first choices, but with every lot sold that may be.
+pub spec fn selling_all(first: [Fate], may_sell: [Bool]) -> List<Fate> {
+  require may_sell.size == first.size
+
+  range_list(0, first.size).map(at => if may_sell[at] { Fate.sold } else { first[at] })
+}
+
+// Looks for the best affordable plan that sells no lot unless `may_sell` allows it.
+pub fn best_plan(estate: Estate, first: [Fate], may_sell: [Bool]) -> Finding {
   proved require estate.is_plan(first), knaster.are_first_choices(estate, first)
-  proved require fallback.size == first.size,
-    every at, fate in fallback { fate == first[at] or fate is :sold }
-  claim if nobody_is_short(estate, fallback) { result.fates is not none }
+  proved require may_sell.size == first.size
+  claim if nobody_is_short(estate, selling_all(first, may_sell)) { result.fates is not none }
   claim if result.fates is some(fates) {
     nobody_is_short(estate, fates)
       and move_rules.are_needed(estate, first, fates)
       and every at, lot in estate.lots {
-        choices.is_possible(estate, lot, first[at], fallback[at] is :sold, fates[at])
+        choices.is_possible(estate, lot, first[at], may_sell[at], fates[at])
       }
   }
 
   claim never panics except ["deep recursion"]
   claim terminates
 
-  menu = Menu(estate, first, fallback)
-
+  menu = Menu(estate, first, may_sell)
   movable = movable_lots(estate, menu)
   start = Plan(estate, menu)
-  var best = quick_plan(start, fallback, menu, movable)
+  sold_up = with_every_sale(start, menu)
+  prove menu.fates(sold_up.picks) == selling_all(first, may_sell)
+  var best = quick_plan(start, sold_up, menu, movable)
   if not best.is_affordable() { exchange_largest_lots(edit best, menu, movable) }
   if movable.size > group_size { improve_in_groups(edit best, menu, movable) }
 
