@@ -9,8 +9,13 @@ data Relief {
   cost_per_cash: F64 = F64.infinity(),  // the lowest rate at which any of them raises it
 }
 
-// The lots to search can be worth this much in all, before their relief might overflow.
-pub const max_worth = 20 * max_cents
+// The lots to search are either an estate's, which are worth `max_cents` at most, or a small group.
+// Nothing proves that a group's lots are all different, so each one is taken to be worth that much.
+// The 20 only has to cover `search.group_size`, and keep the lots' relief within an i128.
+const max_group_size = 20
+pub const max_worth = max_group_size * max_cents
+
+pub type GroupSize = Int where 1 <= it <= max_group_size
 
 // Keeps rounding from lifting a lower bound above the true cost.
 const bound_margin = 0.999999

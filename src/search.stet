@@ -3,7 +3,7 @@
 import random
 import ./choices { Menu, Plan }
 import ./estate { Estate, Fate, max_cents }
-import ./exhaustive
+import ./exhaustive { GroupSize }
 import ./greedy { BatchSize, max_batch_size }
 import ./knaster
 import ./move_rules
@@ -13,21 +13,11 @@ import ./settlement { nobody_is_short }
 // A step of the search is one unit of work for each heir.
 const full_search_work = 150_000_000
 const group_search_work = 75_000
-const group_size = 14
+const group_size: GroupSize = 14
 const group_rounds = 4000
 
 // The search recurses once for each lot that it moves, and wouldn't finish with more than this.
 pub const max_lots_to_search = 1000
-
-// If the search gives up, this many of the largest lots get a second chance not to be sold, each
-// with this many of the heirs who value it most.
-const second_chance_lots = 3
-const second_chance_heirs = 10
-
-// With full batches, those tries could take minutes in a large estate. So there the batches shrink
-// to fit this much work, but no further than leaves each one a choice of moves.
-const second_chance_work = 5_000_000
-const min_batch_size = 5
 
 // What one search came to. It's complete if it left no plan untried that could be better.
 pub data Finding { fates: List<Fate>?, is_complete: Bool }
@@ -122,11 +112,22 @@ fn improve_in_groups(edit best: Plan, menu: Menu, movable: [Size]) {
   }
 }
 
+// If the search gives up, this many of the largest lots get a second chance not to be sold, each
+// with this many of the heirs who value it most.
+const second_chance_lots = 3
+const second_chance_heirs = 10
+
+// With full batches, those tries could take minutes in a large estate. So above this many lots the
+// batches shrink to fit this much work, but no further than leaves each one a choice of moves.
+const max_lots_for_full_batches = 1000
+const second_chance_work = 5_000_000
+const min_batch_size = 5
+
 // There's a try for each heir, and each lot in a batch has a choice for each heir.
 fn second_chance_batch_size(lot_count: Size, heir_count: Size) -> BatchSize {
   proved require heir_count > 0
 
-  if lot_count <= max_lots_to_search { return max_batch_size }
+  if lot_count <= max_lots_for_full_batches { return max_batch_size }
   (second_chance_work / lot_count / heir_count / heir_count).clamp(min_batch_size, max_batch_size)
 }
 
