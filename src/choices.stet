@@ -242,7 +242,7 @@ pub spec fn Plan.fits(self, menu: Menu) -> Bool {
     and @headroom.size == menu.estate.heirs.size
     and @has_true_totals(menu)
     and 0 <= @cost <= max_cost
-    and every room in @headroom { -max_exact <= room <= 3 * max_exact }
+    and every headroom in @headroom { -max_exact <= headroom <= 3 * max_exact }
 }
 
 spec fn Plan.has_true_totals(self, menu: Menu) -> Bool {
@@ -250,8 +250,8 @@ spec fn Plan.has_true_totals(self, menu: Menu) -> Bool {
 
   require menu.offers_all(@picks), @headroom.size == menu.estate.heirs.size
 
-  @cost == menu.cost(@picks) and every heir, room in @headroom {
-    room == settlement.headroom(menu.estate, menu.fates(@picks), heir)
+  @cost == menu.cost(@picks) and every heir, headroom in @headroom {
+    headroom == settlement.headroom(menu.estate, menu.fates(@picks), heir)
   }
 }
 
@@ -269,7 +269,7 @@ pub fn Plan.new(estate: Estate, menu: Menu) -> Plan {
 }
 
 // An heir's headroom if one lot were given another choice.
-pub spec fn Plan.room_with(self, menu: Menu, lot: Size, pick: Size, heir: Int) -> Int {
+pub spec fn Plan.headroom_with(self, menu: Menu, lot: Size, pick: Size, heir: Int) -> Int {
   require @fits(menu), menu.offers(lot, pick), 0 <= heir < @headroom.size
 
   @headroom[heir] + menu.lots[lot][pick].cash[heir] - menu.lots[lot][@picks[lot]].cash[heir]
@@ -278,13 +278,16 @@ pub spec fn Plan.room_with(self, menu: Menu, lot: Size, pick: Size, heir: Int) -
 pub spec fn Plan.can_afford(self, menu: Menu, lot: Size, pick: Size) -> Bool {
   require @fits(menu), menu.offers(lot, pick)
 
-  every heir in 0..@headroom.size { @room_with(menu, lot, pick, heir) >= 0 }
+  every heir in 0..@headroom.size { @headroom_with(menu, lot, pick, heir) >= 0 }
 }
 
 pub fn Plan.pick(edit self, menu: Menu, lot: Size, pick: Size) {
   proved require @fits(menu), menu.offers(lot, pick)
   claim @fits(menu) and @picks == (old @picks).with_item_at(lot, pick)
-  claim every heir, room in @headroom { room == (old self).room_with(menu, lot, pick, heir) }
+  claim every heir, headroom in @headroom {
+    headroom == (old self).headroom_with(menu, lot, pick, heir)
+  }
+
   claim never panics
 
   spec was = self
@@ -292,15 +295,15 @@ pub fn Plan.pick(edit self, menu: Menu, lot: Size, pick: Size) {
   after = menu.lots[lot][pick]
   @picks[lot] = pick
   @cost += after.cost - before.cost
-  for heir, edit room in @headroom { room += after.cash[heir] - before.cash[heir] }
+  for heir, edit headroom in @headroom { headroom += after.cash[heir] - before.cash[heir] }
 
   proof picking_changes_cost(was, menu, lot, pick)
   proof totals_are_bounded(menu, @picks)
   prove menu.fates(@picks) == menu.fates(was.picks).with_item_at(lot, after.fate)
-  prove every heir, room in @headroom {
-    room == settlement.headroom(menu.estate, menu.fates(@picks), heir)
+  prove every heir, headroom in @headroom {
+    headroom == settlement.headroom(menu.estate, menu.fates(@picks), heir)
   } by {
-    room_with_is_true(was, menu, lot, pick, heir)
+    headroom_with_is_true(was, menu, lot, pick, heir)
   }
 }
 
@@ -313,7 +316,8 @@ pub fn Plan.fates(self, menu: Menu) -> List<Fate> {
   List.filled_by(@picks.size, lot => menu.lots[lot][@picks[lot]].fate)
 }
 
-pub fn Plan.is_affordable(self) -> Bool { @headroom.all(room => room >= 0) }
+// Whether nobody is over their limit, even by a fraction of a cent.
+pub fn Plan.is_affordable(self) -> Bool { @headroom.all(headroom => headroom >= 0) }
 
 // An affordable plan is better than this one if it costs less than this.
 pub fn Plan.cost_to_beat(self) -> i128 {
@@ -328,12 +332,12 @@ pub fn Plan.shortfall(self, menu: Menu) -> i128 {
 
   spec fates = menu.fates(@picks)
   var shortfall = i128(0)
-  for heir, room in @headroom {
+  for heir, headroom in @headroom {
     invariant 0 <= shortfall <= max_exact
       and shortfall == settlement.total_shortfall(menu.estate, fates, heir)
 
     proof settlement.shortfall_is_bounded(menu.estate, fates, heir + 1)
-    shortfall += max(-room, 0)
+    shortfall += max(-headroom, 0)
   }
 
   shortfall

@@ -84,7 +84,7 @@ pub type Division {
 
   // Everyone gets their share of what's realized, to within a cent.
   claim every heir, cash in @cash {
-    (value_received(@estate.lots, @fates, heir) + cash + 1) * @estate.heirs.sum(each => each.parts)
+    (value_received(@estate.lots, @fates, heir) + cash + 1) * @estate.whole()
       > @estate.heirs[heir].parts * (@estate.funds() + value_realized(@estate.lots, @fates, heir))
   }
 
@@ -107,7 +107,8 @@ internal fn Division.may_have_missed_a_sparing_plan(self) -> Bool {
     and not spares_the_others(@as_judged(), knaster.first_choices(@estate), @fates)
 }
 
-fn is_affordable(heirs: [Heir], cash: [Int]) -> Bool {
+// Whether nobody's payment is over their limit, once it's rounded to a cent.
+fn are_within_limits(cash: [Int], heirs: [Heir]) -> Bool {
   every at, heir in heirs { cash[at] >= -heir.cash_limit }
 }
 
@@ -134,7 +135,7 @@ fn choose_fates(estate: Estate, first: [Fate]) -> Reassignment {
     }
   }
 
-  if is_affordable(estate.heirs, settle(estate, first)) {
+  if are_within_limits(settle(estate, first), estate.heirs) {
     return Reassignment { fates: copy first, is_best: true }
   }
 

@@ -79,6 +79,7 @@ pub fn Fate.recipient(self) -> Size? {
 // The most that this lot can count for, whatever becomes of it.
 pub fn Lot.highest_figure(self) -> Cents { max(@sale_price, @valuations.max() else 0) }
 
+// All the heirs' parts. Claims say this, and the code says `total_parts`.
 pub spec fn Estate.whole(self) -> Int { @heirs.sum(heir => heir.parts) }
 
 pub fn Estate.total_parts(self) -> Parts { @heirs.sum(heir => heir.parts) }

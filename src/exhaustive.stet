@@ -78,7 +78,7 @@ pub fn is_hopeless(plan: Plan, menu: Menu, open: [Size]) -> Bool {
   claim never panics
 
   table = relief_table(menu, open, plan.headroom.size)
-  any heir, room in plan.headroom { -room > table[0][heir].cash }
+  any heir, headroom in plan.headroom { -headroom > table[0][heir].cash }
 }
 
 // Whether moving lots from this position on might still give an affordable plan that beats the
@@ -88,11 +88,11 @@ fn Search.is_promising(self, from: Size) -> Bool {
   claim never panics
 
   budget = F64(@cost_to_beat - @plan.cost)
-  for heir, room in @plan.headroom {
-    if room >= 0 { continue }
+  for heir, headroom in @plan.headroom {
+    if headroom >= 0 { continue }
     relief = @relief[from][heir]
-    if -room > relief.cash { return false }
-    if F64(-room) * relief.cost_per_cash * bound_margin >= budget { return false }
+    if -headroom > relief.cash { return false }
+    if F64(-headroom) * relief.cost_per_cash * bound_margin >= budget { return false }
   }
 
   true

@@ -34,8 +34,8 @@ pub fn sell_short_heirs_lots(estate: Estate, fates: [Fate]) -> List<Fate> {
       == if fate is :to_heir(heir) and is_short(estate, fates, heir) { :sold } else { fate }
   }
 
-  headroom = settlement.exact_headroom(estate, fates)
-  fates.map(fate => if fate is :to_heir(heir) and headroom[heir] < 0 { Fate.sold } else { fate })
+  headrooms = settlement.exact_headroom(estate, fates)
+  fates.map(fate => if fate is :to_heir(heir) and headrooms[heir] < 0 { Fate.sold } else { fate })
 }
 
 // Whether a plan sells nothing that was won by an heir who isn't short at first.
@@ -66,11 +66,11 @@ pub fn sell_until_affordable(estate: Estate, first: [Fate]) -> List<Fate> {
     invariant rounds >= 0 and fates == after_sales(estate, first, rounds)
     invariant rounds + fates.count(fate => fate is not :sold) <= first.size
 
-    headroom = settlement.exact_headroom(estate, fates)
-    if headroom.all(room => room >= 0) { return fates }
+    headrooms = settlement.exact_headroom(estate, fates)
+    if headrooms.all(headroom => headroom >= 0) { return fates }
 
     spec before = fates
-    spec short = headroom.find_where(room => room < 0) else 0
+    spec short = headrooms.find_where(headroom => headroom < 0) else 0
     fates = sell_short_heirs_lots(estate, fates)
 
     // An heir who is short holds a lot, so each round sells at least one.

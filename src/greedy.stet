@@ -18,12 +18,12 @@ fn shortfall_with(plan: Plan, menu: Menu, lot: Size, pick: Size) -> i128 {
   after = menu.lots[lot][pick].cash
   var shortfall = i128(0)
   spec moved = menu.fates(plan.picks).with_item_at(lot, menu.lots[lot][pick].fate)
-  for heir, room in plan.headroom {
+  for heir, headroom in plan.headroom {
     invariant 0 <= shortfall <= max_exact and shortfall == total_shortfall(menu.estate, moved, heir)
 
-    proof choices.room_with_is_true(plan, menu, lot, pick, heir)
+    proof choices.headroom_with_is_true(plan, menu, lot, pick, heir)
     proof settlement.shortfall_is_bounded(menu.estate, moved, heir + 1)
-    shortfall += max(before[heir] - after[heir] - room, 0)
+    shortfall += max(before[heir] - after[heir] - headroom, 0)
   }
 
   shortfall

@@ -260,7 +260,7 @@ pub fn settle(estate: Estate, fates: [Fate]) -> List<Int> {
 
   // Everyone gets their share of what's realized, to within a cent.
   claim every heir, cash in result {
-    (value_received(estate.lots, fates, heir) + cash + 1) * estate.heirs.sum(each => each.parts)
+    (value_received(estate.lots, fates, heir) + cash + 1) * estate.whole()
       > estate.heirs[heir].parts * (estate.funds() + value_realized(estate.lots, fates, heir))
   }
 
@@ -300,6 +300,25 @@ pub fn settle(estate: Estate, fates: [Fate]) -> List<Int> {
   balances
 }
 
+// In any plan, marked lots add just an heir's share of their prices to that heir's balance.
+pub proof fn marked_lots_are_split_by_shares(
+  estate: Estate,
+  without: Estate,
+  fates: [Fate],
+  heir: Size,
+) {
+  require without.marked.is_empty(), without.cash == estate.cash
+  require without.heirs == estate.heirs, without.lots == estate.lots
+  require estate.is_plan(fates), heir < estate.heirs.size
+
+  spec proceeds = estate.marked.sum(lot => lot.sale_price)
+  claim exact_cash(estate, fates, heir)
+    == exact_cash(without, fates, heir) + estate.whole() * estate.heirs[heir].parts * proceeds
+
+  funds_change_shares(estate, without, fates, estate.heirs.size)
+  prove total_surplus(estate, fates) == total_surplus(without, fates)
+}
+
 // One cent, as an exact amount.
 pub fn exact_cent(estate: Estate) -> i128 {
   claim result == estate.whole() * estate.whole() and 1 <= result <= max_exact_cent
@@ -312,7 +331,7 @@ pub fn exact_cent(estate: Estate) -> i128 {
 pub fn exact_headroom(estate: Estate, fates: [Fate]) -> List<i128> {
   require estate.is_plan(fates)
   claim result.size == estate.heirs.size
-  claim every heir, room in result { room == headroom(estate, fates, heir) }
+  claim every heir, each in result { each == headroom(estate, fates, heir) }
   claim never panics
 
   totals = add_up(estate, fates)

@@ -56,7 +56,7 @@ fn account_for(division: Division, heir: Size) -> Account {
       + value_kept_free(estate.lots, division.fates, heir)
   claim result.fair_share
     == (result.lots_value + estate.cash + result.marked_proceeds) * estate.heirs[heir].parts
-      / estate.heirs.sum(each => each.parts)
+      / estate.whole()
   claim result.fair_share + result.surplus == result.value_received + result.cash
 
   var lots_value = 0, received = 0

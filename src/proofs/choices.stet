@@ -48,28 +48,23 @@ pub proof fn no_earlier_choice_is_affordable(
   pick = menu.lots[at].find_where(choice => choice.fate == :to_heir(heir)) else 0
   prove pick < plan.picks[at] and menu.lots[at][pick].fate == :to_heir(heir)
   prove every other in 0..estate.heirs.size {
-    plan.room_with(menu, at, pick, other)
+    plan.headroom_with(menu, at, pick, other)
       == settlement.headroom(estate, fates.with_item_at(at, :to_heir(heir)), other)
   } by {
-    room_with_is_true(plan, menu, at, pick, other)
+    headroom_with_is_true(plan, menu, at, pick, other)
   }
 }
 
-pub proof fn room_with_is_true(plan: Plan, menu: Menu, lot: Size, pick: Size, heir: Int) {
+pub proof fn headroom_with_is_true(plan: Plan, menu: Menu, lot: Size, pick: Size, heir: Int) {
   require plan.fits(menu), menu.offers(lot, pick), 0 <= heir < plan.headroom.size
 
   spec moved = menu.fates(plan.picks).with_item_at(lot, menu.lots[lot][pick].fate)
   claim menu.estate.is_plan(moved)
-  claim plan.room_with(menu, lot, pick, heir) == settlement.headroom(menu.estate, moved, heir)
+  claim plan.headroom_with(menu, lot, pick, heir) == settlement.headroom(menu.estate, moved, heir)
 
   prove are_true_to(menu.lots[lot], menu.estate, menu.estate.lots[lot])
   settlement.moving_a_lot(menu.estate, menu.fates(plan.picks), lot, menu.lots[lot][pick].fate, heir)
   unfold plan.has_true_totals(menu)
-}
-
-pub proof fn affordable_is_true(plan: Plan, menu: Menu) {
-  require plan.fits(menu)
-  claim plan.is_affordable() == nobody_is_short(menu.estate, menu.fates(plan.picks))
 }
 
 proof fn picking_changes_cost(plan: Plan, menu: Menu, lot: Size, pick: Size) {

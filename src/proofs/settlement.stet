@@ -1,4 +1,4 @@
-// Lemmas about the exact amounts, for the proofs of the search.
+// Lemmas about the exact amounts, which only other proofs use.
 part of settlement
 
 // An heir is only short if their lots are worth more to them than their limit.
@@ -262,25 +262,6 @@ pub proof fn limits_change_no_payment(a: Estate, b: Estate, fates: [Fate]) {
     == range_list(0, b.heirs.size).sum(at => b.heirs[at].parts * one.counted[at])
   prove exact_dues(a.heirs, one.yielded, one.counted)
     == exact_dues(b.heirs, one.yielded, one.counted)
-}
-
-// In any plan, marked lots add just an heir's share of their prices to that heir's balance.
-pub proof fn marked_lots_are_split_by_shares(
-  estate: Estate,
-  without: Estate,
-  fates: [Fate],
-  heir: Size,
-) {
-  require without.marked.is_empty(), without.cash == estate.cash
-  require without.heirs == estate.heirs, without.lots == estate.lots
-  require estate.is_plan(fates), heir < estate.heirs.size
-
-  spec proceeds = estate.marked.sum(lot => lot.sale_price)
-  claim exact_cash(estate, fates, heir)
-    == exact_cash(without, fates, heir) + estate.whole() * estate.heirs[heir].parts * proceeds
-
-  funds_change_shares(estate, without, fates, estate.heirs.size)
-  prove total_surplus(estate, fates) == total_surplus(without, fates)
 }
 
 proof fn funds_change_shares(a: Estate, b: Estate, fates: [Fate], count: Int) {
