@@ -179,7 +179,7 @@ fn try_with_credit(estate: Estate, first: [Fate]) -> CreditOutcome {
 }
 
 // Works out the payments for the chosen fates.
-fn settle_up(estate: Estate, chosen: Reassignment) -> Division {
+fn settle_up(estate: Estate, take chosen: Reassignment) -> Division {
   proved require are_sound(estate, chosen.fates)
   proved require if settle(estate, chosen.fates) returns cash { can_be_scheduled(estate, cash) }
   claim result.estate == estate and result.fates == chosen.fates

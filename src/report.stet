@@ -27,9 +27,9 @@ fn share(parts: Parts, total_parts: Parts) -> Share {
 }
 
 // A lot's own row, with these cells after its name, and then a row for each item if it's a set.
-fn rows_for_lot(name: Str, contents: [Text], cells: Row) -> List<Row> {
-  first_cell: Row = ["  {name}"]
-  var rows: List<Row> = [first_cell + cells]
+fn rows_for_lot(name: Str, contents: [Text], take cells: Row) -> List<Row> {
+  cells.insert(0, "  {name}")
+  var rows: List<Row> = [cells]
   for item in contents { rows.push(["    - {item}"]) }
   rows
 }
