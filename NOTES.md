@@ -19,11 +19,11 @@ A *lot* is an item, or a set that must stay together. A *marked* lot is one that
 12. Interest aside, what I pay or receive now and later adds up to my balance exactly.
 13. What a marked lot brings in is split by our shares, and no valuation of it changes anyone's balance.
 14. If I value nothing below its sale price, I'm due at least my share of what selling everything would bring, rounded down to a cent. Whenever I'm due less, the summary says so.
-15. If any search gave up, with credit or without, the summary says so once, even if a later search finished. If the plan was chosen by such a search and sells a lot of an heir who isn't short, the summary adds that no plan was found that avoids it.
+15. If any search gave up, with credit or without, the summary says so once, even if a later search finished. If a lot of an heir who isn't short is then sold, it adds that no plan was found that avoids this, unless only a search with credit gave up and instalments weren't used.
 
 ## Other rules
 ### The inventory
-- An inventory is refused if it has an unknown field, a negative amount, a fraction of a cent, or two heirs or two items of the same name. So debts have to be paid before the cash is entered. Zeros at the end of a figure don't count as decimals.
+- An inventory is refused if it has an unknown field, a negative amount, a fraction of a cent, or two heirs or two items of the same name. So debts have to be paid before the cash is entered. Only the first mistake is reported. Zeros at the end of a figure don't count as decimals.
 - In a name, the invisible characters are those that Unicode calls default ignorable. A tab or a line break counts as a space, and a zero-width space counts as nothing, so it doesn't part two words. A name with nothing visible in it is refused as blank. Names print as typed, apart from control characters and marks that change the direction of text, and a set prints as the first item in its lot spells it.
 - A bequest doesn't count against a share, and any valuation or sale price for it is unused. If it's part of a set, it leaves the set, and the rest stay together.
 - Even a bequest is refused if it has the name of a set that it isn't in. In an Estate, which lists each set's contents, a set's own name isn't an item.
@@ -32,7 +32,7 @@ A *lot* is an item, or a set that must stay together. A *marked* lot is one that
 
 ### Who gets what
 - A lot goes to its winner even if it would fetch more than they value it. A tie for the highest valuation goes to the larger share, and then to the heir who is listed first.
-- The best plan gives up the least value, then has the fewest sales, and then the fewest reassignments. A sale above the highest valuation counts as no loss, and not as a gain. Among plans that still tie, the order of the items can decide.
+- The best plan gives up the least value, then has the fewest sales, and then the fewest reassignments. A sale above the highest valuation counts as no loss, and not as a gain. Among plans that still tie, the order of the items can decide. Even if the search gives up, no lot stays sold, free or with a lower valuer if just moving it to an heir who may receive it and wants it more would leave everyone able to pay.
 - A lot isn't reassigned to an heir who values it below its sale price, unless they tied with its winner. An heir who could pay for what they won may still have some of it reassigned, so that they can afford a lot that someone else gave up.
 - If any affordable plan is found that sells no lot won by an heir who isn't short, the best such plan is used, even if it gives up more value. Otherwise an heir's lots may also be sold if selling all that was won by those who can't pay, round after round, would leave them unable to pay.
 - If the chosen plan would sell a lot for 0.00, or pass it from its winner to an heir who valued it at 0, its winner keeps it, and it's listed under them as `free of charge`. While the plan is being chosen it counts as the sale or reassignment that it replaces, so it changes no payment and no other lot's fate. The winner's account has it among their belongings, at their valuation, and the account of anyone who valued it shows a net gain or a shortfall, "counting lots kept free".

@@ -115,6 +115,15 @@ test "a keepsake is only free if nobody who wants it can pay" {
   expect paid_for.fates == [:to_heir(0)] and paid_for.cash == [-225_00, 225_00]
 }
 
+test "overstating a keepsake gets it free" {
+  heirs = [heir(1, 0), heir(1, 0)]
+  paid_for = divide(estate_of(heirs, [lot([1000_00, 0])], cash: 4000_00))
+  expect paid_for.fates == [:to_heir(0)] and paid_for.cash == [1750_00, 2250_00]
+
+  free = divide(estate_of(heirs, [lot([100_000_00, 0])], cash: 4000_00))
+  expect free.fates == [:kept_free(0)] and free.cash == [2000_00, 2000_00]
+}
+
 test "a token valuation takes a keepsake from its winner" {
   heirs = [heir(1, 0), heir(1, 1_00)]
   taken = divide(estate_of(heirs, [lot([10_000_00, 1_00])]))
@@ -288,6 +297,17 @@ test "marking the boat lets an heir keep the cabin" {
 
   marked = divide(with_marked(estate_of(heirs, [cabin]), [30_000_00]))
   expect marked.fates == [:to_heir(0)] and marked.cash == [-30_000_00, 60_000_00]
+}
+
+test "dividing again after a sale can move other lots, even if it fetched more" {
+  heirs = [heir(1, 10_000_00), heir(1, 0)]
+  cabin = lot([60_000_00, 90_000_00], 42_000_00)
+  boat = lot([60_000_00, 48_000_00], 30_000_00)
+  others = [boat, lot([20_000_00, 0], 14_000_00), lot([15_000_00, 0], 5000_00)]
+  expect divide(estate_of(heirs, [cabin] + others)).fates
+    == [:sold, :to_heir(1), :to_heir(0), :to_heir(0)]
+  expect divide(with_marked(estate_of(heirs, others), [43_000_00])).fates
+    == [:to_heir(0), :sold, :to_heir(0)]
 }
 
 test "what a marked lot brings in is paid out now, beside any instalments" {

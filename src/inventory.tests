@@ -345,6 +345,11 @@ test "each mistake is explained" {
   expect refusal(`"table"`, `"stable"`) == `"Bob" has valued "stable", which isn't among the items`
 }
 
+test "a point is a decimal point, even before three zeros" {
+  expect read_estate(sample.replace(`"Piano": 90`, `"Piano": 100.000`)).lots[1].valuations[0]
+    == 100_00
+}
+
 test "a malformed field is named" {
   expect refusal("10.50", "-1") == `"cash": must be from 0 to 1,000,000,000,000,000`
   expect refusal("10.50", "10.505") == `"cash": must have at most 2 digits after the point`

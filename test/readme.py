@@ -1,12 +1,35 @@
 #!/usr/bin/env python3
-"""Runs each program in README.md from another project. Its comments say what it has to print."""
+"""Runs the examples in README.md.
+
+Each command has to print what's shown below it. Each program is run from another project, and its
+comments say what it has to print.
+"""
 import os
 import re
 import subprocess
 from pathlib import Path
 
 project = Path(__file__).resolve().parent.parent
-programs = re.findall(r"^```stet\n(.*?)^```$", (project / "README.md").read_text(), re.M | re.S)
+readme = (project / "README.md").read_text()
+
+
+def blocks(language):
+    return re.findall(rf"^```{language}\n(.*?)^```$", readme, re.M | re.S)
+
+
+assert blocks("json") == [(project / "examples/family.json").read_text()]
+
+commands = []
+for session in blocks("console"):
+    typed, shown = session.split("\n", 1)
+    arguments = typed.removeprefix("$ tmp/main ").split()
+    printed = subprocess.check_output([os.environ["PROGRAM"], *arguments], cwd=project, text=True)
+    assert printed == shown, printed
+    commands.append(arguments[0])
+
+assert commands == ["divide", "statement"]
+
+programs = blocks("stet")
 
 # Their amounts are in different units, so each needs an example.
 for built in "Estate", "Inventory":
