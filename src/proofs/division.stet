@@ -29,7 +29,6 @@ proof fn allowed_fates_are_sound(estate: Estate, judged: Estate, first: [Fate], 
   require every at, lot in judged.lots { not move_rules.is_thrown_away(judged, lot, fates[at]) }
   claim are_sound(estate, fates)
 
-  prove every at, lot in estate.lots { is_first_choice(estate.heirs, lot, first[at]) }
-
+  // `reach_sale_prices` is opaque, and this is where it comes from.
   move_rules.allowed_fates_reach_sale_prices(estate, judged, first, fates)
 }
